@@ -1,0 +1,115 @@
+// The packages to survey: reads their list, checks it, and puts them in the order to build them.
+import graph { Graph }
+import json { Json }
+import ./sizes { Space }
+
+// A package's position in its Collection.
+pub type Id = Size
+
+pub data Package {
+  name: Text,
+  dependencies: List<Id>,
+  // The room to try it with first, if the list gives one.
+  room: Size? = none,
+}
+
+pub type Collection {
+  pub readonly packages: List<Package>,
+  // For each package, those that depend on it directly.
+  pub readonly dependents: List<List<Id>>,
+}
+
+data Listing is Json { packages: List<Entry> }
+data Entry is Json { name: Text, dependencies: List<Text> = [], room: Space? = none }
+
+pub type Problem =
+  | bad_name(Text)
+  | listed_twice(Text)
+  | unknown_dependency(package: Text, dependency: Text)
+  | cycle(List<Text>)
+
+pub Problem is Shown {
+  fn text(self) -> Text {
+    match self {
+      :bad_name(name) => "{json.quote(name)} can't be a package's name"
+      :listed_twice(name) => "{name} is listed twice"
+      :unknown_dependency(package, dependency) => {
+        "{package} depends on {json.quote(dependency)}, which isn't listed"
+      }
+      :cycle(names) => "the dependencies form a cycle: {names.join(" -> ")}"
+    }
+  }
+}
+
+const max_file_name_bytes = 255
+
+// A name becomes a folder's name, a builder's argument and one word of the report.
+fn is_valid_name(name: Str) -> Bool {
+  first = name.get(0) else return false
+  name.size <= max_file_name_bytes
+    and first is not '.' | '-' | '+'
+    and not name.chars.any(c => c is '/' | ',' or c.is_space() or c.is_unsafe_to_print())
+}
+
+// Returns each entry's dependencies as positions in the list, without repeats.
+fn resolve_names(entries: [Entry]) -> List<List<Int>> {
+  var positions = Map<Text, Int>()
+  for position, entry in entries {
+    if not is_valid_name(entry.name) { fail Problem.bad_name(entry.name) }
+    if positions.has(entry.name) { fail Problem.listed_twice(entry.name) }
+    positions[entry.name] = position
+  }
+
+  entries.map(entry => Set.of(entry.dependencies).map(name => {
+    positions.get(name) else fail Problem.unknown_dependency(entry.name, name)
+  }))
+}
+
+// Returns the entries' positions, each after its dependencies. The order is depth first from the
+// packages that nothing depends on, so that a library is built shortly before it's used, and its
+// products don't take up room for long.
+fn build_order(entries: [Entry], dependencies: Graph) -> List<u32> {
+  _ = dependencies.reverse_toposort() catch cycle {
+    names = cycle.nodes.map(node => entries[node].name)
+    fail Problem.cycle(names + [names[0]])
+  }
+
+  dependents = dependencies.reversed()
+  var tops = List<Int>()
+  for position in 0..entries.size {
+    if dependents.successors(position).is_empty() { tops.push(position) }
+  }
+
+  dependencies.postorder(tops)
+}
+
+pub fn Collection.parse(source: [u8]) -> Collection {
+  entries = json.decode_strict<Listing>(source).packages
+  dependencies = resolve_names(entries)
+  order = build_order(entries, Graph.of_lists(dependencies))
+
+  var ids = List<Id>.filled(entries.size, 0)
+  for id, position in order { ids[position] = id }
+
+  var collection = Collection.empty()
+  for position in order {
+    collection.add(Package {
+      name: entries[position].name,
+      dependencies: dependencies[position].map(dependency => ids[dependency]),
+      room: entries[position].room?.bytes,
+    })
+  }
+
+  collection
+}
+
+pub fn Collection.empty() -> Collection { Collection { packages: [], dependents: [] } }
+
+pub fn Collection.add(edit self, take package: Package) {
+  require package.dependencies.all(dependency => dependency < @packages.size)
+
+  id = @packages.size
+  for dependency in package.dependencies { @dependents[dependency].push(id) }
+  @packages.push(package)
+  @dependents.push([])
+}
