@@ -1,0 +1,157 @@
+// One package's paired runs, and the verdict that they support.
+
+pub type Compiler = old | new
+pub type Stage = build | test
+
+pub fn Compiler.other(self) -> Compiler {
+  if self is :old { :new } else { :old }
+}
+
+// How many more times a failure is tried when the other compiler passed.
+pub type Repeats = Int where it >= 1
+
+// A run that had enough room. One that ran out says nothing about the package, so it has no case.
+pub type Result = passed | failed(error: Text)
+
+// What one compiler has done at one stage. `error` is from the latest failure.
+pub data Tally { has_passed: Bool = false, failures: Size = 0, error: Text = "" }
+
+pub data Pair { old: Tally = Tally {}, new: Tally = Tally {} }
+
+pub fn Pair.of(self, compiler: Compiler) -> edit Tally {
+  if compiler is :old { @old } else { @new }
+}
+
+fn Pair.both_passed(self) -> Bool { @old.has_passed and @new.has_passed }
+
+// Each compiler gets one run. If they disagree, the one that failed is run again, until it passes
+// or has no repeats left.
+fn Pair.needs_run(self, compiler: Compiler, repeats: Repeats) -> Bool {
+  failures = @of(compiler).failures
+  not @of(compiler).has_passed
+    and (failures == 0 or (@of(compiler.other()).has_passed and failures <= repeats))
+}
+
+pub type Verdict =
+  | regression(Stage)
+  | fix(Stage)
+  | old_failure(Stage)
+  | blocked
+  | out_of_room(Stage)
+  | flaky
+  | unchanged
+
+// Why a trial ended before its runs could decide it.
+pub type Interruption = blocked | out_of_room
+
+pub type Trial {
+  pub readonly repeats: Repeats,
+  pub readonly builds: Pair = Pair {},
+  pub readonly tests: Pair = Pair {},
+  pub readonly interruption: Interruption? = none,
+}
+
+pub fn Trial.new(repeats: Repeats) -> Trial { Trial { repeats } }
+
+pub fn Trial.at(self, stage: Stage) -> read Pair {
+  if stage is :build { @builds } else { @tests }
+}
+
+// Whether there are products from both compilers, which tests and dependents need to make a pair.
+pub fn Trial.is_built(self) -> Bool { @builds.both_passed() }
+
+pub fn Trial.stage(self) -> Stage {
+  if @is_built() { :test } else { :build }
+}
+
+// Whether the current stage is waiting for a result from this compiler.
+pub fn Trial.needs_run(self, compiler: Compiler) -> Bool {
+  @interruption is none and @at(@stage()).needs_run(compiler, @repeats)
+}
+
+pub fn Trial.is_finished(self) -> Bool { not @needs_run(:old) and not @needs_run(:new) }
+
+pub fn Trial.record(edit self, compiler: Compiler, run: Result) {
+  require @needs_run(compiler)
+
+  // The run is counted once, for its own compiler and stage.
+  claim every stage: Stage, other: Compiler {
+    was = (old self).at(stage).of(other)
+    now = @at(stage).of(other)
+    is_this_run = stage == (old self).stage() and other == compiler
+    now.has_passed == (was.has_passed or (is_this_run and run is :passed))
+      and now.failures == was.failures + if is_this_run and run is :failed(_) { 1 } else { 0 }
+  }
+
+  edit pair = if @is_built() { @tests } else { @builds }
+  edit tally = pair.of(compiler)
+  match run {
+    :passed => tally.has_passed = true
+    :failed(error) => {
+      tally.failures += 1
+      tally.error = error
+    }
+  }
+}
+
+pub fn Trial.interrupt(edit self, reason: Interruption) {
+  require not @is_finished()
+
+  @interruption = reason
+}
+
+// The verdict comes from the first stage that the two compilers didn't both pass.
+pub fn Trial.verdict(self) -> Verdict {
+  require @is_finished()
+
+  // A regression is a pass with the old compiler and repeated failure with the new one at the same
+  // stage, and a fix is the reverse.
+  claim if result is :regression(stage) { only_fails_with(self, :new, stage) }
+  claim if result is :fix(stage) { only_fails_with(self, :old, stage) }
+
+  // None of them is missed.
+  claim if @interruption is none and only_fails_with(self, :new, @stage()) {
+    result == :regression(@stage())
+  }
+
+  claim if @interruption is none and only_fails_with(self, :old, @stage()) {
+    result == :fix(@stage())
+  }
+
+  // The new compiler isn't blamed for a failure that the old one has too, and nobody is blamed for
+  // a trial that was cut short.
+  claim if result is :old_failure(stage) {
+    @at(stage).old.failures > 0 and not @at(stage).old.has_passed
+  }
+
+  claim (result is :blocked) == (@interruption == :blocked)
+  claim (result is :out_of_room(_)) == (@interruption == :out_of_room)
+
+  stage = @stage()
+  if @interruption is some(reason) {
+    return match reason {
+      :blocked => :blocked
+      :out_of_room => :out_of_room(stage)
+    }
+  }
+
+  match (@at(stage).old.has_passed, @at(stage).new.has_passed) {
+    (true, false) => :regression(stage)
+    (false, true) => :fix(stage)
+    (false, false) => :old_failure(stage)
+    (true, true) => if @failures() > 0 { :flaky } else { :unchanged }
+  }
+}
+
+fn Trial.failures(self) -> Int {
+  @builds.old.failures + @builds.new.failures + @tests.old.failures + @tests.new.failures
+}
+
+spec fn only_fails_with(trial: Trial, compiler: Compiler, stage: Stage) -> Bool {
+  pair = if stage is :build { trial.builds } else { trial.tests }
+  (failing, passing) = if compiler is :new { (pair.new, pair.old) } else { (pair.old, pair.new) }
+  passing.has_passed
+    and not failing.has_passed
+    and failing.failures >= 2
+    and failing.failures > trial.repeats
+}
