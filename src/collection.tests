@@ -1,3 +1,5 @@
+import ./helpers { Few, few }
+
 fn parse(entries: Str) -> Collection { Collection.parse("\{\"packages\": [{entries}]}") }
 
 fn Collection.names(self) -> Text { @packages.map(package => package.name).join(" ") }
@@ -41,12 +43,10 @@ test "a name can't leave its folder, pass for an option or break the report" {
   expect parse("\{\"name\": {json.quote(name)}}") fails Problem.bad_name(name)
 }
 
-type Few = Int where 0 <= it < 6
-
 test "a list is refused for a cycle, or else keeps every package and dependency" (
   edges: List<(Few, Few)>,
 ) {
-  var entries = List<Entry>.filled_by(6, i => Entry { name: "p{i}" })
+  var entries = List<Entry>.filled_by(few, i => Entry { name: "p{i}" })
   for (from, to) in edges { entries[from].dependencies.push_unique("p{to}") }
 
   collection = Collection.parse(json.encode(Listing { packages: entries })) catch e {
