@@ -1,0 +1,113 @@
+// Decides what to run next, and with how much room. It knows nothing of processes or folders.
+import ./allowance { Allowance, Lane }
+import ./collection { Collection, Id }
+import ./progress { Progress }
+import ./trial { Compiler, Repeats, Result, Stage }
+
+pub data Options {
+  disk: Size,
+  // The first room for a package whose entry gives none.
+  room: Size,
+  max_jobs: Size,
+  repeats: Repeats,
+} where room > 0 and max_jobs > 0
+
+// One run. Its room covers the lane's products and whatever else it writes.
+pub data Job { lane: Lane, stage: Stage, room: Size }
+
+// `remove` names a package whose products have to be off the disk before the next step is asked
+// for.
+pub type Step = start(Job) | remove(Id) | wait | done
+
+pub type Schedule {
+  pub readonly progress: Progress,
+  pub readonly allowance: Allowance,
+  options: Options,
+  // The packages in turn, from last to first, so that it's cheap to drop those that finish.
+  queue: List<Id>,
+  running: Map<Lane, Job> = Map(),
+  removable: List<Id> = [],
+}
+
+pub fn Schedule.new(take collection: Collection, options: Options) -> Schedule {
+  count = collection.packages.size
+  Schedule {
+    progress: Progress.new(collection, options.repeats),
+    allowance: Allowance.new(options.disk),
+    options,
+    queue: List<Id>.filled_by(count, at => count - 1 - at),
+  }
+}
+
+pub fn Schedule.next(edit self) -> Step {
+  loop {
+    if @removable.pop() is some(id) {
+      for compiler in Compiler.all { @allowance.hold(Lane { package: id, compiler }, 0) }
+      return :remove(id)
+    }
+
+    if @running.size >= @options.max_jobs { return :wait }
+    if @first_lane_that_fits() is some(lane) { return :start(@start(lane, @wanted_room(lane))) }
+    if not @running.is_empty() { return :wait }
+
+    // Waiting would free nothing, so the first package has to do with what there is.
+    id = @queue.last() else return :done
+    lane = Lane {
+      package: id,
+      compiler: if @progress.trials[id].needs_run(:old) { :old } else { :new },
+    }
+
+    room = min(@wanted_room(lane), @allowance.available_to(lane))
+    if room > 0 { return :start(@start(lane, room)) }
+    @removable += @progress.give_up(id)
+  }
+}
+
+// Returns the first lane that can run with all the room that it wants, and still leave theirs to
+// the lanes ahead of it. Without that, packages that ran early could fill the disk with products
+// that have to stay until an earlier package, which no longer fits, has finished.
+fn Schedule.first_lane_that_fits(edit self) -> Lane? {
+  var spare: Int = @allowance.free
+  for at in reverse 0..@queue.size {
+    id = @queue[at]
+    if @progress.trials[id].is_finished() {
+      _ = @queue.remove(at)
+      continue
+    }
+
+    for compiler in Compiler.all {
+      lane = Lane { package: id, compiler }
+      spare -= @wanted_room(lane) - @allowance.held_by(lane)
+      if spare < 0 { return none }
+      if @can_start(lane) { return lane }
+    }
+  }
+
+  none
+}
+
+fn Schedule.can_start(self, lane: Lane) -> Bool {
+  @progress.is_ready(lane.package)
+    and @progress.trials[lane.package].needs_run(lane.compiler)
+    and not @running.has(lane)
+}
+
+fn Schedule.wanted_room(self, lane: Lane) -> Int {
+  @progress.collection.packages[lane.package].room else @options.room
+}
+
+fn Schedule.start(edit self, lane: Lane, room: Size) -> Job {
+  require @can_start(lane)
+
+  job = Job { lane, stage: @progress.trials[lane.package].stage(), room }
+  @allowance.hold(lane, room)
+  @running[lane] = job
+  job
+}
+
+// Records how a job ended, and how much it has left on disk.
+pub fn Schedule.finish(edit self, lane: Lane, run: Result, product_bytes: Size) {
+  job = @running.swap_remove(lane) else panic("only a job that was started can finish")
+  @allowance.hold(job.lane, product_bytes)
+  @removable += @progress.record(lane.package, lane.compiler, run)
+}
