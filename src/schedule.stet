@@ -12,8 +12,11 @@ pub data Options {
   repeats: Repeats,
 } where room > 0 and max_jobs > 0
 
-// One run. Its room covers the lane's products and whatever else it writes.
-pub data Job { lane: Lane, stage: Stage, room: Size }
+// One run. Its room covers the lane's products and whatever else it writes. `attempt` counts from
+// 1, and is one more than the times that this stage has failed with this compiler.
+pub data Job { lane: Lane, stage: Stage, room: Size, attempt: Int }
+
+pub type Outcome = completed(Result) | exhausted
 
 // `remove` names a package whose products have to be off the disk before the next step is asked
 // for.
@@ -27,6 +30,11 @@ pub type Schedule {
   queue: List<Id>,
   running: Map<Lane, Job> = Map(),
   removable: List<Id> = [],
+  // For each lane that has run out of room, the most that it ran out with.
+  outgrown: Map<Lane, Size> = Map(),
+  // For each lane whose latest run ran out of room, the room that it had.
+  too_little: Map<Lane, Size> = Map(),
+  postponed: Set<Id> = Set(),
 }
 
 pub fn Schedule.new(take collection: Collection, options: Options) -> Schedule {
@@ -58,8 +66,10 @@ pub fn Schedule.next(edit self) -> Step {
     }
 
     room = min(@wanted_room(lane), @allowance.available_to(lane))
-    if room > 0 { return :start(@start(lane, room)) }
-    @removable += @progress.give_up(id)
+    if room > @room_to_exceed(lane) { return :start(@start(lane, room)) }
+
+    // The others may free some room as they finish, so it gets one more turn after theirs.
+    if @postponed.add(id) { @move_to_back(id) } else { @give_up(lane) }
   }
 }
 
@@ -92,22 +102,54 @@ fn Schedule.can_start(self, lane: Lane) -> Bool {
     and not @running.has(lane)
 }
 
+// A lane's room doubles each time that it runs out.
 fn Schedule.wanted_room(self, lane: Lane) -> Int {
-  @progress.collection.packages[lane.package].room else @options.room
+  first_room = @progress.collection.packages[lane.package].room else @options.room
+  if @outgrown.get(lane) is some(room) { max(first_room, 2 * room) } else { first_room }
 }
+
+// There's no point in running the lane with this much room or less.
+fn Schedule.room_to_exceed(self, lane: Lane) -> Size { @too_little.get(lane) else 0 }
+
+// Moves a package to the end of the queue, followed by those that are waiting for it to build.
+fn Schedule.move_to_back(edit self, first: Id) {
+  var moved = Set<Id>.of([first])
+  if not @progress.trials[first].is_built() {
+    for _, id in reverse @queue {
+      dependencies = @progress.collection.packages[id].dependencies
+      if dependencies.any(dependency => moved.has(dependency)) { moved.add(id) }
+    }
+  }
+
+  @queue = @queue.filter(id => moved.has(id)) + @queue.filter(id => not moved.has(id))
+}
+
+fn Schedule.give_up(edit self, lane: Lane) { @removable += @progress.give_up(lane.package) }
 
 fn Schedule.start(edit self, lane: Lane, room: Size) -> Job {
   require @can_start(lane)
 
-  job = Job { lane, stage: @progress.trials[lane.package].stage(), room }
+  trial = @progress.trials[lane.package]
+  stage = trial.stage()
+  job = Job { lane, stage, room, attempt: trial.at(stage).of(lane.compiler).failures + 1 }
   @allowance.hold(lane, room)
   @running[lane] = job
   job
 }
 
 // Records how a job ended, and how much it has left on disk.
-pub fn Schedule.finish(edit self, lane: Lane, run: Result, product_bytes: Size) {
+pub fn Schedule.finish(edit self, lane: Lane, outcome: Outcome, product_bytes: Size) {
   job = @running.swap_remove(lane) else panic("only a job that was started can finish")
   @allowance.hold(job.lane, product_bytes)
-  @removable += @progress.record(lane.package, lane.compiler, run)
+  match outcome {
+    :completed(run) => {
+      _ = @too_little.swap_remove(lane)
+      @removable += @progress.record(lane.package, lane.compiler, run)
+    }
+    :exhausted => {
+      @too_little[lane] = job.room
+      edit most = @outgrown.get_or_insert(lane, 0)
+      most = max(most, job.room)
+    }
+  }
 }

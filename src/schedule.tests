@@ -9,12 +9,12 @@ fn limits(disk: Size, room: Size, max_jobs: Size) -> Options {
 }
 
 // Plays a survey to its end, and checks the rules about the disk against its own account of it.
-// `picks` chooses which job ends next, and `run` returns its result and the size of its products.
+// `picks` chooses which job ends next, and `run` returns its outcome and the size of its products.
 fn play(
   collection: Collection,
   options: Options,
   picks: [u8],
-  run: fn(Job) -> (Result, Size),
+  run: fn(Job) -> (Outcome, Size),
 ) -> List<Verdict> {
   var schedule = Schedule.new(collection, options)
   var running = List<Job>(), on_disk = Map<Lane, Int>()
@@ -41,14 +41,14 @@ fn play(
       :wait => {
         pick = if picks.is_empty() { 0 } else { Int(picks[turn % picks.size]) }
         job = running.remove(pick % running.size)
-        (result, product_bytes) = run(job)
-        if job.stage is :test or result is :passed {
+        (outcome, product_bytes) = run(job)
+        if job.stage is :test or outcome is :completed(:passed) {
           on_disk[job.lane] = product_bytes
         } else {
           _ = on_disk.swap_remove(job.lane)
         }
 
-        schedule.finish(job.lane, result, on_disk.get(job.lane) else 0)
+        schedule.finish(job.lane, outcome, on_disk.get(job.lane) else 0)
       }
       :done => {
         expect running.is_empty() and on_disk.is_empty()
@@ -108,8 +108,120 @@ test "if the packages would fit one at a time, each gets all its room however th
 
   verdicts = play(collection, limits(peaks.max() else 0, room, max_jobs), picks, job => {
     expect job.room == room
-    (:passed, product_sizes[job.lane.package])
+    (:completed(:passed), product_sizes[job.lane.package])
   })
 
   expect verdicts.all(verdict => verdict is :unchanged)
+}
+
+// Plays a survey in which each run passes if it has the room that its package needs. Returns the
+// verdicts, and the rooms of the first package's builds with the new compiler.
+fn play_needs(
+  dependencies: [List<Id>],
+  needs: [Size],
+  product_sizes: [Size],
+  options: Options,
+) -> (List<Verdict>, List<Size>) {
+  var rooms = List<Size>()
+  verdicts = play(collection_of(dependencies), options, [], job => {
+    id = job.lane.package
+    if id == 0 and job.lane.compiler is :new and job.stage is :build { rooms.push(job.room) }
+    (if job.room < needs[id] { :exhausted } else { :completed(:passed) }, product_sizes[id])
+  })
+
+  (verdicts, rooms)
+}
+
+test "the room doubles until it's enough" {
+  (verdicts, rooms) = play_needs([[]], [35], [1], limits(1000, 10, 2))
+  expect verdicts == [:unchanged] and rooms == [10, 20, 40]
+}
+
+test "if double won't fit, the last try gets all that's free" {
+  (verdicts, rooms) = play_needs([[]], [49], [1], limits(50, 10, 2))
+  expect verdicts == [:unchanged] and rooms == [10, 20, 40, 49]
+}
+
+test "a package that can never fit blocks its dependents, and nothing else" {
+  (verdicts, _) = play_needs([[], [0], []], [51, 1, 1], [1, 1, 1], limits(50, 10, 2))
+  expect verdicts == [:out_of_room(:build), :blocked, :unchanged]
+}
+
+test "needed products aren't removed to make room" {
+  (verdicts, _) = play_needs([[], [0]], [20, 20], [20, 1], limits(50, 20, 2))
+  expect verdicts == [:unchanged, :out_of_room(:build)]
+}
+
+test "a package that doesn't fit gets another turn once others have freed their room" {
+  // p1 only fits when p0's products have gone, and p3 is the last to need those.
+  dependencies: List<List<Id>> = [[], [], [1], [0]]
+  (verdicts, _) = play_needs(dependencies, [20, 40, 1, 1], [20, 1, 1, 1], limits(50, 5, 1))
+  expect verdicts.all(verdict => verdict is :unchanged)
+}
+
+// What one package does with one compiler. Each stage fails this many times before it passes.
+data Behavior {
+  needs: Small,
+  product_bytes: Small,
+  build_failures: Failures,
+  test_failures: Failures,
+}
+
+type Failures = Int where 0 <= it <= 2
+type Tight = Int where 1 <= it <= 60
+
+// The verdict of a package whose dependencies have built, with one repeat and room enough.
+fn own_verdict(with_old: Behavior, with_new: Behavior) -> Verdict {
+  stages = [
+    (Stage.build, with_old.build_failures, with_new.build_failures),
+    (Stage.test, with_old.test_failures, with_new.test_failures),
+  ]
+  for (stage, old_failures, new_failures) in stages {
+    if old_failures > 0 and new_failures > 0 { return :old_failure(stage) }
+    if new_failures == 2 { return :regression(stage) }
+    if old_failures == 2 { return :fix(stage) }
+  }
+
+  if stages.any(((_, a, b)) => a + b > 0) { :flaky } else { :unchanged }
+}
+
+test "whatever the order and the allowance, a lack of room never changes who is blamed" (
+  links: List<(Few, Few)>,
+  behaviors: [(Behavior, Behavior); 6],
+  disk: Tight,
+  is_roomy: Bool,
+  first_room: Jobs,
+  max_jobs: Jobs,
+  picks: List<u8>,
+) {
+  collection = linked_collection(links)
+  options = limits(if is_roomy { 200 } else { disk }, first_room, max_jobs)
+  var exhausted_with = Map<Lane, Size>()
+  verdicts = play(collection, options, picks, job => {
+    expect job.room > (exhausted_with.swap_remove(job.lane) else 0)
+    pair = behaviors[job.lane.package]
+    behavior = if job.lane.compiler is :old { pair.0 } else { pair.1 }
+    failures = if job.stage is :build { behavior.build_failures } else { behavior.test_failures }
+    if job.room < max(behavior.needs, behavior.product_bytes) {
+      exhausted_with[job.lane] = job.room
+      return (:exhausted, behavior.product_bytes)
+    }
+
+    (
+      :completed(if job.attempt <= failures { :failed("error") } else { :passed }),
+      behavior.product_bytes,
+    )
+  })
+
+  unbuilt = ids_below(few).filter(id => {
+    verdicts[id] is :regression(:build) | :fix(:build) | :old_failure(:build) | :out_of_room(:build)
+  })
+
+  for id in ids_below(few) {
+    if unbuilt.any(cause => depends_on(collection, id, cause)) {
+      expect verdicts[id] == :blocked
+    } else if is_roomy or verdicts[id] is not :out_of_room(_) {
+      expect verdicts[id] == own_verdict(behaviors[id].0, behaviors[id].1)
+    }
+  }
 }
