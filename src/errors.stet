@@ -1,0 +1,143 @@
+// Reduces a failed run's output to one line, worded so that the same error reads the same in every
+// package.
+import printf
+
+// How strongly a line suggests that it's the reason for the failure.
+type Evidence = none_at_all | other_text | mention | diagnostic
+
+// Picks the line that best explains a failure, from output that arrives a line at a time.
+pub type Finder { best: Text = "", evidence: Evidence = :none_at_all }
+
+pub fn Finder.new() -> Finder { Finder {} }
+
+// The first diagnostic wins, since later ones often follow from it. Failing that, the first mention
+// of a failure does, and then the last line.
+pub fn Finder.add(edit self, raw_line: Str) {
+  if @evidence is :diagnostic { return }
+  line = without_colors(raw_line)
+  evidence = weigh(line)
+  if Int(evidence) > Int(@evidence) or (evidence is :other_text and @evidence is :other_text) {
+    @best = line
+    @evidence = evidence
+  }
+}
+
+// Returns none if there was no output.
+pub fn Finder.error(self) -> Text? {
+  if @evidence is :none_at_all { none } else { normalize(@best) }
+}
+
+const diagnostic_marks: List<Text> = ["error:", "error[", "exception:", "panic:", "panicked at"]
+const failure_words: List<Text> = ["error", "fail", "failed", "failure", "fatal"]
+
+fn weigh(line: Str) -> Evidence {
+  if line.is_blank() { return :none_at_all }
+  lower = line.lower_ascii().replace("::", " ")  // `std::error::Error` isn't a diagnostic.
+  if lower.contains("warning:") { return :other_text }
+  if diagnostic_marks.any(mark => lower.contains(mark)) { return :diagnostic }
+  is_mention = line.lower_ascii().words().any(word => failure_words.has(word.trim_chars(":")))
+  if is_mention { :mention } else { :other_text }
+}
+
+const color_parameters = ascii_set("0123456789;")
+
+fn without_colors(line: Str) -> Text {
+  var plain = "", rest = line
+  while rest.cut_text("\u{1b}[") is (before, some(code)) {
+    plain.add(before)
+    end = code.skip(0, color_parameters)
+    rest = code[if code.get(end) is some(last) and last.is_letter() { end + 1 } else { end }..]
+  }
+
+  plain + rest
+}
+
+const digits = ascii_set("0123456789")
+const position_words: List<Text> = ["line", "lines", "column", "col"]
+
+const source_extensions: List<Text> = [
+  "c", "cc", "cpp", "cs", "cxx", "go", "h", "hpp", "hs", "java", "js", "kt", "ml", "o", "py", "rb",
+  "rs", "stet", "swift", "ts", "zig",
+]
+
+// Writes <path> for each path and <n> for each line or column number, and drops the numbers that
+// are joined to a path, as in a.c:3:14. A location that begins the line is dropped altogether.
+pub fn normalize(line: Str) -> Text {
+  var out = "", at = 0, previous_word = ""
+  while at < line.size {
+    if not is_word_byte(line[at]) {
+      out.push(line[at])
+      at += 1
+      continue
+    }
+
+    end = word_end(line, at)
+    word = line[at..end]
+    location_end = skip_location(line, end)
+    if is_path(word, has_location: location_end > end) {
+      out.add("<path>")
+      at = location_end
+    } else if word[0].is_digit() and position_words.has(previous_word) {
+      out.add("<n>")
+      at = location_end
+    } else {
+      out.add(word)
+      at = end
+    }
+
+    previous_word = word.lower_ascii()
+  }
+
+  message = out.words().list().join(" ")
+  printf.replace_control_chars(message.strip_prefix("<path>: ") else message)
+}
+
+const path_punctuation = ascii_set("/\\._-+~@%")
+
+fn is_word_byte(byte: u8) -> Bool {
+  byte >= 0x80 or byte.is_letter() or byte.is_digit() or path_punctuation.has(byte)
+}
+
+fn word_end(line: Str, start: Size) -> Size {
+  // An absolute path in quotes may have spaces in it.
+  if start > 0 and line[start] == '/' and line[start - 1] is '"' | '\'' | '`' {
+    if line[start..].find(line[start - 1]) is some(length) { return start + length }
+  }
+
+  has_drive = line[start].is_letter() and line[start + 1..].starts_with(":\\")
+  var end = start + if has_drive { 3 } else { 1 }
+  while end < line.size and is_word_byte(line[end]) { end += 1 }
+  end
+}
+
+// Returns where a location such as :3, :3:14, :3-5 or (3,14) ends, or `start` if there's none.
+fn skip_location(line: Str, start: Size) -> Size {
+  if line.get(start) == '(' {
+    end = skip_numbers(line, start, "(,")
+
+    // Only the colon tells this from a call, such as list.get(3).
+    return if end > start and line[end..].starts_with("):") { end + 1 } else { start }
+  }
+
+  skip_numbers(line, start, ":-.")
+}
+
+// Skips numbers that each come after one of the separators.
+fn skip_numbers(line: Str, start: Size, separators: Str) -> Size {
+  var end = start
+  while end + 1 < line.size and separators.bytes.has(line[end]) and line[end + 1].is_digit() {
+    end = line.skip(end + 1, digits)
+  }
+
+  end
+}
+
+// A word with a slash is a path, unless it's as short as I/O or only has numbers, as 1/2 does. A
+// bare name such as config.size is only taken for a file if a location or its extension says so.
+fn is_path(word: Str, has_location: Bool) -> Bool {
+  if not word.bytes.any(byte => byte.is_letter() or byte >= 0x80) { return false }
+  if word.contains(":\\") { return true }
+  if word.has('/') { return word.size > 3 or word[0] is '/' | '.' }
+  (_, some(extension)) = word.trim_suffix(".").cut_last('.') else return false
+  has_location or source_extensions.has(extension)
+}
