@@ -113,3 +113,15 @@ pub fn Collection.add(edit self, take package: Package) {
   @packages.push(package)
   @dependents.push([])
 }
+
+// Returns the packages that depend on this one, directly or not.
+pub fn Collection.all_dependents(self, origin: Id) -> Set<Id> {
+  var found = Set<Id>(), pending: List<Id> = [origin]
+  while pending.pop() is some(id) {
+    for dependent in @dependents[id] {
+      if found.add(dependent) { pending.push(dependent) }
+    }
+  }
+
+  found
+}

@@ -1,0 +1,131 @@
+// The findings of a finished survey, and the report that people read.
+import ./collection { Collection, Id }
+import ./progress { Progress }
+import ./trial { Stage, Trial, Verdict }
+
+pub data Finding {
+  name: Text,
+  verdict: Verdict,
+  // The error that goes with the verdict, or "" if there's none.
+  error: Text,
+  // How many packages depend on this one, directly or not, if it's the one that didn't build.
+  blocks: Size = 0,
+  // For a blocked package, each package below it that didn't build and wasn't blocked itself.
+  blocked_by: List<Id> = [],
+}
+
+fn error_of(trial: Trial, verdict: Verdict) -> Text {
+  match verdict {
+    :regression(stage) => trial.at(stage).new.error
+    :fix(stage) | :old_failure(stage) => trial.at(stage).old.error
+    :blocked | :out_of_room(_) | :flaky | :unchanged => ""
+  }
+}
+
+// Returns a finding for each package, in the collection's order.
+pub fn findings_of(progress: Progress) -> List<Finding> {
+  var findings = List<Finding>()
+  for id, trial in progress.trials {
+    verdict = trial.verdict()
+    name = progress.collection.packages[id].name
+    findings.push(Finding { name, verdict, error: error_of(trial, verdict) })
+  }
+
+  for cause, trial in progress.trials {
+    if trial.is_built() or findings[cause].verdict is :blocked { continue }
+    blocked = progress.collection.all_dependents(cause)
+    findings[cause].blocks = blocked.size
+    for id in blocked { findings[id].blocked_by.push(cause) }
+  }
+
+  findings
+}
+
+// Returns the regressions, with those that block the most first, and ties in the order of names.
+pub fn ranked_regressions(findings: [Finding]) -> List<Finding> {
+  claim is_permutation(result, findings.filter(finding => finding.verdict is :regression(_)))
+  claim every i in 1..result.size { result[i - 1].blocks >= result[i].blocks }
+
+  findings
+    .filter(finding => finding.verdict is :regression(_))
+    .sorted_by(finding => finding.name)
+    .sorted_by(finding => -finding.blocks)
+}
+
+table Part     | title: Str     | noun: Str     | plural: Str {
+  regressions  | "Regressions"  | "regression"  | "regressions"
+  fixes        | "Fixes"        | "fix"         | "fixes"
+  old_failures | "Old failures" | "old failure" | "old failures"
+  blocked      | "Blocked"      | "blocked"     | "blocked"
+  out_of_room  | "Out of room"  | "out of room" | "out of room"
+  flaky        | "Flaky"        | "flaky"       | "flaky"
+  unchanged    | "Unchanged"    | "unchanged"   | "unchanged"
+}
+
+fn part_of(verdict: Verdict) -> Part {
+  match verdict {
+    :regression(_) => :regressions
+    :fix(_) => :fixes
+    :old_failure(_) => :old_failures
+    :blocked => :blocked
+    :out_of_room(_) => :out_of_room
+    :flaky => :flaky
+    :unchanged => :unchanged
+  }
+}
+
+pub fn render(findings: [Finding]) -> Text {
+  var counts = List<Text>(), body = ""
+  for part in Part.all {
+    members = findings.filter(each => part_of(each.verdict) == part).sorted_by(each => each.name)
+    if members.is_empty() { continue }
+    counts.push(members.size.with_noun(part.noun, part.plural))
+    body.add("\n{part.title}\n")
+    body.add(match part {
+      :regressions => ranking(members) + "\nRegressions by error\n" + error_groups(members)
+      :fixes | :old_failures => error_groups(members)
+      :blocked => members.map(each => "  {each.name}: by {causes(each, findings)}\n").join("")
+      :out_of_room | :flaky | :unchanged => members.map(each => "  {entry(each)}\n").join("")
+    })
+  }
+
+  total = findings.size.with_noun("package", "packages")
+  if counts.is_empty() { "{total}\n" } else { "{total}: {counts.join(", ")}\n{body}" }
+}
+
+fn ranking(findings: [Finding]) -> Text {
+  var lines = ""
+  for at, finding in ranked_regressions(findings) { lines.add("  {at + 1}. {entry(finding)}\n") }
+  lines
+}
+
+// Lists each error with the packages that had it. The commonest errors come first.
+fn error_groups(findings: [Finding]) -> Text {
+  var groups = Map<Text, List<Text>>()
+  for finding in findings { groups.get_or_insert(finding.error, []).push(entry(finding)) }
+
+  var lines = ""
+  for group in groups.entry_list().sorted_by(group => (-group.value.size, group.key[..])) {
+    lines.add("  {group.key}\n")
+    for member in group.value { lines.add("    {member}\n") }
+  }
+
+  lines
+}
+
+fn entry(finding: Finding) -> Text {
+  match finding.verdict {
+    :regression(stage) => "{finding.name} ({stage}, blocks {finding.blocks})"
+    :fix(stage) | :old_failure(stage) | :out_of_room(stage) => {
+      "{finding.name} ({stage}{if finding.blocks > 0 { ", blocks {finding.blocks}" } else { "" }})"
+    }
+    :blocked | :flaky | :unchanged => finding.name
+  }
+}
+
+fn causes(finding: Finding, findings: [Finding]) -> Text {
+  finding.blocked_by
+    .map(id => "{findings[id].name} ({part_of(findings[id].verdict).noun})")
+    .sorted()
+    .join(", ")
+}

@@ -1,0 +1,116 @@
+import ./helpers { Few, collection_of, depends_on, few, ids_below, linked_collection }
+import ./trial { Compiler }
+
+// How a package behaves when it's run: the stage that each compiler fails, if any.
+table Fate      | with_old: Stage? | with_new: Stage? {
+  works         | none             | none
+  breaks        | none             | :build
+  tests_break   | none             | :test
+  mends         | :build           | none
+  always_broken | :build           | :build
+  flickers      | none             | none
+  too_big       | none             | none
+}
+
+fn survey(collection: Collection, fates: [Fate]) -> List<Finding> {
+  var progress = Progress.new(collection, 1)
+  for id in ids_below(fates.size) {
+    fate = fates[id]
+    if fate is :too_big and progress.is_ready(id) { _ = progress.give_up(id) }
+    if fate is :flickers and progress.is_ready(id) {
+      _ = progress.record(id, :new, :failed("once"))
+    }
+
+    while progress.is_ready(id) {
+      compiler: Compiler = if progress.trials[id].needs_run(:old) { :old } else { :new }
+      stage = progress.trials[id].stage()
+      does_fail = stage == if compiler is :old { fate.with_old } else { fate.with_new }
+      error = "the {compiler} compiler's {stage} error"
+      _ = progress.record(id, compiler, if does_fail { :failed(error) } else { :passed })
+    }
+  }
+
+  findings_of(progress)
+}
+
+test "a report with every part" {
+  packages: List<(Fate, List<Id>)> = [
+    (:tests_break, []),
+    (:breaks, [0]),
+    (:breaks, []),
+    (:breaks, [2]),
+    (:works, [2]),
+    (:always_broken, []),
+    (:works, [1, 3, 4, 5]),
+    (:mends, []),
+    (:too_big, []),
+    (:works, [7, 8]),
+    (:flickers, []),
+    (:works, [0, 10]),
+  ]
+  findings = survey(collection_of(packages.map(each => each.1)), packages.map(each => each.0))
+  expected = """
+    12 packages: 3 regressions, 1 fix, 1 old failure, 4 blocked, 1 out of room, 1 flaky, 1 unchanged
+
+    Regressions
+      1. p2 (build, blocks 3)
+      2. p1 (build, blocks 1)
+      3. p0 (test, blocks 0)
+
+    Regressions by error
+      the new compiler's build error
+        p1 (build, blocks 1)
+        p2 (build, blocks 3)
+      the new compiler's test error
+        p0 (test, blocks 0)
+
+    Fixes
+      the old compiler's build error
+        p7 (build, blocks 1)
+
+    Old failures
+      the old compiler's build error
+        p5 (build, blocks 1)
+
+    Blocked
+      p3: by p2 (regression)
+      p4: by p2 (regression)
+      p6: by p1 (regression), p2 (regression), p5 (old failure)
+      p9: by p7 (fix), p8 (out of room)
+
+    Out of room
+      p8 (build, blocks 1)
+
+    Flaky
+      p10
+
+    Unchanged
+      p11
+    """
+  expect render(findings) == expected + "\n"
+}
+
+expect render([]) == "0 packages\n"
+
+test "regressions that block as many are ranked by name" {
+  findings = ["b", "c", "a"].map(name => Finding { name, verdict: :regression(:test), error: "" })
+  expect ranked_regressions(findings).map(finding => finding.name) == ["a", "b", "c"]
+}
+
+test "a package that doesn't build blocks each package above it once" (
+  links: List<(Few, Few)>,
+  fates: [Fate; 6],
+) {
+  collection = linked_collection(links)
+  findings = survey(collection, fates)
+  ids = ids_below(few)
+  unbuildable = ids.filter(id => fates[id] is :breaks | :mends | :always_broken | :too_big)
+  at_fault = unbuildable.filter(id => not unbuildable.any(d => depends_on(collection, id, d)))
+  for id in ids {
+    above = ids.count(user => depends_on(collection, user, id))
+    expect findings[id].blocks == if at_fault.has(id) { above } else { 0 }
+    expect findings[id].blocked_by == at_fault.filter(cause => depends_on(collection, id, cause))
+    expect (findings[id].verdict is :blocked) == not findings[id].blocked_by.is_empty()
+    expect render(findings).contains(" p{id}")
+  }
+}
