@@ -1,0 +1,79 @@
+// The folders that runs write in. Everything is below one subfolder of the user's work folder, so
+// that nothing of theirs is measured or removed.
+import file_details
+import io
+import ./trial { Compiler }
+
+// `absolute_top` is how builders are told of `top`, since they may change their working folder.
+pub type Workspace { top: Path, absolute_top: Text }
+
+// Products outlast their run, and scratch doesn't.
+pub type Area = products | scratch
+
+// One package's folder in one area, for one compiler.
+pub data Place { area: Area, compiler: Compiler, package: Text }
+
+// Removes anything that a killed survey left behind, which would take up the allowance unseen.
+pub fn Workspace.create(work: Path) -> Workspace {
+  top: Path = "{work}/impact-survey.tmp"
+  remove_folder(top)
+  io.make_folders(top, durable: false)
+  Workspace { top, absolute_top: io.real_path(top) }
+}
+
+pub fn Workspace.destroy(self) { remove_folder(@top) }
+
+fn Workspace.folder(self, place: Place) -> Path {
+  "{@top}/{place.area.name}/{place.compiler.name}/{place.package}"
+}
+
+pub fn Workspace.absolute_path(self, place: Place) -> Text {
+  "{@absolute_top}/{place.area}/{place.compiler}/{place.package}"
+}
+
+pub fn Workspace.make(self, place: Place) { io.make_folders(@folder(place), durable: false) }
+pub fn Workspace.remove(self, place: Place) { remove_folder(@folder(place)) }
+
+// Returns the total size of the files in a place that no builder is writing in.
+pub fn Workspace.measure(self, place: Place) -> Int {
+  folder = @folder(place)
+  bytes_below(folder) catch io.Error { reason: :denied, .. } {
+    regain_access(folder)
+    bytes_below(folder)
+  }
+}
+
+// The same, for a place that's in use. It changes nothing, and so may fail where `measure`
+// wouldn't.
+pub fn Workspace.peek(self, place: Place) -> Int { bytes_below(@folder(place)) }
+
+fn bytes_below(folder: Path) -> Int {
+  // A builder may have removed the folder, or put a file or a link in its place.
+  top = io.stat_no_follow(folder) else return 0
+  if top.kind is not :folder { return top.size }
+
+  // Sparse files can claim sizes whose sum is too large for an Int, and no room is that large.
+  var total = 0
+  for entry in io.walk(folder, enter: _ => true) {
+    if entry.stat.kind is not :folder { total = total.saturating_add(entry.stat.size) }
+  }
+
+  total
+}
+
+fn remove_folder(folder: Path) {
+  io.remove_tree(folder, durable: false) catch io.Error { reason: :denied, .. } {
+    regain_access(folder)
+    io.remove_tree(folder, durable: false)
+  }
+}
+
+// Some builds leave folders that their own user may not change or read, as Go's module cache does.
+fn regain_access(folder: Path) {
+  if io.stat_no_follow(folder)?.kind != :folder { return }
+  file_details.chmod(folder, 0o700)
+  _ = io.walk(folder, enter: below => {
+    file_details.chmod(folder.inside(below) else panic("a walk stays inside its folder"), 0o700)
+    true
+  })
+}
