@@ -1,0 +1,131 @@
+// Carries out a schedule. One task owns the schedule, and the others each do one job at a time.
+import queue { Queue }
+import system
+import tasks
+import ./allowance { Lane }
+import ./collection { Collection }
+import ./progress { Progress }
+import ./schedule { Job, Options, Outcome, Schedule }
+import ./sizes
+import ./trial { Compiler }
+import ./workspace { Area, Place, Workspace }
+
+// All that a builder is told. The folders' paths are absolute.
+pub data Request {
+  job: Job,
+  package: Text,
+  dependencies: List<Text>,
+  products: Text,
+  scratch: Text,
+}
+
+pub port Builder {
+  // `unusable` says why the builder itself didn't work, which is no fault of the package's.
+  run(request: Request) within forever -> ended(Outcome) | unusable(Text)
+}
+
+// The reasons that a survey can't go on, apart from trouble with its folders.
+pub type Halt = interrupted | builder_unusable(Text) | products_overgrown(package: Text)
+
+pub Halt is Shown {
+  fn text(self) -> Text {
+    match self {
+      :interrupted => "the survey was interrupted"
+      :builder_unusable(reason) => "the builder can't be run: {reason}"
+      :products_overgrown(package) => {
+        "the tests of {package} filled its products folder past their room. "
+          + "The builder has to make tests write in SURVEY_SCRATCH"
+      }
+    }
+  }
+}
+
+data Ended { lane: Lane, outcome: Outcome, product_bytes: Size }
+
+pub fn run(collection: Collection, options: Options, workspace: Workspace) -> Progress {
+  var schedule = Schedule.new(collection, options)
+  workers = min(options.max_jobs, 2 * collection.packages.size)
+
+  // The schedule never has more jobs out than there are workers, so neither queue can fill up.
+  Queue<Job>.new(workers).with_handle(jobs => Queue<Ended>.new(workers).with_handle(ends => {
+    _ = tasks.all(
+      () => loop {
+        match schedule.next() {
+          :start(job) => if not queue.put(jobs, job) { fail Halt.interrupted }
+          :remove(id) => remove_products(workspace, collection.packages[id].name)
+          :wait => {
+            :ok(ended) = queue.pop(ends) else fail Halt.interrupted
+            schedule.finish(ended.lane, ended.outcome, ended.product_bytes)
+          }
+          :done => return queue.close(jobs)
+        }
+      },
+      () => tasks.each_index(workers, _ => {
+        while queue.pop(jobs) is :ok(job) {
+          if not queue.put(ends, perform(job, collection, workspace)) { return }
+        }
+      }),
+    )
+  }))
+
+  schedule.progress
+}
+
+fn remove_products(workspace: Workspace, package: Str) {
+  for compiler in Compiler.all {
+    workspace.remove(Place { area: :products, compiler, package })
+  }
+}
+
+// Runs a job, and leaves nothing of it on disk but the products of a build that passed.
+fn perform(job: Job, collection: Collection, workspace: Workspace) -> Ended {
+  claim if succeeds { result.lane == job.lane and result.product_bytes <= job.room }
+
+  package = collection.packages[job.lane.package]
+  products = Place { area: :products, compiler: job.lane.compiler, package: package.name }
+  scratch = Place { ..products, area: :scratch }
+  workspace.make(products)
+  workspace.make(scratch)
+  request = Request {
+    job,
+    package: package.name,
+    dependencies: package.dependencies.map(id => collection.packages[id].name),
+    products: workspace.absolute_path(products),
+    scratch: workspace.absolute_path(scratch),
+  }
+
+  answer = ask_builder(request)
+  product_bytes = workspace.measure(products)
+  does_fit = workspace.measure(scratch) <= job.room - product_bytes
+  workspace.remove(scratch)
+
+  outcome: Outcome = if does_fit { answer } else { :exhausted }
+  Log.line("{package.name}: {system.unquoted_line(describe(job, outcome))}")
+  if job.stage is :build and outcome is not :completed(:passed) {
+    workspace.remove(products)
+    return Ended { lane: job.lane, outcome, product_bytes: 0 }
+  }
+
+  // Dependents may be using these products, so they can't be removed to make them fit.
+  if product_bytes > job.room { fail Halt.products_overgrown(package.name) }
+  Ended { lane: job.lane, outcome, product_bytes }
+}
+
+fn ask_builder(request: Request) -> Outcome {
+  match Builder.run(request) {
+    :ended(outcome) => outcome
+    :unusable(reason) => fail Halt.builder_unusable(reason)
+    :canceled | :timed_out => fail Halt.interrupted
+    :malformed => fail Halt.builder_unusable("its answer was lost")
+  }
+}
+
+fn describe(job: Job, outcome: Outcome) -> Text {
+  ending = match outcome {
+    :completed(:passed) => "passed"
+    :completed(:failed(error)) => "failed: {error}"
+    :exhausted => "ran out of its {sizes.describe(job.room)}"
+  }
+
+  "{job.stage} with {job.lane.compiler} {ending}"
+}

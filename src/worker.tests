@@ -1,0 +1,132 @@
+import system { Disks, FakeDisk, FakeLog }
+import ./helpers { collection_of }
+import ./trial { Verdict }
+
+// What a package does when it's built. Each run takes a few seconds.
+type Recipe = works | breaks | flickers | needs_room | overfills | litters | kills_builder
+
+// A builder that writes on the fake disk, and checks the rules about it from there.
+type FakeBuilder { recipes: List<Recipe>, collection: Collection, disk: Size }
+
+const product_bytes = 10
+
+fn product_file(compiler: Compiler, id: Int) -> Text {
+  "work/impact-survey.tmp/products/{compiler}/p{id}/out"
+}
+
+fn write(folder: Str, name: Str, bytes: Int) {
+  relative = folder[folder.find_bytes("work/") else panic("a folder is below work/")..]
+  Fs.files["{relative}/{name}"] = List.filled(bytes, u8(0))
+}
+
+fn FakeBuilder.expect_products(self, compiler: Compiler, id: Int) {
+  for dependency in @collection.packages[id].dependencies {
+    expect Fs.files.has(product_file(compiler, dependency))
+    @expect_products(compiler, dependency)
+  }
+}
+
+FakeBuilder is Builder {
+  fn run(self, request: Request) -> Builder.run {
+    Job { lane, stage, room, attempt } = request.job
+    recipe = @recipes[lane.package]
+    if recipe is :kills_builder { return :unusable("it's gone") }
+    expect Fs.files.has(product_file(lane.compiler, lane.package)) == (stage is :test)
+    @expect_products(lane.compiler, lane.package)
+
+    write(request.products, "out", min(product_bytes, room))
+    write(
+      request.scratch,
+      "temporary",
+      if recipe is :overfills { 25 } else { max(room - product_bytes, 0) },
+    )
+    if recipe is :litters and stage is :test { write(request.products, "litter", room) }
+    if not @recipes.has(:overfills) and not @recipes.has(:litters) {
+      expect Fs.files.values().sum(bytes => bytes.size) <= @disk
+    }
+
+    _ = tasks.sleep(Duration.from_seconds(2 + (lane.package + Int(lane.compiler)) % 3))
+    if not tasks.is_canceled() { @expect_products(lane.compiler, lane.package) }
+    does_fail =
+      lane.compiler is :new and (recipe is :breaks or (recipe is :flickers and attempt == 1))
+    needs = if recipe is :needs_room { 50 } else { product_bytes }
+    :ended(
+      if room < needs {
+        :exhausted
+      } else if does_fail {
+        :completed(:failed("no"))
+      } else {
+        :completed(:passed)
+      }
+    )
+  }
+}
+
+with Fs, Disk, Disks, FileInfo, FileControl = FakeDisk.new(), Log = FakeLog.new()
+
+fn survey(packages: [(Recipe, List<Size>)], disk: Size, max_jobs: Size) -> List<Verdict> {
+  collection = collection_of(packages.map(each => each.1))
+  with Builder = FakeBuilder { recipes: packages.map(each => each.0), collection, disk } {
+    progress =
+      run(collection, Options { disk, room: 20, max_jobs, repeats: 1 }, Workspace.create("work"))
+    expect Fs.files.is_empty()
+    progress.trials.map(trial => trial.verdict())
+  }
+}
+
+const mixed: List<(Recipe, List<Size>)> = [
+  (:works, []),
+  (:flickers, [0]),
+  (:needs_room, [1]),
+  (:breaks, [0]),
+  (:works, [2, 3]),
+  (:works, [2]),
+]
+
+const mixed_verdicts: List<Verdict> = [
+  :unchanged,
+  :flaky,
+  :unchanged,
+  :regression(:build),
+  :blocked,
+  :unchanged,
+]
+
+test "the verdicts and the disk's rules hold for any number of jobs at once" {
+  expect survey(mixed, each(130, 200, 1000), each(1, 2, 3, 8)) == mixed_verdicts
+}
+
+test "jobs overlap" {
+  start = Clock.monotonic()
+  _ = survey(List.filled(10, (Recipe.works, List<Size>())), 1000, 20)
+  expect Clock.monotonic() - start < 10s  // One at a time would take two minutes.
+}
+
+test "an empty collection is surveyed" { expect survey([], 100, 4) == [] }
+
+test "a run that wrote more than its room is tried again, though the builder passed it" {
+  expect survey([(:overfills, [])], 100, 1) == [:unchanged]
+  expect Log.lines.count(line => line.ends_with("ran out of its 20 B")) == 2
+}
+
+test "tests that overfill the products stop the survey" {
+  expect survey([(:litters, [])], 100, 1) fails Halt.products_overgrown("p0")
+}
+
+test "a builder that can't be run stops the survey, and no package is blamed" {
+  expect survey([(:works, []), (:kills_builder, [])], 100, 4) fails Halt.builder_unusable(
+    "it's gone"
+  )
+}
+
+test "a survey that's canceled has no verdicts" {
+  delay = Duration.from_seconds(each(1..20))
+  expect tasks.cancel_when(() => survey(mixed, 200, 4), () => { _ = tasks.sleep(delay) }) fails _
+}
+
+test "whatever fails, a survey either stops or has the right verdicts" {
+  simulate(() => {
+    verdicts = survey(mixed, 200, 4) catch _ { return }
+    expect verdicts == mixed_verdicts
+  })
+}
