@@ -40,6 +40,8 @@ pub Halt is Shown {
   }
 }
 
+const watch_interval = 1s
+
 data Ended { lane: Lane, outcome: Outcome, product_bytes: Size }
 
 pub fn run(collection: Collection, options: Options, workspace: Workspace) -> Progress {
@@ -94,7 +96,7 @@ fn perform(job: Job, collection: Collection, workspace: Workspace) -> Ended {
     scratch: workspace.absolute_path(scratch),
   }
 
-  answer = ask_builder(request)
+  answer = ask_builder(request, workspace, [products, scratch])
   product_bytes = workspace.measure(products)
   does_fit = workspace.measure(scratch) <= job.room - product_bytes
   workspace.remove(scratch)
@@ -111,13 +113,35 @@ fn perform(job: Job, collection: Collection, workspace: Workspace) -> Ended {
   Ended { lane: job.lane, outcome, product_bytes }
 }
 
-fn ask_builder(request: Request) -> Outcome {
-  match Builder.run(request) {
+// Stops the builder if what it writes in these places outgrows its room.
+fn ask_builder(request: Request, workspace: Workspace, places: [Place]) -> Outcome {
+  (answer, has_outgrown) = tasks.race(
+    () => Builder.run(request),
+    () => wait_until_outgrown(workspace, places, request.job.room),
+  )
+  if has_outgrown { return :exhausted }
+
+  match answer {
     :ended(outcome) => outcome
     :unusable(reason) => fail Halt.builder_unusable(reason)
     :canceled | :timed_out => fail Halt.interrupted
     :malformed => fail Halt.builder_unusable("its answer was lost")
   }
+}
+
+// Returns false if it's canceled first.
+fn wait_until_outgrown(workspace: Workspace, places: [Place], room: Size) -> Bool {
+  while tasks.sleep(watch_interval) is :woke {
+    var left: Int = room
+    for place in places {
+      // A look can fail because the builder is changing the folders. The measurement after the run
+      // reports trouble that lasts.
+      left -= workspace.peek(place) catch _ { break }
+      if left < 0 { return true }
+    }
+  }
+
+  false
 }
 
 fn describe(job: Job, outcome: Outcome) -> Text {

@@ -3,7 +3,15 @@ import ./helpers { collection_of }
 import ./trial { Verdict }
 
 // What a package does when it's built. Each run takes a few seconds.
-type Recipe = works | breaks | flickers | needs_room | overfills | litters | kills_builder
+type Recipe =
+  | works
+  | breaks
+  | flickers
+  | needs_room
+  | overfills
+  | runs_away
+  | litters
+  | kills_builder
 
 // A builder that writes on the fake disk, and checks the rules about it from there.
 type FakeBuilder { recipes: List<Recipe>, collection: Collection, disk: Size }
@@ -38,10 +46,12 @@ FakeBuilder is Builder {
     write(
       request.scratch,
       "temporary",
-      if recipe is :overfills { 25 } else { max(room - product_bytes, 0) },
+      if recipe is :overfills | :runs_away { 25 } else { max(room - product_bytes, 0) },
     )
+    if recipe is :overfills { return :ended(:completed(:passed)) }  // Too soon to be seen.
+    if recipe is :runs_away and room < 35 { _ = tasks.sleep(24h) }
     if recipe is :litters and stage is :test { write(request.products, "litter", room) }
-    if not @recipes.has(:overfills) and not @recipes.has(:litters) {
+    if recipe is not :runs_away | :litters {
       expect Fs.files.values().sum(bytes => bytes.size) <= @disk
     }
 
@@ -107,6 +117,12 @@ test "an empty collection is surveyed" { expect survey([], 100, 4) == [] }
 test "a run that wrote more than its room is tried again, though the builder passed it" {
   expect survey([(:overfills, [])], 100, 1) == [:unchanged]
   expect Log.lines.count(line => line.ends_with("ran out of its 20 B")) == 2
+}
+
+test "a run that outgrows its room is stopped there and then" {
+  start = Clock.monotonic()
+  expect survey([(:runs_away, [])], 100, 1) == [:unchanged]
+  expect Clock.monotonic() - start < 1m
 }
 
 test "tests that overfill the products stop the survey" {
