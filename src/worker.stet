@@ -102,7 +102,7 @@ fn perform(job: Job, collection: Collection, workspace: Workspace) -> Ended {
   workspace.remove(scratch)
 
   outcome: Outcome = if does_fit { answer } else { :exhausted }
-  Log.line("{package.name}: {system.unquoted_line(describe(job, outcome))}")
+  Log.line(system.unquoted_line("{package.name}: {describe(job, outcome)}"))
   if job.stage is :build and outcome is not :completed(:passed) {
     workspace.remove(products)
     return Ended { lane: job.lane, outcome, product_bytes: 0 }

@@ -1,0 +1,104 @@
+// Runs the operator's builder program, and reads how each run ended. README.md has the protocol.
+import cli
+import exec { any_argument, any_env }
+import streams { LineReader }
+import ./errors { Finder }
+import ./worker { Builder, Request }
+
+pub data BuilderProgram {
+  program: cli.Setting,
+  old_compiler: Text,
+  new_compiler: Text,
+  timeout: Duration,
+}
+
+// How long a builder has to clean up, between SIGTERM and SIGKILL.
+const grace = 3s
+
+const out_of_room_code = 75
+const full_disk_message = "No space left on device"
+
+// The kernel sends this when the machine runs out of memory.
+const sigkill = 9
+
+// Only one line of the output is kept, so a run may print any amount. A longer line than this is
+// passed over.
+const max_line_bytes = 64 << 10
+
+pub BuilderProgram is Builder {
+  fn run(self, request: Request) -> Builder.run {
+    job = request.job
+    compiler = if job.lane.compiler is :old { @old_compiler } else { @new_compiler }
+    arguments: List<Text> = [job.stage.name, request.package] + request.dependencies
+    options = exec.Start {
+      error: :same_as_output,
+      // Nothing that a run starts may go on writing after it.
+      group: :tree(0s),
+      settings: [
+        any_env("SURVEY_COMPILER", compiler),
+        any_env("SURVEY_PRODUCTS", request.products),
+        any_env("SURVEY_SCRATCH", request.scratch),
+        any_env("SURVEY_ROOM", "{job.room}"),
+        any_env("SURVEY_ATTEMPT", "{job.attempt}"),
+        any_env("TMPDIR", request.scratch),
+      ],
+    }
+
+    var output = Output.new()
+    result = exec.run_streaming(
+      "{@program.setting()} {any_argument(arguments)}",
+      options,
+      timeout: @timeout,
+      stop: exec.StopOptions { grace },
+      on_output: chunk => output.add(chunk, is_last: false),
+    ) catch e {
+      e.result
+    }
+
+    output.add([], is_last: true)
+    answer_for(result.status, output)
+  }
+}
+
+type Output { lines: LineReader, finder: Finder, has_found_disk_full: Bool = false }
+
+fn Output.new() -> Output {
+  Output { lines: LineReader.new(max_line_bytes), finder: Finder.new() }
+}
+
+fn Output.add(edit self, chunk: [u8], is_last: Bool) {
+  var unread = copy chunk
+  while @lines.next_from_buffer(edit unread, is_last) catch streams.LineTooLong(_) { continue } {
+    line = @lines.line().utf8_lossy()
+    if line.contains(full_disk_message) { @has_found_disk_full = true }
+    @finder.add(line)
+  }
+}
+
+fn answer_for(status: exec.ExitStatus, output: Output) -> Builder.run {
+  // Only a builder that exits with 0 has passed.
+  claim (result == :ended(:completed(:passed))) == (status == :exited(0))
+
+  // A package doesn't fail for want of room, or because its builder didn't run.
+  claim if result is :ended(:completed(:failed(_))) {
+    status is :exited(_) | :killed(_) | :timed_out | :needs_terminal
+      and status is not :exited(75) | :killed(9)
+      and not output.has_found_disk_full
+  }
+
+  error: Text = match status {
+    :exited(0) => return :ended(:completed(:passed))
+    :exited(code) if code == out_of_room_code => return :ended(:exhausted)
+    :killed(signal) if signal == sigkill => return :ended(:exhausted)
+    :exited(code) => output.finder.error() else "exit code {code}"
+    :killed(signal) => output.finder.error() else "killed by signal {signal}"
+    :timed_out => "timed out"
+    :not_runnable => return :unusable("it isn't a program")
+    :failed(reason) => return :unusable("{reason}")
+    :needs_terminal => "asked for the terminal"
+    :canceled => return :unusable("it was stopped")
+    :too_large => panic("there's no limit on its output")
+  }
+
+  :ended(if output.has_found_disk_full { :exhausted } else { :completed(:failed(error)) })
+}
