@@ -38,7 +38,7 @@ Options is cli.Cli {
   room as "--room SIZE"
 }
 
-type Jobs = Size where it >= 1
+type Jobs = Int where 1 <= it
 type Repeats = Int where it >= 1
 type Timeout = Duration where it > 0s
 

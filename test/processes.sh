@@ -1,0 +1,73 @@
+#!/bin/sh
+# Tries the built program on builders that misbehave, with real processes, signals and files.
+set -eu
+
+cat > builder <<'END'
+#!/bin/sh
+case "$1 $2 $SURVEY_COMPILER" in
+  "build leaves-a-child "*) sleep 60 & echo $! >> pids ;;
+  "build leaves-a-child-and-fails new") sleep 60 & echo $! >> pids; echo "error: no"; exit 1 ;;
+  "build crashes new") kill -SEGV $$ ;;
+  "build chatters new") yes | head -c 5000000; printf '\377\000 error: at last'; exit 1 ;;
+  "build overfills "*)
+    head -c 150000 /dev/zero > "$TMPDIR/junk"
+    [ "$SURVEY_ROOM" -ge 150000 ] || sleep 60 ;;
+  "build meets "*)
+    # Passes only if both compilers' builds are running at the same time.
+    touch "met-$SURVEY_COMPILER"
+    for _ in $(seq 300); do [ -f met-old ] && [ -f met-new ] && exit 0; sleep 0.1; done
+    exit 1 ;;
+  "build hangs "*) echo stale > "$SURVEY_PRODUCTS/out"; echo $$ >> pids; exec sleep 60 ;;
+  "build wants-empty-folders "*) [ ! -e "$SURVEY_PRODUCTS/../hangs" ] ;;
+esac
+END
+chmod +x builder
+flags="--builder ./builder --old old --new new --work work --disk 1M --room 100000"
+
+fail() { echo "$1"; cat report log; exit 1; }
+list() { echo "{\"packages\": [{\"name\": \"$1\"}]}" > packages.json; : > pids; }
+
+# Surveys one package, and expects this exit code and this line in the report.
+survey() {
+  list "$1"
+  code=0
+  "$PROGRAM" packages.json $flags > report 2> log || code=$?
+  [ "$code" = "$2" ] || fail "$1: expected exit code $2, but got $code"
+  grep -qF -- "$3" report || fail "$1: expected '$3' in the report"
+  [ -z "$(ls -A work)" ] || fail "$1: files were left in the work folder"
+}
+
+eventually() {
+  for _ in $(seq 300); do "$@" && return; sleep 0.1; done
+  fail "this never became true: $*"
+}
+
+both_have_started() { [ "$(wc -l < pids)" = 2 ]; }
+all_have_ended() { for pid in $(cat pids); do ! kill -0 "$pid" 2> /dev/null || return 1; done; }
+
+survey meets 0 "1 unchanged"
+survey crashes 1 "killed by signal 11"
+survey chatters 1 "error: at last"
+survey leaves-a-child 0 "1 unchanged"
+all_have_ended || fail "a builder's child outlived its run"
+survey leaves-a-child-and-fails 1 "error: no"
+survey overfills 0 "1 unchanged"
+[ "$(grep -c 'ran out of' log)" = 2 ] || fail "each build should have been stopped once"
+
+# Starts a survey that hangs, and ends it with this signal.
+interrupt() {
+  list hangs
+  "$PROGRAM" packages.json $flags > report 2> log &
+  survey_pid=$!
+  eventually both_have_started
+  kill "-$1" "$survey_pid"
+  code=0
+  wait "$survey_pid" || code=$?
+  [ "$code" = "$2" ] && [ ! -s report ] || fail "$1: expected exit code $2 and no report"
+  eventually all_have_ended
+}
+
+interrupt TERM 143
+[ -z "$(ls -A work)" ] || fail "files were left after SIGTERM"
+interrupt KILL 137
+survey wants-empty-folders 0 "1 unchanged"
