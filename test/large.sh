@@ -1,0 +1,46 @@
+#!/bin/sh
+# Surveys 2,000 packages under an allowance that holds only a small share of their products.
+set -eu
+
+# The packages form a binary tree, in which pN depends on p(N/2).
+awk 'BEGIN {
+  printf "{\"packages\": [{\"name\": \"p1\"}"
+  for (n = 2; n <= 2000; n++) printf ", {\"name\": \"p%d\", \"dependencies\": [\"p%d\"]}", n, n / 2
+  print "]}"
+}' > packages.json
+
+# Each run needs the products of everything below its package. Now and then one weighs the disk.
+cat > builder <<'END'
+#!/bin/sh
+n=${2#p}
+below=$((n / 2))
+while [ "$below" -gt 0 ]; do
+  [ -f "$SURVEY_PRODUCTS/../p$below/out" ] || { echo "error: p$below is missing"; exit 1; }
+  below=$((below / 2))
+done
+[ $((n % 50)) != 0 ] || cat work/*/products/*/*/out 2> /dev/null | wc -c >> weights
+case "$1 $2 $SURVEY_COMPILER" in
+  "build p40 new" | "build p300 new") echo "src/$2.c:$n: error: no"; exit 1 ;;
+  build*) [ "$SURVEY_ROOM" -ge 1000 ] || exit 75; printf '%1000s' '' > "$SURVEY_PRODUCTS/out" ;;
+esac
+END
+chmod +x builder
+
+code=0
+"$PROGRAM" packages.json --builder ./builder --old old --new new --work work \
+  --disk 60000 --room 1000 --jobs 8 > report 2> log || code=$?
+
+cat > expected <<'END'
+2,000 packages: 2 regressions, 68 blocked, 1,930 unchanged
+
+Regressions
+  1. p40 (build, blocks 62)
+  2. p300 (build, blocks 6)
+
+Regressions by error
+  error: no
+END
+head -n 8 report | diff expected -
+[ "$code" = 1 ] || { echo "expected exit code 1, but got $code"; exit 1; }
+heaviest=$(sort -n weights | tail -n 1)
+[ "$heaviest" -le 60000 ] || { echo "the products took $heaviest bytes"; exit 1; }
