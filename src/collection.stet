@@ -18,6 +18,17 @@ pub type Collection {
   // For each package, those that depend on it directly.
   pub readonly dependents: List<List<Id>>,
 }
+  claim @dependents.size == @packages.size
+
+  // A package comes after its dependencies, and the two lists tell of the same links.
+  claim every id, package in @packages {
+    every dependency in package.dependencies { dependency < id and @dependents[dependency].has(id) }
+  }
+  claim every id, users in @dependents {
+    every user in users {
+      user < @packages.size and @packages[user].dependencies.has(id)
+    }
+  }
 
 data Listing is Json { packages: List<Entry> }
 data Entry is Json { name: Text, dependencies: List<Text> = [], room: Space? = none }
@@ -109,7 +120,15 @@ pub fn Collection.add(edit self, take package: Package) {
   require package.dependencies.all(dependency => dependency < @packages.size)
 
   id = @packages.size
-  for dependency in package.dependencies { @dependents[dependency].push(id) }
+  for at, dependency in package.dependencies {
+    invariant every done in package.dependencies[..at] { @dependents[done].has(id) }
+    invariant every other, users in old @dependents {
+      every user in users { @dependents[other].has(user) }
+    }
+
+    @dependents[dependency].push(id)
+  }
+
   @packages.push(package)
   @dependents.push([])
 }

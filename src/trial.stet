@@ -60,6 +60,12 @@ pub fn Trial.at(self, stage: Stage) -> read Pair {
 // Whether there are products from both compilers, which tests and dependents need to make a pair.
 pub fn Trial.is_built(self) -> Bool { @builds.both_passed() }
 
+pub spec fn Trial.has_begun(self) -> Bool {
+  @builds.old.has_passed
+    or @builds.new.has_passed
+    or @builds.old.failures + @builds.new.failures > 0
+}
+
 pub fn Trial.stage(self) -> Stage {
   if @is_built() { :test } else { :build }
 }
@@ -117,6 +123,9 @@ pub fn Trial.verdict(self) -> Verdict {
   claim if @interruption is none and only_fails_with(self, :old, @stage()) {
     result == :fix(@stage())
   }
+
+  // A package that was never run gets no verdict of its own.
+  claim if not @has_begun() { result is :blocked | :out_of_room(_) }
 
   // The new compiler isn't blamed for a failure that the old one has too, and nobody is blamed for
   // a trial that was cut short.
