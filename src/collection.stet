@@ -10,7 +10,7 @@ pub data Package {
   name: Text,
   dependencies: List<Id>,
   // The room to try it with first, if the list gives one.
-  room: Size? = none,
+  room: Space? = none,
 }
 
 pub type Collection {
@@ -107,7 +107,7 @@ pub fn Collection.parse(source: [u8]) -> Collection {
     collection.add(Package {
       name: entries[position].name,
       dependencies: dependencies[position].map(dependency => ids[dependency]),
-      room: entries[position].room?.bytes,
+      room: entries[position].room,
     })
   }
 

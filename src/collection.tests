@@ -17,7 +17,8 @@ test "each package comes just after the dependencies that it's the first to use"
 test "a dependency that's named twice counts once" {
   collection =
     parse(`{"name": "app", "dependencies": ["lib", "lib"], "room": "2K"}, {"name": "lib"}`)
-  expect collection.packages[1] == Package { name: "app", dependencies: [0], room: 2048 }
+  expect collection.packages[1]
+    == Package { name: "app", dependencies: [0], room: Space { bytes: 2048 } }
   expect collection.dependents == [[1], []]
 }
 

@@ -25,7 +25,7 @@ pub type Step = start(Job) | remove(Id) | wait | done
 pub type Schedule {
   pub readonly progress: Progress,
   pub readonly allowance: Allowance,
-  options: Options,
+  pub readonly options: Options,
   // The packages in turn, from last to first, so that it's cheap to drop those that finish.
   queue: List<Id>,
   running: Map<Lane, Job> = Map(),
@@ -36,8 +36,15 @@ pub type Schedule {
   too_little: Map<Lane, Size> = Map(),
   postponed: Set<Id> = Set(),
 }
+  claim @allowance.total == @options.disk and @running.size <= @options.max_jobs
+  claim every id in @removable { @progress.has_released(id) }
+  claim every lane, room in @too_little { @outgrown.get(lane) is some(most) and 0 < room <= most }
+  claim every _, job in @running { job.room > 0 }
+  claim every method { @options == old @options }
 
 pub fn Schedule.new(take collection: Collection, options: Options) -> Schedule {
+  claim result.options == options
+
   count = collection.packages.size
   Schedule {
     progress: Progress.new(collection, options.repeats),
@@ -48,6 +55,20 @@ pub fn Schedule.new(take collection: Collection, options: Options) -> Schedule {
 }
 
 pub fn Schedule.next(edit self) -> Step {
+  // A job's room comes out of the allowance, and is more than the room that it last ran out with.
+  claim if result is :start(job) {
+    @allowance.held_by(job.lane) == job.room and job.room > (old self).room_to_exceed(job.lane)
+  }
+
+  claim if result is :remove(id) { @progress.has_released(id) }
+
+  // No other lane's room or products are counted as free.
+  claim every lane: Lane {
+    @allowance.held_by(lane) == (old @allowance).held_by(lane)
+      or (result is :start(job) and job.lane == lane)
+      or result == :remove(lane.package)
+  }
+
   loop {
     if @removable.pop() is some(id) {
       for compiler in Compiler.all { @allowance.hold(Lane { package: id, compiler }, 0) }
@@ -104,12 +125,12 @@ fn Schedule.can_start(self, lane: Lane) -> Bool {
 
 // A lane's room doubles each time that it runs out.
 fn Schedule.wanted_room(self, lane: Lane) -> Int {
-  first_room = @progress.collection.packages[lane.package].room else @options.room
+  first_room = @progress.collection.packages[lane.package].room?.bytes else @options.room
   if @outgrown.get(lane) is some(room) { max(first_room, 2 * room) } else { first_room }
 }
 
 // There's no point in running the lane with this much room or less.
-fn Schedule.room_to_exceed(self, lane: Lane) -> Size { @too_little.get(lane) else 0 }
+pub fn Schedule.room_to_exceed(self, lane: Lane) -> Size { @too_little.get(lane) else 0 }
 
 // Moves a package to the end of the queue, followed by those that are waiting for it to build.
 fn Schedule.move_to_back(edit self, first: Id) {
@@ -124,10 +145,16 @@ fn Schedule.move_to_back(edit self, first: Id) {
   @queue = @queue.filter(id => moved.has(id)) + @queue.filter(id => not moved.has(id))
 }
 
-fn Schedule.give_up(edit self, lane: Lane) { @removable += @progress.give_up(lane.package) }
+fn Schedule.give_up(edit self, lane: Lane) {
+  // A package is only given up if nothing is running, and it has run out with all that's free.
+  proved require @running.is_empty() and @allowance.available_to(lane) <= @room_to_exceed(lane)
+
+  @removable += @progress.give_up(lane.package)
+}
 
 fn Schedule.start(edit self, lane: Lane, room: Size) -> Job {
   require @can_start(lane)
+  proved require @running.size < @options.max_jobs and room > 0
 
   trial = @progress.trials[lane.package]
   stage = trial.stage()
@@ -139,8 +166,15 @@ fn Schedule.start(edit self, lane: Lane, room: Size) -> Job {
 
 // Records how a job ended, and how much it has left on disk.
 pub fn Schedule.finish(edit self, lane: Lane, outcome: Outcome, product_bytes: Size) {
+  // Running out of room isn't held against any package.
+  claim if outcome is :exhausted { identical(@progress, old @progress) }
+  claim every other: Lane {
+    @allowance.held_by(other)
+      == if other == lane { product_bytes } else { (old @allowance).held_by(other) }
+  }
+
   job = @running.swap_remove(lane) else panic("only a job that was started can finish")
-  @allowance.hold(job.lane, product_bytes)
+  @allowance.hold(lane, product_bytes)
   match outcome {
     :completed(run) => {
       _ = @too_little.swap_remove(lane)
