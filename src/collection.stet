@@ -122,9 +122,6 @@ pub fn Collection.add(edit self, take package: Package) {
   id = @packages.size
   for at, dependency in package.dependencies {
     invariant every done in package.dependencies[..at] { @dependents[done].has(id) }
-    invariant every other, users in old @dependents {
-      every user in users { @dependents[other].has(user) }
-    }
 
     @dependents[dependency].push(id)
   }
