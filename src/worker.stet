@@ -33,8 +33,7 @@ pub Halt is Shown {
       :interrupted => "the survey was interrupted"
       :builder_unusable(reason) => "the builder can't be run: {reason}"
       :products_overgrown(package) => {
-        "the tests of {package} filled its products folder past their room. "
-          + "The builder has to make tests write in SURVEY_SCRATCH"
+        "the tests of {package} made its build products larger than their room"
       }
     }
   }
@@ -96,19 +95,20 @@ fn perform(job: Job, collection: Collection, workspace: Workspace) -> Ended {
     scratch: workspace.absolute_path(scratch),
   }
 
+  built = workspace.contents(products)
   answer = ask_builder(request, workspace, [products, scratch])
-  product_bytes = workspace.measure(products)
-  does_fit = workspace.measure(scratch) <= job.room - product_bytes
-  workspace.remove(scratch)
-
+  does_fit = workspace.measure(scratch) <= job.room - workspace.measure(products)
   outcome: Outcome = if does_fit { answer } else { :exhausted }
   Log.line(system.unquoted_line("{package.name}: {describe(job, outcome)}"))
-  if job.stage is :build and outcome is not :completed(:passed) {
-    workspace.remove(products)
-    return Ended { lane: job.lane, outcome, product_bytes: 0 }
+
+  workspace.remove(scratch)
+  match job.stage {
+    :build => if outcome is not :completed(:passed) { workspace.remove(products) }
+    :test => workspace.remove_all_but(products, built)
   }
 
-  // Dependents may be using these products, so they can't be removed to make them fit.
+  // Tests may have grown the build's own files, which dependents need, so those can't be removed.
+  product_bytes = workspace.measure(products)
   if product_bytes > job.room { fail Halt.products_overgrown(package.name) }
   Ended { lane: job.lane, outcome, product_bytes }
 }

@@ -11,6 +11,7 @@ type Recipe =
   | overfills
   | runs_away
   | litters
+  | bloats
   | kills_builder
 
 // A builder that writes on the fake disk, and checks the rules about it from there.
@@ -43,15 +44,18 @@ FakeBuilder is Builder {
     @expect_products(lane.compiler, lane.package)
 
     write(request.products, "out", min(product_bytes, room))
-    write(
-      request.scratch,
-      "temporary",
-      if recipe is :overfills | :runs_away { 25 } else { max(room - product_bytes, 0) },
-    )
+    scratch_bytes = match recipe {
+      :overfills | :runs_away => 25
+      :litters => 0
+      else => max(room - product_bytes, 0)
+    }
+
+    write(request.scratch, "temporary", scratch_bytes)
     if recipe is :overfills { return :ended(:completed(:passed)) }  // Too soon to be seen.
     if recipe is :runs_away and room < 35 { _ = tasks.sleep(24h) }
-    if recipe is :litters and stage is :test { write(request.products, "litter", room) }
-    if recipe is not :runs_away | :litters {
+    if recipe is :litters and stage is :test { write(request.products, "litter/junk", 15) }
+    if recipe is :bloats and stage is :test { write(request.products, "out", room + 1) }
+    if recipe is not :runs_away | :litters | :bloats {
       expect Fs.files.values().sum(bytes => bytes.size) <= @disk
     }
 
@@ -125,8 +129,13 @@ test "a run that outgrows its room is stopped there and then" {
   expect Clock.monotonic() - start < 1m
 }
 
-test "tests that overfill the products stop the survey" {
-  expect survey([(:litters, [])], 100, 1) fails Halt.products_overgrown("p0")
+test "what tests add to the products is removed, so they can be retried with more room" {
+  expect survey([(:litters, []), (:works, [0])], 100, 1) == [:unchanged, :unchanged]
+  expect Log.lines.count(line => line.ends_with("ran out of its 20 B")) == 2
+}
+
+test "tests that grow the build's own files past their room stop the survey" {
+  expect survey([(:bloats, [])], 100, 1) fails Halt.products_overgrown("p0")
 }
 
 test "a builder that can't be run stops the survey, and no package is blamed" {

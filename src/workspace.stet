@@ -16,12 +16,12 @@ pub data Place { area: Area, compiler: Compiler, package: Text }
 // Removes anything that a killed survey left behind, which would take up the allowance unseen.
 pub fn Workspace.create(work: Path) -> Workspace {
   top: Path = "{work}/impact-survey.tmp"
-  remove_folder(top)
+  remove_tree(top)
   io.make_folders(top, durable: false)
   Workspace { top, absolute_top: io.real_path(top) }
 }
 
-pub fn Workspace.destroy(self) { remove_folder(@top) }
+pub fn Workspace.destroy(self) { remove_tree(@top) }
 
 fn Workspace.folder(self, place: Place) -> Path {
   "{@top}/{place.area.name}/{place.compiler.name}/{place.package}"
@@ -32,7 +32,7 @@ pub fn Workspace.absolute_path(self, place: Place) -> Text {
 }
 
 pub fn Workspace.make(self, place: Place) { io.make_folders(@folder(place), durable: false) }
-pub fn Workspace.remove(self, place: Place) { remove_folder(@folder(place)) }
+pub fn Workspace.remove(self, place: Place) { remove_tree(@folder(place)) }
 
 // Returns the total size of the files in a place that no builder is writing in.
 pub fn Workspace.measure(self, place: Place) -> Int {
@@ -46,6 +46,23 @@ pub fn Workspace.measure(self, place: Place) -> Int {
 // The same, for a place that's in use. It changes nothing, and so may fail where `measure`
 // wouldn't.
 pub fn Workspace.peek(self, place: Place) -> Int { bytes_below(@folder(place)) }
+
+// Returns the path of everything in a place, relative to it.
+pub fn Workspace.contents(self, place: Place) -> Set<Text> {
+  folder = @folder(place)
+  if not is_folder(folder) { return Set() }
+  Set.of(io.walk(folder, enter: _ => true).map(entry => entry.name))
+}
+
+pub fn Workspace.remove_all_but(self, place: Place, kept: Set<Text>) {
+  folder = @folder(place)
+  if not is_folder(folder) { return }
+  for entry in io.walk(folder, enter: below => kept.has(below)) {
+    if not kept.has(entry.name) { remove_tree(entry.path) }
+  }
+}
+
+fn is_folder(path: Path) -> Bool { io.stat_no_follow(path)?.kind == :folder }
 
 fn bytes_below(folder: Path) -> Int {
   // A builder may have removed the folder, or put a file or a link in its place.
@@ -61,7 +78,7 @@ fn bytes_below(folder: Path) -> Int {
   total
 }
 
-fn remove_folder(folder: Path) {
+fn remove_tree(folder: Path) {
   io.remove_tree(folder, durable: false) catch io.Error { reason: :denied, .. } {
     regain_access(folder)
     io.remove_tree(folder, durable: false)
@@ -70,7 +87,7 @@ fn remove_folder(folder: Path) {
 
 // Some builds leave folders that their own user may not change or read, as Go's module cache does.
 fn regain_access(folder: Path) {
-  if io.stat_no_follow(folder)?.kind != :folder { return }
+  if not is_folder(folder) { return }
   file_details.chmod(folder, 0o700)
   _ = io.walk(folder, enter: below => {
     file_details.chmod(folder.inside(below) else panic("a walk stays inside its folder"), 0o700)

@@ -24,6 +24,15 @@ test "a place's size is that of its own files, at any depth" {
   expect workspace.measure(products()) == 0 and Fs.files.has("{lib_folder.display()}2/c")
 }
 
+test "what was added to a place can be removed again" {
+  workspace = Workspace.create("work")
+  for path in ["a", "deep/b"] { Fs.files["{lib_folder.display()}/{path}"] = [1] }
+  before = workspace.contents(products())
+  for path in ["c", "deep/d", "new/er/e"] { Fs.files["{lib_folder.display()}/{path}"] = [1] }
+  workspace.remove_all_but(products(), before)
+  expect workspace.contents(products()).keys().sorted() == ["a", "deep", "deep/b"]
+}
+
 test "a link that a builder leaves isn't followed" {
   Fs.files["work/mine/large"] = List.filled(5000, u8(0))
   workspace = Workspace.create("work")
