@@ -1,7 +1,9 @@
 // The folders that runs write in. Everything is below one subfolder of the user's work folder, so
 // that nothing of theirs is measured or removed.
 import file_details
+import file_trees
 import io
+import system
 import ./trial { Compiler }
 
 // `absolute_top` is how builders are told of `top`, since they may change their working folder.
@@ -37,10 +39,7 @@ pub fn Workspace.remove(self, place: Place) { remove_tree(@folder(place)) }
 // Returns the total size of the files in a place that no builder is writing in.
 pub fn Workspace.measure(self, place: Place) -> Int {
   folder = @folder(place)
-  bytes_below(folder) catch io.Error { reason: :denied, .. } {
-    regain_access(folder)
-    bytes_below(folder)
-  }
+  with_access(folder, () => bytes_below(folder))
 }
 
 // The same, for a place that's in use. It changes nothing, and so may fail where `measure`
@@ -50,19 +49,33 @@ pub fn Workspace.peek(self, place: Place) -> Int { bytes_below(@folder(place)) }
 // Returns the path of everything in a place, relative to it.
 pub fn Workspace.contents(self, place: Place) -> Set<Text> {
   folder = @folder(place)
-  if not is_folder(folder) { return Set() }
-  Set.of(io.walk(folder, enter: _ => true).map(entry => entry.name))
+  var paths = Set<Text>()
+  if not is_folder(folder) { return paths }
+  for_each_entry(folder, entry => { paths.add(system.decode_file_name(entry.relative_path)) })
+  paths
 }
 
 pub fn Workspace.remove_all_but(self, place: Place, kept: Set<Text>) {
   folder = @folder(place)
-  if not is_folder(folder) { return }
-  for entry in io.walk(folder, enter: below => kept.has(below)) {
-    if not kept.has(entry.name) { remove_tree(entry.path) }
+
+  // What's inside an added folder goes with it.
+  added = @contents(place).difference(kept)
+  for path in added {
+    if path.cut_last('/') is (parent, some(_)) and added.has(parent) { continue }
+    with_access(folder, () => io.Folder.open_to_edit(folder).remove_tree(path, durable: false))
   }
 }
 
 fn is_folder(path: Path) -> Bool { io.stat_no_follow(path)?.kind == :folder }
+
+// Unlike io.walk, this reaches entries whose paths are too long for the system to look up.
+fn for_each_entry(folder: Path, visit: fn(file_trees.WalkEntry) fails io.Error) {
+  file_trees.walk(folder, entry => {
+    if entry.event is :failed(reason) { fail file_trees.error_at(entry, reason) }
+    if entry.event is :found(_) and not entry.relative_path.is_empty() { visit(entry) }
+    :enter
+  })
+}
 
 fn bytes_below(folder: Path) -> Int {
   // A builder may have removed the folder, or put a file or a link in its place.
@@ -71,21 +84,27 @@ fn bytes_below(folder: Path) -> Int {
 
   // Sparse files can claim sizes whose sum is too large for an Int, and no room is that large.
   var total = 0
-  for entry in io.walk(folder, enter: _ => true) {
-    if entry.stat.kind is not :folder { total = total.saturating_add(entry.stat.size) }
-  }
+  for_each_entry(folder, entry => {
+    if entry.event is not :found(:folder) and file_trees.metadata_of(entry) is some(file) {
+      total = total.saturating_add(file.size)
+    }
+  })
 
   total
 }
 
 fn remove_tree(folder: Path) {
-  io.remove_tree(folder, durable: false) catch io.Error { reason: :denied, .. } {
-    regain_access(folder)
-    io.remove_tree(folder, durable: false)
-  }
+  with_access(folder, () => io.remove_tree(folder, durable: false))
 }
 
 // Some builds leave folders that their own user may not change or read, as Go's module cache does.
+fn with_access<R: Owned>(folder: Path, action: fn() -> R fails io.Error) -> R {
+  action() catch io.Error { reason: :denied, .. } {
+    regain_access(folder)
+    action()
+  }
+}
+
 fn regain_access(folder: Path) {
   if not is_folder(folder) { return }
   file_details.chmod(folder, 0o700)

@@ -54,7 +54,15 @@ test "folders that a builder has locked are opened again" {
   io.make_folders("{lib_folder}/cache/module")
   file_details.chmod("{lib_folder}/cache/module", 0o500)
   file_details.chmod("{lib_folder}/cache", 0o100)
-  regain_access(workspace.folder(products()))
+
+  // The fake disk denies its user nothing, so the first try is made to fail.
+  var tries = 0
+  with_access(lib_folder, () => {
+    tries += 1
+    if tries == 1 { fail io.error(lib_folder, :denied) }
+  })
+
+  expect tries == 2
   expect file_details.metadata("{lib_folder}/cache/module", false)?.mode == 0o700
   expect file_details.metadata("{lib_folder}/cache", false)?.mode == 0o700
 }

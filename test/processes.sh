@@ -17,6 +17,11 @@ case "$1 $2 $SURVEY_COMPILER" in
     touch "met-$SURVEY_COMPILER"
     for _ in $(seq 300); do [ -f met-old ] && [ -f met-new ] && exit 0; sleep 0.1; done
     exit 1 ;;
+  *" digs-deep "*)
+    # Its paths are longer than the system's limit, and one name isn't UTF-8.
+    name=$(printf '%0200d' 0)
+    cd "$SURVEY_PRODUCTS" && mkdir -p up && mkdir -p "new/$(printf '\377')$1" || exit 1
+    for _ in $(seq 30); do mv new "up/$name" && mv up new && mkdir up || exit 1; done ;;
   "build hangs "*) echo stale > "$SURVEY_PRODUCTS/out"; echo $$ >> pids; exec sleep 60 ;;
   "build wants-empty-folders "*) [ ! -e "$SURVEY_PRODUCTS/../hangs" ] ;;
 esac
@@ -46,6 +51,7 @@ both_have_started() { [ "$(wc -l < pids)" = 2 ]; }
 all_have_ended() { for pid in $(cat pids); do ! kill -0 "$pid" 2> /dev/null || return 1; done; }
 
 survey meets 0 "1 unchanged"
+survey digs-deep 0 "1 unchanged"
 survey crashes 1 "killed by signal 11"
 survey chatters 1 "error: at last"
 survey leaves-a-child 0 "1 unchanged"
