@@ -39,7 +39,7 @@ pub Halt is Shown {
   }
 }
 
-const watch_interval = 1s
+const min_watch_pause = 1s
 
 data Ended { lane: Lane, outcome: Outcome, product_bytes: Size }
 
@@ -131,7 +131,9 @@ fn ask_builder(request: Request, workspace: Workspace, places: [Place]) -> Outco
 
 // Returns false if it's canceled first.
 fn wait_until_outgrown(workspace: Workspace, places: [Place], room: Size) -> Bool {
-  while tasks.sleep(watch_interval) is :woke {
+  var pause = min_watch_pause
+  while tasks.sleep(pause) is :woke {
+    start = Clock.monotonic()
     var left: Int = room
     for place in places {
       // A look can fail because the builder is changing the folders. The measurement after the run
@@ -139,6 +141,9 @@ fn wait_until_outgrown(workspace: Workspace, places: [Place], room: Size) -> Boo
       left -= workspace.peek(place) catch _ { break }
       if left < 0 { return true }
     }
+
+    // Looking at a large tree holds up the other tasks, so it's done less often.
+    pause = max(min_watch_pause, (Clock.monotonic() - start) * 10)
   }
 
   false

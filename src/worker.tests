@@ -155,3 +155,11 @@ test "whatever fails, a survey either stops or has the right verdicts" {
     expect verdicts == mixed_verdicts
   })
 }
+
+// This one is short enough for many orders of its tasks to be tried.
+test "a library's products outlast its dependent's runs, in whatever order they end" {
+  simulate(() => {
+    verdicts = survey([(:works, []), (:breaks, [0])], 80, 4) catch _ { return }
+    expect verdicts == [:unchanged, :regression(:build)]
+  })
+}
