@@ -70,6 +70,7 @@ pub fn Progress.is_ready(self, id: Id) -> Bool {
 }
 
 // Records a run, and returns the packages that this releases.
+// allow(slow-guard): one pass over a package's dependencies is cheap beside a build.
 pub fn Progress.record(edit self, id: Id, compiler: Compiler, run: Result) -> List<Id> {
   require @is_ready(id) and @trials[id].needs_run(compiler)
   claim every released in result { @has_released(released) }
@@ -82,6 +83,7 @@ pub fn Progress.record(edit self, id: Id, compiler: Compiler, run: Result) -> Li
 }
 
 // Ends a trial for lack of room, and returns the packages that this releases.
+// allow(slow-guard): one pass over a package's dependencies is cheap beside a build.
 pub fn Progress.give_up(edit self, id: Id) -> List<Id> {
   require @is_ready(id)
   claim every released in result { @has_released(released) }

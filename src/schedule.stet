@@ -152,6 +152,7 @@ fn Schedule.give_up(edit self, lane: Lane) {
   @removable += @progress.give_up(lane.package)
 }
 
+// allow(slow-guard): one pass over a package's dependencies is cheap beside a build.
 fn Schedule.start(edit self, lane: Lane, room: Size) -> Job {
   require @can_start(lane)
   proved require @running.size < @options.max_jobs and room > 0
