@@ -15,3 +15,20 @@
 5. Running out of room is never held against a package. It's tried again with more, and only given up when there's no more to give.
 6. Every survey ends, with each package in exactly one part of the report.
 7. Regressions are ranked by how many other packages they block, each counted once.
+
+## Other rules
+- Tests run only for a package that built with both compilers. Its dependents don't wait for its tests, and a failure in the tests blocks nobody.
+- A failure with both compilers isn't repeated. Repeats of a failure needn't have the same error, and the last one is reported. For a fix or an old failure, that's the old compiler's.
+- Regressions that block as many packages are ranked by name. The commonest errors are listed first.
+- A run's error is its first diagnostic, such as a line with `error:`. Failing that, it's the first line that mentions a failure, and then the last line. A line of over 64 KiB is passed over.
+- A run also counts as exhausted if it's killed by SIGKILL, as when memory runs out, or if it fails and has printed "No space left on device".
+- A run that wants more room than will fit waits until it's alone, and gets all that's free. If that's too little, its package gets one more turn after the others, before it's given up.
+- Disk use is the sum of the files' sizes. Folders count as nothing, and links aren't followed.
+- Files that a test adds to the products are removed when it ends. If it grows the build's own files past its room, the survey stops with an error, since those can be neither kept nor removed.
+- Processes that a builder leaves behind are killed when it exits, and its exit code still decides the run.
+- A builder that can't be started, or a folder that can't be made, measured or removed, stops the survey with no report.
+- The survey only writes in `impact-survey.tmp` inside the work folder, which it removes when it starts and when it ends. A second survey in the same work folder is refused.
+- An interrupted survey stops its builders, prints no report, and can't be resumed.
+- The list is refused if it has an unknown key, a repeated name, an unlisted dependency or a cycle.
+- A name has 1 to 255 bytes, has no slash, comma, space or control character, and doesn't begin with `.`, `-` or `+`.
+- In a size, K is 1,024 bytes, M is 1,024 K, and so on.

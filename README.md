@@ -1,3 +1,75 @@
 # impact-survey
 
-Builds a collection of packages with an old and a new compiler, and ranks the true regressions by how many other packages they block. SPEC.md describes it.
+Shows what your next compiler would break. It builds and tests a collection of packages with an old and a new compiler, several at a time and within one disk allowance, and ranks the true regressions by how many other packages they block.
+
+## Try it
+
+    stet build
+    tmp/main demo/packages.json --builder demo/stand-in --old cc-1 --new cc-2 --work tmp/work --disk 8M
+
+The demo's builder is a stand-in that acts out demo/recipes, so it needs no compiler. Each run is logged on standard error, and the report goes to standard output. It begins like this, and demo/report.txt has all of it.
+
+    13 packages: 3 regressions, 1 fix, 1 old failure, 4 blocked, 1 out of room, 1 flaky, 2 unchanged
+
+    Regressions
+      1. parser (build, blocks 3)
+      2. getopts (build, blocks 1)
+      3. floats (test, blocks 0)
+
+    Regressions by error
+      error: implicit declaration of 'gets'
+        getopts (build, blocks 1)
+        parser (build, blocks 3)
+
+| A package is | If |
+|-|-|
+| a regression | it passed a stage (build or test) with the old compiler, and failed it every time with the new one |
+| a fix | it did the reverse |
+| an old failure | it failed the same stage with both |
+| blocked | something that it depends on, directly or not, didn't build with both. The report names each such package |
+| out of room | a run needed more disk than could be given |
+| flaky | the compilers disagreed, but a repeat passed |
+| unchanged | everything passed the first time |
+
+The exit code is 1 if there's a regression, or else 3 if a package ran out of room, or else 0. It's 2 if the survey couldn't be done.
+
+| Option | Default | Meaning |
+|-|-|-|
+| `--jobs N` | 4 | How many runs go at once |
+| `--room SIZE` | disk / jobs / 4 | The room that a run gets at first. It doubles each time that the run is exhausted |
+| `--repeats N` | 2 | How many more times a failure is tried when the other compiler passed |
+| `--timeout TIME` | 1h | How long a run may take before it counts as failed |
+
+## Your own packages
+List them in any order. `dependencies` is optional, and so is `room`, which takes the place of `--room`.
+
+    {"packages": [{"name": "core"}, {"name": "app", "dependencies": ["core"], "room": "2G"}]}
+
+A builder is any program. It's started as `BUILDER STAGE PACKAGE DEPENDENCY...`, where STAGE is `build` or `test`, with these variables:
+
+| Variable | Value |
+|-|-|
+| `SURVEY_COMPILER` | What you gave for `--old` or `--new` |
+| `SURVEY_PRODUCTS` | An empty folder for a build to fill, which its tests then get. The products of each dependency, direct or not, are in `../NAME`. Tests and dependents mustn't change what a build made |
+| `SURVEY_SCRATCH`, `TMPDIR` | An empty folder that's removed after the run |
+| `SURVEY_ROOM` | How many bytes those two folders may hold together |
+| `SURVEY_ATTEMPT` | 1, and one more for each repeat of a failure |
+
+It exits with 0 if the run passed and 75 if it ran out of room. Any other code is a failure, whose error is taken from what it printed. Builders run with your rights, so give yours a sandbox if you don't trust the packages.
+
+## What's proved
+- A package is only called a regression if a stage's record has a pass with the old compiler, and only failures with the new one: the first and every repeat. A finished trial with such a record is always called one. The same goes for fixes, in reverse.
+- A package is only called a regression, a fix or an old failure if all its dependencies built with both compilers. It's only called blocked if one of them didn't.
+- The schedule never asks to remove products that an unfinished package needs, however indirectly.
+- In the schedule's accounts, the rooms of running jobs and the kept products never add up to more than the allowance.
+- A run that's reported as exhausted changes no package's record, and its next try has more room. A package is only given up when nothing is running, and what's free is no more than it has already run out with.
+- The ranking has each regression once, in order of its count of blocked packages.
+
+## What's only tested
+- That every survey ends, that every package above a broken one is reported as blocked, and that the counts of blocked packages are right.
+- That products are removed as soon as nothing needs them, and that running jobs side by side never starves packages that would have fitted one at a time in the rooms that they asked for.
+- Reading the list, picking out and grouping errors, and the report's text.
+- All that touches processes and files, with simulated faults and with real builders. The recovery of folders that a build has locked has only been tried on a simulated disk.
+
+## What's checked at run time
+A builder's use of disk is measured while it runs, about once a second, and again when it ends. One that's over its room is stopped and counted as exhausted. That isn't a quota: a builder can be over its room between two measurements, and what it writes outside its two folders isn't seen.
