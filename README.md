@@ -58,7 +58,7 @@ A builder is any program. It's started as `BUILDER STAGE PACKAGE DEPENDENCY...`,
 It exits with 0 if the run passed and 75 if it ran out of room. Any other code is a failure, whose error is taken from what it printed. Builders run with your rights, so give yours a sandbox if you don't trust the packages.
 
 ## What's proved
-- A package is only called a regression if a stage's record has a pass with the old compiler, and only failures with the new one: the first and every repeat. A finished trial with such a record is always called one. The same goes for fixes, in reverse.
+- A package is only called a regression if a stage's record has a pass with the old compiler, and only failures with the new one: the first and every repeat. One whose runs all took place, and left such a record, is always called one. The same goes for fixes, in reverse.
 - A package is only called a regression, a fix or an old failure if all its dependencies built with both compilers. It's only called blocked if one of them didn't.
 - The schedule never asks to remove products that an unfinished package needs, however indirectly.
 - In the schedule's accounts, the rooms of running jobs and the kept products never add up to more than the allowance.

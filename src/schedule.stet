@@ -60,6 +60,7 @@ pub fn Schedule.next(edit self) -> Step {
     @allowance.held_by(job.lane) == job.room and job.room > (old self).room_to_exceed(job.lane)
   }
 
+  claim identical(@too_little, old @too_little)
   claim if result is :remove(id) { @progress.has_released(id) }
 
   // No other lane's room or products are counted as free.
@@ -169,6 +170,13 @@ fn Schedule.start(edit self, lane: Lane, room: Size) -> Job {
 pub fn Schedule.finish(edit self, lane: Lane, outcome: Outcome, product_bytes: Size) {
   // Running out of room isn't held against any package.
   claim if outcome is :exhausted { identical(@progress, old @progress) }
+
+  // The room that it ran out with is remembered until the lane completes a run.
+  claim if outcome is :exhausted { (old @running).get(lane)?.room == @room_to_exceed(lane) }
+  claim every other: Lane {
+    if other != lane { @room_to_exceed(other) == (old self).room_to_exceed(other) }
+  }
+
   claim every other: Lane {
     @allowance.held_by(other)
       == if other == lane { product_bytes } else { (old @allowance).held_by(other) }
