@@ -1,12 +1,5 @@
 # Notes
 
-## Open questions about the spec
-- **What is a stand-in builder?** Here it's any program that follows the small protocol in README.md. The demo has one that acts out recipes, and no real compiler is needed.
-- **Which side of a disagreement is repeated?** Only the one that failed, since the spec asks for one success and a repeated failure. So a test that fails at random can still pass once with the old compiler, fail every time with the new one, and be called a regression. More repeats make that less likely.
-- **Does a regression block a package that something else blocks too?** Here it does. Each regression counts every package that depends on it, directly or not, even one that an old failure also blocks.
-- **Should a blocked package be tried with the one compiler that could build it?** Here it isn't, since half a pair can't show a regression or a fix.
-- **What if the products that are still needed leave no room for a package?** They stay, and the package is reported as out of room, which blames nobody.
-
 ## Rules that must always hold
 1. A package is only called a regression if it passed a stage with the old compiler, and failed that same stage again and again with the new one without ever passing it.
 2. A package is never blamed for a dependency that wouldn't build.
@@ -17,6 +10,11 @@
 7. Regressions are ranked by how many other packages they block, each counted once.
 
 ## Other rules
+- A stand-in builder is any program that follows the protocol in README.md. No real compiler is needed.
+- Only the side of a disagreement that failed is repeated. So a test that fails at random can still pass once with the old compiler, fail every time with the new one, and be called a regression. More repeats make that less likely.
+- A regression blocks every package that depends on it, directly or not, even one that something else blocks too.
+- A blocked package isn't tried with the one compiler that could build it, since half a pair can't show a regression or a fix.
+- If the products that are still needed leave no room for a package, they stay, and the package is reported as out of room, which blames nobody.
 - Tests run only for a package that built with both compilers. Its dependents don't wait for its tests, and a failure in the tests blocks nobody.
 - A failure with both compilers isn't repeated. Repeats of a failure needn't have the same error, and the last one is reported. For a fix or an old failure, that's the old compiler's.
 - Regressions that block as many packages are ranked by name. The commonest errors are listed first.
