@@ -80,3 +80,95 @@ test "any output gives one line that's safe to print" (text: Text, pieces: List<
     if error_in(output) is some(error) { expect not error.chars.any(c => c.is_unsafe_to_print()) }
   }
 }
+
+// Names that can only be files, once a position follows them.
+table File  | text: Str {
+  source    | "a.c"
+  absolute  | "/src/größe-1.2/A.java"
+  relative  | "tests/Makefile"
+  windows   | `C:\work\a.cs`
+  unknown   | "B.scala"
+  stdin     | "<stdin>"
+  options   | "<command line>"
+  bracketed | "<gen/a.h>"
+}
+
+// Names that could just as well be words.
+table BareName | text: Str {
+  makefile     | "Makefile"
+  configure    | "configure"
+  one_letter   | "a"
+  script       | "2to3-run_all"
+  not_ascii    | "тест"
+}
+
+table Section | text: Str {
+  code        | ".text"
+  data_part   | ".data.rel.ro._ZTV3Foo[_ZTV3Foo]"
+  no_dot      | "__ex_table"
+}
+
+data Point { line: u32, column: u16 }
+
+type Position =
+  | line(u32, column: u16?)
+  | columns(Point, last_column: u16)
+  | parentheses(Point)
+  | brackets(Point)
+  | span(Point, Point)
+  | offset(line: u32?, Section, u32)
+
+fn Point.pair(self) -> Text { "{@line},{@column}" }
+
+fn after_colon(number: Int?) -> Text {
+  if number is some(n) { ":{n}" } else { "" }
+}
+
+fn Position.written(self) -> Text {
+  match self {
+    :line(line, column) => ":{line}" + after_colon(column.map(n => Int(n)))
+    :columns(point, last) => ":{point.line}:{point.column}-{last}"
+    :parentheses(point) => "({point.pair()})"
+    :brackets(point) => ":[{point.pair()}]"
+    :span(first, last) => ":({first.pair()})-({last.pair()})"
+    :offset(line, section, offset) => {
+      after_colon(line.map(n => Int(n))) + ":({section.text}+0x{Int(offset).hex(1)})"
+    }
+  }
+}
+
+type Location = in_file(File, Position) | in_bare_name(BareName, line: u32, column: u16?)
+
+fn Location.written(self) -> Text {
+  match self {
+    :in_file(file, position) => file.text + position.written()
+    :in_bare_name(name, line, column) => name.text + Position.line(line, column).written()
+  }
+}
+
+test "no form of path or position shows in an error" (first: Location, second: Location) {
+  (a, b) = (first.written(), second.written())
+  expect error_in("{a}: error: expected ';'") == "error: expected ';'"
+  expect error_in("make: *** [{a}: check] Error 1") == "make: *** [<path>: check] Error 1"
+  expect error_in("{a}: error: twice; {b}: first here") == "error: twice; <path>: first here"
+}
+
+test "a number that isn't a position is kept" (point: Point) {
+  (a, b) = (point.line, point.column)
+  line = each(
+    "error: no answer from localhost:{a}",
+    "error: due at {a}:{b}: too late",
+    "error:{a}:SSL routines",
+    "error: ratio:{a}.{b}: too high",
+    "error: key:{a}:{b}:{a}: unknown",
+    "error: range:[{a},{b}]: too wide",
+    "error: f({a},{b}): undefined",
+    "error: Array<int>:{a}: too long",
+    "error: <{b}>:{a}: unknown",
+    "error: 1 < size and size >:{a}: false",
+    "error: <input>:{a} is empty",
+    "error: list.items:[{a}] is unset",
+    "error: map.entry:({a},{b}) is unset",
+  )
+  expect error_in(line) == line
+}
