@@ -53,6 +53,8 @@ fn without_colors(line: Str) -> Text {
 }
 
 const digits = ascii_set("0123456789")
+const angle_brackets = ascii_set("<>")
+const section_ends = ascii_set("() ")
 const position_words: List<Text> = ["line", "lines", "column", "col"]
 
 const source_extensions: List<Text> = [
@@ -65,6 +67,13 @@ const source_extensions: List<Text> = [
 pub fn normalize(line: Str) -> Text {
   var out = "", at = 0, previous_word = ""
   while at < line.size {
+    if skip_pseudo_file(line, at) is some(end) {
+      out.add("<path>")
+      at = end
+      previous_word = ""
+      continue
+    }
+
     if not is_word_byte(line[at]) {
       out.push(line[at])
       at += 1
@@ -74,7 +83,7 @@ pub fn normalize(line: Str) -> Text {
     end = word_end(line, at)
     word = line[at..end]
     location_end = skip_location(line, end)
-    if is_path(word, has_location: location_end > end) {
+    if is_path(word, has_location: location_end > end) or is_bare_file(word, line[end..]) {
       out.add("<path>")
       at = location_end
     } else if word[0].is_digit() and position_words.has(previous_word) {
@@ -110,7 +119,19 @@ fn word_end(line: Str, start: Size) -> Size {
   end
 }
 
-// Returns where a location such as :3, :3:14, :3-5 or (3,14) ends, or `start` if there's none.
+// Skips a name in angle brackets and its location, such as <stdin>:3:5, if a colon and a space come
+// next. Brackets that are joined to a word, as in List<int>, hold a type.
+fn skip_pseudo_file(line: Str, start: Size) -> Size? {
+  if line[start] != '<' or (start > 0 and is_word_byte(line[start - 1])) { return none }
+  close = start + 1 + (try line[start + 1..].find_in(angle_brackets))
+  name = line[start + 1..close]
+  if line[close] != '>' or not has_letter(name) or name.starts_with(" ") { return none }
+  end = skip_location(line, close + 1)
+  if end > close + 1 and skip_shape(line, end, ": ") is not none { end } else { none }
+}
+
+// Returns where a location ends, or `start` if there's none. It may be :3, :3:14, :3-5, (3,14),
+// :[3,14], :(3,1)-(5,20) or :(.text+0x5).
 fn skip_location(line: Str, start: Size) -> Size {
   if line.get(start) == '(' {
     end = skip_numbers(line, start, "(,")
@@ -119,7 +140,40 @@ fn skip_location(line: Str, start: Size) -> Size {
     return if end > start and line[end..].starts_with("):") { end + 1 } else { start }
   }
 
-  skip_numbers(line, start, ":-.")
+  end = skip_numbers(line, start, ":-.")
+  skip_shape(line, end, ":[#,#]")
+    else skip_shape(line, end, ":(#,#)-(#,#)")
+    else skip_section_offset(line, end)
+    else end
+}
+
+// Returns where text of this shape ends, if it's at `start`. In a shape, # stands for a number, and
+// a space for a tab too.
+fn skip_shape(line: Str, start: Size, shape: Str) -> Size? {
+  var end = start
+  for wanted in shape.bytes {
+    found = try line.get(end)
+    is_match = match wanted {
+      '#' => found.is_digit()
+      ' ' => found.is_space()
+      else => found == wanted
+    }
+
+    if not is_match { return none }
+    end = if wanted == '#' { line.skip(end, digits) } else { end + 1 }
+  }
+
+  end
+}
+
+// Skips a linker's position, such as :(.text+0x5).
+fn skip_section_offset(line: Str, start: Size) -> Size? {
+  inside = try skip_shape(line, start, ":(")
+  close = inside + (try line[inside..].find_in(section_ends))
+  (_, some(number)) = line[inside..close].cut_last('+') else return none
+  offset = try number.strip_prefix("0x")
+  is_hex = not offset.is_empty() and offset.bytes.all(byte => byte.to_digit(16) is not none)
+  if is_hex and line[close] == ')' { close + 1 } else { none }
 }
 
 // Skips numbers that each come after one of the separators.
@@ -135,9 +189,18 @@ fn skip_numbers(line: Str, start: Size, separators: Str) -> Size {
 // A word with a slash is a path, unless it's as short as I/O or only has numbers, as 1/2 does. A
 // bare name such as config.size is only taken for a file if a location or its extension says so.
 fn is_path(word: Str, has_location: Bool) -> Bool {
-  if not word.bytes.any(byte => byte.is_letter() or byte >= 0x80) { return false }
+  if not has_letter(word) { return false }
   if word.contains(":\\") { return true }
   if word.has('/') { return word.size > 3 or word[0] is '/' | '.' }
   (_, some(extension)) = word.trim_suffix(".").cut_last('.') else return false
   has_location or source_extensions.has(extension)
 }
+
+// Any name is a file if it's followed as in "Makefile:12: ". It takes all of that to tell it from
+// localhost:8080 or ratio:1.5.
+fn is_bare_file(word: Str, after: Str) -> Bool {
+  has_letter(word)
+    and (skip_shape(after, 0, ":#: ") else skip_shape(after, 0, ":#:#: ")) is not none
+}
+
+fn has_letter(name: Str) -> Bool { name.bytes.any(byte => byte.is_letter() or byte >= 0x80) }

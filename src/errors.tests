@@ -29,6 +29,7 @@ test "a location at the start of the line is dropped" {
     "build.ninja:4",
     `C:\work\a.cs(3,14)`,
     "src/Makefile",
+    "head.o:(.text+0xffffffff81000000)",
   )
   expect normalize("{location}: error: expected ';'") == "error: expected ';'"
 }
