@@ -301,3 +301,60 @@ test "numbers that aren't positions are kept, and a linker's warning isn't the e
     """
   expect_report(failures, report)
 }
+
+test "link failures are grouped by their symbols" {
+  failures = [
+    Failure {
+      package: "cpio",
+      output: "/usr/bin/ld: /tmp/ccA1.o:(.bss+0x0): multiple definition of `verbose'; "
+        + "/tmp/ccB2.o:(.bss+0x0): first defined here\n"
+        + "collect2: error: ld returned 1 exit status\n",
+    },
+    Failure {
+      package: "mutt",
+      output: "/usr/bin/ld: send.o:(.data+0x1c): multiple definition of `verbose'; "
+        + "main.o:(.bss+0x40): first defined here\n"
+        + "collect2: error: ld returned 1 exit status\n"
+        + "make: *** [Makefile:31: mutt] Error 1\n",
+    },
+    Failure {
+      package: "rcs",
+      output: "/usr/bin/ld: /tmp/ccC3.o: in function `main':\n"
+        + "m.c:(.text+0x5): undefined reference to `gets'\n"
+        + "collect2: error: ld returned 1 exit status\n",
+    },
+    Failure {
+      package: "uucp",
+      output: "/usr/bin/ld: io.c:(.text+0x9f): undefined reference to `gets'\n"
+        + "io.c:(.text+0xb0): undefined reference to `stime'\n"
+        + "collect2: error: ld returned 1 exit status\n",
+    },
+    Failure {
+      package: "xdate",
+      output: "d.c:(.text+0x21): undefined reference to `stime'\n"
+        + "collect2: error: ld returned 1 exit status\n",
+    },
+  ]
+
+  report = """
+    5 packages: 5 regressions
+
+    Regressions
+      1. cpio (build, blocks 0)
+      2. mutt (build, blocks 0)
+      3. rcs (build, blocks 0)
+      4. uucp (build, blocks 0)
+      5. xdate (build, blocks 0)
+
+    Regressions by error
+      multiple definition of `verbose'; <path>: first defined here
+        cpio (build, blocks 0)
+        mutt (build, blocks 0)
+      undefined reference to `gets'
+        rcs (build, blocks 0)
+        uucp (build, blocks 0)
+      undefined reference to `stime'
+        xdate (build, blocks 0)
+    """
+  expect_report(failures, report)
+}
