@@ -173,3 +173,54 @@ test "a number that isn't a position is kept" (point: Point) {
   )
   expect error_in(line) == line
 }
+
+// Lines that aren't diagnostics.
+table Chatter | text: Str {
+  blank       | " "
+  progress    | "cc -o app main.o"
+  context     | "/usr/bin/ld: main.o: in function `main':"
+  mention     | "test parse ... FAILED"
+  warning     | "ld: warning: undefined reference to `weak'"
+}
+
+// Lines that come too late to be the error.
+table Aftermath | text: Str {
+  summary       | "collect2: error: ld returned 1 exit status"
+  second_symbol | "b.c:(.text+0x9): undefined reference to `other'"
+  make          | "make: *** [Makefile:3: all] Error 1"
+}
+
+fn error_between(before: [Chatter], lines: Str, after: [Aftermath]) -> Text? {
+  error_in(
+    before.map(line => "{line.text}\n").join("")
+      + "{lines}\n"
+      + after.map(line => "{line.text}\n").join("")
+  )
+}
+
+// The last three would be taken for paths anywhere else.
+table Symbol | text: Str {
+  plain      | "gets"
+  versioned  | "memcpy@GLIBC_2.14"
+  scoped     | "warning::error::what() const"
+  division   | "Vec::operator/(int)"
+  in_module  | "example.com/pkg.Open"
+  like_file  | "main.c"
+}
+
+test "a link failure's error is its problem and its symbol" (
+  before: List<Chatter>,
+  location: Location,
+  symbol: Symbol,
+  after: List<Aftermath>,
+) {
+  place = location.written()
+  prefix = each("", "{place}: ", "/usr/bin/ld: {place}: ", "ld.gold: error: {place}: ")
+  problem = each(
+    "undefined reference to `{symbol.text}'",
+    "undefined reference to symbol '{symbol.text}'",
+    "multiple definition of `{symbol.text}'; PLACE: first defined here",
+  )
+  expect error_between(before, prefix + problem.replace("PLACE", place), after)
+    == problem.replace("PLACE", "<path>")
+}
