@@ -17,7 +17,7 @@ pub fn Finder.add(edit self, raw_line: Str) {
   line = without_colors(raw_line)
   evidence = weigh(line)
   if Int(evidence) > Int(@evidence) or (evidence is :other_text and @evidence is :other_text) {
-    @best = line
+    @best = if evidence is :diagnostic { without_preamble(line) } else { line }
     @evidence = evidence
   }
 }
@@ -27,7 +27,11 @@ pub fn Finder.error(self) -> Text? {
   if @evidence is :none_at_all { none } else { normalize(@best) }
 }
 
-const diagnostic_marks: List<Text> = ["error:", "error[", "exception:", "panic:", "panicked at"]
+const link_problems: List<Text> = ["undefined reference to", "multiple definition of"]
+
+const diagnostic_marks: List<Text> =
+  link_problems + ["error:", "error[", "exception:", "panic:", "panicked at"]
+
 const failure_words: List<Text> = ["error", "fail", "failed", "failure", "fatal"]
 
 fn weigh(line: Str) -> Evidence {
@@ -37,6 +41,13 @@ fn weigh(line: Str) -> Evidence {
   if diagnostic_marks.any(mark => lower.contains(mark)) { return :diagnostic }
   is_mention = line.lower_ascii().words().any(word => failure_words.has(word.trim_chars(":")))
   if is_mention { :mention } else { :other_text }
+}
+
+// Drops what comes before a link problem, which only says where it was found.
+fn without_preamble(diagnostic: Str) -> Str {
+  lower = diagnostic.lower_ascii()
+  start = link_problems.filter_map(words => lower.bytes.find_bytes(words)).min() else 0
+  diagnostic[start..]
 }
 
 const color_parameters = ascii_set("0123456789;")
@@ -55,6 +66,7 @@ fn without_colors(line: Str) -> Text {
 const digits = ascii_set("0123456789")
 const angle_brackets = ascii_set("<>")
 const section_ends = ascii_set("() ")
+const symbol_quotes = ascii_set("`'")
 const position_words: List<Text> = ["line", "lines", "column", "col"]
 
 const source_extensions: List<Text> = [
@@ -65,7 +77,8 @@ const source_extensions: List<Text> = [
 // Writes <path> for each path and <n> for each line or column number, and drops the numbers that
 // are joined to a path, as in a.c:3:14. A location that begins the line is dropped altogether.
 pub fn normalize(line: Str) -> Text {
-  var out = "", at = 0, previous_word = ""
+  var at = skip_link_problem(line) else 0, previous_word = ""
+  var out: Text = line[..at]
   while at < line.size {
     if skip_pseudo_file(line, at) is some(end) {
       out.add("<path>")
@@ -99,6 +112,15 @@ pub fn normalize(line: Str) -> Text {
 
   message = out.words().list().join(" ")
   printf.replace_control_chars(message.strip_prefix("<path>: ") else message)
+}
+
+// Skips a link problem and its quoted symbol, if the line begins with them. The symbol isn't a
+// path, even if it looks like one, as Go's example.com/pkg.Open does.
+fn skip_link_problem(line: Str) -> Size? {
+  symbol = (try line.find_in(symbol_quotes)) + 1
+  words = line[..symbol - 1].lower_ascii()
+  if not link_problems.has(words.trim_end().trim_suffix(" symbol")) { return none }
+  symbol + (try line[symbol..].find('\'')) + 1
 }
 
 const path_punctuation = ascii_set("/\\._-+~@%")

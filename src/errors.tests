@@ -224,3 +224,6 @@ test "a link failure's error is its problem and its symbol" (
   expect error_between(before, prefix + problem.replace("PLACE", place), after)
     == problem.replace("PLACE", "<path>")
 }
+
+expect error_in("undefined reference to f in a.o, needed by 'g'")
+  == "undefined reference to f in <path>, needed by 'g'"
