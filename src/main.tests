@@ -358,3 +358,80 @@ test "link failures are grouped by their symbols" {
     """
   expect_report(failures, report)
 }
+
+test "panics are grouped by their messages" {
+  failures = [
+    Failure {
+      package: "bytes",
+      stage: "test",
+      output: "running 1 test\n\n"
+        + "thread 'parse' (26863) panicked at src/lib.rs:10:5:\n"
+        + "attempt to add with overflow\n"
+        + "note: run again for a backtrace\n\n"
+        + "test result: FAILED. 0 passed; 1 failed\n",
+    },
+    Failure {
+      package: "rand",
+      stage: "test",
+      output: "thread 'tests::wide' (301) panicked at tests/wide.rs:88:13:\n"
+        + "attempt to add with overflow\n",
+    },
+    Failure {
+      package: "time",
+      stage: "test",
+      output: "thread 'parse' (26863) panicked at src/lib.rs:10:5:\n"
+        + "attempt to divide by zero\n",
+    },
+  ]
+
+  report = """
+    3 packages: 3 regressions
+
+    Regressions
+      1. bytes (test, blocks 0)
+      2. rand (test, blocks 0)
+      3. time (test, blocks 0)
+
+    Regressions by error
+      panicked at <path>: attempt to add with overflow
+        bytes (test, blocks 0)
+        rand (test, blocks 0)
+      panicked at <path>: attempt to divide by zero
+        time (test, blocks 0)
+    """
+  expect_report(failures, report)
+}
+
+test "a message on the line after its diagnostic is kept" {
+  failures = [
+    Failure {
+      package: "aeson",
+      output: "src/A.hs:12:5: error:\n"
+        + "    Variable not in scope: foldl1\n"
+        + "    Perhaps you meant foldl\n",
+    },
+    Failure {
+      package: "mtl",
+      output: "src/B.hs:3:1: error: \n\n    Could not load src/C.hs:\n    it is hidden\n",
+    },
+    Failure { package: "stm", output: "src/D.hs:3:1: error:\n\n" },
+  ]
+
+  report = """
+    3 packages: 3 regressions
+
+    Regressions
+      1. aeson (build, blocks 0)
+      2. mtl (build, blocks 0)
+      3. stm (build, blocks 0)
+
+    Regressions by error
+      error:
+        stm (build, blocks 0)
+      error: Could not load <path>:
+        mtl (build, blocks 0)
+      error: Variable not in scope: foldl1
+        aeson (build, blocks 0)
+    """
+  expect_report(failures, report)
+}
