@@ -227,3 +227,47 @@ test "a link failure's error is its problem and its symbol" (
 
 expect error_in("undefined reference to f in a.o, needed by 'g'")
   == "undefined reference to f in <path>, needed by 'g'"
+
+table Message | text: Str {
+  overflow    | "attempt to add with overflow"
+  unfinished  | "Could not load module:"
+  diagnostic  | "error: undefined reference to `gets'"
+  warning     | "warning: treated as an error"
+}
+
+table Padding | text: Str {
+  nothing     | ""
+  spaces      | "  \t"
+  color       | " \u{1b}[0m"
+}
+
+test "a diagnostic that ends with a colon gets the next line that isn't blank, and no more" (
+  before: List<Chatter>,
+  location: Location,
+  thread: u32,
+  padding: Padding,
+  blank_lines: List<Padding>,
+  message: Message,
+  after: List<Aftermath>,
+) {
+  place = location.written()
+  (heading, error) = each(
+    ("{place}: error:", "error:"),
+    ("thread 'tests::t{thread}' ({thread}) panicked at {place}:", "panicked at <path>:"),
+  )
+  gap = padding.text + "\n" + blank_lines.map(line => "{line.text}\n").join("") + padding.text
+  expect error_between(before, heading + gap + message.text, after) == "{error} {message.text}"
+}
+
+test "a panic reads the same in every thread" (location: Location, thread: u32) {
+  message = each("attempt to divide by zero", "error: undefined reference to `gets'")
+  expect error_in("thread 'a::t{thread}' ({thread}) panicked at {location.written()}: {message}")
+    == "panicked at <path>: {message}"
+}
+
+test "only a diagnostic that ends with a colon is continued" {
+  expect error_in("a.c:1: error: no\n  int x:\n  more") == "error: no"
+  expect error_in("tests failed:\n  parse") == "tests failed:"
+  expect error_in("a.c:1: warning: panicked at start:\n  done") == "done"
+  expect error_in("a.c:1: error: \n \n") == "error:"
+}
