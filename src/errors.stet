@@ -6,19 +6,32 @@ import printf
 type Evidence = none_at_all | other_text | mention | diagnostic
 
 // Picks the line that best explains a failure, from output that arrives a line at a time.
-pub type Finder { best: Text = "", evidence: Evidence = :none_at_all }
+pub type Finder {
+  best: Text = "",
+  evidence: Evidence = :none_at_all,
+  // Whether `best` is a diagnostic whose message is on a line that's still to come.
+  awaits_message: Bool = false,
+}
 
 pub fn Finder.new() -> Finder { Finder {} }
 
 // The first diagnostic wins, since later ones often follow from it. Failing that, the first mention
 // of a failure does, and then the last line.
 pub fn Finder.add(edit self, raw_line: Str) {
-  if @evidence is :diagnostic { return }
+  if @evidence is :diagnostic and not @awaits_message { return }
   line = without_colors(raw_line)
+  if line.is_blank() { return }
+  if @awaits_message {
+    @best.add(" {line}")
+    @awaits_message = false
+    return
+  }
+
   evidence = weigh(line)
   if Int(evidence) > Int(@evidence) or (evidence is :other_text and @evidence is :other_text) {
     @best = if evidence is :diagnostic { without_preamble(line) } else { line }
     @evidence = evidence
+    @awaits_message = evidence is :diagnostic and line.trim_end().ends_with(":")
   }
 }
 
@@ -29,13 +42,13 @@ pub fn Finder.error(self) -> Text? {
 
 const link_problems: List<Text> = ["undefined reference to", "multiple definition of"]
 
-const diagnostic_marks: List<Text> =
-  link_problems + ["error:", "error[", "exception:", "panic:", "panicked at"]
-
+// An error begins at these words. What comes before them only says where it was found, or in which
+// thread.
+const opening_words: List<Text> = link_problems + ["panicked at"]
+const diagnostic_marks: List<Text> = opening_words + ["error:", "error[", "exception:", "panic:"]
 const failure_words: List<Text> = ["error", "fail", "failed", "failure", "fatal"]
 
 fn weigh(line: Str) -> Evidence {
-  if line.is_blank() { return :none_at_all }
   lower = line.lower_ascii().replace("::", " ")  // `std::error::Error` isn't a diagnostic.
   if lower.contains("warning:") { return :other_text }
   if diagnostic_marks.any(mark => lower.contains(mark)) { return :diagnostic }
@@ -43,10 +56,9 @@ fn weigh(line: Str) -> Evidence {
   if is_mention { :mention } else { :other_text }
 }
 
-// Drops what comes before a link problem, which only says where it was found.
 fn without_preamble(diagnostic: Str) -> Str {
   lower = diagnostic.lower_ascii()
-  start = link_problems.filter_map(words => lower.bytes.find_bytes(words)).min() else 0
+  start = opening_words.filter_map(words => lower.bytes.find_bytes(words)).min() else 0
   diagnostic[start..]
 }
 
