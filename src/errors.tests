@@ -271,3 +271,10 @@ test "only a diagnostic that ends with a colon is continued" {
   expect error_in("a.c:1: warning: panicked at start:\n  done") == "done"
   expect error_in("a.c:1: error: \n \n") == "error:"
 }
+
+test "a quoted path doesn't take the message with it" {
+  expect error_in("make: *** No rule to make target `/usr/lib/a.o', needed by `all'.")
+    == "make: *** No rule to make target `<path>', needed by `all'."
+  expect error_in("thread 'main' panicked at '/tmp/a: permission denied', src/a.rs:1:1")
+    == "panicked at '<path>: permission denied', <path>"
+}
