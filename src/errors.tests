@@ -278,3 +278,14 @@ test "a quoted path doesn't take the message with it" {
   expect error_in("thread 'main' panicked at '/tmp/a: permission denied', src/a.rs:1:1")
     == "panicked at '<path>: permission denied', <path>"
 }
+
+test "the text around a quoted path is kept" (location: Location, message: Message) {
+  (open, close) = each(("'", "'"), ("\"", "\""), ("`", "`"), ("`", "'"))
+  template = "error: {open}PATH{close} {message.text} for {open}all{close}"
+  path = each("/usr/lib/a.o", "lib/a.o", "/my files/a b")
+  expect normalize(template.replace("PATH", path)) == template.replace("PATH", "<path>")
+  expect normalize("error: {open}{location.written()}: {message.text}{close}")
+    == "error: {open}<path>: {message.text}{close}"
+}
+
+expect normalize("can't open `/home/o'brien/a b` here") == "can't open `<path>` here"
