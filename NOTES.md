@@ -20,6 +20,7 @@
 - Regressions that block as many packages are ranked by name. The commonest errors are listed first.
 - A run's error is its first diagnostic, such as a line with `error:`, `undefined reference to` or `multiple definition of`. Failing that, it's the first line that mentions a failure, and then the last line. A line of over 64 KiB is passed over.
 - If a diagnostic has more than one of `undefined reference to`, `multiple definition of` and `panicked at`, its error begins at the first. The line that's joined to one that ends with a colon is taken whole, even if it's a warning or another diagnostic.
+- An absolute path in quotes may have spaces in it. It ends at the closing quote, or sooner at a colon and a space.
 - In a link failure, the quoted symbol is kept as it is, even if it looks like a path.
 - A name with a letter is a path if `:LINE` or `:LINE:COLUMN` follows it, and then a colon and a space, even `localhost:8080: refused`. A name in angle brackets may have any position there, and one with an extension needs only the position.
 - A run also counts as exhausted if it's killed by SIGKILL, as when memory runs out, or if it fails and has printed "No space left on device".

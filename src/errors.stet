@@ -142,15 +142,30 @@ fn is_word_byte(byte: u8) -> Bool {
 }
 
 fn word_end(line: Str, start: Size) -> Size {
-  // An absolute path in quotes may have spaces in it.
+  // An absolute path in quotes may have spaces in it, but a colon and a space begin a message.
   if start > 0 and line[start] == '/' and line[start - 1] is '"' | '\'' | '`' {
-    if line[start..].find(line[start - 1]) is some(length) { return start + length }
+    if find_closing_quote(line, start, line[start - 1]) is some(close) {
+      return start + line[start..close].cut_text(": ").0.size
+    }
   }
 
   has_drive = line[start].is_letter() and line[start + 1..].starts_with(":\\")
   var end = start + if has_drive { 3 } else { 1 }
   while end < line.size and is_word_byte(line[end]) { end += 1 }
   end
+}
+
+// GNU tools close a backquote with an apostrophe, which isn't in the middle of a word as in
+// o'brien.
+fn find_closing_quote(line: Str, start: Size, opening: u8) -> Size? {
+  for at in start..line.size {
+    is_before_letter = line.get(at + 1) is some(next) and next.is_letter()
+    if line[at] == opening or (opening == '`' and line[at] == '\'' and not is_before_letter) {
+      return at
+    }
+  }
+
+  none
 }
 
 // Skips a name in angle brackets and its location, such as <stdin>:3:5, if a colon and a space come
