@@ -107,11 +107,14 @@ pub fn normalize(line: Str) -> Text {
 
     end = word_end(line, at)
     word = line[at..end]
-    location_end = skip_location(line, end)
+    is_position = word[0].is_digit() and position_words.has(previous_word)
+
+    // Looking after every number would take quadratic time on 1:2:3:...
+    location_end = if has_letter(word) or is_position { skip_location(line, end) } else { end }
     if is_path(word, has_location: location_end > end) or is_bare_file(word, line[end..]) {
       out.add("<path>")
       at = location_end
-    } else if word[0].is_digit() and position_words.has(previous_word) {
+    } else if is_position {
       out.add("<n>")
       at = location_end
     } else {
