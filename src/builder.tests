@@ -22,3 +22,9 @@ test "an error is found after a line that's too long" {
   long = "x".repeat(max_line_bytes)
   expect answer(:exited(1), [long, long, "\nerror: found\n", long, long]) == failure("error: found")
 }
+
+test "a diagnostic's message is found in later chunks, past a line that's too long" {
+  long = "x".repeat(max_line_bytes)
+  expect answer(:exited(1), ["A.hs:1:1: error:\r\n", long, long, "\r\n\r\n  not in ", "scope"])
+    == failure("error: not in scope")
+}
