@@ -8,6 +8,8 @@
 5. Running out of room is never held against a package. It's tried again with more, and only given up when there's no more to give.
 6. Every survey ends, with each package in exactly one part of the report.
 7. Regressions are ranked by how many other packages they block, each counted once.
+8. Two failures whose errors differ only in their paths and positions, in the forms that README.md lists, are in the same group.
+9. Two failures whose errors name different symbols, or have different messages, are in different groups.
 
 ## Other rules
 - A stand-in builder is any program that follows the protocol in README.md. No real compiler is needed.
@@ -18,7 +20,7 @@
 - Tests run only for a package that built with both compilers. Its dependents don't wait for its tests, and a failure in the tests blocks nobody.
 - A failure with both compilers isn't repeated. Repeats of a failure needn't have the same error, and the last one is reported. For a fix or an old failure, that's the old compiler's.
 - Regressions that block as many packages are ranked by name. The commonest errors are listed first.
-- A run's error is its first diagnostic, such as a line with `error:`, `undefined reference to` or `multiple definition of`. Failing that, it's the first line that mentions a failure, and then the last line. A line of over 64 KiB is passed over.
+- A line of output of over 64 KiB is passed over, even where it would have been joined to a diagnostic.
 - If a diagnostic has more than one of `undefined reference to`, `multiple definition of` and `panicked at`, its error begins at the first. The line that's joined to one that ends with a colon is taken whole, even if it's a warning or another diagnostic.
 - An absolute path in quotes may have spaces in it. It ends at the closing quote, or sooner at a colon and a space.
 - In a link failure, the quoted symbol is kept as it is, even if it looks like a path.
