@@ -3,6 +3,8 @@ import graph { Graph }
 import json { Json }
 import ./sizes { Space }
 
+part proofs/collection
+
 // A package's position in its Collection.
 pub type Id = Size
 
@@ -130,14 +132,63 @@ pub fn Collection.add(edit self, take package: Package) {
   @dependents.push([])
 }
 
+// Whether `user` depends on `library`, directly or not.
+pub spec fn Collection.depends_on(self, user: Id, library: Id) -> Bool {
+  decreases user
+  claim if result { library < user < @packages.size }
+
+  user < @packages.size and any direct in @packages[user].dependencies {
+    direct == library or @depends_on(direct, library)
+  }
+}
+
+// How many packages depend on this one, directly or not.
+pub spec fn Collection.count_above(self, library: Id) -> Int {
+  range_list(0, @packages.size).count(user => @depends_on(user, library))
+}
+
 // Returns the packages that depend on this one, directly or not.
 pub fn Collection.all_dependents(self, origin: Id) -> Set<Id> {
+  claim terminates
+  claim every id: Id { result.has(id) == @depends_on(id, origin) }
+  claim result.size == @count_above(origin)
+
   var found = Set<Id>(), pending: List<Id> = [origin]
   while pending.pop() is some(id) {
-    for dependent in @dependents[id] {
+    invariant every user in found { @depends_on(user, origin) }
+    invariant every user in pending { user == origin or found.has(user) }
+    invariant every below in 0..@packages.size {
+      if (below == origin or found.has(below)) and not pending.has(below) {
+        every user in @dependents[below] { found.has(user) }
+      }
+    }
+
+    decreases (@packages.size - found.size, pending.size)
+
+    spec (found_before, pending_before) = (found, pending)
+    for at, dependent in @dependents[id] {
+      invariant every user in @dependents[id][..at] { found.has(user) }
+      invariant every user in found_before { found.has(user) }
+      invariant every user in pending_before { pending.has(user) }
+      invariant every user in found { found_before.has(user) or pending.has(user) }
+
       if found.add(dependent) { pending.push(dependent) }
     }
+
+    proof pigeonhole_in_range(found.keys(), user => user, 0, @packages.size)
   }
 
+  prove every id: Id {
+    if @depends_on(id, origin) { found.has(id) }
+  } by {
+    closed_set_has_dependent(self, found, origin, id)
+  }
+
+  proof size_is_count(found.keys(), @packages.size)
+  proof count_same(
+    range_list(0, @packages.size),
+    id => found.keys().has(id),
+    id => @depends_on(id, origin),
+  )
   found
 }
