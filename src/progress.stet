@@ -10,9 +10,10 @@ pub type Progress {
 }
   claim @trials.size == @collection.packages.size and @is_released.size == @trials.size
 
-  // A package is only run, and so can only be blamed, once all its dependencies have built.
+  // A package is only run or given up, and so can only be blamed, once all its dependencies have
+  // built.
   claim every id, trial in @trials {
-    if trial.has_begun() {
+    if trial.has_begun() or trial.interruption == :out_of_room {
       every dependency in @collection.packages[id].dependencies { @trials[dependency].is_built() }
     }
   }
@@ -21,6 +22,13 @@ pub type Progress {
   claim every id, trial in @trials {
     if trial.interruption == :blocked {
       any dependency in @collection.packages[id].dependencies { is_broken(@trials[dependency]) }
+    }
+  }
+
+  // A package that will never build has blocked all its dependents.
+  claim every id, trial in @trials {
+    if is_broken(trial) {
+      every dependent in @collection.dependents[id] { @trials[dependent].interruption == :blocked }
     }
   }
 
@@ -33,6 +41,52 @@ pub type Progress {
   }
 
 spec fn is_broken(trial: Trial) -> Bool { trial.is_finished() and not trial.is_built() }
+
+// Whether a package had its own turn and didn't build, which makes it the cause of others' blocks.
+pub spec fn Progress.is_at_fault(self, id: Id) -> Bool {
+  id < @trials.size and is_broken(@trials[id]) and @trials[id].interruption != :blocked
+}
+
+// Every package above a broken one is blocked, however far above it is.
+pub proof fn all_above_are_blocked(progress: Progress, cause: Id, id: Id) {
+  require cause < progress.trials.size and is_broken(progress.trials[cause])
+  claim if progress.collection.depends_on(id, cause) {
+    progress.trials[id].interruption == :blocked and not progress.trials[id].has_begun()
+  }
+
+  decreases id
+
+  if id < progress.trials.size {
+    prove every direct in progress.collection.packages[id].dependencies {
+      if progress.collection.depends_on(direct, cause) { is_broken(progress.trials[direct]) }
+    } by {
+      all_above_are_blocked(progress, cause, direct)
+    }
+  }
+}
+
+// A blocked package always has one below it that's at fault.
+pub proof fn block_has_a_cause(progress: Progress, id: Id) {
+  require id < progress.trials.size and progress.trials[id].interruption == :blocked
+  claim any cause: Id {
+    progress.is_at_fault(cause) and progress.collection.depends_on(id, cause)
+  }
+
+  decreases id
+
+  dependencies = progress.collection.packages[id].dependencies
+  if dependencies.first_where(direct => is_broken(progress.trials[direct])) is some(direct) {
+    prove progress.collection.depends_on(id, direct)
+    if not progress.is_at_fault(direct) {
+      block_has_a_cause(progress, direct)
+      prove every cause: Id {
+        if progress.collection.depends_on(direct, cause) {
+          progress.collection.depends_on(id, cause)
+        }
+      }
+    }
+  }
+}
 
 // No products are released while an unfinished package needs them, however far below it they are.
 // `chain` begins with that package, and each of the others is a dependency of the one before.
@@ -79,7 +133,8 @@ pub fn Progress.record(edit self, id: Id, compiler: Compiler, run: Result) -> Li
   }
 
   @trials[id].record(compiler, run)
-  @release_from(@block_dependents(id))
+  ended = block_dependents(edit @trials, @collection, id)
+  @release_from(ended)
 }
 
 // Ends a trial for lack of room, and returns the packages that this releases.
@@ -92,40 +147,94 @@ pub fn Progress.give_up(edit self, id: Id) -> List<Id> {
   }
 
   @trials[id].interrupt(:out_of_room)
-  @release_from(@block_dependents(id))
+  ended = block_dependents(edit @trials, @collection, id)
+  @release_from(ended)
 }
 
 // If the package has finished without building, ends the trial of everything that depends on it,
 // directly or not. Returns the package and those that it blocked.
-fn Progress.block_dependents(edit self, origin: Id) -> List<Id> {
+fn block_dependents(edit trials: List<Trial>, collection: Collection, origin: Id) -> List<Id> {
+  proved require trials.size == collection.packages.size and origin < trials.size
+  claim terminates
+  claim has_only_blocked(collection, old trials, trials, result)
+  claim result.has(origin)
+  claim every cause in result { has_ended_dependents(collection, trials, cause) }
+
   var reached: List<Id> = [origin], next = 0
   while next < reached.size {
-    reached += @block_direct_dependents(reached[next])
+    invariant 0 <= next <= reached.size and reached.has(origin)
+    invariant has_only_blocked(collection, old trials, trials, reached)
+    invariant reached.size == 1 or every id in reached { trials[id].is_finished() }
+    invariant every cause in reached[..next] { has_ended_dependents(collection, trials, cause) }
+    decreases trials.count(trial => not trial.is_finished()) + reached.size - next
+
+    reached += block_direct_dependents(edit trials, collection, reached[next])
     next += 1
   }
 
   reached
 }
 
-fn Progress.block_direct_dependents(edit self, cause: Id) -> List<Id> {
-  if not @trials[cause].is_finished() or @trials[cause].is_built() { return [] }
+fn block_direct_dependents(
+  edit trials: List<Trial>,
+  collection: Collection,
+  cause: Id,
+) -> List<Id> {
+  proved require trials.size == collection.packages.size and cause < trials.size
+  claim has_only_blocked(collection, old trials, trials, result)
+  claim has_ended_dependents(collection, trials, cause)
+  claim every id in result { trials[id].is_finished() and trials[cause].is_finished() }
+  claim trials.count(trial => not trial.is_finished()) + result.size
+    == (old trials).count(trial => not trial.is_finished())
+
+  if not trials[cause].is_finished() or trials[cause].is_built() { return [] }
 
   var blocked = List<Id>()
-  for dependent in @collection.dependents[cause] {
-    invariant every id, trial in @trials {
-      trial == (old @trials)[id]
-        or (@collection.packages[id].dependencies.has(cause)
-          and not (old @trials)[id].is_finished()
-          and trial.builds == (old @trials)[id].builds
-          and trial.interruption == :blocked)
-    }
+  for at, dependent in collection.dependents[cause] {
+    invariant has_only_blocked(collection, old trials, trials, blocked) and is_broken(trials[cause])
+    invariant every done in collection.dependents[cause][..at] { trials[done].is_finished() }
+    invariant trials.count(trial => not trial.is_finished()) + blocked.size
+      == (old trials).count(trial => not trial.is_finished())
 
-    if @trials[dependent].is_finished() { continue }
-    @trials[dependent].interrupt(:blocked)
+    if trials[dependent].is_finished() { continue }
+    trials[dependent].interrupt(:blocked)
     blocked.push(dependent)
   }
 
   blocked
+}
+
+// Whether the only change is that some of the `listed` packages were blocked, each by a broken
+// dependency.
+spec fn has_only_blocked(
+  collection: Collection,
+  before: [Trial],
+  after: [Trial],
+  listed: [Id],
+) -> Bool {
+  before.size == after.size == collection.packages.size
+    and (every id in listed { id < after.size })
+    and every id, trial in after {
+      trial == before[id]
+        or (was_blocked(before[id], trial)
+          and listed.has(id)
+          and any dependency in collection.packages[id].dependencies {
+            is_broken(after[dependency])
+          })
+    }
+}
+
+spec fn was_blocked(before: Trial, after: Trial) -> Bool {
+  not before.is_finished()
+    and after.interruption == :blocked
+    and (after.repeats, after.builds, after.tests) == (before.repeats, before.builds, before.tests)
+}
+
+spec fn has_ended_dependents(collection: Collection, trials: [Trial], cause: Id) -> Bool {
+  cause < trials.size == collection.packages.size
+    and if is_broken(trials[cause]) {
+      every dependent in collection.dependents[cause] { trials[dependent].is_finished() }
+    }
 }
 
 // Releases those of the candidates that nothing needs any more, and then likewise their
