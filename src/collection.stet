@@ -192,3 +192,17 @@ pub fn Collection.all_dependents(self, origin: Id) -> Set<Id> {
   )
   found
 }
+
+pub proof fn depending_is_transitive(collection: Collection, top: Id, middle: Id, bottom: Id) {
+  require collection.depends_on(middle, bottom)
+  claim if collection.depends_on(top, middle) { collection.depends_on(top, bottom) }
+  decreases top
+
+  if top < collection.packages.size {
+    prove every direct in collection.packages[top].dependencies {
+      if collection.depends_on(direct, middle) { collection.depends_on(direct, bottom) }
+    } by {
+      depending_is_transitive(collection, direct, middle, bottom)
+    }
+  }
+}

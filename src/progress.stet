@@ -1,6 +1,8 @@
 // The trials of a whole collection: which may run, which are blocked, and whose products may go.
-import ./collection { Collection, Id }
+import ./collection { Collection, Id, depending_is_transitive }
 import ./trial { Compiler, Repeats, Result, Trial }
+
+part proofs/progress
 
 pub type Progress {
   pub readonly collection: Collection,
@@ -32,13 +34,17 @@ pub type Progress {
     }
   }
 
-  // A package is only released once it has finished, and all its dependents are released.
-  claim every id, trial in @trials {
-    if @is_released[id] {
-      trial.is_finished()
-        and every dependent in @collection.dependents[id] { @is_released[dependent] }
-    }
+  // A package is released just when it has finished, and all its dependents are released.
+  claim every id, is_released in @is_released {
+    is_released == may_release(@collection, @trials, @is_released, id)
   }
+
+spec fn may_release(collection: Collection, trials: [Trial], is_released: [Bool], id: Id) -> Bool {
+  trials.size == is_released.size == collection.packages.size
+    and id < trials.size
+    and trials[id].is_finished()
+    and every dependent in collection.dependents[id] { is_released[dependent] }
+}
 
 spec fn is_broken(trial: Trial) -> Bool { trial.is_finished() and not trial.is_built() }
 
@@ -102,6 +108,29 @@ pub proof fn needed_products_stay(progress: Progress, chain: [Id]) {
   if chain.size > 1 { needed_products_stay(progress, chain[..chain.size - 1]) }
 }
 
+// Whether this package, or one that depends on it, is unfinished.
+pub spec fn Progress.is_needed(self, id: Id) -> Bool {
+  any user, trial in @trials {
+    not trial.is_finished() and (user == id or @collection.depends_on(user, id))
+  }
+}
+
+// Products are released as soon as nothing needs them, and no sooner.
+pub proof fn released_unless_needed(progress: Progress, id: Id) {
+  require id < progress.trials.size
+  claim progress.has_released(id) == not progress.is_needed(id)
+
+  if progress.has_released(id) {
+    prove every user, trial in progress.trials {
+      if progress.collection.depends_on(user, id) { progress.has_released(user) }
+    } by {
+      all_above_are_released(progress, id, user)
+    }
+  } else {
+    unreleased_is_needed(progress, id)
+  }
+}
+
 pub fn Progress.new(take collection: Collection, repeats: Repeats) -> Progress {
   count = collection.packages.size
   Progress {
@@ -129,12 +158,12 @@ pub fn Progress.record(edit self, id: Id, compiler: Compiler, run: Result) -> Li
   require @is_ready(id) and @trials[id].needs_run(compiler)
   claim every released in result { @has_released(released) }
   claim every other: Id {
-    if (old self).has_released(other) { @has_released(other) }
+    @has_released(other) == ((old self).has_released(other) or result.has(other))
   }
 
   @trials[id].record(compiler, run)
   ended = block_dependents(edit @trials, @collection, id)
-  @release_from(ended)
+  release_from(edit @is_released, @trials, @collection, ended)
 }
 
 // Ends a trial for lack of room, and returns the packages that this releases.
@@ -143,12 +172,12 @@ pub fn Progress.give_up(edit self, id: Id) -> List<Id> {
   require @is_ready(id)
   claim every released in result { @has_released(released) }
   claim every other: Id {
-    if (old self).has_released(other) { @has_released(other) }
+    @has_released(other) == ((old self).has_released(other) or result.has(other))
   }
 
   @trials[id].interrupt(:out_of_room)
   ended = block_dependents(edit @trials, @collection, id)
-  @release_from(ended)
+  release_from(edit @is_released, @trials, @collection, ended)
 }
 
 // If the package has finished without building, ends the trial of everything that depends on it,
@@ -204,51 +233,37 @@ fn block_direct_dependents(
   blocked
 }
 
-// Whether the only change is that some of the `listed` packages were blocked, each by a broken
-// dependency.
-spec fn has_only_blocked(
-  collection: Collection,
-  before: [Trial],
-  after: [Trial],
-  listed: [Id],
-) -> Bool {
-  before.size == after.size == collection.packages.size
-    and (every id in listed { id < after.size })
-    and every id, trial in after {
-      trial == before[id]
-        or (was_blocked(before[id], trial)
-          and listed.has(id)
-          and any dependency in collection.packages[id].dependencies {
-            is_broken(after[dependency])
-          })
-    }
-}
-
-spec fn was_blocked(before: Trial, after: Trial) -> Bool {
-  not before.is_finished()
-    and after.interruption == :blocked
-    and (after.repeats, after.builds, after.tests) == (before.repeats, before.builds, before.tests)
-}
-
-spec fn has_ended_dependents(collection: Collection, trials: [Trial], cause: Id) -> Bool {
-  cause < trials.size == collection.packages.size
-    and if is_broken(trials[cause]) {
-      every dependent in collection.dependents[cause] { trials[dependent].is_finished() }
-    }
-}
-
 // Releases those of the candidates that nothing needs any more, and then likewise their
 // dependencies. A package stays until its dependents are released, and not just finished, since a
 // build also needs the products of its dependencies' dependencies.
-fn Progress.release_from(edit self, take candidates: List<Id>) -> List<Id> {
+fn release_from(
+  edit is_released: List<Bool>,
+  trials: [Trial],
+  collection: Collection,
+  take candidates: List<Id>,
+) -> List<Id> {
+  proved require is_settled_except(collection, trials, is_released, candidates)
+  claim terminates
+  claim is_settled_except(collection, trials, is_released, [])
+  claim every id in result { id < trials.size }
+  claim every id, now in is_released { now == ((old is_released)[id] or result.has(id)) }
+
   var pending = candidates, released = List<Id>()
   while pending.pop() is some(id) {
-    if @is_released[id] or not @trials[id].is_finished() { continue }
-    dependents = @collection.dependents[id]
-    if dependents.find_last_where(dependent => not @is_released[dependent]) is not none { continue }
-    @is_released[id] = true
+    invariant is_settled_except(collection, trials, is_released, pending)
+    invariant every each in released { each < trials.size }
+    invariant every each, now in is_released {
+      now == ((old is_released)[each] or released.has(each))
+    }
+
+    decreases (is_released.count(now => not now), pending.size)
+
+    if is_released[id] or not trials[id].is_finished() { continue }
+    dependents = collection.dependents[id]
+    if dependents.find_last_where(dependent => not is_released[dependent]) is not none { continue }
+    is_released[id] = true
     released.push(id)
-    pending.extend(@collection.packages[id].dependencies)
+    pending.extend(collection.packages[id].dependencies)
   }
 
   released
