@@ -24,6 +24,36 @@ fn error_of(trial: Trial, verdict: Verdict) -> Text {
 
 // Returns a finding for each package, in the collection's order.
 pub fn findings_of(progress: Progress) -> List<Finding> {
+  claim terminates
+  claim result.size == progress.trials.size
+
+  // A finding has its own package's name and verdict.
+  claim every id, finding in result {
+    finding.name == progress.collection.packages[id].name
+      and finding.verdict == progress.trials[id].verdict()
+  }
+
+  // Its error is from the compiler and the stage that the verdict is about.
+  claim every id, finding in result {
+    match finding.verdict {
+      :regression(stage) => finding.error == progress.trials[id].at(stage).new.error
+      :fix(stage) | :old_failure(stage) => finding.error == progress.trials[id].at(stage).old.error
+      :blocked | :out_of_room(_) | :flaky | :unchanged => finding.error == ""
+    }
+  }
+
+  // A package that's at fault blocks each one above it, once, and no other package blocks any.
+  claim every id, finding in result {
+    finding.blocks == if progress.is_at_fault(id) { progress.collection.count_above(id) } else { 0 }
+  }
+
+  claim every id, finding in result {
+    every cause: Id {
+      finding.blocked_by.has(cause)
+        == (progress.is_at_fault(cause) and progress.collection.depends_on(id, cause))
+    }
+  }
+
   var findings = List<Finding>()
   for id, trial in progress.trials {
     verdict = trial.verdict()
@@ -31,11 +61,55 @@ pub fn findings_of(progress: Progress) -> List<Finding> {
     findings.push(Finding { name, verdict, error: error_of(trial, verdict) })
   }
 
+  spec plain = findings
+  prove every finding in plain { finding.blocks == 0 and finding.blocked_by.is_empty() }
+  prove every trial in progress.trials { trial.is_finished() }
   for cause, trial in progress.trials {
+    invariant findings.size == plain.size
+    invariant every id, finding in findings {
+      (finding.name, finding.verdict, finding.error)
+        == (plain[id].name, plain[id].verdict, plain[id].error)
+    }
+
+    invariant every id, finding in findings {
+      finding.blocks
+        == if id < cause and progress.is_at_fault(id) {
+          progress.collection.count_above(id)
+        } else {
+          0
+        }
+    }
+
+    invariant every id, finding in findings {
+      every below: Id {
+        finding.blocked_by.has(below)
+          == (below < cause
+            and progress.is_at_fault(below)
+            and progress.collection.depends_on(id, below))
+      }
+    }
+
+    // This step keeps the proof's search short.
+    prove progress.is_at_fault(cause)
+      == not (trial.is_built() or findings[cause].verdict is :blocked)
     if trial.is_built() or findings[cause].verdict is :blocked { continue }
     blocked = progress.collection.all_dependents(cause)
     findings[cause].blocks = blocked.size
-    for id in blocked { findings[id].blocked_by.push(cause) }
+    spec before = findings
+    for id in blocked {
+      invariant findings.size == before.size
+      invariant every at, finding in findings {
+        finding == Finding { ..before[at], blocked_by: finding.blocked_by }
+          and finding.blocked_by
+            == if blocked.has(at) and not _rest.has(at) {
+              before[at].blocked_by + [cause]
+            } else {
+              before[at].blocked_by
+            }
+      }
+
+      findings[id].blocked_by.push(cause)
+    }
   }
 
   findings
