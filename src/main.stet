@@ -50,6 +50,13 @@ table Exit    | code: u8 {
 }
 
 fn exit_for(findings: [Finding]) -> Exit {
+  // A script that reads only the exit code never misses a regression, or a survey that's
+  // incomplete.
+  claim (result.code == 1) == any finding in findings { finding.verdict is :regression(_) }
+  claim (result.code == 0)
+    == every finding in findings { finding.verdict is not :regression(_) | :out_of_room(_) }
+  claim result.code is 0 | 1 | 3
+
   if findings.any(finding => finding.verdict is :regression(_)) { return :regressions }
   if findings.any(finding => finding.verdict is :out_of_room(_)) { :incomplete } else { :clean }
 }

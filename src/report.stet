@@ -148,11 +148,58 @@ fn part_of(verdict: Verdict) -> Part {
   }
 }
 
+data Section { part: Part, members: List<Finding> }
+
+// Returns the parts that aren't empty, each with its findings in the order of their names.
+fn sections_of(findings: [Finding]) -> List<Section> {
+  // Each package is in exactly one part, which is the one for its verdict.
+  claim is_permutation(result.flat_map(section => section.members), findings)
+  claim result.all_distinct(section => section.part)
+  claim every section in result {
+    every member in section.members { belongs_in(section.part, member.verdict) }
+  }
+
+  var sections = List<Section>()
+  for at, part in Part.all {
+    invariant every section in sections { Int(section.part) < at }
+    invariant sections.all_distinct(section => section.part)
+    invariant every section in sections {
+      every member in section.members { belongs_in(section.part, member.verdict) }
+    }
+
+    invariant every finding: Finding {
+      sections.flat_map(section => section.members).count_of(finding)
+        == if Int(part_of(finding.verdict)) < at { findings.count_of(finding) } else { 0 }
+    }
+
+    members = findings.filter(each => part_of(each.verdict) == part).sorted_by(each => each.name)
+    prove every finding: Finding {
+      members.count_of(finding)
+        == if part_of(finding.verdict) == part { findings.count_of(finding) } else { 0 }
+    }
+
+    if not members.is_empty() { sections.push(Section { part, members }) }
+  }
+
+  sections
+}
+
+spec fn belongs_in(part: Part, verdict: Verdict) -> Bool {
+  match part {
+    :regressions => verdict is :regression(_)
+    :fixes => verdict is :fix(_)
+    :old_failures => verdict is :old_failure(_)
+    :blocked => verdict is :blocked
+    :out_of_room => verdict is :out_of_room(_)
+    :flaky => verdict is :flaky
+    :unchanged => verdict is :unchanged
+  }
+}
+
 pub fn render(findings: [Finding]) -> Text {
   var counts = List<Text>(), body = ""
-  for part in Part.all {
-    members = findings.filter(each => part_of(each.verdict) == part).sorted_by(each => each.name)
-    if members.is_empty() { continue }
+  for section in sections_of(findings) {
+    Section { part, members } = section
     counts.push(members.size.with_noun(part.noun, part.plural))
     body.add("\n{part.title}\n")
     body.add(match part {
@@ -173,15 +220,31 @@ fn ranking(findings: [Finding]) -> Text {
   lines
 }
 
-// Lists each error with the packages that had it. The commonest errors come first.
-fn error_groups(findings: [Finding]) -> Text {
-  var groups = Map<Text, List<Text>>()
-  for finding in findings { groups.get_or_insert(finding.error, []).push(entry(finding)) }
+// Returns each error with the findings that have it. The commonest errors come first.
+fn groups_of(findings: [Finding]) -> List<MapEntry<Text, List<Finding>>> {
+  // Each finding is in exactly one group, with all those that have the same error and no others.
+  claim result.all_distinct(group => group.key)
+  claim every finding in findings {
+    any group in result { group.key == finding.error }
+  }
 
+  claim every group in result {
+    group.value == findings.filter(finding => finding.error == group.key)
+  }
+
+  claim every i in 1..result.size { result[i - 1].value.size >= result[i].value.size }
+
+  findings
+    .group_by(finding => finding.error)
+    .entry_list()
+    .sorted_by(group => (-group.value.size, group.key[..]))
+}
+
+fn error_groups(findings: [Finding]) -> Text {
   var lines = ""
-  for group in groups.entry_list().sorted_by(group => (-group.value.size, group.key[..])) {
+  for group in groups_of(findings) {
     lines.add("  {group.key}\n")
-    for member in group.value { lines.add("    {member}\n") }
+    for member in group.value { lines.add("    {entry(member)}\n") }
   }
 
   lines

@@ -114,3 +114,57 @@ test "a package that doesn't build blocks each package above it once" (
     expect render(findings).contains(" p{id}")
   }
 }
+
+// Returns each line of a report that names a package, after the title of its part, and after its
+// error if it's in a group. Ranks are left out.
+fn listed_in(report: Str) -> List<Text> {
+  var listed = List<Text>(), title = "", error = ""
+  for line in report.lines()[1..] {
+    if not line.starts_with(" ") {
+      title = line
+    } else if line.starts_with("    ") {
+      listed.push("{title} / {error} / {line.trim()}")
+    } else if title is "Regressions by error" | "Fixes" | "Old failures" {
+      error = line.trim()
+    } else {
+      listed.push("{title} / {line.cut_text(". ").1 else line.trim()}")
+    }
+  }
+
+  listed
+}
+
+test "the text lists each package in its own part, and nowhere else" (
+  drawn: [(Verdict, Few, Few); 6],
+) {
+  var findings = List<Finding>(), expected = List<Text>()
+  for id, (verdict, kind, blocks) in drawn {
+    // The names are out of order, as a collection's are.
+    name = "p{id * 5 % few}"
+    error = "error {kind}"
+    findings.push(Finding { name, verdict, error, blocks })
+    note = if blocks == 0 { "" } else { ", blocks {blocks}" }
+    expected += match verdict {
+      :regression(stage) => [
+        "Regressions / {name} ({stage}, blocks {blocks})",
+        "Regressions by error / {error} / {name} ({stage}, blocks {blocks})",
+      ]
+      :fix(stage) => ["Fixes / {error} / {name} ({stage}{note})"]
+      :old_failure(stage) => ["Old failures / {error} / {name} ({stage}{note})"]
+      :blocked => ["Blocked / {name}: by"]
+      :out_of_room(stage) => ["Out of room / {name} ({stage}{note})"]
+      :flaky => ["Flaky / {name}"]
+      :unchanged => ["Unchanged / {name}"]
+    }
+  }
+
+  listed = listed_in(render(findings))
+  expect listed.sorted() == expected.sorted()
+
+  ranked = findings
+    .filter(each => each.verdict is :regression(_))
+    .sorted_by(each => (-each.blocks, each.name[..]))
+  for at, finding in ranked {
+    expect listed[at].starts_with("Regressions / {finding.name} ")
+  }
+}
