@@ -1,6 +1,6 @@
 // The trials of a whole collection: which may run, which are blocked, and whose products may go.
 import ./collection { Collection, Id, depending_is_transitive }
-import ./trial { Compiler, Repeats, Result, Trial }
+import ./trial { Compiler, Interruption, Repeats, Result, Trial }
 
 part proofs/progress
 
@@ -132,6 +132,9 @@ pub proof fn released_unless_needed(progress: Progress, id: Id) {
 }
 
 pub fn Progress.new(take collection: Collection, repeats: Repeats) -> Progress {
+  claim identical(result.collection, collection)
+  claim every trial in result.trials { trial == Trial.new(repeats) }
+
   count = collection.packages.size
   Progress {
     collection,
@@ -152,10 +155,35 @@ pub fn Progress.is_ready(self, id: Id) -> Bool {
     and dependencies.find_last_where(dependency => not @trials[dependency].is_built()) is none
 }
 
+// Whether the package has all its dependencies built, and is waiting for a result from this
+// compiler.
+pub spec fn Progress.may_run(self, id: Id, compiler: Compiler) -> Bool {
+  id < @trials.size
+    and @trials[id].needs_run(compiler)
+    and every dependency in @collection.packages[id].dependencies { @trials[dependency].is_built() }
+}
+
+// Whether every other package's trial is as it was `before`, unless it has been blocked.
+pub spec fn Progress.has_only_changed(self, before: Progress, id: Id) -> Bool {
+  identical(@collection, before.collection) and every other, trial in @trials {
+    other == id
+      or trial == before.trials[other]
+      or was_interrupted(before.trials[other], trial, :blocked)
+  }
+}
+
+spec fn was_interrupted(before: Trial, after: Trial, reason: Interruption) -> Bool {
+  not before.is_finished()
+    and after.interruption == reason
+    and (after.repeats, after.builds, after.tests) == (before.repeats, before.builds, before.tests)
+}
+
 // Records a run, and returns the packages that this releases.
 // allow(slow-guard): one pass over a package's dependencies is cheap beside a build.
 pub fn Progress.record(edit self, id: Id, compiler: Compiler, run: Result) -> List<Id> {
   require @is_ready(id) and @trials[id].needs_run(compiler)
+  claim @trials[id].has_recorded((old @trials)[id], compiler, (old @trials)[id].stage(), run)
+  claim @has_only_changed(old self, id)
   claim every released in result { @has_released(released) }
   claim every other: Id {
     @has_released(other) == ((old self).has_released(other) or result.has(other))
@@ -170,6 +198,8 @@ pub fn Progress.record(edit self, id: Id, compiler: Compiler, run: Result) -> Li
 // allow(slow-guard): one pass over a package's dependencies is cheap beside a build.
 pub fn Progress.give_up(edit self, id: Id) -> List<Id> {
   require @is_ready(id)
+  claim was_interrupted((old @trials)[id], @trials[id], :out_of_room)
+  claim @has_only_changed(old self, id)
   claim every released in result { @has_released(released) }
   claim every other: Id {
     @has_released(other) == ((old self).has_released(other) or result.has(other))

@@ -41,9 +41,18 @@ pub type Schedule {
   claim every lane, room in @too_little { @outgrown.get(lane) is some(most) and 0 < room <= most }
   claim every _, job in @running { job.room > 0 }
   claim every method { @options == old @options }
+  claim every method { identical(@progress.collection, old @progress.collection) }
+  claim every trial in @progress.trials { trial.repeats == @options.repeats }
+
+  // For as long as a job runs, its package is waiting for it at the job's own stage.
+  claim every lane, job in @running {
+    job.lane == lane
+      and @progress.may_run(lane.package, lane.compiler)
+      and job.stage == @progress.trials[lane.package].stage()
+  }
 
 pub fn Schedule.new(take collection: Collection, options: Options) -> Schedule {
-  claim result.options == options
+  claim result.options == options and identical(result.progress.collection, collection)
 
   count = collection.packages.size
   Schedule {
@@ -54,10 +63,29 @@ pub fn Schedule.new(take collection: Collection, options: Options) -> Schedule {
   }
 }
 
+pub spec fn Schedule.job_in(self, lane: Lane) -> Job? { @running.get(lane) }
+
 pub fn Schedule.next(edit self) -> Step {
   // A job's room comes out of the allowance, and is more than the room that it last ran out with.
   claim if result is :start(job) {
     @allowance.held_by(job.lane) == job.room and job.room > (old self).room_to_exceed(job.lane)
+  }
+
+  // A lane has one job at a time.
+  claim if result is :start(job) { not (old @running).has(job.lane) }
+  claim every lane: Lane {
+    @job_in(lane)
+      == if result is :start(job) and job.lane == lane {
+        some(job)
+      } else {
+        (old self).job_in(lane)
+      }
+  }
+
+  // No run is recorded here, though a package may be given up.
+  claim every id, trial in @progress.trials {
+    (trial.builds, trial.tests)
+      == ((old @progress).trials[id].builds, (old @progress).trials[id].tests)
   }
 
   claim identical(@too_little, old @too_little)
@@ -168,6 +196,22 @@ fn Schedule.start(edit self, lane: Lane, room: Size) -> Job {
 
 // Records how a job ended, and how much it has left on disk.
 pub fn Schedule.finish(edit self, lane: Lane, outcome: Outcome, product_bytes: Size) {
+  // A result goes on its own package's record, for the compiler and stage that the job ran.
+  claim if outcome is :completed(run) {
+    (old self).job_in(lane) is some(job)
+      and @progress.trials[lane.package].has_recorded(
+        (old @progress).trials[lane.package],
+        lane.compiler,
+        job.stage,
+        run,
+      )
+      and @progress.has_only_changed(old @progress, lane.package)
+  }
+
+  claim every other: Lane {
+    @job_in(other) == if other == lane { none } else { (old self).job_in(other) }
+  }
+
   // Running out of room isn't held against any package.
   claim if outcome is :exhausted { identical(@progress, old @progress) }
 

@@ -89,6 +89,8 @@ pub fn Trial.record(edit self, compiler: Compiler, run: Result) {
       and now.failures == was.failures + if is_this_run and run is :failed(_) { 1 } else { 0 }
   }
 
+  claim @has_recorded(old self, compiler, (old self).stage(), run)
+
   edit pair = if @is_built() { @tests } else { @builds }
   edit tally = pair.of(compiler)
   match run {
@@ -98,6 +100,27 @@ pub fn Trial.record(edit self, compiler: Compiler, run: Result) {
       tally.error = error
     }
   }
+}
+
+// Whether this trial is `before` with just one more run, by this compiler at this stage.
+pub spec fn Trial.has_recorded(
+  self,
+  before: Trial,
+  compiler: Compiler,
+  stage: Stage,
+  run: Result,
+) -> Bool {
+  was = before.at(stage).of(compiler)
+  now = @at(stage).of(compiler)
+  is_counted = match run {
+    :passed => now.has_passed and now.failures == was.failures and now.error == was.error
+    :failed(error) => not now.has_passed and now.failures == was.failures + 1 and now.error == error
+  }
+
+  is_counted
+    and @at(stage).of(compiler.other()) == before.at(stage).of(compiler.other())
+    and (if stage is :build { @tests == before.tests } else { @builds == before.builds })
+    and (@repeats, @interruption) == (before.repeats, before.interruption)
 }
 
 pub fn Trial.interrupt(edit self, reason: Interruption) {

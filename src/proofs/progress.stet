@@ -12,18 +12,12 @@ spec fn has_only_blocked(
     and (every id in listed { id < after.size })
     and every id, trial in after {
       trial == before[id]
-        or (was_blocked(before[id], trial)
+        or (was_interrupted(before[id], trial, :blocked)
           and listed.has(id)
           and any dependency in collection.packages[id].dependencies {
             is_broken(after[dependency])
           })
     }
-}
-
-spec fn was_blocked(before: Trial, after: Trial) -> Bool {
-  not before.is_finished()
-    and after.interruption == :blocked
-    and (after.repeats, after.builds, after.tests) == (before.repeats, before.builds, before.tests)
 }
 
 spec fn has_ended_dependents(collection: Collection, trials: [Trial], cause: Id) -> Bool {
