@@ -163,6 +163,13 @@ pub spec fn Progress.may_run(self, id: Id, compiler: Compiler) -> Bool {
     and every dependency in @collection.packages[id].dependencies { @trials[dependency].is_built() }
 }
 
+// Whether `id` depends directly on `other`, which hasn't built.
+pub spec fn Progress.waits_for(self, id: Id, other: Id) -> Bool {
+  id < @trials.size
+    and @collection.packages[id].dependencies.has(other)
+    and not @trials[other].is_built()
+}
+
 // Whether every other package's trial is as it was `before`, unless it has been blocked.
 pub spec fn Progress.has_only_changed(self, before: Progress, id: Id) -> Bool {
   identical(@collection, before.collection) and every other, trial in @trials {

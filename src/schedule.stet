@@ -4,6 +4,8 @@ import ./collection { Collection, Id }
 import ./progress { Progress }
 import ./trial { Compiler, Repeats, Result, Stage }
 
+part proofs/schedule
+
 pub data Options {
   disk: Size,
   // The first room for a package whose entry gives none.
@@ -51,15 +53,28 @@ pub type Schedule {
       and job.stage == @progress.trials[lane.package].stage()
   }
 
+  // No unfinished package is dropped from the queue, or is ahead of one that it's waiting for.
+  claim every id in @queue { id < @progress.trials.size }
+  claim every id, trial in @progress.trials { trial.is_finished() or @queue.has(id) }
+  claim is_in_order(@progress, @queue)
+
+spec fn is_in_order(progress: Progress, queue: [Id]) -> Bool {
+  every ahead in 0..queue.size {
+    every behind in 0..ahead { not progress.waits_for(queue[ahead], queue[behind]) }
+  }
+}
+
 pub fn Schedule.new(take collection: Collection, options: Options) -> Schedule {
   claim result.options == options and identical(result.progress.collection, collection)
 
   count = collection.packages.size
+  queue = List<Id>.filled_by(count, at => count - 1 - at)
+  prove every id in 0..count { queue.has(id) } by { prove queue[count - 1 - id] == id }
   Schedule {
     progress: Progress.new(collection, options.repeats),
     allowance: Allowance.new(options.disk),
     options,
-    queue: List<Id>.filled_by(count, at => count - 1 - at),
+    queue,
   }
 }
 
@@ -69,6 +84,15 @@ pub fn Schedule.next(edit self) -> Step {
   // A job's room comes out of the allowance, and is more than the room that it last ran out with.
   claim if result is :start(job) {
     @allowance.held_by(job.lane) == job.room and job.room > (old self).room_to_exceed(job.lane)
+  }
+
+  // It only waits if there's a job to wait for, and is only done when every package has finished.
+  claim if result is :wait {
+    any lane: Lane { @job_in(lane) is not none }
+  }
+
+  claim if result is :done {
+    every trial in @progress.trials { trial.is_finished() }
   }
 
   // A lane has one job at a time.
@@ -127,8 +151,18 @@ pub fn Schedule.next(edit self) -> Step {
 // the lanes ahead of it. Without that, packages that ran early could fill the disk with products
 // that have to stay until an earlier package, which no longer fits, has finished.
 fn Schedule.first_lane_that_fits(edit self) -> Lane? {
+  claim identical(self, Schedule { ..old self, queue: @queue })
+  claim if result is some(lane) {
+    @progress.may_run(lane.package, lane.compiler) and not @running.has(lane)
+  }
+
+  claim if result is none and @queue.last() is some(id) { not @progress.trials[id].is_finished() }
+
   var spare: Int = @allowance.free
   for at in reverse 0..@queue.size {
+    invariant at <= @queue.size
+      and (at == @queue.size or not @progress.trials[@queue[@queue.size - 1]].is_finished())
+
     id = @queue[at]
     if @progress.trials[id].is_finished() {
       _ = @queue.remove(at)
@@ -163,14 +197,24 @@ pub fn Schedule.room_to_exceed(self, lane: Lane) -> Size { @too_little.get(lane)
 
 // Moves a package to the end of the queue, followed by those that are waiting for it to build.
 fn Schedule.move_to_back(edit self, first: Id) {
+  proved require first < @progress.trials.size
+  claim identical(self, Schedule { ..old self, queue: @queue })
+
   var moved = Set<Id>.of([first])
   if not @progress.trials[first].is_built() {
-    for _, id in reverse @queue {
+    for at, id in reverse @queue {
+      invariant every done in at..@queue.size {
+        every other in moved {
+          if @progress.waits_for(@queue[done], other) { moved.has(@queue[done]) }
+        }
+      }
+
       dependencies = @progress.collection.packages[id].dependencies
       if dependencies.any(dependency => moved.has(dependency)) { moved.add(id) }
     }
   }
 
+  proof split_keeps_order(@progress, @queue, moved)
   @queue = @queue.filter(id => moved.has(id)) + @queue.filter(id => not moved.has(id))
 }
 
@@ -184,6 +228,7 @@ fn Schedule.give_up(edit self, lane: Lane) {
 // allow(slow-guard): one pass over a package's dependencies is cheap beside a build.
 fn Schedule.start(edit self, lane: Lane, room: Size) -> Job {
   require @can_start(lane)
+  proved require @progress.may_run(lane.package, lane.compiler) and not @running.has(lane)
   proved require @running.size < @options.max_jobs and room > 0
 
   trial = @progress.trials[lane.package]
