@@ -191,7 +191,10 @@ pub fn Progress.record(edit self, id: Id, compiler: Compiler, run: Result) -> Li
   require @is_ready(id) and @trials[id].needs_run(compiler)
   claim @trials[id].has_recorded((old @trials)[id], compiler, (old @trials)[id].stage(), run)
   claim @has_only_changed(old self, id)
-  claim every released in result { @has_released(released) }
+  claim every released in result {
+    @has_released(released) and not (old self).has_released(released)
+  }
+
   claim every other: Id {
     @has_released(other) == ((old self).has_released(other) or result.has(other))
   }
@@ -207,7 +210,10 @@ pub fn Progress.give_up(edit self, id: Id) -> List<Id> {
   require @is_ready(id)
   claim was_interrupted((old @trials)[id], @trials[id], :out_of_room)
   claim @has_only_changed(old self, id)
-  claim every released in result { @has_released(released) }
+  claim every released in result {
+    @has_released(released) and not (old self).has_released(released)
+  }
+
   claim every other: Id {
     @has_released(other) == ((old self).has_released(other) or result.has(other))
   }
@@ -282,13 +288,13 @@ fn release_from(
   proved require is_settled_except(collection, trials, is_released, candidates)
   claim terminates
   claim is_settled_except(collection, trials, is_released, [])
-  claim every id in result { id < trials.size }
+  claim every id in result { id < trials.size and not (old is_released)[id] }
   claim every id, now in is_released { now == ((old is_released)[id] or result.has(id)) }
 
   var pending = candidates, released = List<Id>()
   while pending.pop() is some(id) {
     invariant is_settled_except(collection, trials, is_released, pending)
-    invariant every each in released { each < trials.size }
+    invariant every each in released { each < trials.size and not (old is_released)[each] }
     invariant every each, now in is_released {
       now == ((old is_released)[each] or released.has(each))
     }

@@ -1,7 +1,7 @@
 // Decides what to run next, and with how much room. It knows nothing of processes or folders.
 import ./allowance { Allowance, Lane }
 import ./collection { Collection, Id }
-import ./progress { Progress }
+import ./progress { Progress, released_unless_needed }
 import ./trial { Compiler, Repeats, Result, Stage }
 
 part proofs/schedule
@@ -53,10 +53,33 @@ pub type Schedule {
       and job.stage == @progress.trials[lane.package].stage()
   }
 
+  // A running job holds all its room, and a lane's next room has space for the products it keeps.
+  claim every lane, job in @running { @allowance.held_by(lane) == job.room }
+  claim every lane: Lane {
+    @allowance.held_by(lane) <= room_wanted(@progress.collection, @options, @outgrown, lane)
+  }
+
+  // Nothing is held for a package once its removal has been asked for.
+  claim every lane: Lane {
+    if @progress.has_released(lane.package) and not @removable.has(lane.package) {
+      @allowance.held_by(lane) == 0
+    }
+  }
+
   // No unfinished package is dropped from the queue, or is ahead of one that it's waiting for.
   claim every id in @queue { id < @progress.trials.size }
   claim every id, trial in @progress.trials { trial.is_finished() or @queue.has(id) }
   claim is_in_order(@progress, @queue)
+
+spec fn room_wanted(
+  collection: Collection,
+  options: Options,
+  outgrown: Map<Lane, Size>,
+  lane: Lane,
+) -> Int {
+  package = collection.packages.get(lane.package) else return 0
+  max(package.room?.bytes else options.room, 2 * (outgrown.get(lane) else 0))
+}
 
 spec fn is_in_order(progress: Progress, queue: [Id]) -> Bool {
   every ahead in 0..queue.size {
@@ -79,6 +102,11 @@ pub fn Schedule.new(take collection: Collection, options: Options) -> Schedule {
 }
 
 pub spec fn Schedule.job_in(self, lane: Lane) -> Job? { @running.get(lane) }
+
+// Whether `next` has asked for the package's products to be removed.
+pub spec fn Schedule.has_removed(self, id: Id) -> Bool {
+  @progress.has_released(id) and not @removable.has(id)
+}
 
 pub fn Schedule.next(edit self) -> Step {
   // A job's room comes out of the allowance, and is more than the room that it last ran out with.
@@ -115,6 +143,22 @@ pub fn Schedule.next(edit self) -> Step {
   claim identical(@too_little, old @too_little)
   claim if result is :remove(id) { @progress.has_released(id) }
 
+  // The products that its lane already has are inside that room.
+  claim if result is :start(job) { job.room >= (old @allowance).held_by(job.lane) }
+
+  // Products are removed before another job starts, and none are left at the end.
+  claim every id: Id {
+    @has_removed(id) == (old self).has_removed(id) or result == :remove(id)
+  }
+
+  claim if result is not :remove(_) {
+    every id: Id { @has_removed(id) == @progress.has_released(id) }
+  }
+
+  claim if result is :done {
+    every lane: Lane { @allowance.held_by(lane) == 0 }
+  }
+
   // No other lane's room or products are counted as free.
   claim every lane: Lane {
     @allowance.held_by(lane) == (old @allowance).held_by(lane)
@@ -123,8 +167,19 @@ pub fn Schedule.next(edit self) -> Step {
   }
 
   loop {
+    invariant identical(self, Schedule {
+      ..old self,
+      progress: @progress,
+      queue: @queue,
+      removable: @removable,
+      postponed: @postponed,
+    })
+
+    invariant every id: Id { @has_removed(id) == (old self).has_removed(id) }
+
     if @removable.pop() is some(id) {
-      for compiler in Compiler.all { @allowance.hold(Lane { package: id, compiler }, 0) }
+      @allowance.hold(Lane { package: id, compiler: :old }, 0)
+      @allowance.hold(Lane { package: id, compiler: :new }, 0)
       return :remove(id)
     }
 
@@ -133,7 +188,14 @@ pub fn Schedule.next(edit self) -> Step {
     if not @running.is_empty() { return :wait }
 
     // Waiting would free nothing, so the first package has to do with what there is.
-    id = @queue.last() else return :done
+    id = @queue.last() else {
+      prove every each in 0..@progress.trials.size { @progress.has_released(each) } by {
+        released_unless_needed(@progress, each)
+      }
+
+      return :done
+    }
+
     lane = Lane {
       package: id,
       compiler: if @progress.trials[id].needs_run(:old) { :old } else { :new },
@@ -156,10 +218,15 @@ fn Schedule.first_lane_that_fits(edit self) -> Lane? {
     @progress.may_run(lane.package, lane.compiler) and not @running.has(lane)
   }
 
+  claim if result is some(lane) {
+    room_wanted(@progress.collection, @options, @outgrown, lane) <= @allowance.available_to(lane)
+  }
+
   claim if result is none and @queue.last() is some(id) { not @progress.trials[id].is_finished() }
 
   var spare: Int = @allowance.free
   for at in reverse 0..@queue.size {
+    invariant 0 <= spare <= @allowance.free
     invariant at <= @queue.size
       and (at == @queue.size or not @progress.trials[@queue[@queue.size - 1]].is_finished())
 
@@ -221,6 +288,8 @@ fn Schedule.move_to_back(edit self, first: Id) {
 fn Schedule.give_up(edit self, lane: Lane) {
   // A package is only given up if nothing is running, and it has run out with all that's free.
   proved require @running.is_empty() and @allowance.available_to(lane) <= @room_to_exceed(lane)
+  claim identical(self, Schedule { ..old self, progress: @progress, removable: @removable })
+  claim every id: Id { @has_removed(id) == (old self).has_removed(id) }
 
   @removable += @progress.give_up(lane.package)
 }
@@ -229,6 +298,7 @@ fn Schedule.give_up(edit self, lane: Lane) {
 fn Schedule.start(edit self, lane: Lane, room: Size) -> Job {
   require @can_start(lane)
   proved require @progress.may_run(lane.package, lane.compiler) and not @running.has(lane)
+  proved require room <= room_wanted(@progress.collection, @options, @outgrown, lane)
   proved require @running.size < @options.max_jobs and room > 0
 
   trial = @progress.trials[lane.package]
@@ -241,6 +311,9 @@ fn Schedule.start(edit self, lane: Lane, room: Size) -> Job {
 
 // Records how a job ended, and how much it has left on disk.
 pub fn Schedule.finish(edit self, lane: Lane, outcome: Outcome, product_bytes: Size) {
+  require @running.get(lane) is some(started) and product_bytes <= started.room
+  claim every id: Id { @has_removed(id) == (old self).has_removed(id) }
+
   // A result goes on its own package's record, for the compiler and stage that the job ran.
   claim if outcome is :completed(run) {
     (old self).job_in(lane) is some(job)
