@@ -149,8 +149,11 @@ pub spec fn Progress.has_released(self, id: Id) -> Bool {
 
 // Whether the package is unfinished, and all its dependencies have built with both compilers.
 pub fn Progress.is_ready(self, id: Id) -> Bool {
+  claim result == (@may_run(id, :old) or @may_run(id, :new))
+
   // The last dependency is the likeliest to be unbuilt, so the search begins there.
   dependencies = @collection.packages[id].dependencies
+  prove every dependency in dependencies { dependency < @trials.size }
   not @trials[id].is_finished()
     and dependencies.find_last_where(dependency => not @trials[dependency].is_built()) is none
 }
@@ -161,6 +164,12 @@ pub spec fn Progress.may_run(self, id: Id, compiler: Compiler) -> Bool {
   id < @trials.size
     and @trials[id].needs_run(compiler)
     and every dependency in @collection.packages[id].dependencies { @trials[dependency].is_built() }
+}
+
+pub spec fn Progress.runs_left(self) -> Int {
+  claim result >= 0
+
+  @trials.sum(trial => trial.runs_left())
 }
 
 // Whether `id` depends directly on `other`, which hasn't built.
@@ -191,6 +200,7 @@ pub fn Progress.record(edit self, id: Id, compiler: Compiler, run: Result) -> Li
   require @is_ready(id) and @trials[id].needs_run(compiler)
   claim @trials[id].has_recorded((old @trials)[id], compiler, (old @trials)[id].stage(), run)
   claim @has_only_changed(old self, id)
+  claim @runs_left() < (old self).runs_left()
   claim every released in result {
     @has_released(released) and not (old self).has_released(released)
   }
@@ -210,6 +220,7 @@ pub fn Progress.give_up(edit self, id: Id) -> List<Id> {
   require @is_ready(id)
   claim was_interrupted((old @trials)[id], @trials[id], :out_of_room)
   claim @has_only_changed(old self, id)
+  claim @runs_left() < (old self).runs_left()
   claim every released in result {
     @has_released(released) and not (old self).has_released(released)
   }
@@ -230,6 +241,7 @@ fn block_dependents(edit trials: List<Trial>, collection: Collection, origin: Id
   claim terminates
   claim has_only_blocked(collection, old trials, trials, result)
   claim result.has(origin)
+  claim trials.sum(trial => trial.runs_left()) <= (old trials).sum(trial => trial.runs_left())
   claim every cause in result { has_ended_dependents(collection, trials, cause) }
 
   var reached: List<Id> = [origin], next = 0

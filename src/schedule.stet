@@ -41,7 +41,7 @@ pub type Schedule {
   claim @allowance.total == @options.disk and @running.size <= @options.max_jobs
   claim every id in @removable { @progress.has_released(id) }
   claim every lane, room in @too_little { @outgrown.get(lane) is some(most) and 0 < room <= most }
-  claim every _, job in @running { job.room > 0 }
+  claim every lane, job in @running { @room_to_exceed(lane) < job.room <= @options.disk }
   claim every method { @options == old @options }
   claim every method { identical(@progress.collection, old @progress.collection) }
   claim every trial in @progress.trials { trial.repeats == @options.repeats }
@@ -68,6 +68,7 @@ pub type Schedule {
 
   // No unfinished package is dropped from the queue, or is ahead of one that it's waiting for.
   claim every id in @queue { id < @progress.trials.size }
+  claim every id in @postponed { id < @progress.trials.size }
   claim every id, trial in @progress.trials { trial.is_finished() or @queue.has(id) }
   claim is_in_order(@progress, @queue)
 
@@ -108,16 +109,53 @@ pub spec fn Schedule.has_removed(self, id: Id) -> Bool {
   @progress.has_released(id) and not @removable.has(id)
 }
 
+// How far the survey is from its end. A result or a package that's given up lowers the first
+// number. Failing that, a run that's exhausted lowers the second, and a start or a removal the
+// third. None is ever negative, so that can't go on forever.
+pub spec fn Schedule.distance(self) -> (Int, Int, Int) {
+  claim result.0 >= 0 and result.1 >= 0 and result.2 >= 0
+
+  (
+    @progress.runs_left(),
+    untried_room(@progress.trials.size, @options.disk, @too_little),
+    @removable.size + @options.max_jobs - @running.size,
+  )
+}
+
+// Over all lanes, how much of the disk lies above the room that each has just run out with.
+spec fn untried_room(packages: Size, disk: Size, too_little: Map<Lane, Size>) -> Int {
+  claim result >= 0
+
+  range_list(0, packages).sum(id => untried_by(id, disk, too_little))
+}
+
+spec fn untried_by(id: Int, disk: Size, too_little: Map<Lane, Size>) -> Int {
+  claim result >= 0
+
+  package = Id.of(id) else return 0
+  max(disk - (too_little.get(Lane { package, compiler: :old }) else 0), 0)
+    + max(disk - (too_little.get(Lane { package, compiler: :new }) else 0), 0)
+}
+
+pub spec fn is_nearer(a: (Int, Int, Int), b: (Int, Int, Int)) -> Bool {
+  a.0 < b.0 or (a.0 == b.0 and (a.1 < b.1 or (a.1 == b.1 and a.2 < b.2)))
+}
+
 pub fn Schedule.next(edit self) -> Step {
+  claim terminates
+  claim never panics
+
+  // A start or a removal brings the end nearer, and a wait doesn't put it off.
+  claim is_nearer(@distance(), (old self).distance())
+    or (result is :wait | :done and @distance() == (old self).distance())
+
   // A job's room comes out of the allowance, and is more than the room that it last ran out with.
   claim if result is :start(job) {
     @allowance.held_by(job.lane) == job.room and job.room > (old self).room_to_exceed(job.lane)
   }
 
   // It only waits if there's a job to wait for, and is only done when every package has finished.
-  claim if result is :wait {
-    any lane: Lane { @job_in(lane) is not none }
-  }
+  claim if result is :wait { not @running.is_empty() }
 
   claim if result is :done {
     every trial in @progress.trials { trial.is_finished() }
@@ -176,6 +214,9 @@ pub fn Schedule.next(edit self) -> Step {
     })
 
     invariant every id: Id { @has_removed(id) == (old self).has_removed(id) }
+    invariant @progress.runs_left() < (old @progress).runs_left()
+      or (@progress.runs_left() == (old @progress).runs_left() and @removable == old @removable)
+    decreases (@progress.runs_left(), @progress.trials.size - @postponed.size)
 
     if @removable.pop() is some(id) {
       @allowance.hold(Lane { package: id, compiler: :old }, 0)
@@ -201,11 +242,13 @@ pub fn Schedule.next(edit self) -> Step {
       compiler: if @progress.trials[id].needs_run(:old) { :old } else { :new },
     }
 
+    prove @progress.may_run(id, lane.compiler) and not @running.has(lane)
     room = min(@wanted_room(lane), @allowance.available_to(lane))
     if room > @room_to_exceed(lane) { return :start(@start(lane, room)) }
 
     // The others may free some room as they finish, so it gets one more turn after theirs.
     if @postponed.add(id) { @move_to_back(id) } else { @give_up(lane) }
+    proof pigeonhole_in_range(@postponed.keys(), each => each, 0, @progress.trials.size)
   }
 }
 
@@ -248,6 +291,8 @@ fn Schedule.first_lane_that_fits(edit self) -> Lane? {
 }
 
 fn Schedule.can_start(self, lane: Lane) -> Bool {
+  claim result == (@progress.may_run(lane.package, lane.compiler) and not @running.has(lane))
+
   @progress.is_ready(lane.package)
     and @progress.trials[lane.package].needs_run(lane.compiler)
     and not @running.has(lane)
@@ -289,6 +334,8 @@ fn Schedule.give_up(edit self, lane: Lane) {
   // A package is only given up if nothing is running, and it has run out with all that's free.
   proved require @running.is_empty() and @allowance.available_to(lane) <= @room_to_exceed(lane)
   claim identical(self, Schedule { ..old self, progress: @progress, removable: @removable })
+  proved require @progress.may_run(lane.package, lane.compiler)
+  claim @progress.runs_left() < (old @progress).runs_left()
   claim every id: Id { @has_removed(id) == (old self).has_removed(id) }
 
   @removable += @progress.give_up(lane.package)
@@ -299,7 +346,7 @@ fn Schedule.start(edit self, lane: Lane, room: Size) -> Job {
   require @can_start(lane)
   proved require @progress.may_run(lane.package, lane.compiler) and not @running.has(lane)
   proved require room <= room_wanted(@progress.collection, @options, @outgrown, lane)
-  proved require @running.size < @options.max_jobs and room > 0
+  proved require @running.size < @options.max_jobs and room > @room_to_exceed(lane)
 
   trial = @progress.trials[lane.package]
   stage = trial.stage()
@@ -313,6 +360,9 @@ fn Schedule.start(edit self, lane: Lane, room: Size) -> Job {
 pub fn Schedule.finish(edit self, lane: Lane, outcome: Outcome, product_bytes: Size) {
   require @running.get(lane) is some(started) and product_bytes <= started.room
   claim every id: Id { @has_removed(id) == (old self).has_removed(id) }
+
+  // However a job ends, the end of the survey is nearer.
+  claim is_nearer(@distance(), (old self).distance())
 
   // A result goes on its own package's record, for the compiler and stage that the job ran.
   claim if outcome is :completed(run) {
@@ -355,6 +405,12 @@ pub fn Schedule.finish(edit self, lane: Lane, outcome: Outcome, product_bytes: S
       @too_little[lane] = job.room
       edit most = @outgrown.get_or_insert(lane, 0)
       most = max(most, job.room)
+      proof sum_differs_at(
+        range_list(0, @progress.trials.size),
+        lane.package,
+        id => untried_by(id, @options.disk, @too_little),
+        id => untried_by(id, @options.disk, old @too_little),
+      )
     }
   }
 }

@@ -77,6 +77,23 @@ pub fn Trial.needs_run(self, compiler: Compiler) -> Bool {
 
 pub fn Trial.is_finished(self) -> Bool { not @needs_run(:old) and not @needs_run(:new) }
 
+// A bound on the results that the trial can still take. An unfinished one counts one more, so that
+// an interruption lowers it too.
+pub spec fn Trial.runs_left(self) -> Int {
+  claim result >= 0 and (result == 0) == @is_finished()
+
+  if @is_finished() { return 0 }
+  1
+    + tries_left(@builds.old, @repeats)
+    + tries_left(@builds.new, @repeats)
+    + tries_left(@tests.old, @repeats)
+    + tries_left(@tests.new, @repeats)
+}
+
+spec fn tries_left(tally: Tally, repeats: Repeats) -> Int {
+  if tally.has_passed { 0 } else { max(1 + repeats - tally.failures, 0) }
+}
+
 pub fn Trial.record(edit self, compiler: Compiler, run: Result) {
   require @needs_run(compiler)
 
@@ -90,6 +107,7 @@ pub fn Trial.record(edit self, compiler: Compiler, run: Result) {
   }
 
   claim @has_recorded(old self, compiler, (old self).stage(), run)
+  claim @runs_left() < (old self).runs_left()
 
   edit pair = if @is_built() { @tests } else { @builds }
   edit tally = pair.of(compiler)
