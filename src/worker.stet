@@ -44,32 +44,68 @@ const min_watch_pause = 1s
 data Ended { lane: Lane, outcome: Outcome, product_bytes: Size }
 
 pub fn run(collection: Collection, options: Options, workspace: Workspace) -> Progress {
-  var schedule = Schedule.new(collection, options)
+  // A survey that isn't stopped has finished every package in the collection.
+  claim if succeeds {
+    identical(result.collection, collection)
+      and every trial in result.trials { trial.is_finished() and trial.repeats == options.repeats }
+  }
+
   workers = min(options.max_jobs, 2 * collection.packages.size)
 
   // The schedule never has more jobs out than there are workers, so neither queue can fill up.
   Queue<Job>.new(workers).with_handle(jobs => Queue<Ended>.new(workers).with_handle(ends => {
-    _ = tasks.all(
-      () => loop {
-        match schedule.next() {
-          :start(job) => if not queue.put(jobs, job) { fail Halt.interrupted }
-          :remove(id) => remove_products(workspace, collection.packages[id].name)
-          :wait => {
-            :ok(ended) = queue.pop(ends) else fail Halt.interrupted
-            schedule.finish(ended.lane, ended.outcome, ended.product_bytes)
-          }
-          :done => return queue.close(jobs)
-        }
-      },
+    (progress, _) = tasks.all(
+      () => coordinate(collection, options, workspace, jobs, ends),
       () => tasks.each_index(workers, _ => {
         while queue.pop(jobs) is :ok(job) {
           if not queue.put(ends, perform(job, collection, workspace)) { return }
         }
       }),
     )
-  }))
 
-  schedule.progress
+    progress
+  }))
+}
+
+// Hands out jobs, takes in how they ended, and removes products, until the schedule is done.
+fn coordinate(
+  collection: Collection,
+  options: Options,
+  workspace: Workspace,
+  jobs: concurrent fn(take queue.Request<Job>) -> queue.Response<Job>,
+  ends: concurrent fn(take queue.Request<Ended>) -> queue.Response<Ended>,
+) -> Progress {
+  claim if succeeds {
+    identical(result.collection, collection)
+      and every trial in result.trials { trial.is_finished() and trial.repeats == options.repeats }
+  }
+
+  // The workers get the schedule's own jobs, and the schedule gets their own answers.
+  claim before queue.put<Job>(_, job) { last Schedule.next returned step and step == :start(job) }
+  claim before Schedule.finish(_, lane, outcome, product_bytes) {
+    last queue.pop<Ended>(_) returned :ok(ended) and ended == Ended { lane, outcome, product_bytes }
+  }
+
+  var schedule = Schedule.new(collection, options)
+  loop {
+    invariant identical(schedule.progress.collection, collection) and schedule.options == options
+
+    // However the runs turn out, there are only so many steps.
+    decreases (schedule.distance().0, schedule.distance().1, schedule.distance().2)
+
+    match schedule.next() {
+      :start(job) => if not queue.put(jobs, job) { fail Halt.interrupted }
+      :remove(id) => remove_products(workspace, collection.packages[id].name)
+      :wait => {
+        :ok(ended) = queue.pop(ends) else fail Halt.interrupted
+        schedule.finish(ended.lane, ended.outcome, ended.product_bytes)
+      }
+      :done => {
+        queue.close(jobs)
+        return schedule.progress
+      }
+    }
+  }
 }
 
 fn remove_products(workspace: Workspace, package: Str) {
