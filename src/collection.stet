@@ -19,8 +19,13 @@ pub type Collection {
   pub readonly packages: List<Package>,
   // For each package, those that depend on it directly.
   pub readonly dependents: List<List<Id>>,
+  names: Set<Text>,
 }
   claim @dependents.size == @packages.size
+
+  // A name stands for a folder, so two packages with one name would lose each other's products.
+  claim @packages.all_distinct(package => package.name)
+  claim every package in @packages { @names.has(package.name) }
 
   // A package comes after its dependencies, and the two lists tell of the same links.
   claim every id, package in @packages {
@@ -116,10 +121,13 @@ pub fn Collection.parse(source: [u8]) -> Collection {
   collection
 }
 
-pub fn Collection.empty() -> Collection { Collection { packages: [], dependents: [] } }
+pub fn Collection.empty() -> Collection {
+  Collection { packages: [], dependents: [], names: Set() }
+}
 
 pub fn Collection.add(edit self, take package: Package) {
   require package.dependencies.all(dependency => dependency < @packages.size)
+  require not @names.has(package.name)
 
   id = @packages.size
   for at, dependency in package.dependencies {
@@ -128,6 +136,7 @@ pub fn Collection.add(edit self, take package: Package) {
     @dependents[dependency].push(id)
   }
 
+  @names.add(package.name)
   @packages.push(package)
   @dependents.push([])
 }

@@ -91,6 +91,8 @@ spec fn is_in_order(progress: Progress, queue: [Id]) -> Bool {
 pub fn Schedule.new(take collection: Collection, options: Options) -> Schedule {
   claim result.options == options and identical(result.progress.collection, collection)
 
+  claim every id: Id { not result.has_removed(id) }
+
   count = collection.packages.size
   queue = List<Id>.filled_by(count, at => count - 1 - at)
   prove every id in 0..count { queue.has(id) } by { prove queue[count - 1 - id] == id }
@@ -195,6 +197,10 @@ pub fn Schedule.next(edit self) -> Step {
 
   claim if result is :done {
     every lane: Lane { @allowance.held_by(lane) == 0 }
+  }
+
+  claim if result is :done {
+    every id in 0..@progress.trials.size { @has_removed(id) }
   }
 
   // No other lane's room or products are counted as free.

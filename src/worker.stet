@@ -3,8 +3,8 @@ import queue { Queue }
 import system
 import tasks
 import ./allowance { Lane }
-import ./collection { Collection }
-import ./progress { Progress }
+import ./collection { Collection, Id }
+import ./progress { Progress, released_unless_needed }
 import ./schedule { Job, Options, Outcome, Schedule }
 import ./sizes
 import ./trial { Compiler }
@@ -50,6 +50,8 @@ pub fn run(collection: Collection, options: Options, workspace: Workspace) -> Pr
       and every trial in result.trials { trial.is_finished() and trial.repeats == options.repeats }
   }
 
+  claim never uses files except [coordinate, perform]
+
   workers = min(options.max_jobs, 2 * collection.packages.size)
 
   // The schedule never has more jobs out than there are workers, so neither queue can fill up.
@@ -86,16 +88,36 @@ fn coordinate(
     last queue.pop<Ended>(_) returned :ok(ended) and ended == Ended { lane, outcome, product_bytes }
   }
 
+  // Room isn't handed out again until the products that had it are off the disk.
+  claim before queue.put<Job>(_, _) {
+    every Schedule.next returned step {
+      if step is :remove(id) { remove_products(id: id) returned _ }
+    }
+  }
+
+  claim if succeeds {
+    every id in 0..collection.packages.size { remove_products(id: id) returned _ }
+  }
+
+  claim never uses files except [remove_products]
+
   var schedule = Schedule.new(collection, options)
   loop {
     invariant identical(schedule.progress.collection, collection) and schedule.options == options
+    invariant every Schedule.next returned step {
+      if step is :remove(id) { remove_products(id: id) returned _ }
+    }
+
+    invariant every id: Id {
+      if schedule.has_removed(id) { remove_products(id: id) returned _ }
+    }
 
     // However the runs turn out, there are only so many steps.
     decreases (schedule.distance().0, schedule.distance().1, schedule.distance().2)
 
     match schedule.next() {
       :start(job) => if not queue.put(jobs, job) { fail Halt.interrupted }
-      :remove(id) => remove_products(workspace, collection.packages[id].name)
+      :remove(id) => remove_products(workspace, schedule.progress, id)
       :wait => {
         :ok(ended) = queue.pop(ends) else fail Halt.interrupted
         schedule.finish(ended.lane, ended.outcome, ended.product_bytes)
@@ -108,10 +130,37 @@ fn coordinate(
   }
 }
 
-fn remove_products(workspace: Workspace, package: Str) {
+fn remove_products(workspace: Workspace, progress: Progress, id: Id) {
+  proved require progress.has_released(id)
+
+  // No folder is removed that belongs to a package which is unfinished, or is below one that is.
+  claim before Workspace.remove(_, place) {
+    every owner, package in progress.collection.packages {
+      if package.name == place.package { not progress.is_needed(owner) }
+    }
+  }
+
+  // Both compilers' products go, since the schedule counts the room of both as free.
+  claim if succeeds {
+    every compiler: Compiler {
+      any Workspace.remove(_, place) returned _ {
+        is_folder_of(place, :products, progress.collection, Lane { package: id, compiler })
+      }
+    }
+  }
+
+  claim never uses files except [Workspace.remove]
+
+  proof released_unless_needed(progress, id)
+  package = progress.collection.packages[id].name
   for compiler in Compiler.all {
     workspace.remove(Place { area: :products, compiler, package })
   }
+}
+
+spec fn is_folder_of(place: Place, area: Area, collection: Collection, lane: Lane) -> Bool {
+  (place.area, place.compiler) == (area, lane.compiler)
+    and collection.packages.get(lane.package)?.name == place.package
 }
 
 // Runs a job, and leaves nothing of it on disk but the products of a build that passed.
