@@ -14,6 +14,16 @@ import ./sizes { Space }
 import ./worker { Builder }
 import ./workspace { Workspace }
 
+// The program only changes files through these.
+claim never uses files except [
+  files.read,
+  io.make_folders,
+  io.lock,
+  Workspace.create,
+  Workspace.destroy,
+  worker.run,
+]
+
 // Builds packages with an old and a new compiler, and ranks the regressions.
 data Options {
   packages: cli.File,     // a JSON list of the packages and their dependencies
@@ -71,6 +81,17 @@ fn limits_of(options: Options) -> schedule.Options {
 }
 
 fn survey(options: Options, collection: Collection) -> List<Finding> {
+  // The whole workspace is only removed before the first run, and after the last.
+  claim before Workspace.create(_) { not worker.run called }
+  claim before Workspace.destroy(_) { worker.run returned _ or worker.run failed _ }
+  claim if succeeds { Workspace.destroy returned _ }
+
+  // There's a finding for each package that was listed.
+  claim if succeeds {
+    result.size == collection.packages.size
+      and every id, finding in result { finding.name == collection.packages[id].name }
+  }
+
   program = BuilderProgram {
     program: options.builder,
     old_compiler: options.old_compiler,

@@ -167,6 +167,77 @@ spec fn is_folder_of(place: Place, area: Area, collection: Collection, lane: Lan
 fn perform(job: Job, collection: Collection, workspace: Workspace) -> Ended {
   claim if succeeds { result.lane == job.lane and result.product_bytes <= job.room }
 
+  // The builder is asked once, about this job, and a result is only ever its own.
+  claim before ask_builder(request, _, _) {
+    request.job == job
+      and request.package == collection.packages[job.lane.package].name
+      and not ask_builder called
+  }
+
+  claim if succeeds and result.outcome is :completed(_) {
+    any ask_builder returned answer { answer == result.outcome }
+  }
+
+  // A result only counts if the run's two folders fitted in its room, before they were tidied.
+  claim if succeeds and result.outcome is :completed(_) { has_fitted returned true }
+  claim before has_fitted(_, first, second, room) {
+    is_folder_of(first, :products, collection, job.lane)
+      and is_folder_of(second, :scratch, collection, job.lane)
+      and room == job.room
+      and ask_builder returned _
+      and not Workspace.remove called
+      and not Workspace.remove_all_but called
+  }
+
+  // It removes only its own scratch, and the products of its own build if that didn't pass.
+  claim before Workspace.remove(_, place) {
+    ask_builder returned _
+      and (is_folder_of(place, :scratch, collection, job.lane)
+        or (job.stage is :build and is_folder_of(place, :products, collection, job.lane)))
+  }
+
+  claim if succeeds {
+    (any Workspace.remove(_, place) returned _ { place.area is :scratch })
+      and (any Workspace.remove(_, place) returned _ { place.area is :products })
+        == (job.stage is :build and result.outcome is not :completed(:passed))
+  }
+
+  // After a test it removes what was added to the products, and keeps all that was there before.
+  claim if succeeds and job.stage is :test { Workspace.remove_all_but returned _ }
+  claim before ask_builder(_, _, _) { Workspace.contents returned _ }
+  claim before Workspace.remove_all_but(_, place, kept) {
+    job.stage is :test
+      and ask_builder returned _
+      and is_folder_of(place, :products, collection, job.lane)
+      and every Workspace.contents(_, listed) returned paths {
+        listed == place and identical(paths, kept)
+      }
+  }
+
+  // The schedule is told the size that the products were found to have at the very end.
+  claim if succeeds {
+    last Workspace.measure(_, place) returned bytes
+      and is_folder_of(place, :products, collection, job.lane)
+      and bytes == result.product_bytes
+  }
+
+  claim if succeeds {
+    after Workspace.remove(_, _) returned _ { Workspace.measure returned _ }
+  }
+
+  claim if succeeds {
+    after Workspace.remove_all_but(_, _, _) returned _ { Workspace.measure returned _ }
+  }
+
+  claim never uses files except [
+    files.read,
+    Builder.run,
+    Workspace.make,
+    Workspace.measure,
+    Workspace.remove,
+    Workspace.remove_all_but,
+  ]
+
   package = collection.packages[job.lane.package]
   products = Place { area: :products, compiler: job.lane.compiler, package: package.name }
   scratch = Place { ..products, area: :scratch }
@@ -182,7 +253,7 @@ fn perform(job: Job, collection: Collection, workspace: Workspace) -> Ended {
 
   built = workspace.contents(products)
   answer = ask_builder(request, workspace, [products, scratch])
-  does_fit = workspace.measure(scratch) <= job.room - workspace.measure(products)
+  does_fit = has_fitted(workspace, products, scratch, job.room)
   outcome: Outcome = if does_fit { answer } else { :exhausted }
   Log.line(system.unquoted_line("{package.name}: {describe(job, outcome)}"))
 
@@ -198,8 +269,25 @@ fn perform(job: Job, collection: Collection, workspace: Workspace) -> Ended {
   Ended { lane: job.lane, outcome, product_bytes }
 }
 
+fn has_fitted(workspace: Workspace, products: Place, scratch: Place, room: Size) -> Bool {
+  claim if succeeds {
+    any Workspace.measure(_, first) returned kept {
+      any Workspace.measure(_, second) returned temporary {
+        first == products and second == scratch and result == (kept + temporary <= room)
+      }
+    }
+  }
+
+  workspace.measure(scratch) <= room - workspace.measure(products)
+}
+
 // Stops the builder if what it writes in these places outgrows its room.
 fn ask_builder(request: Request, workspace: Workspace, places: [Place]) -> Outcome {
+  claim before Builder.run(asked) { asked == request }
+  claim if succeeds and result is :completed(_) {
+    any Builder.run returned answer { answer == :ended(result) }
+  }
+
   (answer, has_outgrown) = tasks.race(
     () => Builder.run(request),
     () => wait_until_outgrown(workspace, places, request.job.room),

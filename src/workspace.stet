@@ -34,7 +34,15 @@ pub fn Workspace.absolute_path(self, place: Place) -> Text {
 }
 
 pub fn Workspace.make(self, place: Place) { io.make_folders(@folder(place), durable: false) }
-pub fn Workspace.remove(self, place: Place) { remove_tree(@folder(place)) }
+
+pub fn Workspace.remove(self, place: Place) {
+  // It removes that one folder, and fails unless the removal succeeded.
+  claim before io.remove_tree(path, _) { path == @folder(place) }
+  claim if succeeds { io.remove_tree returned _ }
+  claim never uses files except [io.remove_tree, regain_access]
+
+  remove_tree(@folder(place))
+}
 
 // Returns the total size of the files in a place that no builder is writing in.
 pub fn Workspace.measure(self, place: Place) -> Int {
@@ -106,6 +114,8 @@ fn with_access<R: Owned>(folder: Path, action: fn() -> R fails io.Error) -> R {
 }
 
 fn regain_access(folder: Path) {
+  claim never uses files except [files.read, file_details.chmod]
+
   if not is_folder(folder) { return }
   file_details.chmod(folder, 0o700)
   _ = io.walk(folder, enter: below => {
