@@ -71,6 +71,23 @@ pub proof fn all_above_are_blocked(progress: Progress, cause: Id, id: Id) {
   }
 }
 
+// A package whose own dependencies have built has nothing unbuilt below it, however far down.
+pub proof fn all_below_have_built(progress: Progress, id: Id, library: Id) {
+  require id < progress.trials.size
+  require every direct in progress.collection.packages[id].dependencies {
+    progress.trials[direct].is_built()
+  }
+
+  claim if progress.collection.depends_on(id, library) { progress.trials[library].is_built() }
+  decreases id
+
+  prove every direct in progress.collection.packages[id].dependencies {
+    if progress.collection.depends_on(direct, library) { progress.trials[library].is_built() }
+  } by {
+    all_below_have_built(progress, direct, library)
+  }
+}
+
 // A blocked package always has one below it that's at fault.
 pub proof fn block_has_a_cause(progress: Progress, id: Id) {
   require id < progress.trials.size and progress.trials[id].interruption == :blocked

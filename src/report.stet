@@ -1,6 +1,6 @@
 // The findings of a finished survey, and the report that people read.
 import ./collection { Collection, Id }
-import ./progress { Progress }
+import ./progress { Progress, all_above_are_blocked, block_has_a_cause }
 import ./trial { Stage, Trial, Verdict }
 
 pub data Finding {
@@ -51,6 +51,21 @@ pub fn findings_of(progress: Progress) -> List<Finding> {
     every cause: Id {
       finding.blocked_by.has(cause)
         == (progress.is_at_fault(cause) and progress.collection.depends_on(id, cause))
+    }
+  }
+
+  // Nobody is blamed for a dependency that wouldn't build, or is called blocked without a cause.
+  claim every id, finding in result {
+    every library, trial in progress.trials {
+      if progress.collection.depends_on(id, library) and not trial.is_built() {
+        finding.verdict is :blocked
+      }
+    }
+  }
+
+  claim every id, finding in result {
+    (finding.verdict is :blocked) == any cause: Id {
+      progress.is_at_fault(cause) and progress.collection.depends_on(id, cause)
     }
   }
 
@@ -112,6 +127,32 @@ pub fn findings_of(progress: Progress) -> List<Finding> {
     }
   }
 
+  prove every id, trial in progress.trials {
+    if trial.interruption == :blocked {
+      any cause: Id {
+        progress.is_at_fault(cause) and progress.collection.depends_on(id, cause)
+      }
+    }
+  } by {
+    block_has_a_cause(progress, id)
+  }
+
+  prove every cause, trial in progress.trials {
+    if not trial.is_built() {
+      every id: Id {
+        if progress.collection.depends_on(id, cause) {
+          progress.trials[id].interruption == :blocked
+        }
+      }
+    }
+  } by {
+    prove every id: Id {
+      if progress.collection.depends_on(id, cause) { progress.trials[id].interruption == :blocked }
+    } by {
+      all_above_are_blocked(progress, cause, id)
+    }
+  }
+
   findings
 }
 
@@ -119,6 +160,9 @@ pub fn findings_of(progress: Progress) -> List<Finding> {
 pub fn ranked_regressions(findings: [Finding]) -> List<Finding> {
   claim is_permutation(result, findings.filter(finding => finding.verdict is :regression(_)))
   claim every i in 1..result.size { result[i - 1].blocks >= result[i].blocks }
+  claim every i in 1..result.size {
+    if result[i - 1].blocks == result[i].blocks { result[i - 1].name <= result[i].name }
+  }
 
   findings
     .filter(finding => finding.verdict is :regression(_))

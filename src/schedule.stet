@@ -1,7 +1,7 @@
 // Decides what to run next, and with how much room. It knows nothing of processes or folders.
 import ./allowance { Allowance, Lane }
 import ./collection { Collection, Id }
-import ./progress { Progress, released_unless_needed }
+import ./progress { Progress, all_below_have_built, released_unless_needed }
 import ./trial { Compiler, Repeats, Result, Stage }
 
 part proofs/schedule
@@ -105,6 +105,22 @@ pub fn Schedule.new(take collection: Collection, options: Options) -> Schedule {
 }
 
 pub spec fn Schedule.job_in(self, lane: Lane) -> Job? { @running.get(lane) }
+
+// For as long as a job runs, every package below its own has built with both compilers, and none of
+// their products, or its own, may be removed. A lane isn't built again once its build has passed.
+pub proof fn running_job_has_its_products(schedule: Schedule, lane: Lane, job: Job, library: Id) {
+  require schedule.job_in(lane) == job
+  claim not schedule.progress.has_released(lane.package)
+  claim if schedule.progress.collection.depends_on(lane.package, library) {
+    schedule.progress.trials[library].is_built() and not schedule.progress.has_released(library)
+  }
+
+  claim (job.stage is :test)
+    == schedule.progress.trials[lane.package].builds.of(lane.compiler).has_passed
+
+  all_below_have_built(schedule.progress, lane.package, library)
+  if library < schedule.progress.trials.size { released_unless_needed(schedule.progress, library) }
+}
 
 // Whether `next` has asked for the package's products to be removed.
 pub spec fn Schedule.has_removed(self, id: Id) -> Bool {
