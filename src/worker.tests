@@ -1,5 +1,5 @@
 import system { Disks, FakeDisk, FakeLog }
-import ./helpers { collection_of }
+import ./helpers { Few, collection_of, depends_on, few, ids_below, linked_collection }
 import ./trial { Verdict }
 
 // What a package does when it's built. Each run takes a few seconds.
@@ -110,6 +110,39 @@ test "the verdicts and the disk's rules hold for any number of jobs at once" {
   expect survey(mixed, each(130, 200, 1000), each(1, 2, 3, 8)) == mixed_verdicts
 }
 
+// These recipes fill their whole room and no more, so the builder can weigh the disk in each run.
+type Tidy = Recipe where it is :works | :breaks | :flickers | :needs_room
+type Tight = Int where 1 <= it <= 250
+type Jobs = Int where 1 <= it <= 5
+
+test "for any graph and allowance, the disk has all that a run needs and is never overfilled" (
+  links: List<(Few, Few)>,
+  recipes: [Tidy; 6],
+  disk: Tight,
+  max_jobs: Jobs,
+) {
+  collection = linked_collection(links)
+  ids = ids_below(few)
+  packages: List<(Recipe, List<Size>)> =
+    ids.map(id => (recipes[id], collection.packages[id].dependencies))
+  verdicts = survey(packages, disk, max_jobs)
+
+  // This is room for every product, beside the largest run.
+  is_roomy = disk >= 2 * few * product_bytes + 50
+  unbuilt = ids.filter(id => verdicts[id] is :regression(:build) | :out_of_room(:build))
+  for id in ids {
+    if unbuilt.any(cause => depends_on(collection, id, cause)) {
+      expect verdicts[id] == :blocked
+    } else if is_roomy or verdicts[id] is not :out_of_room(_) {
+      expect verdicts[id] == match recipes[id] {
+        :breaks => Verdict.regression(:build)
+        :flickers => :flaky
+        else => :unchanged
+      }
+    }
+  }
+}
+
 test "jobs overlap" {
   start = Clock.monotonic()
   _ = survey(List.filled(10, (Recipe.works, List<Size>())), 1000, 20)
@@ -161,5 +194,14 @@ test "a library's products outlast its dependent's runs, in whatever order they 
   simulate(() => {
     verdicts = survey([(:works, []), (:breaks, [0])], 80, 4) catch _ { return }
     expect verdicts == [:unchanged, :regression(:build)]
+  })
+}
+
+// The two tests above let a survey stop. With no faults it has to get to the end.
+test "a survey ends however its tasks are ordered, even when a package never fits" {
+  max_jobs = each(1, 3)
+  simulate(only: [], () => {
+    verdicts = survey([(:needs_room, []), (:works, [0]), (:breaks, [])], 45, max_jobs)
+    expect verdicts == [:out_of_room(:build), :blocked, :regression(:build)]
   })
 }

@@ -66,3 +66,79 @@ test "folders that a builder has locked are opened again" {
   expect file_details.metadata("{lib_folder}/cache/module", false)?.mode == 0o700
   expect file_details.metadata("{lib_folder}/cache", false)?.mode == 0o700
 }
+
+// Each of these begins like the next, or is also a word in a place's path.
+const lookalikes: List<Text> = ["a", "a.b", "ab", "old", "products"]
+
+fn all_places() -> List<Place> {
+  Area.all.flat_map(area => Compiler.all.flat_map(compiler => {
+    lookalikes.map(package => Place { area, compiler, package })
+  }))
+}
+
+// Writes in a place as a builder would, by the path that it's told.
+fn Workspace.write(self, place: Place, name: Str, bytes: Int) {
+  path = @absolute_path(place)
+  relative = path[path.find_bytes("work/") else panic("a folder is below work/")..]
+  Fs.files["{relative}/{name}"] = List.filled(bytes, u8(0))
+}
+
+fn bytes_on_disk() -> Int { Fs.files.values().sum(bytes => bytes.size) }
+
+test "removing a place frees just what it measured, and leaves every other place alone" {
+  workspace = Workspace.create("work")
+  places = all_places()
+  for at, place in places { workspace.write(place, "deep/out", at + 1) }
+
+  before = bytes_on_disk()
+  removed = each(0..places.size)
+  workspace.remove(places[removed])
+  expect bytes_on_disk() == before - (removed + 1)
+  for at, place in places {
+    expect workspace.measure(place) == if at == removed { 0 } else { at + 1 }
+  }
+}
+
+type Folder = top | d | dd | d_in_d | e_in_d
+type Name = x | xx | y
+
+table folder_path(folder: Folder) -> Str {
+  :top    => ""
+  :d      => "d/"
+  :dd     => "dd/"
+  :d_in_d => "d/d/"
+  :e_in_d => "d/e/"
+}
+
+test "whatever a test adds to the products, just the build's own files are left" (
+  built: List<(Folder, Name)>,
+  added: List<(Folder, Name)>,
+) {
+  workspace = Workspace.create("work")
+  workspace.make(products())
+  workspace.write(Place { ..products(), compiler: :old }, "d/x", 5)
+  for (folder, name) in built {
+    workspace.write(products(), "{folder_path(folder)}{name}", 1)
+  }
+
+  files = Fs.files.keys().sorted()
+  kept = workspace.contents(products())
+  for (folder, name) in added {
+    workspace.write(products(), "{folder_path(folder)}{name}", 1)
+  }
+
+  workspace.remove_all_but(products(), kept)
+  expect Fs.files.keys().sorted() == files
+  expect workspace.measure(products()) == Set.of(built).size
+}
+
+test "whatever fails, a removal that succeeds has freed the room, and a measurement is never low" {
+  workspace = Workspace.create("work")
+  for name in ["a", "deep/b", "deep/er/c"] { workspace.write(products(), name, 2) }
+
+  simulate(() => {
+    expect (workspace.measure(products()) catch _ { return }) == 6
+    workspace.remove(products()) catch _ { return }
+    expect bytes_on_disk() == 0
+  })
+}
