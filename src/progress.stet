@@ -99,15 +99,7 @@ pub proof fn block_has_a_cause(progress: Progress, id: Id) {
 
   dependencies = progress.collection.packages[id].dependencies
   if dependencies.first_where(direct => is_broken(progress.trials[direct])) is some(direct) {
-    prove progress.collection.depends_on(id, direct)
-    if not progress.is_at_fault(direct) {
-      block_has_a_cause(progress, direct)
-      prove every cause: Id {
-        if progress.collection.depends_on(direct, cause) {
-          progress.collection.depends_on(id, cause)
-        }
-      }
-    }
+    if not progress.is_at_fault(direct) { block_has_a_cause(progress, direct) }
   }
 }
 
@@ -291,11 +283,8 @@ fn block_direct_dependents(
   if not trials[cause].is_finished() or trials[cause].is_built() { return [] }
 
   var blocked = List<Id>()
-  for at, dependent in collection.dependents[cause] {
+  for dependent in collection.dependents[cause] {
     invariant has_only_blocked(collection, old trials, trials, blocked) and is_broken(trials[cause])
-    invariant every done in collection.dependents[cause][..at] { trials[done].is_finished() }
-    invariant trials.count(trial => not trial.is_finished()) + blocked.size
-      == (old trials).count(trial => not trial.is_finished())
 
     if trials[dependent].is_finished() { continue }
     trials[dependent].interrupt(:blocked)

@@ -127,6 +127,7 @@ pub fn findings_of(progress: Progress) -> List<Finding> {
     }
   }
 
+  // Progress only claims things of direct dependencies. Following those down finds a block's cause.
   prove every id, trial in progress.trials {
     if trial.interruption == :blocked {
       any cause: Id {
@@ -137,6 +138,7 @@ pub fn findings_of(progress: Progress) -> List<Finding> {
     block_has_a_cause(progress, id)
   }
 
+  // Following them up reaches every package above a broken one.
   prove every cause, trial in progress.trials {
     if not trial.is_built() {
       every id: Id {
@@ -206,10 +208,6 @@ fn sections_of(findings: [Finding]) -> List<Section> {
   var sections = List<Section>()
   for at, part in Part.all {
     invariant every section in sections { Int(section.part) < at }
-    invariant sections.all_distinct(section => section.part)
-    invariant every section in sections {
-      every member in section.members { belongs_in(section.part, member.verdict) }
-    }
 
     invariant every finding: Finding {
       sections.flat_map(section => section.members).count_of(finding)
@@ -217,10 +215,6 @@ fn sections_of(findings: [Finding]) -> List<Section> {
     }
 
     members = findings.filter(each => part_of(each.verdict) == part).sorted_by(each => each.name)
-    prove every finding: Finding {
-      members.count_of(finding)
-        == if part_of(finding.verdict) == part { findings.count_of(finding) } else { 0 }
-    }
 
     if not members.is_empty() { sections.push(Section { part, members }) }
   }

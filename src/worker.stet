@@ -103,11 +103,6 @@ fn coordinate(
 
   var schedule = Schedule.new(collection, options)
   loop {
-    invariant identical(schedule.progress.collection, collection) and schedule.options == options
-    invariant every Schedule.next returned step {
-      if step is :remove(id) { remove_products(id: id) returned _ }
-    }
-
     invariant every id: Id {
       if schedule.has_removed(id) { remove_products(id: id) returned _ }
     }

@@ -67,7 +67,6 @@ proof fn unreleased_is_needed(progress: Progress, id: Id) {
   dependents = progress.collection.dependents[id]
   if dependents.first_where(dependent => not progress.has_released(dependent)) is some(dependent) {
     unreleased_is_needed(progress, dependent)
-    prove progress.collection.depends_on(dependent, id)
     prove every user: Id {
       if progress.collection.depends_on(user, dependent) {
         progress.collection.depends_on(user, id)

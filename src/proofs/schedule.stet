@@ -13,7 +13,4 @@ proof fn split_keeps_order(progress: Progress, queue: [Id], moved: Set<Id>) {
     progress,
     queue.filter(id => moved.has(id)) + queue.filter(id => not moved.has(id)),
   )
-
-  prove is_in_order(progress, queue.filter(id => moved.has(id)))
-  prove is_in_order(progress, queue.filter(id => not moved.has(id)))
 }
