@@ -199,7 +199,7 @@ pub fn Schedule.next(edit self) -> Step {
   claim identical(@too_little, old @too_little)
   claim if result is :remove(id) { @progress.has_released(id) }
 
-  // The products that its lane already has are inside that room.
+  // A job's room has space for the products that its lane already has.
   claim if result is :start(job) { job.room >= (old @allowance).held_by(job.lane) }
 
   // Products are removed before another job starts, and none are left at the end.
@@ -355,8 +355,8 @@ fn Schedule.move_to_back(edit self, first: Id) {
 fn Schedule.give_up(edit self, lane: Lane) {
   // A package is only given up if nothing is running, and it has run out with all that's free.
   proved require @running.is_empty() and @allowance.available_to(lane) <= @room_to_exceed(lane)
-  claim identical(self, Schedule { ..old self, progress: @progress, removable: @removable })
   proved require @progress.may_run(lane.package, lane.compiler)
+  claim identical(self, Schedule { ..old self, progress: @progress, removable: @removable })
   claim @progress.runs_left() < (old @progress).runs_left()
   claim every id: Id { @has_removed(id) == (old self).has_removed(id) }
 

@@ -88,6 +88,13 @@ fn coordinate(
     last queue.pop<Ended>(_) returned :ok(ended) and ended == Ended { lane, outcome, product_bytes }
   }
 
+  // It never waits for a job that it didn't hand out.
+  claim before queue.pop<Ended>(_) {
+    every Schedule.next returned step {
+      if step is :start(job) { queue.put<Job>(_, job) returned true }
+    }
+  }
+
   // Room isn't handed out again until the products that had it are off the disk.
   claim before queue.put<Job>(_, _) {
     every Schedule.next returned step {
@@ -171,6 +178,11 @@ fn perform(job: Job, collection: Collection, workspace: Workspace) -> Ended {
 
   claim if succeeds and result.outcome is :completed(_) {
     any ask_builder returned answer { answer == result.outcome }
+  }
+
+  // A run that fitted keeps the builder's answer.
+  claim if succeeds and has_fitted returned true {
+    every ask_builder returned answer { answer == result.outcome }
   }
 
   // A result only counts if the run's two folders fitted in its room, before they were tidied.
