@@ -1,5 +1,9 @@
 # Notes
 
+## Open questions
+- What should happen if a test or a dependent deletes or rewrites what a build made? README.md forbids it, and today it goes unnoticed, so a later package could be blamed for the missing files, against rules 2 and 3. Stopping the survey would be safe, but would also stop it for a test that only cleans up a temporary file.
+- Should a list be refused if two names differ only in case? Today `Foo` and `foo` are two packages. In a work folder that ignores case they'd share their folders, against rule 3. Refusing them would turn away lists that work on other disks.
+
 ## Rules that must always hold
 1. A package is only called a regression if it passed a stage with the old compiler, and failed that same stage again and again with the new one without ever passing it.
 2. A package is never blamed for a dependency that wouldn't build.

@@ -66,18 +66,48 @@ A builder is any program. It's started as `BUILDER STAGE PACKAGE DEPENDENCY...`,
 It exits with 0 if the run passed and 75 if it ran out of room. Any other code is a failure, whose error is taken from what it printed. Builders run with your rights, so give yours a sandbox if you don't trust the packages.
 
 ## What's proved
+"Above" and "below" mean depending on, and depended on, directly or not.
+
+**Verdicts**
 - A package is only called a regression if a stage's record has a pass with the old compiler, and only failures with the new one: the first and every repeat. One whose runs all took place, and left such a record, is always called one. The same goes for fixes, in reverse.
-- A package is only called a regression, a fix or an old failure if all its dependencies built with both compilers. It's only called blocked if one of them didn't.
-- The schedule never asks to remove products that an unfinished package needs, however indirectly.
-- In the schedule's accounts, the rooms of running jobs and the kept products never add up to more than the allowance.
+- The schedule records each result once, for the package, compiler and stage that its job ran. A job's result is only ever the builder's own answer.
+- A package is only run, blamed or given up if everything below it built with both compilers. Every package above one that didn't is called blocked, and no other is.
+
+**The report**
+- Each listed package has one finding, with its own name, verdict and error.
+- A package that had its turn and didn't build counts each package above it once, and is named as a cause by just those. No other package counts any.
+- Each finding is in exactly one part of the report, which is the one for its verdict. Where a part is grouped, findings share a group just when they have the same error line. The ranking has each regression once, by its count and then by name.
+- The exit code that's chosen for a report is 1 just when there's a regression, and 0 just when there's neither that nor a package out of room.
+
+These stop at the lists that are printed. Turning them into text is only tested.
+
+**Ending**
+- Whatever the runs' outcomes and their order, a survey takes only finitely many steps: starting a job, taking in its end, or removing products. Choosing the next step always returns, and never panics.
+- The survey only waits while a job that it has handed out is still out. Unless it's stopped, it only ends when every package has finished.
+
+That a job which is handed out comes back is only tested, as is the queue that carries it.
+
+**Room**
+- In the schedule's accounts, the rooms of running jobs and the kept products never add up to more than the allowance. A job's room has space for the products that it starts with.
+- A result only counts if the run's two folders were measured after it, and fitted in its room together. The size that a job reports for the accounts is its products' last measurement, which is taken after all its tidying.
+- A job only ends once its scratch folder has been removed, and the products of a build that didn't pass.
 - A run that's reported as exhausted changes no package's record, and its next try has more room. A package is only given up when nothing is running, and what's free is no more than it has already run out with.
-- The ranking has each regression once, in order of its count of blocked packages.
+
+**Products**
+- A package's two product folders are removed once it and all above it have finished, before another job is handed out, and not sooner. So nothing below a running job is removed. No two packages have the same name, which is checked as each is added.
+- Otherwise a job removes only its own scratch, its own build if that didn't pass, or what its test added. The whole workspace is only removed before the first run and after the last.
+
+The proofs of room and products stop at the calls that measure, list and remove a folder. They show which calls are made, on whose folders and in what order, and that the survey doesn't go on after a removal has failed. What those calls do to the disk is only tested.
 
 ## What's only tested
-- That every survey ends, that every package above a broken one is reported as blocked, and that the counts of blocked packages are right.
-- That products are removed as soon as nothing needs them, and that running jobs side by side never starves packages that would have fitted one at a time in the rooms that they asked for.
-- Reading the list, picking out and grouping errors, and the report's text.
-- All that touches processes and files, with simulated faults and with real builders. The recovery of folders that a build has locked has only been tried on a simulated disk.
+- That each package, compiler and area has a folder of its own, which is the one that the builder is told of. That a measurement is the sum of its files, that a removal frees just that, and that tidying after a test leaves just the build's files.
+- That jobs and their results pass unchanged between tasks, that the tasks never wait for each other forever, and that a builder that hangs is stopped.
+- That the room doubles, and that running jobs side by side never starves packages that would have fitted one at a time in the rooms that they asked for.
+- Reading the options and the list, picking out an error's line and removing its paths, and printing the report.
+- All else that touches processes and files, with simulated faults and with real builders. The recovery of folders that a build has locked has only been tried on a simulated disk.
 
 ## What's checked at run time
-A builder's use of disk is measured while it runs, about once a second, and again when it ends. One that's over its room is stopped and counted as exhausted. That isn't a quota: a builder can be over its room between two measurements, and what it writes outside its two folders isn't seen.
+- A builder's use of disk is measured while it runs, about once a second, and again when it ends. One that's over its room is stopped and counted as exhausted. That isn't a quota: a builder can be over its room between two measurements, and what it writes outside its two folders isn't seen.
+- The schedule only takes in the end of a job that's running, and whose products fit in its room.
+
+Nothing checks that a builder leaves alone what a build made. NOTES.md has that as an open question.
