@@ -97,7 +97,7 @@ That a job which is handed out comes back is only tested, as is the queue that c
 - A package's two product folders are removed once it and all above it have finished, before another job is handed out, and not sooner. So nothing below a running job is removed. No two packages have the same name, which is checked as each is added.
 - Otherwise a job removes only its own scratch, its own build if that didn't pass, or what its test added. The whole workspace is only removed before the first run and after the last.
 
-The proofs of room and products stop at the calls that measure, list and remove a folder. They show which calls are made, on whose folders and in what order, and that the survey doesn't go on after a removal has failed. What those calls do to the disk is only tested.
+The proofs of room and products stop at the calls that measure, list and remove a folder. They show which calls are made, on whose folders and in what order, and that a folder only counts as removed if its removal succeeded. What those calls do to the disk is only tested.
 
 ## What's only tested
 - That each package, compiler and area has a folder of its own, which is the one that the builder is told of. That a measurement is the sum of its files, that a removal frees just that, and that tidying after a test leaves just the build's files.
