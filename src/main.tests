@@ -94,6 +94,13 @@ test "trouble exits with 2, and prints no report" {
   })
 }
 
+test "more jobs than could ever be counted are refused" {
+  with_tool(() => {
+    result = run_command("{command} --jobs 9223372036854775807")
+    expect result.exit_code == 2 and result.stderr.starts_with("impact-survey: --jobs ")
+  })
+}
+
 test "a second survey in the same folder is refused, and the first goes on" {
   with_tool(() => {
     first = start_command(command)
