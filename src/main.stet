@@ -72,6 +72,12 @@ fn exit_for(findings: [Finding]) -> Exit {
 }
 
 fn limits_of(options: Options) -> schedule.Options {
+  // Any options that are accepted give limits, and those are the user's own.
+  claim never panics
+  claim (result.disk, result.max_jobs, result.repeats)
+    == (options.disk.bytes, options.jobs, options.repeats)
+  claim if options.room is some(room) { result.room == room.bytes }
+
   disk = options.disk.bytes
 
   // By default the first runs take a quarter of the disk, which leaves some for products and
