@@ -48,7 +48,7 @@ Options is cli.Cli {
   room as "--room SIZE"
 }
 
-type Jobs = Int where 1 <= it
+type Jobs = Int where 1 <= it <= 1 << 56  // The schedule counts jobs in a Size.
 type Repeats = Int where it >= 1
 type Timeout = Duration where it > 0s
 
