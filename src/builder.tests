@@ -28,3 +28,13 @@ test "a diagnostic's message is found in later chunks, past a line that's too lo
   expect answer(:exited(1), ["A.hs:1:1: error:\r\n", long, long, "\r\n\r\n  not in ", "scope"])
     == failure("error: not in scope")
 }
+
+test "a full disk is noticed in Go's spelling" {
+  expect answer(:exited(1), ["write /tmp/a: no space left on device\n"]) == :ended(:exhausted)
+}
+
+test "a full disk is noticed at the end of a long progress bar" {
+  progress = "\rReceiving objects".repeat(4000)
+  expect answer(:exited(1), [progress, "write error: No space left on device\n"])
+    == :ended(:exhausted)
+}
