@@ -38,3 +38,27 @@ test "a full disk is noticed at the end of a long progress bar" {
   expect answer(:exited(1), [progress, "write error: No space left on device\n"])
     == :ended(:exhausted)
 }
+
+type Place = Int where 0 <= it <= 40
+
+test "a failure is exhausted just when it tells of a full disk, however its output is laid out" (
+  is_upper: [Bool; 23],
+  cuts: List<Place>,
+  is_whole: Bool,
+) {
+  var message = ""
+  for at, letter in "no space left on device".char_list() {
+    message.push_char(if is_upper[at] { letter.upper_ascii() } else { letter })
+  }
+
+  // The ending arrives in pieces, on a line that may be too long to keep.
+  ending = "write: {if is_whole { message } else { message.replace(" ", "\n") }} (os error 28)"
+  var chunks: List<Text> = [each("", "error: no\n"), "x".repeat(each(0, max_line_bytes))], from = 0
+  for cut in cuts.sorted() {
+    chunks.push(ending[from..cut])
+    from = cut
+  }
+
+  chunks += [ending[from..], "\nmake: *** Error 1\n"]
+  expect (answer(:exited(1), chunks) == :ended(:exhausted)) == is_whole
+}
