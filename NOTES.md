@@ -24,12 +24,12 @@
 - Tests run only for a package that built with both compilers. Its dependents don't wait for its tests, and a failure in the tests blocks nobody.
 - A failure with both compilers isn't repeated. Repeats of a failure needn't have the same error, and the last one is reported. For a fix or an old failure, that's the old compiler's.
 - Regressions that block as many packages are ranked by name. The commonest errors are listed first.
-- A line of output of over 64 KiB is passed over, even where it would have been joined to a diagnostic.
+- A line of output of over 64 KiB is never the error, and is passed over even where it would have been joined to a diagnostic.
 - If a diagnostic has more than one of `undefined reference to`, `multiple definition of` and `panicked at`, its error begins at the first. The line that's joined to one that ends with a colon is taken whole, even if it's a warning or another diagnostic.
 - An absolute path in quotes may have spaces in it. It ends at the closing quote, or sooner at a colon and a space.
 - In a link failure, the quoted symbol is kept as it is, even if it looks like a path.
 - A name with a letter is a path if `:LINE` or `:LINE:COLUMN` follows it, and then a colon and a space, even `localhost:8080: refused`. A name in angle brackets may have any position there, and one with an extension needs only the position.
-- A run also counts as exhausted if it's killed by SIGKILL, as when memory runs out, or if it fails and has printed "No space left on device".
+- A run also counts as exhausted if it's killed by SIGKILL, as when memory runs out, or if it fails and has printed "No space left on device", in upper or lower case and on a line of any length.
 - A run that wants more room than will fit waits until it's alone, and gets all that's free. If that's too little, its package gets one more turn after the others, before it's given up.
 - Disk use is the sum of the files' sizes. Folders count as nothing, and links aren't followed.
 - Files that a test adds to the products are removed when it ends. If it grows the build's own files past its room, the survey stops with an error, since those can be neither kept nor removed.

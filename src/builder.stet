@@ -16,7 +16,7 @@ pub data BuilderProgram {
 const grace = 3s
 
 const out_of_room_code = 75
-const full_disk_message = "No space left on device"
+const full_disk_message = "no space left on device"
 
 // The kernel sends this when the machine runs out of memory.
 const sigkill = 9
@@ -60,18 +60,27 @@ pub BuilderProgram is Builder {
   }
 }
 
-type Output { lines: LineReader, finder: Finder, has_found_disk_full: Bool = false }
+type Output {
+  lines: LineReader,
+  finder: Finder,
+  has_found_disk_full: Bool = false,
+  // The end of the output so far, in lower case, since a message may span two chunks.
+  tail: List<u8> = [],
+}
 
 fn Output.new() -> Output {
   Output { lines: LineReader.new(max_line_bytes), finder: Finder.new() }
 }
 
 fn Output.add(edit self, chunk: [u8], is_last: Bool) {
+  // A full disk counts even on a line that's too long to keep.
+  recent = @tail + chunk.lower_ascii()
+  if recent.contains(full_disk_message) { @has_found_disk_full = true }
+  @tail = copy recent.last_items(full_disk_message.size)
+
   var unread = copy chunk
   while @lines.next_from_buffer(edit unread, is_last) catch streams.LineTooLong(_) { continue } {
-    line = @lines.line().utf8_lossy()
-    if line.contains(full_disk_message) { @has_found_disk_full = true }
-    @finder.add(line)
+    @finder.add(@lines.line().utf8_lossy())
   }
 }
 
