@@ -1,3 +1,5 @@
+import file_details
+import io
 import system { Disks, FakeDisk, FakeLog }
 import ./helpers { Few, collection_of, depends_on, few, ids_below, linked_collection }
 import ./trial { Verdict }
@@ -10,6 +12,7 @@ type Recipe =
   | needs_room
   | overfills
   | runs_away
+  | locks_and_runs_away
   | litters
   | bloats
   | kills_builder
@@ -23,9 +26,24 @@ fn product_file(compiler: Compiler, id: Int) -> Text {
   "work/impact-survey.tmp/products/{compiler}/p{id}/out"
 }
 
+fn relative(folder: Str) -> Str {
+  folder[folder.find_bytes("work/") else panic("a folder is below work/")..]
+}
+
 fn write(folder: Str, name: Str, bytes: Int) {
-  relative = folder[folder.find_bytes("work/") else panic("a folder is below work/")..]
-  Fs.files["{relative}/{name}"] = List.filled(bytes, u8(0))
+  Fs.files["{relative(folder)}/{name}"] = List.filled(bytes, u8(0))
+}
+
+// Leaves a folder that can't be read, as a test of permissions does.
+fn lock_a_folder(parent: Str) {
+  here: Path = "."
+  folder = here.inside("{relative(parent)}/locked") else panic("it's a plain path")
+  {
+    io.make_folders(folder)
+    file_details.chmod(folder, 0)
+  } catch e {
+    panic("{e}")
+  }
 }
 
 fn FakeBuilder.expect_products(self, compiler: Compiler, id: Int) {
@@ -45,17 +63,18 @@ FakeBuilder is Builder {
 
     write(request.products, "out", min(product_bytes, room))
     scratch_bytes = match recipe {
-      :overfills | :runs_away => 25
+      :overfills | :runs_away | :locks_and_runs_away => 25
       :litters => 0
       else => max(room - product_bytes, 0)
     }
 
     write(request.scratch, "temporary", scratch_bytes)
     if recipe is :overfills { return :ended(:completed(:passed)) }  // Too soon to be seen.
-    if recipe is :runs_away and room < 35 { _ = tasks.sleep(24h) }
+    if recipe is :locks_and_runs_away { lock_a_folder(request.scratch) }
+    if recipe is :runs_away | :locks_and_runs_away and room < 35 { _ = tasks.sleep(24h) }
     if recipe is :litters and stage is :test { write(request.products, "litter/junk", 15) }
     if recipe is :bloats and stage is :test { write(request.products, "out", room + 1) }
-    if recipe is not :runs_away | :litters | :bloats {
+    if recipe is not :runs_away | :locks_and_runs_away | :litters | :bloats {
       expect Fs.files.values().sum(bytes => bytes.size) <= @disk
     }
 
@@ -159,6 +178,12 @@ test "a run that wrote more than its room is tried again, though the builder pas
 test "a run that outgrows its room is stopped there and then" {
   start = Clock.monotonic()
   expect survey([(:runs_away, [])], 100, 1) == [:unchanged]
+  expect Clock.monotonic() - start < 1m
+}
+
+test "a run that outgrows its room is stopped, though one of its folders can't be read" {
+  start = Clock.monotonic()
+  expect survey([(:locks_and_runs_away, [])], 100, 1) == [:unchanged]
   expect Clock.monotonic() - start < 1m
 }
 
