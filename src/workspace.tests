@@ -142,3 +142,38 @@ test "whatever fails, a removal that succeeds has freed the room, and a measurem
     expect bytes_on_disk() == 0
   })
 }
+
+table Lock   | mode: Int {
+  closed     | 0o000
+  unlistable | 0o300
+  list_only  | 0o644
+  read_only  | 0o555
+}
+
+// Writes a byte in each file, and then locks the folders, from the deepest up.
+fn Workspace.fill_and_lock(self, files: [(Folder, Name)], locks: Map<Folder, Lock>) {
+  for folder in Folder.all { io.make_folders(path_of(folder)) }
+  for (folder, name) in files { @write(products(), "{folder_path(folder)}{name}", 1) }
+  for folder in reverse Folder.all {
+    if locks.get(folder) is some(lock) { file_details.chmod(path_of(folder), lock.mode) }
+  }
+}
+
+fn path_of(folder: Folder) -> Path {
+  lib_folder.inside(folder_path(folder).trim_suffix("/")) else lib_folder
+}
+
+test "a look at a place in use counts every file that isn't in a locked folder" (
+  files: List<(Folder, Name)>,
+  locks: Map<Folder, Lock>,
+) {
+  workspace = Workspace.create("work")
+  workspace.fill_and_lock(files, locks)
+  visible = Set.of(files).count(((folder, _)) => {
+    locks.all((locked, lock) => {
+      lock is :read_only or not folder_path(folder).starts_with(folder_path(locked))
+    })
+  })
+
+  expect workspace.peek(products()) == visible
+}
