@@ -107,7 +107,7 @@ The proofs of room and products stop at the calls that measure, list and remove 
 - All else that touches processes and files, with simulated faults and with real builders. The recovery of folders that a build has locked has only been tried on a simulated disk.
 
 ## What's checked at run time
-- A builder's use of disk is measured while it runs, about once a second, and again when it ends. One that's over its room is stopped and counted as exhausted. That isn't a quota: a builder can be over its room between two measurements, and what it writes outside its two folders isn't seen.
+- A builder's use of disk is measured while it runs, about once a second, and again when it ends. One that's over its room is stopped and counted as exhausted. That isn't a quota: a builder can be over its room between two measurements, what's in a folder that it has made unreadable is only seen when it ends, and what it writes outside its two folders isn't seen at all.
 - The schedule only takes in the end of a job that's running, and whose products fit in its room.
 
 Nothing checks that a builder leaves alone what a build made. NOTES.md has that as an open question.

@@ -316,9 +316,7 @@ fn wait_until_outgrown(workspace: Workspace, places: [Place], room: Size) -> Boo
     start = Clock.monotonic()
     var left: Int = room
     for place in places {
-      // A look can fail because the builder is changing the folders. The measurement after the run
-      // reports trouble that lasts.
-      left -= workspace.peek(place) catch _ { break }
+      left -= workspace.peek(place)
       if left < 0 { return true }
     }
 

@@ -47,19 +47,24 @@ pub fn Workspace.remove(self, place: Place) {
 // Returns the total size of the files in a place that no builder is writing in.
 pub fn Workspace.measure(self, place: Place) -> Int {
   folder = @folder(place)
-  with_access(folder, () => bytes_below(folder))
+  with_access(folder, () => bytes_below(folder, on_failure: e => fail e))
 }
 
-// The same, for a place that's in use. It changes nothing, and so may fail where `measure`
-// wouldn't.
-pub fn Workspace.peek(self, place: Place) -> Int { bytes_below(@folder(place)) }
+// The same, for a place that's in use. It changes nothing, and so leaves out whatever the builder
+// has locked or is changing.
+pub fn Workspace.peek(self, place: Place) -> Int {
+  bytes_below(@folder(place), on_failure: _ => {}) catch _ { 0 }
+}
 
 // Returns the path of everything in a place, relative to it.
 pub fn Workspace.contents(self, place: Place) -> Set<Text> {
   folder = @folder(place)
   var paths = Set<Text>()
   if not is_folder(folder) { return paths }
-  for_each_entry(folder, entry => { paths.add(system.decode_file_name(entry.relative_path)) })
+  for_each_entry(folder, on_failure: e => fail e, visit: entry => {
+    paths.add(system.decode_file_name(entry.relative_path))
+  })
+
   paths
 }
 
@@ -77,22 +82,30 @@ pub fn Workspace.remove_all_but(self, place: Place, kept: Set<Text>) {
 fn is_folder(path: Path) -> Bool { io.stat_no_follow(path)?.kind == :folder }
 
 // Unlike io.walk, this reaches entries whose paths are too long for the system to look up.
-fn for_each_entry(folder: Path, visit: fn(file_trees.WalkEntry) fails io.Error) {
+// It goes on past an entry that can't be read, unless `on_failure` fails.
+fn for_each_entry(
+  folder: Path,
+  on_failure: fn(io.Error) fails io.Error,
+  visit: fn(file_trees.WalkEntry) fails io.Error,
+) {
   file_trees.walk(folder, entry => {
-    if entry.event is :failed(reason) { fail file_trees.error_at(entry, reason) }
-    if entry.event is :found(_) and not entry.relative_path.is_empty() { visit(entry) }
+    if entry.event is :failed(reason) { on_failure(file_trees.error_at(entry, reason)) }
+    if entry.event is :found(_) and not entry.relative_path.is_empty() {
+      visit(entry) catch e { on_failure(e) }
+    }
+
     :enter
   })
 }
 
-fn bytes_below(folder: Path) -> Int {
+fn bytes_below(folder: Path, on_failure: fn(io.Error) fails io.Error) -> Int {
   // A builder may have removed the folder, or put a file or a link in its place.
   top = io.stat_no_follow(folder) else return 0
   if top.kind is not :folder { return top.size }
 
   // Sparse files can claim sizes whose sum is too large for an Int, and no room is that large.
   var total = 0
-  for_each_entry(folder, entry => {
+  for_each_entry(folder, on_failure, entry => {
     if entry.event is not :found(:folder) and file_trees.metadata_of(entry) is some(file) {
       total = total.saturating_add(file.size)
     }
