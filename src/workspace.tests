@@ -177,3 +177,25 @@ test "a look at a place in use counts every file that isn't in a locked folder" 
 
   expect workspace.peek(products()) == visible
 }
+
+test "a locked folder is removed, even if its path is too long for the system to look up" {
+  workspace = Workspace.create("work")
+  workspace.make(products())
+  var folder = io.Folder.open_to_edit(lib_folder)
+  for _ in 0..30 {
+    folder.make_folders("x".repeat(200))
+    folder = folder.subfolder("x".repeat(200))
+  }
+
+  folder.save("out", "x")
+  file_details.set_metadata(folder, mode: 0o555)
+  workspace.remove(products())
+  expect not io.exists(lib_folder)
+}
+
+test "opening a locked folder leaves the modes of the build's other folders alone" {
+  workspace = Workspace.create("work")
+  workspace.fill_and_lock([], Map.of_pairs([(Folder.dd, Lock.closed)]))
+  expect workspace.measure(products()) == 0
+  expect file_details.metadata(path_of(:d), false)?.mode == 0o755
+}
