@@ -178,9 +178,8 @@ test "a look at a place in use counts every file that isn't in a locked folder" 
   expect workspace.peek(products()) == visible
 }
 
-test "a locked folder is removed, even if its path is too long for the system to look up" {
-  workspace = Workspace.create("work")
-  workspace.make(products())
+// Adds a folder with one byte in it, whose path is over 6,000 bytes long.
+fn lock_a_deep_folder(lock: Lock) {
   var folder = io.Folder.open_to_edit(lib_folder)
   for _ in 0..30 {
     folder.make_folders("x".repeat(200))
@@ -188,7 +187,13 @@ test "a locked folder is removed, even if its path is too long for the system to
   }
 
   folder.save("out", "x")
-  file_details.set_metadata(folder, mode: 0o555)
+  file_details.set_metadata(folder, mode: lock.mode)
+}
+
+test "a locked folder is removed, even if its path is too long for the system to look up" {
+  workspace = Workspace.create("work")
+  workspace.make(products())
+  lock_a_deep_folder(:read_only)
   workspace.remove(products())
   expect not io.exists(lib_folder)
 }
@@ -198,4 +203,28 @@ test "opening a locked folder leaves the modes of the build's other folders alon
   workspace.fill_and_lock([], Map.of_pairs([(Folder.dd, Lock.closed)]))
   expect workspace.measure(products()) == 0
   expect file_details.metadata(path_of(:d), false)?.mode == 0o755
+}
+
+fn mode_of(folder: Folder) -> Int {
+  file_details.metadata(path_of(folder), false)?.mode else panic("it was made")
+}
+
+test "whatever is locked and however deep, a place is measured and removed, and no right is lost" (
+  files: List<(Folder, Name)>,
+  locks: Map<Folder, Lock>,
+  deep_lock: Lock?,
+) {
+  workspace = Workspace.create("work")
+  workspace.make(products())
+  if deep_lock is some(lock) { lock_a_deep_folder(lock) }
+  workspace.fill_and_lock(files, locks)
+
+  expect workspace.measure(products()) == Set.of(files).size + if deep_lock is none { 0 } else { 1 }
+  for folder in Folder.all {
+    given = locks.get(folder)?.mode else 0o755
+    expect mode_of(folder) == given or mode_of(folder) == (given | 0o700)
+  }
+
+  workspace.remove(products())
+  expect not io.exists(lib_folder)
 }
