@@ -126,13 +126,25 @@ fn with_access<R: Owned>(folder: Path, action: fn() -> R fails io.Error) -> R {
   }
 }
 
-fn regain_access(folder: Path) {
-  claim never uses files except [files.read, file_details.chmod]
+const owner_rights = 0o700
 
-  if not is_folder(folder) { return }
-  file_details.chmod(folder, 0o700)
-  _ = io.walk(folder, enter: below => {
-    file_details.chmod(folder.inside(below) else panic("a walk stays inside its folder"), 0o700)
-    true
+// Gives the owner every right to each folder in a tree, and changes nothing else.
+fn regain_access(folder: Path) {
+  claim never uses files except [
+    files.read,
+    file_details.chmod,
+    io.Folder.open_to_edit,
+    file_details.set_metadata,
+  ]
+
+  top = file_details.metadata(folder, false) else return
+  if top.kind is not :folder { return }
+  file_details.chmod(folder, top.mode | owner_rights)
+  tree = io.Folder.open_to_edit(folder)
+  for_each_entry(folder, on_failure: e => fail e, visit: entry => {
+    if entry.event is :found(:folder) and file_trees.metadata_of(entry) is some(found) {
+      below = system.decode_file_name(entry.relative_path)
+      file_details.set_metadata(tree, below, mode: found.mode | owner_rights)
+    }
   })
 }
