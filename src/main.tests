@@ -101,6 +101,19 @@ test "more jobs than could ever be counted are refused" {
   })
 }
 
+test "names that differ only in case are refused just where they would share a folder" {
+  with_tool(() => {
+    scenarios.write_file("packages.json", `{"packages": [{"name": "Foo"}, {"name": "foo"}]}`)
+    expect run_command(command).stdout.starts_with("2 packages: 2 unchanged\n")
+
+    scenarios.main_host().edit_disk(disk => { disk.ignores_case = true })
+    expect run_command(command) == CommandResult {
+      exit_code: 2,
+      stderr: "impact-survey: the work folder's disk can't tell foo from another package's name\n",
+    }
+  })
+}
+
 test "a second survey in the same folder is refused, and the first goes on" {
   with_tool(() => {
     first = start_command(command)
