@@ -1,6 +1,7 @@
 import file_details
 import io
 import system { Disks, FakeDisk, FakeLog }
+import ./collection { Package }
 import ./helpers { Few, collection_of, depends_on, few, ids_below, linked_collection }
 import ./trial { Verdict }
 
@@ -30,14 +31,18 @@ fn relative(folder: Str) -> Str {
   folder[folder.find_bytes("work/") else panic("a folder is below work/")..]
 }
 
+fn path_of(folder: Str) -> Path {
+  here: Path = "."
+  here.inside(relative(folder)) else panic("it's a plain path")
+}
+
 fn write(folder: Str, name: Str, bytes: Int) {
   Fs.files["{relative(folder)}/{name}"] = List.filled(bytes, u8(0))
 }
 
 // Leaves a folder that can't be read, as a test of permissions does.
 fn lock_a_folder(parent: Str) {
-  here: Path = "."
-  folder = here.inside("{relative(parent)}/locked") else panic("it's a plain path")
+  folder = path_of("{parent}/locked")
   {
     io.make_folders(folder)
     file_details.chmod(folder, 0)
@@ -229,4 +234,59 @@ test "a survey ends however its tasks are ordered, even when a package never fit
     verdicts = survey([(:needs_room, []), (:works, [0]), (:breaks, [])], 45, max_jobs)
     expect verdicts == [:out_of_room(:build), :blocked, :regression(:build)]
   })
+}
+
+// A builder whose runs fail unless their folder has just what their own package put there.
+type Signer {}
+
+Signer is Builder {
+  fn run(self, request: Request) -> Builder.run {
+    folder = path_of(request.products)
+    is_own = {
+      was_empty = io.list_names(folder).is_empty()
+      if request.job.stage is :build { io.save("{folder}/owner", request.package) }
+      _ = tasks.sleep(2s)
+      was_empty == (request.job.stage is :build)
+        and io.read_text("{folder}/owner") == request.package
+    } catch _ {
+      false
+    }
+
+    :ended(:completed(if is_own { :passed } else { :failed("these aren't my products") }))
+  }
+}
+
+// Spellings with the same number are one name to a disk that ignores case.
+table Spelling | text: Str     | number: Int {
+  lower        | "cafe"        | 1
+  upper        | "CAFE"        | 1
+  accent       | "caf\u{e9}"   | 2
+  upper_accent | "CAF\u{c9}"   | 2
+  split_accent | "cafe\u{301}" | 2
+  longer       | "cafe2"       | 3
+}
+
+test "on any disk, each package has its folders to itself, or else the survey is refused" (
+  spellings: Set<Spelling>,
+  ignores_case: Bool,
+  max_jobs: Jobs,
+) {
+  Fs.ignores_case = ignores_case
+  var collection = Collection.empty()
+  for spelling in spellings {
+    collection.add(Package { name: spelling.text, dependencies: [] })
+  }
+
+  is_ambiguous = ignores_case and Set.of(spellings.map(each => each.number)).size < spellings.size
+
+  options = Options { disk: 1000, room: 20, max_jobs, repeats: 1 }
+  progress = with Builder = Signer {} {
+    run(collection, options, Workspace.create("work"))
+  } catch _ {
+    expect is_ambiguous and Log.lines.is_empty()
+    return
+  }
+
+  expect progress.trials.all(trial => trial.verdict() is :unchanged)
+  expect not is_ambiguous and Fs.files.is_empty()
 }
