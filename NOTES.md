@@ -2,7 +2,6 @@
 
 ## Open questions
 - What should happen if a test or a dependent deletes or rewrites what a build made? README.md forbids it, and today it goes unnoticed, so a later package could be blamed for the missing files, against rules 2 and 3. Stopping the survey would be safe, but would also stop it for a test that only cleans up a temporary file.
-- Should a list be refused if two names differ only in case? Today `Foo` and `foo` are two packages. In a work folder that ignores case they'd share their folders, against rule 3. Refusing them would turn away lists that work on other disks.
 
 ## Rules that must always hold
 1. A package is only called a regression if it passed a stage with the old compiler, and failed that same stage again and again with the new one without ever passing it.
@@ -39,4 +38,5 @@
 - An interrupted survey stops its builders, prints no report, and can't be resumed.
 - The list is refused if it has an unknown key, a repeated name, an unlisted dependency or a cycle.
 - A name has 1 to 255 bytes, has no slash, comma, space or control character, and doesn't begin with `.`, `-` or `+`.
+- Names that differ only in case, or in how an accent is encoded, are different packages. If the work folder's disk takes two of them for one, the survey is refused before any run.
 - In a size, K is 1,024 bytes, M is 1,024 K, and so on.

@@ -25,12 +25,18 @@ pub port Builder {
 }
 
 // The reasons that a survey can't go on, apart from trouble with its folders.
-pub type Halt = interrupted | builder_unusable(Text) | products_overgrown(package: Text)
+pub type Halt =
+  | interrupted
+  | name_clash(package: Text)
+  | builder_unusable(Text)
+  | products_overgrown(package: Text)
 
 pub Halt is Shown {
   fn text(self) -> Text {
     match self {
       :interrupted => "the survey was interrupted"
+      :name_clash(package) =>
+        "the work folder's disk can't tell {package} from another package's name"
       :builder_unusable(reason) => "the builder can't be run: {reason}"
       :products_overgrown(package) => {
         "the tests of {package} made its build products larger than their room"
@@ -50,7 +56,10 @@ pub fn run(collection: Collection, options: Options, workspace: Workspace) -> Pr
       and every trial in result.trials { trial.is_finished() and trial.repeats == options.repeats }
   }
 
-  claim never uses files except [coordinate, perform]
+  claim never uses files except [Workspace.first_clash, coordinate, perform]
+
+  names = collection.packages.map(package => package.name)
+  if workspace.first_clash(names) is some(name) { fail Halt.name_clash(name) }
 
   workers = min(options.max_jobs, 2 * collection.packages.size)
 

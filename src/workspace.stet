@@ -25,6 +25,21 @@ pub fn Workspace.create(work: Path) -> Workspace {
 
 pub fn Workspace.destroy(self) { remove_tree(@top) }
 
+// Returns the first of these names that the disk takes for an earlier one, as some do with Foo and
+// foo. Disks differ in which those are, so it tries making an empty file of each name.
+pub fn Workspace.first_clash(self, names: [Text]) -> Text? {
+  folder: Path = "{@top}/names"
+  io.make_folders(folder, durable: false)
+  for name in names {
+    _ = io.create_new("{folder}/{name}", replacing: none) catch io.Error { reason: :exists, .. } {
+      return name
+    }
+  }
+
+  remove_tree(folder)
+  none
+}
+
 fn Workspace.folder(self, place: Place) -> Path {
   "{@top}/{place.area.name}/{place.compiler.name}/{place.package}"
 }
