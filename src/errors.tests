@@ -289,3 +289,13 @@ test "the text around a quoted path is kept" (location: Location, message: Messa
 }
 
 expect normalize("can't open `/home/o'brien/a b` here") == "can't open `<path>` here"
+
+test "source that a warning quotes isn't the error" {
+  output = """
+    a.c:2:48: warning: format '%d' expects argument of type 'int' [-Wformat=]
+        2 | void g(long n) \{ fprintf(stderr, "error: bad size %d", n); }
+          |                                                   ~^   ~
+    a.c:3:21: error: 'foo' undeclared (first use in this function)
+    """
+  expect error_in(output) == "error: 'foo' undeclared (first use in this function)"
+}
