@@ -299,3 +299,18 @@ test "source that a warning quotes isn't the error" {
     """
   expect error_in(output) == "error: 'foo' undeclared (first use in this function)"
 }
+
+test "whatever a quoted line of source says, it doesn't hide the error" (
+  line: u32,
+  indent: u8,
+  code: Text,
+) {
+  words = each(diagnostic_marks + failure_words)
+  source = "{" ".repeat(Int(indent) % 5)}{line} | {code.lines().join(" ")} {words}"
+  for error in ["error: no", "test parse ... FAILED", "undefined: x"] {
+    expect error_in("a.c:1: warning: unused\n{source}\n{error}") == error
+  }
+}
+
+// Some tools put a bar before each line of a build's output.
+expect error_in(each("| error: no\nbye", "job 2 | error: no\nbye"))?.ends_with("error: no") == true
