@@ -50,11 +50,14 @@ const failure_words: List<Text> = ["error", "fail", "failed", "failure", "fatal"
 
 fn weigh(line: Str) -> Evidence {
   lower = line.lower_ascii().replace("::", " ")  // `std::error::Error` isn't a diagnostic.
-  if lower.contains("warning:") { return :other_text }
+  if lower.contains("warning:") or is_quoted_source(line) { return :other_text }
   if diagnostic_marks.any(mark => lower.contains(mark)) { return :diagnostic }
   is_mention = line.lower_ascii().words().any(word => failure_words.has(word.trim_chars(":")))
   if is_mention { :mention } else { :other_text }
 }
+
+// Compilers quote the source that they warn of after its line number and a bar, as in "12 | int x".
+fn is_quoted_source(line: Str) -> Bool { skip_shape(line.trim_start(), 0, "# |") is not none }
 
 fn without_preamble(diagnostic: Str) -> Str {
   lower = diagnostic.lower_ascii()
