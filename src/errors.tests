@@ -314,3 +314,9 @@ test "whatever a quoted line of source says, it doesn't hide the error" (
 
 // Some tools put a bar before each line of a build's output.
 expect error_in(each("| error: no\nbye", "job 2 | error: no\nbye"))?.ends_with("error: no") == true
+
+test "the colors of tput and the links of gcc are removed" {
+  expect error_in("a.c:1: \u{1b}[31merror\u{1b}(B\u{1b}[m: no\nbye") == "error: no"
+  expect error_in("error: no [\u{1b}]8;;https://example.org/a#b\u{7}-Werror=x\u{1b}]8;;\u{7}]")
+    == "error: no [-Werror=x]"
+}
