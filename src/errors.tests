@@ -320,3 +320,27 @@ test "the colors of tput and the links of gcc are removed" {
   expect error_in("error: no [\u{1b}]8;;https://example.org/a#b\u{7}-Werror=x\u{1b}]8;;\u{7}]")
     == "error: no [-Werror=x]"
 }
+
+table Code     | text: Str {
+  bold_red     | "\u{1b}[1;31m"
+  true_color   | "\u{1b}[38:2::255:0:0m"
+  erase_line   | "\u{1b}[K"
+  hide_cursor  | "\u{1b}[?25l"
+  xterm_reset  | "\u{1b}(B\u{1b}[m"
+  screen_reset | "\u{1b}[m\u{f}"
+  link_to_bell | "\u{1b}]8;;file:///src/größe.c\u{7}"
+  link_to_end  | "\u{1b}]8;;https://example.org/error:1\u{1b}\\"
+}
+
+test "a terminal's codes don't change an error, wherever they are" (codes: List<(u8, Code)>) {
+  var output = "", plain = "src/ä.c:12:5: error: 'x' is [unset]\nbye".char_list()
+  for at, c in plain {
+    for (place, code) in codes {
+      if Int(place) % plain.size == at { output.add(code.text) }
+    }
+
+    output.push_char(c)
+  }
+
+  expect error_in(output) == "error: 'x' is [unset]"
+}
