@@ -44,7 +44,7 @@ The exit code is 1 if there's a regression, or else 3 if a package ran out of ro
 Each failure is reduced to one line, for the report and the log, and those with the same line are grouped.
 
 - **The error is the first diagnostic:** a line that has `error:`, `error[`, `exception:`, `panic:`, `panicked at`, `undefined reference to` or `multiple definition of`, and no `warning:`. With any of the last three, it begins at those words. If it ends with a colon, the next line that isn't blank is joined to it. With no diagnostic, the error is the first line that mentions a failure, or else the last line. Source that a compiler quotes, as in `12 | puts("error: x");`, counts as neither a diagnostic nor a mention.
-- **Paths and positions are removed,** as are colors and extra spaces. A path and its position become `<path>`, or are dropped if they begin the error and a colon and a space follow. That covers `src/a.c:12:5`, `a.cs(12,5): `, `A.java:[12,5]`, `A.hs:(12,1)-(14,20)`, `m.o:(.text+0x5)`, `Makefile:12: ` and `<stdin>:3:5: `. `line 12` becomes `line <n>`.
+- **Paths and positions are removed,** as are a terminal's colors and links, and extra spaces. A path and its position become `<path>`, or are dropped if they begin the error and a colon and a space follow. That covers `src/a.c:12:5`, `a.cs(12,5): `, `A.java:[12,5]`, `A.hs:(12,1)-(14,20)`, `m.o:(.text+0x5)`, `Makefile:12: ` and `<stdin>:3:5: `. `line 12` becomes `line <n>`.
 
 No rule can read every tool's output, so other forms may be grouped too finely or too coarsely.
 

@@ -19,7 +19,7 @@ pub fn Finder.new() -> Finder { Finder {} }
 // of a failure does, and then the last line.
 pub fn Finder.add(edit self, raw_line: Str) {
   if @evidence is :diagnostic and not @awaits_message { return }
-  line = without_colors(raw_line)
+  line = without_codes(raw_line)
   if line.is_blank() { return }
   if @awaits_message {
     @best.add(" {line}")
@@ -65,17 +65,36 @@ fn without_preamble(diagnostic: Str) -> Str {
   diagnostic[start..]
 }
 
-const color_parameters = ascii_set("0123456789;")
+const code_parameters = ascii_set("0123456789;:?")
+const link_ends = ascii_set("\u{7}\u{1b}")
 
-fn without_colors(line: Str) -> Text {
+// Removes colors, links and the other codes that are meant for a terminal.
+fn without_codes(line: Str) -> Text {
   var plain = "", rest = line
-  while rest.cut_text("\u{1b}[") is (before, some(code)) {
+  while rest.cut('\u{1b}') is (before, some(code)) {
     plain.add(before)
-    end = code.skip(0, color_parameters)
-    rest = code[if code.get(end) is some(last) and last.is_letter() { end + 1 } else { end }..]
+    rest = code[code_size(code)..]
   }
 
-  plain + rest
+  // Under screen and tmux, a color ends with this character too.
+  (plain + rest).replace("\u{f}", "")
+}
+
+// Returns how much of the text after an escape character belongs to its code.
+fn code_size(code: Str) -> Size {
+  final = match code.get(0) else 0 {
+    '[' => code.skip(1, code_parameters)
+    '(' => 1
+    // A link ends with a bell, or with another code: an escape and a backslash.
+    ']' => {
+      end = code.find_in(link_ends) else return 1
+      return if code[end] == '\u{7}' { end + 1 } else { end }
+    }
+    '\\' => return 1
+    else => return 0
+  }
+
+  if code.get(final) is some(last) and last.is_letter() { final + 1 } else { final }
 }
 
 const digits = ascii_set("0123456789")

@@ -73,6 +73,9 @@ const awkward_pieces: List<Text> = [
   "'",
   " ",
   "\u{1b}[",
+  "\u{1b}]",
+  "\u{1b}",
+  "\u{7}",
 ]
 
 test "any output gives one line that's safe to print" (text: Text, pieces: List<u8>) {
