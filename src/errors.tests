@@ -347,3 +347,5 @@ test "a terminal's codes don't change an error, wherever they are" (codes: List<
 
   expect error_in(output) == "error: 'x' is [unset]"
 }
+
+expect error_in("/work/impact-survey.tmp/scratch/new/Foo::Bar/a.c:1:9: error: no") == "error: no"
