@@ -349,3 +349,32 @@ test "a terminal's codes don't change an error, wherever they are" (codes: List<
 }
 
 expect error_in("/work/impact-survey.tmp/scratch/new/Foo::Bar/a.c:1:9: error: no") == "error: no"
+
+table Joint | text: Str {
+  dash      | "-"
+  colon     | ":"
+  colons    | "::"
+  equals    | "="
+  bang      | "!"
+  dollar    | "$"
+  hash      | "#"
+  ampersand | "&"
+  star      | "*"
+  caret     | "^"
+}
+
+test "the punctuation in a folder's name doesn't show in an error" (
+  folders: List<List<(Joint, u8)>>,
+  position: Position,
+) {
+  names = folders.map(parts => "/a" + parts.map(((joint, n)) => "{joint.text}{n}b").join(""))
+  location = "/work{names.join("")}/a.c{position.written()}"
+  expect error_in("{location}: error: twice; {location}: first here")
+    == "error: twice; <path>: first here"
+}
+
+test "what follows a path isn't taken for a folder's name" {
+  expect normalize("/a/b.c:12:error:/tmp/c") == "<path>:error:<path>"
+  expect normalize("/t/a.py::test_x[in/out] FAILED") == "<path>::test_x[<path>] FAILED"
+  expect normalize("/a/b: I/O error") == "I/O error"
+}
