@@ -26,6 +26,7 @@
 - A line of output of over 64 KiB is never the error, and is passed over even where it would have been joined to a diagnostic.
 - If a diagnostic has more than one of `undefined reference to`, `multiple definition of` and `panicked at`, its error begins at the first. The line that's joined to one that ends with a colon is taken whole, even if it's a warning or another diagnostic.
 - An absolute path in quotes may have spaces in it. It ends at the closing quote, or sooner at a colon and a space.
+- A folder in an absolute path may have any of `: = ! $ # & * ^` in its name, as one that's named after `Foo::Bar` does, unless the name ends with `:` or `=`.
 - In a link failure, the quoted symbol is kept as it is, even if it looks like a path.
 - A name with a letter is a path if `:LINE` or `:LINE:COLUMN` follows it, and then a colon and a space, even `localhost:8080: refused`. A name in angle brackets may have any position there, and one with an extension needs only the position.
 - A run also counts as exhausted if it's killed by SIGKILL, as when memory runs out, or if it fails and has printed "No space left on device", in upper or lower case and on a line of any length.

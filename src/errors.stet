@@ -177,6 +177,21 @@ fn word_end(line: Str, start: Size) -> Size {
   has_drive = line[start].is_letter() and line[start + 1..].starts_with(":\\")
   var end = start + if has_drive { 3 } else { 1 }
   while end < line.size and is_word_byte(line[end]) { end += 1 }
+  if line[start] == '/' { skip_odd_folders(line, end) } else { end }
+}
+
+const folder_punctuation = ascii_set(":=!$#&*^")
+
+// A folder in an absolute path may be named after a package, such as Foo::Bar. Only the slash after
+// such a name tells it from a position or a message.
+fn skip_odd_folders(line: Str, start: Size) -> Size {
+  var end = start
+  for at in start..line.size {
+    if line[at] == '/' and line[at - 1] is ':' | '=' { break }  // Another path begins here.
+    if not is_word_byte(line[at]) and not folder_punctuation.has(line[at]) { break }
+    if line[at] == '/' or (at == end and is_word_byte(line[at])) { end = at + 1 }
+  }
+
   end
 }
 

@@ -11,7 +11,7 @@ cat > builder <<'END'
 END
 chmod +x builder
 
-for piece in '1:' 'a:1:' 'a(1,' 'a:[1,' 'a:(1,1)-' 'a:(a+0x1' '<a ' '<a>:1' '`/a ' "'/a: "; do
+for piece in '1:' 'a:1:' 'a(1,' 'a:[1,' 'a:(1,1)-' 'a:(a+0x1' '<a ' '<a>:1' '`/a ' "'/a: " '/a:' '/a=b'; do
   line=$(yes "$piece" | tr -d '\n' | head -c 65000)
   printf 'error: %s:\n%s the end\n' "$line" "$line" > output
   code=0
