@@ -95,6 +95,13 @@ fn answer_for(status: exec.ExitStatus, output: Output) -> Builder.run {
       and not output.has_found_disk_full
   }
 
+  // No other failure is excused, which could hide a regression.
+  claim if status is :exited(_) | :killed(_) | :timed_out
+      and status is not :exited(0) | :exited(75) | :killed(9)
+      and not output.has_found_disk_full {
+    result is :ended(:completed(:failed(_)))
+  }
+
   error: Text = match status {
     :exited(0) => return :ended(:completed(:passed))
     :exited(code) if code == out_of_room_code => return :ended(:exhausted)

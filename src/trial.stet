@@ -174,6 +174,12 @@ pub fn Trial.verdict(self) -> Verdict {
     @at(stage).old.failures > 0 and not @at(stage).old.has_passed
   }
 
+  // A package is only called unchanged or flaky if it passed everything with both compilers.
+  claim if result is :unchanged | :flaky { @builds.both_passed() and @tests.both_passed() }
+  claim if result is :unchanged {
+    every stage: Stage, compiler: Compiler { @at(stage).of(compiler).failures == 0 }
+  }
+
   claim (result is :blocked) == (@interruption == :blocked)
   claim (result is :out_of_room(_)) == (@interruption == :out_of_room)
 

@@ -91,6 +91,9 @@ fn coordinate(
       and every trial in result.trials { trial.is_finished() and trial.repeats == options.repeats }
   }
 
+  // The schedule keeps to the allowance that was given.
+  claim before Schedule.new(_, given) { given == options }
+
   // The workers get the schedule's own jobs, and the schedule gets their own answers.
   claim before queue.put<Job>(_, job) { last Schedule.next returned step and step == :start(job) }
   claim before Schedule.finish(_, lane, outcome, product_bytes) {
