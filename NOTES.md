@@ -1,7 +1,12 @@
 # Notes
 
 ## Open questions
-- What should happen if a test or a dependent deletes or rewrites what a build made? README.md forbids it, and today it goes unnoticed, so a later package could be blamed for the missing files, against rules 2 and 3. Stopping the survey would be safe, but would also stop it for a test that only cleans up a temporary file.
+- Should tests get their own copy of the products? Today they share one folder with dependents, which run at the same time, and that can blame a dependent with no warning, against rules 2 and 3. If `lib`'s tests delete `lib.a` with the new compiler, which README.md forbids, `app` is called a regression. If they only add `mock.a`, which is allowed, an `app` that links `*.a` can see it come and go, and be called an old failure. A copy would cure both, but doubles the room that tests need. Making dependents wait for tests would cure the second, and slow the survey.
+- Should the survey check what a dependent does to the products below it? Today it can change them unnoticed, and what it adds there isn't counted, against rule 4. A check would mean walking all of them after each run.
+- Should both sides of a disagreement be repeated, and a failure with both compilers too? Today one pass is enough. Of 400 packages whose tests fail half the time with either compiler, 30 were called regressions and 98 old failures. More runs would cost time.
+- Should an error be read from more than one line? Today these are each one group, whatever symbol they're about, against rule 9: javac's `cannot find symbol`, ld's `cannot find -lNAME`, and Go's errors under make. Each would need a rule for that tool.
+- Is it right to go by a run's words and its own signal for exhaustion? A failing test that writes to /dev/full on purpose is reported as out of room, and not as a regression. A compiler that's killed for memory below a builder that survives counts as a failure. A builder that knows better can exit with 75, but can't overrule the words.
+- When several packages don't fit, which should be given up first? Today it's the first in turn. So one can be called out of room that would have fitted once a hopeless one was given up and its dependencies removed, and the list's order decides. Trying again after each one that's given up would cost more runs.
 
 ## Rules that must always hold
 1. A package is only called a regression if it passed a stage with the old compiler, and failed that same stage again and again with the new one without ever passing it.
@@ -33,6 +38,7 @@
 - A run that wants more room than will fit waits until it's alone, and gets all that's free. If that's too little, its package gets one more turn after the others, before it's given up.
 - Disk use is the sum of the files' sizes. Folders count as nothing, and links aren't followed.
 - Files that a test adds to the products are removed when it ends. If it grows the build's own files past its room, the survey stops with an error, since those can be neither kept nor removed.
+- If a run leaves a folder that can't be measured or removed, the owner's rights are added to every folder in its products or scratch. No other mode is changed.
 - Processes that a builder leaves behind are killed when it exits, and its exit code still decides the run.
 - A builder that can't be started, or a folder that can't be made, measured or removed, stops the survey with no report.
 - The survey only writes in `impact-survey.tmp` inside the work folder, which it removes when it starts and when it ends. A second survey in the same work folder is refused.

@@ -70,6 +70,7 @@ It exits with 0 if the run passed and 75 if it ran out of room. Any other code i
 
 **Verdicts**
 - A package is only called a regression if a stage's record has a pass with the old compiler, and only failures with the new one: the first and every repeat. One whose runs all took place, and left such a record, is always called one. The same goes for fixes, in reverse.
+- A package is only called unchanged or flaky if it passed both stages with both compilers.
 - The schedule records each result once, for the package, compiler and stage that its job ran. A job's result is only ever the builder's own answer.
 - A package is only run, blamed or given up if everything below it built with both compilers. Every package above one that didn't is called blocked, and no other is.
 
@@ -100,14 +101,15 @@ That a job which is handed out comes back is only tested, as is the queue that c
 The proofs of room and products stop at the calls that measure, list and remove a folder. They show which calls are made, on whose folders and in what order, and that a folder only counts as removed if its removal succeeded. What those calls do to the disk is only tested.
 
 ## What's only tested
-- That each package, compiler and area has a folder of its own, which is the one that the builder is told of. That a measurement is the sum of its files, that a removal frees just that, and that tidying after a test leaves just the build's files.
+- That each package, compiler and area has a folder of its own, which is the one that the builder is told of, even on a disk that ignores case. That a measurement is the sum of its files, that a removal frees just that, and that tidying after a test leaves just the build's files.
 - That jobs and their results pass unchanged between tasks, that the tasks never wait for each other forever, and that a builder that hangs is stopped.
+- That a full disk is noticed in a run's output, and that a run is stopped for its size just when it's over its room.
 - That the room doubles, and that running jobs side by side never starves packages that would have fitted one at a time in the rooms that they asked for.
 - Reading the options and the list, picking out an error's line and removing its paths, and printing the report.
-- All else that touches processes and files, with simulated faults and with real builders. The recovery of folders that a build has locked has only been tried on a simulated disk.
+- All else that touches processes and files, with simulated faults and with real builders. The recovery of folders that a build has locked is only tested on a simulated disk.
 
 ## What's checked at run time
 - A builder's use of disk is measured while it runs, about once a second, and again when it ends. One that's over its room is stopped and counted as exhausted. That isn't a quota: a builder can be over its room between two measurements, what's in a folder that it has made unreadable is only seen when it ends, and what it writes outside its two folders isn't seen at all.
 - The schedule only takes in the end of a job that's running, and whose products fit in its room.
 
-Nothing checks that a builder leaves alone what a build made. NOTES.md has that as an open question.
+Nothing checks that a builder leaves alone what a build made, and dependents can see what a test adds while it runs. Either can get a dependent blamed, whatever is proved above. NOTES.md has that as an open question.
