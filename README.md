@@ -103,7 +103,7 @@ The proofs of room and products stop at the calls that measure, list and remove 
 ## What's only tested
 - That each package, compiler and area has a folder of its own, which is the one that the builder is told of, even on a disk that ignores case. That a measurement is the sum of its files, that a removal frees just that, and that tidying after a test leaves just the build's files.
 - That jobs and their results pass unchanged between tasks, that the tasks never wait for each other forever, and that a builder that hangs is stopped.
-- That a full disk is noticed in a run's output, and that a run is stopped for its size just when it's over its room.
+- That a full disk is noticed in a run's output, and that a run which is seen to be over its room is stopped.
 - That the room doubles, and that running jobs side by side never starves packages that would have fitted one at a time in the rooms that they asked for.
 - Reading the options and the list, picking out an error's line and removing its paths, and printing the report.
 - All else that touches processes and files, with simulated faults and with real builders. The recovery of folders that a build has locked is only tested on a simulated disk.
