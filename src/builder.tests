@@ -15,6 +15,7 @@ expect answer(:killed(11), []) == failure("killed by signal 11")
 expect answer(:timed_out, ["still at step 41\n"]) == failure("timed out")
 expect answer(:exited(75), ["error: too big\n"]) == :ended(:exhausted)
 expect answer(:killed(9), []) == :ended(:exhausted)
+expect answer(:exited(137), ["Killed\n"]) == :ended(:exhausted)
 expect answer(:exited(1), ["error: a\nld: No space left on device\n"]) == :ended(:exhausted)
 expect answer(:not_runnable, []) is :unusable(_)
 
