@@ -63,3 +63,11 @@ test "a failure is exhausted just when it tells of a full disk, however its outp
   chunks += [ending[from..], "\nmake: *** Error 1\n"]
   expect (answer(:exited(1), chunks) == :ended(:exhausted)) == is_whole
 }
+
+// A shell exits with 128 and the number of the signal that killed its command.
+test "a signal exhausts a run or fails it alike, whether it hits the builder or a command below" {
+  signal = each(1..=64)
+  output = each("", "Killed\n", "a.c:1: error: no\n")
+  expect (answer(:exited(128 + signal), [output]) == :ended(:exhausted))
+    == (answer(:killed(signal), [output]) == :ended(:exhausted))
+}
