@@ -5,7 +5,7 @@
 - Should the survey check what a dependent does to the products below it? Today it can change them unnoticed, and what it adds there isn't counted, against rule 4. A check would mean walking all of them after each run.
 - Should both sides of a disagreement be repeated, and a failure with both compilers too? Today one pass is enough. Of 400 packages whose tests fail half the time with either compiler, 30 were called regressions and 98 old failures. More runs would cost time.
 - Should an error be read from more than one line? Today these are each one group, whatever symbol they're about, against rule 9: javac's `cannot find symbol`, ld's `cannot find -lNAME`, and Go's errors under make. Each would need a rule for that tool.
-- Is it right to go by a run's words and its own signal for exhaustion? A failing test that writes to /dev/full on purpose is reported as out of room, and not as a regression. A compiler that's killed for memory below a builder that survives counts as a failure. A builder that knows better can exit with 75, but can't overrule the words.
+- Is it right to go by a run's words and its own signal for exhaustion? A failing test that writes to /dev/full on purpose is reported as out of room, and not as a regression. A builder that knows better can exit with 75, but can't overrule the words.
 - When several packages don't fit, which should be given up first? Today it's the first in turn. So one can be called out of room that would have fitted once a hopeless one was given up and its dependencies removed, and the list's order decides. Trying again after each one that's given up would cost more runs.
 
 ## Rules that must always hold
@@ -34,7 +34,7 @@
 - A folder in an absolute path may have any of `: = ! $ # & * ^` in its name, as one that's named after `Foo::Bar` does, unless the name ends with `:` or `=`.
 - In a link failure, the quoted symbol is kept as it is, even if it looks like a path.
 - A name with a letter is a path if `:LINE` or `:LINE:COLUMN` follows it, and then a colon and a space, even `localhost:8080: refused`. A name in angle brackets may have any position there, and one with an extension needs only the position.
-- A run also counts as exhausted if it's killed by SIGKILL, as when memory runs out, or if it fails and has printed "No space left on device", in upper or lower case and on a line of any length.
+- A run also counts as exhausted if it's killed by SIGKILL, as when memory runs out, or exits with 137, or if it fails and has printed "No space left on device", in upper or lower case and on a line of any length.
 - A run that wants more room than will fit waits until it's alone, and gets all that's free. If that's too little, its package gets one more turn after the others, before it's given up.
 - Disk use is the sum of the files' sizes. Folders count as nothing, and links aren't followed.
 - Files that a test adds to the products are removed when it ends. If it grows the build's own files past its room, the survey stops with an error, since those can be neither kept nor removed.

@@ -63,7 +63,7 @@ A builder is any program. It's started as `BUILDER STAGE PACKAGE DEPENDENCY...`,
 | `SURVEY_ROOM` | How many bytes those two folders may hold together |
 | `SURVEY_ATTEMPT` | 1, and one more for each repeat of a failure |
 
-It exits with 0 if the run passed and 75 if it ran out of room. Any other code is a failure, whose error is taken from what it printed. Builders run with your rights, so give yours a sandbox if you don't trust the packages.
+It exits with 0 if the run passed and 75 if it ran out of room. 137 counts as 75 does, since that's what a shell exits with when its compiler is killed for memory. Any other code is a failure, whose error is taken from what it printed. Builders run with your rights, so give yours a sandbox if you don't trust the packages.
 
 ## What's proved
 "Above" and "below" mean depending on, and depended on, directly or not.

@@ -21,6 +21,9 @@ const full_disk_message = "no space left on device"
 // The kernel sends this when the machine runs out of memory.
 const sigkill = 9
 
+// A shell exits with this when its command got that signal.
+const sigkill_code = 128 + sigkill
+
 // Only one line of the output is kept, so a run may print any amount. A longer line than this is
 // passed over.
 const max_line_bytes = 64 << 10
@@ -91,20 +94,20 @@ fn answer_for(status: exec.ExitStatus, output: Output) -> Builder.run {
   // A package doesn't fail for want of room, or because its builder didn't run.
   claim if result is :ended(:completed(:failed(_))) {
     status is :exited(_) | :killed(_) | :timed_out | :needs_terminal
-      and status is not :exited(75) | :killed(9)
+      and status is not :exited(75) | :exited(137) | :killed(9)
       and not output.has_found_disk_full
   }
 
   // No other failure is excused, which could hide a regression.
   claim if status is :exited(_) | :killed(_) | :timed_out
-      and status is not :exited(0) | :exited(75) | :killed(9)
+      and status is not :exited(0) | :exited(75) | :exited(137) | :killed(9)
       and not output.has_found_disk_full {
     result is :ended(:completed(:failed(_)))
   }
 
   error: Text = match status {
     :exited(0) => return :ended(:completed(:passed))
-    :exited(code) if code == out_of_room_code => return :ended(:exhausted)
+    :exited(code) if code == out_of_room_code or code == sigkill_code => return :ended(:exhausted)
     :killed(signal) if signal == sigkill => return :ended(:exhausted)
     :exited(code) => output.finder.error() else "exit code {code}"
     :killed(signal) => output.finder.error() else "killed by signal {signal}"
