@@ -378,3 +378,13 @@ test "what follows a path isn't taken for a folder's name" {
   expect normalize("/t/a.py::test_x[in/out] FAILED") == "<path>::test_x[<path>] FAILED"
   expect normalize("/a/b: I/O error") == "I/O error"
 }
+
+test "the error that a builder names is taken ahead of make's" {
+  output = """
+    ./n.go:3:11: undefined: bar
+    make: *** [Makefile:2: all] Error 1
+    survey-error: ./n.go:3:11: undefined: bar
+    """
+  expect error_in(output) == "undefined: bar"
+  expect error_in(output.replace("bar", "baz")) == "undefined: baz"
+}

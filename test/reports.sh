@@ -53,3 +53,58 @@ Out of room
 Unchanged
   big
 END
+
+begin "a builder names its errors" \
+  '{"name": "caddy"}, {"name": "etcd"}, {"name": "hugo"}, {"name": "maven"}, {"name": "nano"},
+  {"name": "quiet"}'
+cat > build <<'END'
+[ "$1" = quiet ] && { echo "survey-error: nothing"; exit 0; }
+[ "$SURVEY_COMPILER" = old ] || { cat "out/$1"; exit 2; }
+END
+mkdir out
+cat > out/caddy <<'END'
+./n.go:3:11: undefined: bar
+make: *** [Makefile:2: all] Error 1
+survey-error: ./n.go:3:11: undefined: bar
+END
+printf '%s\n' 'survey-error: first guess' \
+  'make: *** [Makefile:2: all] Error 1' \
+  'survey-error:   cmd/main.go:80:2:  undefined: bar' \
+  'survey-error: ' > out/etcd
+cat > out/hugo <<'END'
+survey-error: ./n.go:3:11: undefined: baz
+error: the build failed
+END
+cat > out/maven <<'END'
+src/A.java:3: error: cannot find symbol
+survey-error: warning: Foo is gone:
+cleaning up
+END
+cat > out/nano <<'END'
+survey-error:
+make: *** [Makefile:2: all] Error 1
+END
+expect 1 <<'END'
+6 packages: 5 regressions, 1 unchanged
+
+Regressions
+  1. caddy (build, blocks 0)
+  2. etcd (build, blocks 0)
+  3. hugo (build, blocks 0)
+  4. maven (build, blocks 0)
+  5. nano (build, blocks 0)
+
+Regressions by error
+  undefined: bar
+    caddy (build, blocks 0)
+    etcd (build, blocks 0)
+  make: *** [<path>: all] Error 1
+    nano (build, blocks 0)
+  undefined: baz
+    hugo (build, blocks 0)
+  warning: Foo is gone:
+    maven (build, blocks 0)
+
+Unchanged
+  quiet
+END
