@@ -71,3 +71,21 @@ test "a signal exhausts a run or fails it alike, whether it hits the builder or 
   expect (answer(:exited(128 + signal), [output]) == :ended(:exhausted))
     == (answer(:killed(signal), [output]) == :ended(:exhausted))
 }
+
+test "naming an error changes no outcome, and only a timeout's error stays" {
+  status = each(
+    exec.ExitStatus.exited(0),
+    :exited(1),
+    :exited(75),
+    :exited(137),
+    :killed(9),
+    :killed(11),
+    :timed_out,
+    :needs_terminal,
+  )
+  output = each("", "error: no\n", "No space left on device\n")
+  plain = answer(status, [output])
+  is_renamed = plain is :ended(:completed(:failed(_))) and status is not :timed_out
+  expect answer(status, [output, "survey-", "error: mine"])
+    == if is_renamed { failure("mine") } else { plain }
+}

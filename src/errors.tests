@@ -388,3 +388,50 @@ test "the error that a builder names is taken ahead of make's" {
   expect error_in(output) == "undefined: bar"
   expect error_in(output.replace("bar", "baz")) == "undefined: baz"
 }
+
+// Lines that would be the error, or part of it, if the builder named none.
+table Rival | text: Str {
+  chatter   | "cc -o app main.o"
+  mention   | "make: *** [Makefile:2: all] Error 1"
+  error     | "A.java:3: error: cannot find symbol"
+  heading   | "A.hs:1:1: error:"
+  indented  | " survey-error: only quoted"
+  capitals  | "SURVEY-ERROR: shouted"
+}
+
+// What a builder may name, with PLACE for a path and its position.
+table Named  | text: Str                                   | error: Str {
+  symbol     | "PLACE: undefined: bar"                     | "undefined: bar"
+  library    | "cannot  find\t-lfoo "                      | "cannot find -lfoo"
+  unfinished | "warning: Foo is gone:"                     | "warning: Foo is gone:"
+  source     | "12 | int x"                                | "12 | int x"
+  nested     | "survey-error: twice"                       | "survey-error: twice"
+  in_thread  | "thread 'a' panicked at PLACE: no"          | "thread 'a' panicked at <path>: no"
+  link       | "undefined reference to `a/b.F'"            | "undefined reference to `a/b.F'"
+  late_link  | "ld: PLACE: multiple definition of `a/b.F'" | "ld: <path>: multiple definition of `a/b.F'"
+}
+
+type Line = rival(Rival) | named(Named, Location, Padding, Code?) | unnamed(Padding)
+
+fn Line.written(self) -> Text {
+  match self {
+    :rival(rival) => "{rival.text}\n"
+    :named(named, location, padding, code) => {
+      rest = padding.text + named.text.replace("PLACE", location.written())
+      "{code?.text else ""}survey-error:{rest}\n"
+    }
+    :unnamed(padding) => "survey-error:{padding.text}\n"
+  }
+}
+
+test "the last error that's named is the error, and a line that names none changes nothing" (
+  lines: List<Line>,
+) {
+  var expected =
+    error_in(lines.filter(line => line is :rival(_)).map(line => line.written()).join(""))
+  for line in lines {
+    if line is :named(named, _, _, _) { expected = named.error }
+  }
+
+  expect error_in(lines.map(line => line.written()).join("")) == expected
+}
