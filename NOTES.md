@@ -4,7 +4,6 @@
 - Should tests get their own copy of the products? Today they share one folder with dependents, which run at the same time, and that can blame a dependent with no warning, against rules 2 and 3. If `lib`'s tests delete `lib.a` with the new compiler, which README.md forbids, `app` is called a regression. If they only add `mock.a`, which is allowed, an `app` that links `*.a` can see it come and go, and be called an old failure. A copy would cure both, but doubles the room that tests need. Making dependents wait for tests would cure the second, and slow the survey.
 - Should the survey check what a dependent does to the products below it? Today it can change them unnoticed, and what it adds there isn't counted, against rule 4. A check would mean walking all of them after each run.
 - Should both sides of a disagreement be repeated, and a failure with both compilers too? Today one pass is enough. Of 400 packages whose tests fail half the time with either compiler, 30 were called regressions and 98 old failures. More runs would cost time.
-- Should an error be read from more than one line? Today these are each one group, whatever symbol they're about, against rule 9: javac's `cannot find symbol`, ld's `cannot find -lNAME`, and Go's errors under make. Each would need a rule for that tool.
 - Is it right to go by a run's words and its own signal for exhaustion? A failing test that writes to /dev/full on purpose is reported as out of room, and not as a regression. A builder that knows better can exit with 75, but can't overrule the words.
 - When several packages don't fit, which should be given up first? Today it's the first in turn. So one can be called out of room that would have fitted once a hopeless one was given up and its dependencies removed, and the list's order decides. Trying again after each one that's given up would cost more runs.
 
@@ -17,7 +16,7 @@
 6. Every survey ends, with each package in exactly one part of the report.
 7. Regressions are ranked by how many other packages they block, each counted once.
 8. Two failures whose errors differ only in their paths and positions, in the forms that README.md lists, are in the same group.
-9. Two failures whose errors name different symbols, or have different messages, are in different groups.
+9. Two failures are in different groups if the lines that are picked or named as their errors have different symbols or messages.
 
 ## Other rules
 - A stand-in builder is any program that follows the protocol in README.md. No real compiler is needed.
@@ -28,8 +27,9 @@
 - Tests run only for a package that built with both compilers. Its dependents don't wait for its tests, and a failure in the tests blocks nobody.
 - A failure with both compilers isn't repeated. Repeats of a failure needn't have the same error, and the last one is reported. For a fix or an old failure, that's the old compiler's.
 - Regressions that block as many packages are ranked by name. The commonest errors are listed first.
-- A line of output of over 64 KiB is never the error, and is passed over even where it would have been joined to a diagnostic.
-- If a diagnostic has more than one of `undefined reference to`, `multiple definition of` and `panicked at`, its error begins at the first. The line that's joined to one that ends with a colon is taken whole, even if it's a warning or another diagnostic.
+- A line of output of over 64 KiB is never the error, and is passed over even where it names one or would have been joined to a diagnostic.
+- `survey-error:` has to be in lower case, with nothing before it on its line but a terminal's codes. A run that's stopped for asking for the terminal has the error that it named, if any.
+- If a diagnostic that's picked has more than one of `undefined reference to`, `multiple definition of` and `panicked at`, its error begins at the first. The line that's joined to one that ends with a colon is taken whole, even if it's a warning or another diagnostic.
 - An absolute path in quotes may have spaces in it. It ends at the closing quote, or sooner at a colon and a space.
 - A folder in an absolute path may have any of `: = ! $ # & * ^` in its name, as one that's named after `Foo::Bar` does, unless the name ends with `:` or `=`.
 - In a link failure, the quoted symbol is kept as it is, even if it looks like a path.

@@ -43,10 +43,19 @@ The exit code is 1 if there's a regression, or else 3 if a package ran out of ro
 ## How errors are grouped
 Each failure is reduced to one line, for the report and the log, and those with the same line are grouped.
 
-- **The error is the first diagnostic:** a line that has `error:`, `error[`, `exception:`, `panic:`, `panicked at`, `undefined reference to` or `multiple definition of`, and no `warning:`. With any of the last three, it begins at those words. If it ends with a colon, the next line that isn't blank is joined to it. With no diagnostic, the error is the first line that mentions a failure, or else the last line. Source that a compiler quotes, as in `12 | puts("error: x");`, counts as neither a diagnostic nor a mention.
+- **The builder can name the error,** with a line that begins with `survey-error:`. The rest of the last such line is taken whole, and nothing is joined to it. One with only spaces after the colon is ignored. Naming an error changes no outcome, and a timeout still reads `timed out`.
+- **Otherwise it's the first diagnostic:** a line that has `error:`, `error[`, `exception:`, `panic:`, `panicked at`, `undefined reference to` or `multiple definition of`, and no `warning:`. With any of the last three, it begins at those words. If it ends with a colon, the next line that isn't blank is joined to it. With no diagnostic, the error is the first line that mentions a failure, or else the last line. Source that a compiler quotes, as in `12 | puts("error: x");`, counts as neither a diagnostic nor a mention.
 - **Paths and positions are removed,** as are a terminal's colors and links, and extra spaces. A path and its position become `<path>`, or are dropped if they begin the error and a colon and a space follow. That covers `src/a.c:12:5`, `a.cs(12,5): `, `A.java:[12,5]`, `A.hs:(12,1)-(14,20)`, `m.o:(.text+0x5)`, `Makefile:12: ` and `<stdin>:3:5: `. `line 12` becomes `line <n>`.
 
-No rule can read every tool's output, so other forms may be grouped too finely or too coarsely.
+No rule can read every tool's output, so other forms may be grouped too finely or too coarsely. Under make, for one, all of Go's errors read `make: *** [<path>: all] Error 1`. A builder knows its tools, so this one names Go's first error, or the library that ld can't find:
+
+    #!/bin/sh
+    make -C "src/$2" "$1" > "$TMPDIR/log" 2>&1
+    code=$?
+    cat "$TMPDIR/log"
+    error=$(grep -m 1 -E '\.go:[0-9]+:|cannot find -l' "$TMPDIR/log")
+    printf '\nsurvey-error: %s\n' "$error"
+    exit $code
 
 ## Your own packages
 List them in any order. `dependencies` is optional, and so is `room`, which takes the place of `--room`.

@@ -114,7 +114,7 @@ fn answer_for(status: exec.ExitStatus, output: Output) -> Builder.run {
     :timed_out => "timed out"
     :not_runnable => return :unusable("it isn't a program")
     :failed(reason) => return :unusable("{reason}")
-    :needs_terminal => "asked for the terminal"
+    :needs_terminal => output.finder.named_error() else "asked for the terminal"
     :canceled => return :unusable("it was stopped")
     :too_large => panic("there's no limit on its output")
   }

@@ -11,16 +11,26 @@ pub type Finder {
   evidence: Evidence = :none_at_all,
   // Whether `best` is a diagnostic whose message is on a line that's still to come.
   awaits_message: Bool = false,
+  // The latest error that the builder has named itself.
+  named: Text? = none,
 }
 
 pub fn Finder.new() -> Finder { Finder {} }
 
-// The first diagnostic wins, since later ones often follow from it. Failing that, the first mention
-// of a failure does, and then the last line.
+const naming_mark = "survey-error:"
+
+// The last error that the builder names wins. Otherwise the first diagnostic does, since later ones
+// often follow from it. Failing that, the first mention of a failure does, and then the last line.
 pub fn Finder.add(edit self, raw_line: Str) {
-  if @evidence is :diagnostic and not @awaits_message { return }
+  is_settled = @evidence is :diagnostic and not @awaits_message
+  if is_settled and not raw_line.starts_with(naming_mark) and not has_codes(raw_line) { return }
   line = without_codes(raw_line)
-  if line.is_blank() { return }
+  if line.strip_prefix(naming_mark) is some(rest) {
+    if not rest.is_blank() { @named = rest }
+    return
+  }
+
+  if is_settled or line.is_blank() { return }
   if @awaits_message {
     @best.add(" {line}")
     @awaits_message = false
@@ -37,7 +47,12 @@ pub fn Finder.add(edit self, raw_line: Str) {
 
 // Returns none if there was no output.
 pub fn Finder.error(self) -> Text? {
+  if @named_error() is some(error) { return error }
   if @evidence is :none_at_all { none } else { normalize(@best) }
+}
+
+pub fn Finder.named_error(self) -> Text? {
+  @named.map(line => normalize(line, link_at: find_first(line, link_problems) else 0))
 }
 
 const link_problems: List<Text> = ["undefined reference to", "multiple definition of"]
@@ -60,13 +75,19 @@ fn weigh(line: Str) -> Evidence {
 fn is_quoted_source(line: Str) -> Bool { skip_shape(line.trim_start(), 0, "# |") is not none }
 
 fn without_preamble(diagnostic: Str) -> Str {
-  lower = diagnostic.lower_ascii()
-  start = opening_words.filter_map(words => lower.bytes.find_bytes(words)).min() else 0
-  diagnostic[start..]
+  diagnostic[(find_first(diagnostic, opening_words) else 0)..]
+}
+
+// Returns where the first of these phrases is in the line, in either case.
+fn find_first(line: Str, phrases: [Text]) -> Size? {
+  lower = line.lower_ascii()
+  phrases.filter_map(phrase => lower.bytes.find_bytes(phrase)).min()
 }
 
 const code_parameters = ascii_set("0123456789;:?")
 const link_ends = ascii_set("\u{7}\u{1b}")
+
+fn has_codes(line: Str) -> Bool { line.has('\u{1b}') or line.has('\u{f}') }
 
 // Removes colors, links and the other codes that are meant for a terminal.
 fn without_codes(line: Str) -> Text {
@@ -110,10 +131,17 @@ const source_extensions: List<Text> = [
 
 // Writes <path> for each path and <n> for each line or column number, and drops the numbers that
 // are joined to a path, as in a.c:3:14. A location that begins the line is dropped altogether.
-pub fn normalize(line: Str) -> Text {
-  var at = skip_link_problem(line) else 0, previous_word = ""
-  var out: Text = line[..at]
+// If a link problem begins at `link_at`, its symbol is kept as it is.
+pub fn normalize(line: Str, link_at: Size = 0) -> Text {
+  var at: Size = 0, previous_word = "", out = ""
   while at < line.size {
+    if at == link_at and skip_link_problem(line[at..]) is some(size) {
+      out.add(line[at..at + size])
+      at += size
+      previous_word = ""
+      continue
+    }
+
     if skip_pseudo_file(line, at) is some(end) {
       out.add("<path>")
       at = end
