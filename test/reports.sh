@@ -108,3 +108,40 @@ Regressions by error
 Unchanged
   quiet
 END
+
+begin "a build that replaces its products folder has failed" \
+  '{"name": "filed"}, {"name": "linked"}, {"name": "fails"},
+  {"name": "app", "dependencies": ["linked"]}, {"name": "watch"}'
+cat > build <<'END'
+[ "$SURVEY_COMPILER" = new ] || exit 0
+case $1 in
+  filed) rmdir "$SURVEY_PRODUCTS"; echo x > "$SURVEY_PRODUCTS" ;;
+  fails) rmdir "$SURVEY_PRODUCTS"; echo x > "$SURVEY_PRODUCTS"; echo "error: its own"; exit 1 ;;
+  linked)
+    [ -f outside/keep ] || { echo "error: lost a file"; exit 1; }
+    rmdir "$SURVEY_PRODUCTS"; ln -s "$PWD/outside" "$SURVEY_PRODUCTS" ;;
+esac
+END
+mkdir outside
+echo mine > outside/keep
+expect 1 <<'END'
+5 packages: 3 regressions, 1 blocked, 1 unchanged
+
+Regressions
+  1. linked (build, blocks 1)
+  2. fails (build, blocks 0)
+  3. filed (build, blocks 0)
+
+Regressions by error
+  products folder replaced
+    filed (build, blocks 0)
+    linked (build, blocks 1)
+  error: its own
+    fails (build, blocks 0)
+
+Blocked
+  app: by linked (regression)
+
+Unchanged
+  watch
+END
