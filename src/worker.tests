@@ -290,3 +290,64 @@ test "on any disk, each package has its folders to itself, or else the survey is
   expect progress.trials.all(trial => trial.verdict() is :unchanged)
   expect not is_ambiguous and Fs.files.is_empty()
 }
+
+// What a run may leave in place of one of its folders.
+type StandIn = nothing | file | pipe | link_to_folder | link_to_file | broken_link
+
+fn replace_folder(folder: Str, stand_in: StandIn) {
+  path = path_of(folder)
+  io.remove_tree(path)
+  match stand_in {
+    :nothing => {}
+    :file => io.save(path, "x")
+    :pipe => file_details.make_pipe(path, 0o644)
+    :link_to_folder => file_details.make_symlink("/here/mine", path)
+    :link_to_file => file_details.make_symlink("/here/mine/keep", path)
+    :broken_link => file_details.make_symlink("/here/gone", path)
+  }
+}
+
+// A builder whose builds of p0 with the new compiler replace one of their folders, and end so.
+type Swapper { area: Area, stand_in: StandIn, outcome: Outcome }
+
+Swapper is Builder {
+  fn run(self, request: Request) -> Builder.run {
+    job = request.job
+    if job.lane != (Lane { package: 0, compiler: :new }) or job.stage is :test {
+      return :ended(:completed(:passed))
+    }
+
+    folder = if @area is :products { request.products } else { request.scratch }
+    replace_folder(folder, @stand_in) catch e { panic("{e}") }
+    _ = tasks.sleep(2s)
+    :ended(@outcome)
+  }
+}
+
+test "whatever a build leaves in place of a folder, the survey ends and nothing else is touched" {
+  Fs.files["mine/keep"] = [1]
+  file_details.chmod("mine", 0o500)
+  swapper = Swapper {
+    area: each(Area.products, :scratch),
+    stand_in: each(StandIn.all),
+    outcome: each(Outcome.completed(:passed), :completed(:failed("its own")), :exhausted),
+  }
+
+  options = Options { disk: 100, room: 20, max_jobs: 2, repeats: 1 }
+  progress = with Builder = swapper {
+    run(collection_of([[], [0]]), options, Workspace.create("work"))
+  }
+
+  is_replaced = swapper.area is :products and swapper.stand_in is not :nothing
+  expected: (List<Verdict>, Text) = match swapper.outcome {
+    :exhausted => ([:out_of_room(:build), :blocked], "")
+    :completed(:failed(error)) => ([:regression(:build), :blocked], error)
+    :completed(:passed) if is_replaced =>
+      ([:regression(:build), :blocked], "products folder replaced")
+    :completed(:passed) => ([:unchanged, :unchanged], "")
+  }
+
+  verdicts = progress.trials.map(trial => trial.verdict())
+  expect (verdicts, progress.trials[0].builds.new.error) == expected
+  expect Fs.files.keys() == ["mine/keep"] and file_details.metadata("mine", false)?.mode == 0o500
+}
