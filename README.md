@@ -72,7 +72,9 @@ A builder is any program. It's started as `BUILDER STAGE PACKAGE DEPENDENCY...`,
 | `SURVEY_ROOM` | How many bytes those two folders may hold together |
 | `SURVEY_ATTEMPT` | 1, and one more for each repeat of a failure |
 
-It exits with 0 if the run passed and 75 if it ran out of room. 137 counts as 75 does, since that's what a shell exits with when its compiler is killed for memory. Any other code is a failure, whose error is taken from what it printed. Builders run with your rights, so give yours a sandbox if you don't trust the packages.
+It exits with 0 if the run passed and 75 if it ran out of room. 137 counts as 75 does, since that's what a shell exits with when its compiler is killed for memory. Any other code is a failure, whose error is taken from what it printed. A build that would otherwise pass has failed if it leaves a file or a link in place of its products folder, and its error is `products folder replaced`. What such a link points to is never touched.
+
+Builders run with your rights, so give yours a sandbox if you don't trust the packages.
 
 ## What's proved
 "Above" and "below" mean depending on, and depended on, directly or not.
@@ -80,7 +82,7 @@ It exits with 0 if the run passed and 75 if it ran out of room. 137 counts as 75
 **Verdicts**
 - A package is only called a regression if a stage's record has a pass with the old compiler, and only failures with the new one: the first and every repeat. One whose runs all took place, and left such a record, is always called one. The same goes for fixes, in reverse.
 - A package is only called unchanged or flaky if it passed both stages with both compilers.
-- The schedule records each result once, for the package, compiler and stage that its job ran. A job's result is only ever the builder's own answer.
+- The schedule records each result once, for the package, compiler and stage that its job ran. A job's result is the builder's own answer, except that a build which passed has failed if its products folder is found to be replaced. No build passes without that look.
 - A package is only run, blamed or given up if everything below it built with both compilers. Every package above one that didn't is called blocked, and no other is.
 
 **The report**

@@ -46,6 +46,7 @@ pub Halt is Shown {
 }
 
 const min_watch_pause = 1s
+const replaced_error = "products folder replaced"
 
 data Ended { lane: Lane, outcome: Outcome, product_bytes: Size }
 
@@ -181,20 +182,34 @@ spec fn is_folder_of(place: Place, area: Area, collection: Collection, lane: Lan
 fn perform(job: Job, collection: Collection, workspace: Workspace) -> Ended {
   claim if succeeds { result.lane == job.lane and result.product_bytes <= job.room }
 
-  // The builder is asked once, about this job, and a result is only ever its own.
+  // The builder is asked once, about this job.
   claim before ask_builder(request, _, _) {
     request.job == job
       and request.package == collection.packages[job.lane.package].name
       and not ask_builder called
   }
 
-  claim if succeeds and result.outcome is :completed(_) {
-    any ask_builder returned answer { answer == result.outcome }
+  // A run that fitted keeps the builder's answer, unless it's a build that passed and was found to
+  // have replaced its products folder. That one has failed.
+  claim if succeeds and has_fitted returned true {
+    every ask_builder returned answer {
+      result.outcome
+        == if Workspace.is_replaced returned true {
+          :completed(:failed(replaced_error))
+        } else {
+          answer
+        }
+    }
   }
 
-  // A run that fitted keeps the builder's answer.
-  claim if succeeds and has_fitted returned true {
-    every ask_builder returned answer { answer == result.outcome }
+  claim before Workspace.is_replaced(_, place) {
+    job.stage is :build
+      and is_folder_of(place, :products, collection, job.lane)
+      and ask_builder returned :completed(:passed)
+  }
+
+  claim if succeeds and job.stage is :build and result.outcome is :completed(:passed) {
+    Workspace.is_replaced returned false
   }
 
   // A result only counts if the run's two folders fitted in its room, before they were tidied.
@@ -273,7 +288,11 @@ fn perform(job: Job, collection: Collection, workspace: Workspace) -> Ended {
   built = workspace.contents(products)
   answer = ask_builder(request, workspace, [products, scratch])
   does_fit = has_fitted(workspace, products, scratch, job.room)
-  outcome: Outcome = if does_fit { answer } else { :exhausted }
+  var outcome: Outcome = if does_fit { answer } else { :exhausted }
+  if job.stage is :build and outcome is :completed(:passed) and workspace.is_replaced(products) {
+    outcome = :completed(:failed(replaced_error))
+  }
+
   Log.line(system.unquoted_line("{package.name}: {describe(job, outcome)}"))
 
   workspace.remove(scratch)

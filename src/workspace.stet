@@ -59,6 +59,11 @@ pub fn Workspace.remove(self, place: Place) {
   remove_tree(@folder(place))
 }
 
+// Whether a builder has put something else, such as a file or a link, where the folder was.
+pub fn Workspace.is_replaced(self, place: Place) -> Bool {
+  io.stat_no_follow(@folder(place)) is some(found) and found.kind is not :folder
+}
+
 // Returns the total size of the files in a place that no builder is writing in.
 pub fn Workspace.measure(self, place: Place) -> Int {
   folder = @folder(place)
