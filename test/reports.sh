@@ -145,3 +145,140 @@ Blocked
 Unchanged
   watch
 END
+
+begin "tests may remove their products, and even the folder" \
+  '{"name": "lib"}, {"name": "zlib"}, {"name": "app", "dependencies": ["lib", "zlib"]}'
+cat > build <<'END'
+cd "$SURVEY_PRODUCTS"
+case $1 in
+  app) sleep 0.5; cat ../lib/lib.a ../zlib/zlib.a > app || exit 1 ;;
+  *) echo "$1" > "$1.a" ;;
+esac
+END
+cat > test <<'END'
+case $1.$SURVEY_COMPILER in
+  lib.new) rm "$SURVEY_PRODUCTS/lib.a" ;;
+  zlib.old) rm -r "$SURVEY_PRODUCTS"; echo gone > "$SURVEY_PRODUCTS" ;;
+esac
+END
+expect 0 <<'END'
+3 packages: 3 unchanged
+
+Unchanged
+  app
+  lib
+  zlib
+END
+
+begin "runs wait for all the tests below them, and see nothing that those added" \
+  '{"name": "lib"}, {"name": "mid", "dependencies": ["lib"]},
+  {"name": "app", "dependencies": ["mid"]}'
+cat > build <<'END'
+echo "$1" > "$SURVEY_PRODUCTS/$1.a"
+[ "$1" = lib ] && exit 0
+[ -f tested.old.1 ] && [ -f tested.new.3 ] || { echo "error: started early"; exit 1; }
+[ "$(ls -A "$SURVEY_PRODUCTS/../lib")" = lib.a ] || { echo "error: linked a mock"; exit 1; }
+END
+cat > test <<'END'
+[ "$1" = lib ] || exit 0
+echo mock > "$SURVEY_PRODUCTS/mock.a"
+sleep 0.3
+touch "tested.$SURVEY_COMPILER.$SURVEY_ATTEMPT"
+[ "$SURVEY_COMPILER" = old ] || { echo "error: wrong sum"; exit 1; }
+END
+expect 1 <<'END'
+3 packages: 1 regression, 2 unchanged
+
+Regressions
+  1. lib (test, blocks 0)
+
+Regressions by error
+  error: wrong sum
+    lib (test, blocks 0)
+
+Unchanged
+  app
+  mid
+END
+
+begin "a repeat and a dependent find what the build left, at the same path" \
+  '{"name": "db"}, {"name": "cli", "dependencies": ["db"]}'
+cat > build <<'END'
+[ "$1" = cli ] && { sh ./check "$SURVEY_PRODUCTS/../db"; exit; }
+cd "$SURVEY_PRODUCTS"
+echo "$SURVEY_PRODUCTS" > prefix
+echo clean > state
+mkdir empty
+echo x > a.o; touch -t 200201010000 a.o
+echo x > z.c; touch -t 200101010000 z.c
+echo x > run; chmod 755 run
+ln -s a.o link
+END
+cat > test <<'END'
+[ "$1" = db ] || exit 0
+[ "$(cat "$SURVEY_PRODUCTS/prefix")" = "$SURVEY_PRODUCTS" ] || { echo "error: moved"; exit 1; }
+sh ./check "$SURVEY_PRODUCTS" || exit 1
+cd "$SURVEY_PRODUCTS"
+echo dirty > state; rmdir empty; touch z.c; chmod 644 run; rm link; ln -s z.c link
+[ "$SURVEY_COMPILER.$SURVEY_ATTEMPT" != new.1 ] || { echo "error: bad luck"; exit 1; }
+END
+cat > check <<'END'
+cd "$1"
+[ "$(cat state)" = clean ] && [ -d empty ] && [ a.o -nt z.c ] && [ -x run ] && [ "$(readlink link)" = a.o ] && exit 0
+echo "error: stale products"
+exit 1
+END
+expect 0 <<'END'
+2 packages: 1 flaky, 1 unchanged
+
+Flaky
+  db
+
+Unchanged
+  cli
+END
+
+begin "tests that outgrow their room are exhausted, and block nobody" \
+  '{"name": "chatty"}, {"name": "endless"},
+  {"name": "app", "dependencies": ["chatty", "endless"]}'
+cat > build <<'END'
+cd "$SURVEY_PRODUCTS"
+echo built > log
+[ "$1" != app ] || { cmp log ../chatty/log && cmp log ../endless/log; }
+END
+cat > test <<'END'
+cd "$SURVEY_PRODUCTS"
+[ "$(wc -c < log)" -eq 6 ] || { echo "error: stale log"; exit 1; }
+case $1 in
+  chatty) head -c 100000 /dev/zero >> log ;;
+  endless) head -c 2000000 /dev/zero >> log ;;
+esac
+END
+expect 3 <<'END'
+3 packages: 1 out of room, 2 unchanged
+
+Out of room
+  endless (test)
+
+Unchanged
+  app
+  chatty
+END
+
+begin "tests are out of room if the saved copy doesn't fit beside them" \
+  '{"name": "large"}, {"name": "app", "dependencies": ["large"]}'
+cat > build <<'END'
+case $1 in
+  large) head -c 400000 /dev/urandom > "$SURVEY_PRODUCTS/large.a" ;;
+  app) [ "$(wc -c < "$SURVEY_PRODUCTS/../large/large.a")" -eq 400000 ] ;;
+esac
+END
+expect 3 <<'END'
+2 packages: 1 out of room, 1 unchanged
+
+Out of room
+  large (test)
+
+Unchanged
+  app
+END
