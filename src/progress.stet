@@ -20,6 +20,15 @@ pub type Progress {
     }
   }
 
+  // A package doesn't run while tests below it may still be changing their products.
+  claim every id, trial in @trials {
+    if trial.has_begun() or trial.interruption == :out_of_room {
+      every dependency in @collection.packages[id].dependencies {
+        @trials[dependency].is_finished()
+      }
+    }
+  }
+
   // A package is only called blocked if one of its dependencies will never build.
   claim every id, trial in @trials {
     if trial.interruption == :blocked {

@@ -1,6 +1,9 @@
+import codec
 import file_details
+import file_trees
 import io
 import system { Disks, FakeDisk, FakeLog }
+import unix { FileControl }
 import ./collection { Package }
 import ./helpers { Few, collection_of, depends_on, few, ids_below, linked_collection }
 import ./trial { Verdict }
@@ -350,4 +353,146 @@ test "whatever a build leaves in place of a folder, the survey ends and nothing 
   verdicts = progress.trials.map(trial => trial.verdict())
   expect (verdicts, progress.trials[0].builds.new.error) == expected
   expect Fs.files.keys() == ["mine/keep"] and file_details.metadata("mine", false)?.mode == 0o500
+}
+
+// A place in the products folder.
+table Spot | path: Str {
+  top      | ""
+  a        | "a"
+  b        | "b"
+  d        | "d"
+  a_in_d   | "d/a"
+  d_in_d   | "d/d"
+  deep     | "d/d/a"
+}
+
+table Mode  | bits: Int {
+  closed    | 0o000
+  hidden    | 0o300
+  read_only | 0o555
+  everyone  | 0o777
+  set_ids   | 0o6750
+}
+
+table Target | text: Str {
+  beside     | "a"
+  roundabout | "./d/../b"
+  outside    | "/here/mine"
+}
+
+type Growth = Int where 0 <= it <= 30
+
+// Something that a build or a test does in its products.
+type Deed =
+  | append(Spot, Growth)
+  | make_folder(Spot)
+  | make_link(Spot, Target)
+  | make_hard_link(Spot, from: Spot)
+  | make_pipe(Spot)
+  | remove(Spot)
+  | set_mode(Spot, Mode)
+  | set_time(Spot, u32)
+
+fn Deed.carry_out(self, products: Str, fill: u8) {
+  top = io.Folder.open_to_edit(path_of(products))
+  match self {
+    :append(spot, bytes) => {
+      if spot.path.cut_last('/') is (parent, some(_)) { top.make_folders(parent, durable: false) }
+      file_details.append_in(top, spot.path, List.filled(bytes, fill))
+    }
+    :make_folder(spot) => top.make_folders(spot.path)
+    :make_link(spot, target) => top.with_parent(spot.path, (parent, name) => {
+      _ = FileControl.any_link_in(target.text, parent.handle, name)
+    })
+    :make_hard_link(spot, from) => file_details.make_hard_link_in(top, from.path, spot.path)
+    :make_pipe(spot) => file_details.make_pipe(path_of("{products}/{spot.path}"), 0o644)
+    :remove(spot) => top.remove_tree(spot.path)
+    :set_mode(spot, mode) => file_details.set_metadata(top, spot.path, mode: mode.bits)
+    :set_time(spot, seconds) => {
+      file_details.set_metadata(top, spot.path, modified: system.FileTime.from_seconds(seconds, 7))
+    }
+  }
+}
+
+// Returns a line for each thing in a folder, with all that a run may rely on. It sees past locks.
+fn picture_of(folder: Str) -> Text {
+  Fs.ignores_modes = true
+  var lines = "", files = List<Int>()
+  file_trees.walk(path_of(folder), entry => {
+    if entry.event is :found(kind) and file_trees.metadata_of(entry) is some(found) {
+      contents: List<u8> = match kind {
+        :file => file_trees.open_entry(entry)?.read_all() else []
+        :link => file_trees.link_target_of(entry)
+        else => []
+      }
+
+      // Names of the same file have the same number.
+      files.push(found.inode)
+      number = files.find(found.inode) else panic("it was just added")
+      path = entry.relative_path.utf8_lossy()
+      lines.add("{path}: {kind} {number} {found.mode} {found.modified} {codec.hex(contents)}\n")
+    }
+
+    :enter
+  })
+
+  Fs.ignores_modes = false
+  lines
+}
+
+// A builder whose runs all expect to find just what the builds left. The new compiler's tests fail
+// once, so that they're repeated.
+type Vandal { in_build: List<Deed>, in_test: List<Deed>, stand_in: StandIn? }
+
+// Where the picture of what a build left is kept.
+fn picture_file(compiler: Compiler, id: Int) -> Text { "pictures/{compiler}-{id}" }
+
+fn Vandal.act(self, request: Request) {
+  Job { lane, stage, .. } = request.job
+
+  // The packages form a chain.
+  for id in 0..lane.package + if stage is :test { 1 } else { 0 } {
+    expect picture_of("{request.products.cut_last('/').0}/p{id}")
+      == Fs.files[picture_file(lane.compiler, id)].utf8_lossy()
+  }
+
+  Fs.time += 1_000_000_000
+  for at, deed in if stage is :build { @in_build } else { @in_test } {
+    // One that makes no sense, such as a file in a file, is passed over.
+    deed.carry_out(request.products, u8.wrap(at)) catch _ {}
+  }
+
+  if stage is :build {
+    picture = picture_of(request.products)
+    Fs.files[picture_file(lane.compiler, lane.package)] = picture.into_bytes()
+  } else if @stand_in is some(stand_in) {
+    replace_folder(request.products, stand_in) catch io.Error { reason: :denied, .. } {}
+  }
+
+  Fs.time += 1_000_000_000
+}
+
+Vandal is Builder {
+  fn run(self, request: Request) -> Builder.run {
+    @act(request) catch e { panic("{e}") }
+    job = request.job
+    does_fail = job.stage is :test and job.lane.compiler is :new and job.attempt == 1
+    :ended(:completed(if does_fail { :failed("bad luck") } else { :passed }))
+  }
+}
+
+test "whatever tests do to their products, repeats and dependents find just what the build left" (
+  in_build: List<Deed>,
+  in_test: List<Deed>,
+  stand_in: StandIn?,
+  max_jobs: Jobs,
+) {
+  Fs.files["mine/keep"] = [1]
+  options = Options { disk: 1 << 20, room: 40, max_jobs, repeats: 1 }
+  progress = with Builder = Vandal { in_build, in_test, stand_in } {
+    run(collection_of([[], [0], [1]]), options, Workspace.create("work"))
+  }
+
+  expect progress.trials.all(trial => trial.verdict() is :flaky)
+  expect io.list_names("mine") == ["keep"] and Fs.files["mine/keep"] == [1]
 }
