@@ -24,7 +24,7 @@
 - A regression blocks every package that depends on it, directly or not, even one that something else blocks too.
 - A blocked package isn't tried with the one compiler that could build it, since half a pair can't show a regression or a fix.
 - If the products that are still needed leave no room for a package, they stay, and the package is reported as out of room, which blames nobody.
-- Tests run only for a package that built with both compilers. Its dependents don't wait for its tests, and a failure in the tests blocks nobody.
+- Tests run only for a package that built with both compilers. A package's runs wait until the tests of everything below it have ended. A failure in tests, or their lack of room, blocks nobody.
 - A failure with both compilers isn't repeated. Repeats of a failure needn't have the same error, and the last one is reported. For a fix or an old failure, that's the old compiler's.
 - Regressions that block as many packages are ranked by name. The commonest errors are listed first.
 - A line of output of over 64 KiB is never the error, and is passed over even where it names one or would have been joined to a diagnostic.

@@ -83,7 +83,7 @@ Builders run with your rights, so give yours a sandbox if you don't trust the pa
 - A package is only called a regression if a stage's record has a pass with the old compiler, and only failures with the new one: the first and every repeat. One whose runs all took place, and left such a record, is always called one. The same goes for fixes, in reverse.
 - A package is only called unchanged or flaky if it passed both stages with both compilers.
 - The schedule records each result once, for the package, compiler and stage that its job ran. A job's result is the builder's own answer, except that a build which passed has failed if its products folder is found to be replaced. No build passes without that look.
-- A package is only run, blamed or given up if everything below it built with both compilers. Every package above one that didn't is called blocked, and no other is.
+- A package is only run, blamed or given up if everything below it built with both compilers, and has no test running or still to run. Every package above one that didn't build is called blocked, and no other is.
 
 **The report**
 - Each listed package has one finding, with its own name, verdict and error.

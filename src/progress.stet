@@ -13,18 +13,11 @@ pub type Progress {
   claim @trials.size == @collection.packages.size and @is_released.size == @trials.size
 
   // A package is only run or given up, and so can only be blamed, once all its dependencies have
-  // built.
-  claim every id, trial in @trials {
-    if trial.has_begun() or trial.interruption == :out_of_room {
-      every dependency in @collection.packages[id].dependencies { @trials[dependency].is_built() }
-    }
-  }
-
-  // A package doesn't run while tests below it may still be changing their products.
+  // built, and their tests can no longer be changing the products.
   claim every id, trial in @trials {
     if trial.has_begun() or trial.interruption == :out_of_room {
       every dependency in @collection.packages[id].dependencies {
-        @trials[dependency].is_finished()
+        @trials[dependency].is_built() and @trials[dependency].is_finished()
       }
     }
   }
@@ -80,20 +73,20 @@ pub proof fn all_above_are_blocked(progress: Progress, cause: Id, id: Id) {
   }
 }
 
-// A package whose own dependencies have built has nothing unbuilt below it, however far down.
-pub proof fn all_below_have_built(progress: Progress, id: Id, library: Id) {
+// If a package's own dependencies have built and finished, so has everything further down.
+pub proof fn all_below_are_usable(progress: Progress, id: Id, library: Id) {
   require id < progress.trials.size
   require every direct in progress.collection.packages[id].dependencies {
-    progress.trials[direct].is_built()
+    progress.trials[direct].is_usable()
   }
 
-  claim if progress.collection.depends_on(id, library) { progress.trials[library].is_built() }
+  claim if progress.collection.depends_on(id, library) { progress.trials[library].is_usable() }
   decreases id
 
   prove every direct in progress.collection.packages[id].dependencies {
-    if progress.collection.depends_on(direct, library) { progress.trials[library].is_built() }
+    if progress.collection.depends_on(direct, library) { progress.trials[library].is_usable() }
   } by {
-    all_below_have_built(progress, direct, library)
+    all_below_are_usable(progress, direct, library)
   }
 }
 
@@ -165,23 +158,24 @@ pub spec fn Progress.has_released(self, id: Id) -> Bool {
   id < @is_released.size and @is_released[id]
 }
 
-// Whether the package is unfinished, and all its dependencies have built with both compilers.
+// Whether the package is unfinished, and all its dependencies have built and been tested.
 pub fn Progress.is_ready(self, id: Id) -> Bool {
   claim result == (@may_run(id, :old) or @may_run(id, :new))
 
-  // The last dependency is the likeliest to be unbuilt, so the search begins there.
+  // The last dependency is the likeliest to be unfinished, so the search begins there.
   dependencies = @collection.packages[id].dependencies
   prove every dependency in dependencies { dependency < @trials.size }
   not @trials[id].is_finished()
-    and dependencies.find_last_where(dependency => not @trials[dependency].is_built()) is none
+    and dependencies.find_last_where(dependency => not @trials[dependency].is_usable()) is none
 }
 
-// Whether the package has all its dependencies built, and is waiting for a result from this
-// compiler.
+// Whether the package can use all its dependencies, and is waiting for a result from this compiler.
 pub spec fn Progress.may_run(self, id: Id, compiler: Compiler) -> Bool {
   id < @trials.size
     and @trials[id].needs_run(compiler)
-    and every dependency in @collection.packages[id].dependencies { @trials[dependency].is_built() }
+    and every dependency in @collection.packages[id].dependencies {
+      @trials[dependency].is_usable()
+    }
 }
 
 pub spec fn Progress.runs_left(self) -> Int {
@@ -190,11 +184,11 @@ pub spec fn Progress.runs_left(self) -> Int {
   @trials.sum(trial => trial.runs_left())
 }
 
-// Whether `id` depends directly on `other`, which hasn't built.
+// Whether `id` depends directly on `other`, which it can't use yet.
 pub spec fn Progress.waits_for(self, id: Id, other: Id) -> Bool {
   id < @trials.size
     and @collection.packages[id].dependencies.has(other)
-    and not @trials[other].is_built()
+    and not @trials[other].is_usable()
 }
 
 // Whether every other package's trial is as it was `before`, unless it has been blocked.

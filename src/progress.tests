@@ -5,11 +5,21 @@ fn Progress.pass_stage(edit self, id: Id) -> List<Id> {
   @record(id, :old, :passed) + @record(id, :new, :passed)
 }
 
-test "a dependent can start once both builds have passed, without waiting for the tests" {
+test "a dependent waits for the tests to end, whether they pass, fail or run out of room" {
   var progress = Progress.new(collection_of([[], [0]]), 1)
+  _ = progress.pass_stage(0)
   _ = progress.record(0, :old, :passed)
   expect not progress.is_ready(1)
-  _ = progress.record(0, :new, :passed)
+  match each(Event.all) {
+    :pass => _ = progress.record(0, :new, :passed)
+    :give_up => _ = progress.give_up(0)
+    :fail_run => {
+      _ = progress.record(0, :new, :failed("error"))
+      expect not progress.is_ready(1)
+      _ = progress.record(0, :new, :failed("error"))
+    }
+  }
+
   expect progress.is_ready(1)
 }
 
@@ -28,7 +38,7 @@ test "a blocked package doesn't hold on to its other dependencies" {
 
 type Event = pass | fail_run | give_up
 
-test "packages are blocked and released exactly when the rules say" (
+test "packages are ready, blocked and released exactly when the rules say" (
   links: List<(Few, Few)>,
   steps: List<(Few, Compiler, Event)>,
 ) {
@@ -54,6 +64,8 @@ test "packages are blocked and released exactly when the rules say" (
     for p in ids_below(few) {
       is_needed = unfinished.any(user => user == p or depends_on(collection, user, p))
       expect released.count(each => each == p) == if is_needed { 0 } else { 1 }
+      expect progress.is_ready(p)
+        == (unfinished.has(p) and not unfinished.any(below => depends_on(collection, p, below)))
       expect (progress.trials[p].interruption == :blocked)
         == broken.any(cause => depends_on(collection, p, cause))
     }

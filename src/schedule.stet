@@ -1,7 +1,7 @@
 // Decides what to run next, and with how much room. It knows nothing of processes or folders.
 import ./allowance { Allowance, Lane }
 import ./collection { Collection, Id }
-import ./progress { Progress, all_below_have_built, released_unless_needed }
+import ./progress { Progress, all_below_are_usable, released_unless_needed }
 import ./trial { Compiler, Repeats, Result, Stage }
 
 part proofs/schedule
@@ -106,19 +106,23 @@ pub fn Schedule.new(take collection: Collection, options: Options) -> Schedule {
 
 pub spec fn Schedule.job_in(self, lane: Lane) -> Job? { @running.get(lane) }
 
-// For as long as a job runs, every package below its own has built with both compilers, and none of
-// their products, or its own, may be removed. A lane isn't built again once its build has passed.
+// For as long as a job runs, every package below its own has built with both compilers and has no
+// run going or to come, and none of their products, or its own, may be removed. A lane isn't built
+// again once its build has passed.
 pub proof fn running_job_has_its_products(schedule: Schedule, lane: Lane, job: Job, library: Id) {
   require schedule.job_in(lane) == job
   claim not schedule.progress.has_released(lane.package)
   claim if schedule.progress.collection.depends_on(lane.package, library) {
-    schedule.progress.trials[library].is_built() and not schedule.progress.has_released(library)
+    schedule.progress.trials[library].is_built()
+      and schedule.progress.trials[library].is_finished()
+      and not schedule.progress.has_released(library)
+      and every compiler: Compiler { schedule.job_in(Lane { package: library, compiler }) is none }
   }
 
   claim (job.stage is :test)
     == schedule.progress.trials[lane.package].builds.of(lane.compiler).has_passed
 
-  all_below_have_built(schedule.progress, lane.package, library)
+  all_below_are_usable(schedule.progress, lane.package, library)
   if library < schedule.progress.trials.size { released_unless_needed(schedule.progress, library) }
 }
 
@@ -329,23 +333,21 @@ fn Schedule.wanted_room(self, lane: Lane) -> Int {
 // There's no point in running the lane with this much room or less.
 pub fn Schedule.room_to_exceed(self, lane: Lane) -> Size { @too_little.get(lane) else 0 }
 
-// Moves a package to the end of the queue, followed by those that are waiting for it to build.
+// Moves a package to the end of the queue, followed by those that are waiting for it.
 fn Schedule.move_to_back(edit self, first: Id) {
   proved require first < @progress.trials.size
   claim identical(self, Schedule { ..old self, queue: @queue })
 
   var moved = Set<Id>.of([first])
-  if not @progress.trials[first].is_built() {
-    for at, id in reverse @queue {
-      invariant every done in at..@queue.size {
-        every other in moved {
-          if @progress.waits_for(@queue[done], other) { moved.has(@queue[done]) }
-        }
+  for at, id in reverse @queue {
+    invariant every done in at..@queue.size {
+      every other in moved {
+        if @progress.waits_for(@queue[done], other) { moved.has(@queue[done]) }
       }
-
-      dependencies = @progress.collection.packages[id].dependencies
-      if dependencies.any(dependency => moved.has(dependency)) { moved.add(id) }
     }
+
+    dependencies = @progress.collection.packages[id].dependencies
+    if dependencies.any(dependency => moved.has(dependency)) { moved.add(id) }
   }
 
   proof split_keeps_order(@progress, @queue, moved)

@@ -77,6 +77,9 @@ pub fn Trial.needs_run(self, compiler: Compiler) -> Bool {
 
 pub fn Trial.is_finished(self) -> Bool { not @needs_run(:old) and not @needs_run(:new) }
 
+// Whether dependents may use the products. They wait for the tests to end, however those turn out.
+pub fn Trial.is_usable(self) -> Bool { @is_built() and @is_finished() }
+
 // A bound on the results that the trial can still take. An unfinished one counts one more, so that
 // an interruption lowers it too.
 pub spec fn Trial.runs_left(self) -> Int {
