@@ -38,7 +38,7 @@
 - A run that wants more room than will fit waits until it's alone, and gets all that's free. If that's too little, its package gets one more turn after the others, before it's given up.
 - Disk use is the sum of the files' sizes. Folders count as nothing, and links aren't followed.
 - Files that a test adds to the products are removed when it ends. If it grows the build's own files past its room, the survey stops with an error, since those can be neither kept nor removed.
-- If a run leaves a folder that can't be measured or removed, the owner's rights are added to every folder in its products or scratch. No other mode is changed.
+- If a run leaves a folder that can't be measured or removed, the owner's rights are added to every folder in its products or scratch. Those that stay get their modes back.
 - A build that removes its products folder, and leaves nothing there, still passes. Its products are an empty folder.
 - Processes that a builder leaves behind are killed when it exits, and its exit code still decides the run.
 - A builder that can't be started, or a folder that can't be made, measured or removed, stops the survey with no report.

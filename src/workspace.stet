@@ -4,6 +4,7 @@ import file_details
 import file_trees
 import io
 import system
+import unix { Metadata }
 import ./trial { Compiler }
 
 // `absolute_top` is how builders are told of `top`, since they may change their working folder.
@@ -67,7 +68,12 @@ pub fn Workspace.is_replaced(self, place: Place) -> Bool {
 // Returns the total size of the files in a place that no builder is writing in.
 pub fn Workspace.measure(self, place: Place) -> Int {
   folder = @folder(place)
-  with_access(folder, () => bytes_below(folder, on_failure: e => fail e))
+  bytes_below(folder, on_failure: e => fail e) catch io.Error { reason: :denied, .. } {
+    stamps = regain_access(folder)
+    bytes = bytes_below(folder, on_failure: e => fail e)
+    apply_stamps(folder, stamps)
+    bytes
+  }
 }
 
 // The same, for a place that's in use. It changes nothing, and so leaves out whatever the builder
@@ -141,15 +147,20 @@ fn remove_tree(folder: Path) {
 // Some builds leave folders that their own user may not change or read, as Go's module cache does.
 fn with_access<R: Owned>(folder: Path, action: fn() -> R fails io.Error) -> R {
   action() catch io.Error { reason: :denied, .. } {
-    regain_access(folder)
+    _ = regain_access(folder)
     action()
   }
 }
 
 const owner_rights = 0o700
 
-// Gives the owner every right to each folder in a tree, and changes nothing else.
-fn regain_access(folder: Path) {
+// What an entry of a tree was like. `path` is relative to the top, and a tree's stamps list each
+// folder before what's in it.
+data Stamp { path: Text, was: Metadata }
+
+// Gives the owner every right to each folder in a tree, and changes nothing else. Returns the
+// stamps that undo that.
+fn regain_access(folder: Path) -> List<Stamp> {
   claim never uses files except [
     files.read,
     file_details.chmod,
@@ -157,14 +168,26 @@ fn regain_access(folder: Path) {
     file_details.set_metadata,
   ]
 
-  top = file_details.metadata(folder, false) else return
-  if top.kind is not :folder { return }
+  top = file_details.metadata(folder, false) else return []
+  if top.kind is not :folder { return [] }
   file_details.chmod(folder, top.mode | owner_rights)
   tree = io.Folder.open_to_edit(folder)
+  var stamps: List<Stamp> = [Stamp { path: "", was: top }]
   for_each_entry(folder, on_failure: e => fail e, visit: entry => {
     if entry.event is :found(:folder) and file_trees.metadata_of(entry) is some(found) {
-      below = system.decode_file_name(entry.relative_path)
-      file_details.set_metadata(tree, below, mode: found.mode | owner_rights)
+      path = system.decode_file_name(entry.relative_path)
+      file_details.set_metadata(tree, path, mode: found.mode | owner_rights)
+      stamps.push(Stamp { path, was: found })
     }
   })
+
+  stamps
+}
+
+// A folder is done after what's in it, since its mode may lock that away.
+fn apply_stamps(folder: Path, stamps: [Stamp]) {
+  tree = io.Folder.open_to_edit(folder)
+  for stamp in reverse stamps {
+    file_details.set_metadata(tree, stamp.path, mode: stamp.was.mode)
+  }
 }

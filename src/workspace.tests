@@ -209,7 +209,7 @@ fn mode_of(folder: Folder) -> Int {
   file_details.metadata(path_of(folder), false)?.mode else panic("it was made")
 }
 
-test "whatever is locked and however deep, a place is measured and removed, and no right is lost" (
+test "whatever is locked and however deep, a place is measured with its modes kept, and removed" (
   files: List<(Folder, Name)>,
   locks: Map<Folder, Lock>,
   deep_lock: Lock?,
@@ -220,11 +220,12 @@ test "whatever is locked and however deep, a place is measured and removed, and 
   workspace.fill_and_lock(files, locks)
 
   expect workspace.measure(products()) == Set.of(files).size + if deep_lock is none { 0 } else { 1 }
+  Fs.ignores_modes = true
   for folder in Folder.all {
-    given = locks.get(folder)?.mode else 0o755
-    expect mode_of(folder) == given or mode_of(folder) == (given | 0o700)
+    expect mode_of(folder) == (locks.get(folder)?.mode else 0o755)
   }
 
+  Fs.ignores_modes = false
   workspace.remove(products())
   expect not io.exists(lib_folder)
 }
