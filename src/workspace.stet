@@ -4,14 +4,16 @@ import file_details
 import file_trees
 import io
 import system
-import unix { Metadata }
+import tasks
+import unix { FileControl, Metadata }
 import ./trial { Compiler }
 
 // `absolute_top` is how builders are told of `top`, since they may change their working folder.
 pub type Workspace { top: Path, absolute_top: Text }
 
-// Products outlast their run, and scratch doesn't.
-pub type Area = products | scratch
+// Products outlast their run, and scratch doesn't. Builders aren't told of `saved`, which has a
+// build's own products while its tests use a copy.
+pub type Area = products | scratch | saved
 
 // One package's folder in one area, for one compiler.
 pub data Place { area: Area, compiler: Compiler, package: Text }
@@ -80,6 +82,38 @@ pub fn Workspace.measure(self, place: Place) -> Int {
 // has locked or is changing.
 pub fn Workspace.peek(self, place: Place) -> Int {
   bytes_below(@folder(place), on_failure: _ => {}) catch _ { 0 }
+}
+
+// A folder that has been set aside, and the place that it's to go back to.
+pub type Saved { pub readonly place: Place, stamps: List<Stamp> }
+
+fn aside(place: Place) -> Place { Place { ..place, area: :saved } }
+
+// Moves a place's folder out of a builder's way. It's the original that's saved, so that what goes
+// back is exact, and a file that's linked to from elsewhere can't be changed through the copy.
+pub fn Workspace.set_aside(self, place: Place) -> Saved {
+  stamps = regain_access(@folder(place))
+  @move(place, aside(place))
+  Saved { place, stamps }
+}
+
+// Fills the place with a copy of what was set aside from it.
+pub fn Workspace.lend_copy(self, saved: Saved) {
+  @make(saved.place)
+  copy_tree(@folder(aside(saved.place)), @folder(saved.place))
+  apply_stamps(@folder(saved.place), saved.stamps)
+}
+
+// Removes whatever has the place now, and returns the saved folder to it.
+pub fn Workspace.put_back(self, saved: Saved) {
+  @remove(saved.place)
+  @move(aside(saved.place), saved.place)
+  apply_stamps(@folder(saved.place), saved.stamps)
+}
+
+fn Workspace.move(self, from: Place, to: Place) {
+  @make(to)  // This makes the folders above it, and the rename replaces the empty one.
+  io.rename(@folder(from), @folder(to), durable: false)
 }
 
 // Returns the path of everything in a place, relative to it.
@@ -158,8 +192,8 @@ const owner_rights = 0o700
 // folder before what's in it.
 data Stamp { path: Text, was: Metadata }
 
-// Gives the owner every right to each folder in a tree, and changes nothing else. Returns the
-// stamps that undo that.
+// Gives the owner every right to each folder in a tree, and changes nothing else. Returns a
+// stamp of all but the regular files, as they were.
 fn regain_access(folder: Path) -> List<Stamp> {
   claim never uses files except [
     files.read,
@@ -174,9 +208,12 @@ fn regain_access(folder: Path) -> List<Stamp> {
   tree = io.Folder.open_to_edit(folder)
   var stamps: List<Stamp> = [Stamp { path: "", was: top }]
   for_each_entry(folder, on_failure: e => fail e, visit: entry => {
-    if entry.event is :found(:folder) and file_trees.metadata_of(entry) is some(found) {
+    if entry.event is not :found(:file) and file_trees.metadata_of(entry) is some(found) {
       path = system.decode_file_name(entry.relative_path)
-      file_details.set_metadata(tree, path, mode: found.mode | owner_rights)
+      if found.kind is :folder and (found.mode & owner_rights) != owner_rights {
+        file_details.set_metadata(tree, path, mode: found.mode | owner_rights)
+      }
+
       stamps.push(Stamp { path, was: found })
     }
   })
@@ -187,7 +224,84 @@ fn regain_access(folder: Path) -> List<Stamp> {
 // A folder is done after what's in it, since its mode may lock that away.
 fn apply_stamps(folder: Path, stamps: [Stamp]) {
   tree = io.Folder.open_to_edit(folder)
-  for stamp in reverse stamps {
-    file_details.set_metadata(tree, stamp.path, mode: stamp.was.mode)
+  for stamp in reverse stamps { stamp.apply(tree) }
+}
+
+// It leaves alone what's right already, which may belong to another user.
+fn Stamp.apply(self, tree: io.Folder) {
+  now = file_details.metadata_in(tree, @path) else fail tree.error(@path, :missing)
+  if (now.user, now.group) != (@was.user, @was.group) {
+    // Only root may give a file away, and not in every container.
+    file_details.set_metadata(tree, @path, user: @was.user, group: @was.group) catch io.Error {
+      reason: :denied | :invalid,
+      ..,
+    } {}
   }
+
+  if now.mode != @was.mode and now.kind is not :link {
+    file_details.set_metadata(tree, @path, mode: @was.mode)
+  }
+
+  if now.modified != @was.modified {
+    file_details.set_metadata(tree, @path, modified: @was.modified)
+  }
+}
+
+// Copies a tree whose folders are unlocked into an empty folder. It only stamps the regular files.
+fn copy_tree(from: Path, to: Path) {
+  source = io.Folder.open_to_edit(from)
+  target = io.Folder.open_to_edit(to)
+
+  // For each file with several names, the one that it was copied under.
+  var first_names = Map<(Int, Int), Text>()
+  for_each_entry(from, on_failure: e => fail e, visit: entry => {
+    path = system.decode_file_name(entry.relative_path)
+    was = file_trees.metadata_of(entry) else fail source.error(path, :missing)
+    match was.kind {
+      :folder => target.make_folders(path, durable: false)
+      _ if first_names.get((was.device, was.inode)) is some(first) => {
+        file_details.make_hard_link_in(target, first, path)
+      }
+      :file => copy_file(source, target, Stamp { path, was })
+      :link => copy_link(entry, target, path)
+      // A pipe, a socket or a device has no contents to change, so the two trees share it.
+      else => share(source, target, path)
+    }
+
+    if was.kind is not :folder and was.links > 1 { first_names[(was.device, was.inode)] = path }
+  })
+}
+
+// The new link has the same text, wherever that leads. Neither is followed.
+fn copy_link(link: file_trees.WalkEntry, target: io.Folder, path: Str) {
+  text = file_trees.link_target_of(link)
+  target.with_parent(path, (parent, _) => {
+    if FileControl.any_link_in(text, parent.handle, link.name) is :failed(reason) { fail reason }
+  })
+}
+
+fn share(source: io.Folder, target: io.Folder, path: Str) {
+  source.with_parent(path, (from, name) => target.with_parent(path, (to, _) => {
+    raw = system.raw_name_bytes(name)
+    if FileControl.link_in(from.handle, raw, to.handle, raw) is :failed(reason) { fail reason }
+  }))
+}
+
+fn copy_file(source: io.Folder, target: io.Folder, stamp: Stamp) {
+  original = source.open(stamp.path) catch io.Error { reason: :denied, .. } {
+    file_details.set_metadata(source, stamp.path, mode: stamp.was.mode | owner_rights)
+    opened = source.open(stamp.path)
+    file_details.set_metadata(opened, mode: stamp.was.mode)
+    opened
+  }
+
+  duplicate = target.create_new(stamp.path, replacing: none, mode: 0o600)
+  original.read_with(chunk => {
+    // Other runs' output still has to be read while large products are copied.
+    if not tasks.yield_now() { fail duplicate.error(:canceled) }
+    duplicate.add(chunk)
+  })
+
+  duplicate.close()
+  stamp.apply(target)
 }

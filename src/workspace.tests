@@ -209,6 +209,15 @@ fn mode_of(folder: Folder) -> Int {
   file_details.metadata(path_of(folder), false)?.mode else panic("it was made")
 }
 
+fn expect_modes(locks: Map<Folder, Lock>) {
+  Fs.ignores_modes = true
+  for folder in Folder.all {
+    expect mode_of(folder) == (locks.get(folder)?.mode else 0o755)
+  }
+
+  Fs.ignores_modes = false
+}
+
 test "whatever is locked and however deep, a place is measured with its modes kept, and removed" (
   files: List<(Folder, Name)>,
   locks: Map<Folder, Lock>,
@@ -220,12 +229,76 @@ test "whatever is locked and however deep, a place is measured with its modes ke
   workspace.fill_and_lock(files, locks)
 
   expect workspace.measure(products()) == Set.of(files).size + if deep_lock is none { 0 } else { 1 }
-  Fs.ignores_modes = true
-  for folder in Folder.all {
-    expect mode_of(folder) == (locks.get(folder)?.mode else 0o755)
-  }
-
-  Fs.ignores_modes = false
+  expect_modes(locks)
   workspace.remove(products())
   expect not io.exists(lib_folder)
+}
+
+fn metadata_at(path: Str) -> Metadata {
+  file_details.metadata_in(io.Folder.open_to_read(lib_folder), path) else panic("it was made")
+}
+
+test "a copy is like the original, and nothing that's done to it lasts" {
+  workspace = Workspace.create("work")
+  workspace.write(products(), "d/x", 3)
+  tree = io.Folder.open_to_edit(lib_folder)
+  file_details.make_hard_link_in(tree, "d/x", "y")
+  file_details.make_symlink("/here/elsewhere", "{lib_folder}/link")
+  file_details.make_pipe("{lib_folder}/pipe", 0o640)
+  file_details.set_metadata(tree, "y", mode: 0o200)
+  file_details.set_metadata(tree, "d", mode: 0o500, user: 7)
+  paths: List<Text> = ["", "d", "d/x", "y", "link", "pipe"]
+  before = paths.map(path => looks(metadata_at(path)))
+
+  Fs.time += 1
+  saved = workspace.set_aside(products())
+  workspace.lend_copy(saved)
+  expect paths.map(path => looks(metadata_at(path))) == before
+  expect metadata_at("y").inode == metadata_at("d/x").inode
+
+  lent = io.Folder.open_to_edit(lib_folder)
+  file_details.append_in(lent, "y", "more")
+  file_details.set_metadata(lent, "pipe", mode: 0o777)
+  file_details.set_metadata(lent, "link", modified: system.FileTime.from_seconds(1))
+  workspace.put_back(saved)
+  expect paths.map(path => looks(metadata_at(path))) == before
+  expect workspace.measure(aside(products())) == 0
+}
+
+fn looks(found: Metadata) -> Text {
+  "{found.kind} {found.size} {found.mode} {found.user} {found.modified}"
+}
+
+test "whatever is locked and however deep, a place is copied and put back with its modes" (
+  files: List<(Folder, Name)>,
+  locks: Map<Folder, Lock>,
+  deep_lock: Lock?,
+) {
+  workspace = Workspace.create("work")
+  workspace.make(products())
+  if deep_lock is some(lock) { lock_a_deep_folder(lock) }
+  workspace.fill_and_lock(files, locks)
+  bytes = workspace.measure(products())
+
+  saved = workspace.set_aside(products())
+  workspace.lend_copy(saved)
+  expect workspace.measure(products()) == bytes
+  expect_modes(locks)
+  workspace.put_back(saved)
+  expect workspace.measure(products()) == bytes
+  expect_modes(locks)
+}
+
+test "whatever fails, a copy that succeeds is whole, and so is what's put back" {
+  workspace = Workspace.create("work")
+  for name in ["a", "deep/b"] { workspace.write(products(), name, 2) }
+
+  simulate(() => {
+    saved = workspace.set_aside(products()) catch _ { return }
+    workspace.lend_copy(saved) catch _ { return }
+    expect bytes_on_disk() == 8
+    workspace.write(products(), "a", 5)
+    workspace.put_back(saved) catch _ { return }
+    expect bytes_on_disk() == 4 and Fs.files["{lib_folder.display()}/a"].size == 2
+  })
 }
