@@ -5,7 +5,8 @@ import ./trial { Compiler }
 // One package with one compiler. It has at most one run going at a time.
 pub data Lane { package: Id, compiler: Compiler }
 
-// While a lane is running it holds the room that it was given, and otherwise its products' size.
+// While a lane is running it holds the room that it was given and any saved copy of its products,
+// and otherwise its products' size.
 pub type Allowance { pub readonly total: Size, pub readonly free: Size, held: Map<Lane, Size> }
   // No byte is promised twice.
   claim @held.values().sum() + @free == @total

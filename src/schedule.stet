@@ -14,9 +14,10 @@ pub data Options {
   repeats: Repeats,
 } where room > 0 and max_jobs > 0
 
-// One run. Its room covers the lane's products and whatever else it writes. `attempt` counts from
-// 1, and is one more than the times that this stage has failed with this compiler.
-pub data Job { lane: Lane, stage: Stage, room: Size, attempt: Int }
+// One run. Its room covers the lane's products and whatever else it writes. Beside that, a test
+// holds `saved_bytes` for the build's own products, which are saved while it runs. `attempt` counts
+// from 1, and is one more than the times that this stage has failed with this compiler.
+pub data Job { lane: Lane, stage: Stage, room: Size, saved_bytes: Size, attempt: Int }
 
 pub type Outcome = completed(Result) | exhausted
 
@@ -53,10 +54,15 @@ pub type Schedule {
       and job.stage == @progress.trials[lane.package].stage()
   }
 
-  // A running job holds all its room, and a lane's next room has space for the products it keeps.
-  claim every lane, job in @running { @allowance.held_by(lane) == job.room }
+  // A running job holds all its room and its saved copy.
+  claim every lane, job in @running {
+    @allowance.held_by(lane) == job.room + job.saved_bytes and job.saved_bytes <= job.room
+  }
+
+  // A lane's next room has space for the products it keeps.
   claim every lane: Lane {
-    @allowance.held_by(lane) <= room_wanted(@progress.collection, @options, @outgrown, lane)
+    (if @running.get(lane) is some(job) { job.room } else { @allowance.held_by(lane) })
+      <= room_wanted(@progress.collection, @options, @outgrown, lane)
   }
 
   // Nothing is held for a package once its removal has been asked for.
@@ -171,9 +177,16 @@ pub fn Schedule.next(edit self) -> Step {
   claim is_nearer(@distance(), (old self).distance())
     or (result is :wait | :done and @distance() == (old self).distance())
 
-  // A job's room comes out of the allowance, and is more than the room that it last ran out with.
+  // A job's room and its saved copy come out of the allowance, and the room is more than the one
+  // that it last ran out with.
   claim if result is :start(job) {
-    @allowance.held_by(job.lane) == job.room and job.room > (old self).room_to_exceed(job.lane)
+    @allowance.held_by(job.lane) == job.room + job.saved_bytes
+      and job.room > (old self).room_to_exceed(job.lane)
+  }
+
+  // A test's saved copy counts at the full size of its lane's products.
+  claim if result is :start(job) {
+    job.saved_bytes == if job.stage is :test { (old @allowance).held_by(job.lane) } else { 0 }
   }
 
   // It only waits if there's a job to wait for, and is only done when every package has finished.
@@ -269,8 +282,10 @@ pub fn Schedule.next(edit self) -> Step {
     }
 
     prove @progress.may_run(id, lane.compiler) and not @running.has(lane)
-    room = min(@wanted_room(lane), @allowance.available_to(lane))
-    if room > @room_to_exceed(lane) { return :start(@start(lane, room)) }
+    room = min(@wanted_room(lane), @allowance.available_to(lane) - @bytes_to_save(lane))
+    if room > @room_to_exceed(lane) and room >= @allowance.held_by(lane) {
+      return :start(@start(lane, room))
+    }
 
     // The others may free some room as they finish, so it gets one more turn after theirs.
     if @postponed.add(id) { @move_to_back(id) } else { @give_up(lane) }
@@ -288,12 +303,14 @@ fn Schedule.first_lane_that_fits(edit self) -> Lane? {
   }
 
   claim if result is some(lane) {
-    room_wanted(@progress.collection, @options, @outgrown, lane) <= @allowance.available_to(lane)
+    room_wanted(@progress.collection, @options, @outgrown, lane) + @bytes_to_save(lane)
+      <= @allowance.available_to(lane)
   }
 
   claim if result is none and @queue.last() is some(id) { not @progress.trials[id].is_finished() }
 
-  var spare: Int = @allowance.free
+  // Saved copies don't last, so it's enough to leave room for the largest that those ahead need.
+  var spare: Int = @allowance.free, largest_copy = 0
   for at in reverse 0..@queue.size {
     invariant 0 <= spare <= @allowance.free
     invariant at <= @queue.size
@@ -307,9 +324,15 @@ fn Schedule.first_lane_that_fits(edit self) -> Lane? {
 
     for compiler in Compiler.all {
       lane = Lane { package: id, compiler }
-      spare -= @wanted_room(lane) - @allowance.held_by(lane)
+      spare -= @wanted_room(lane) - (@running.get(lane)?.room else @allowance.held_by(lane))
       if spare < 0 { return none }
-      if @can_start(lane) { return lane }
+      if @can_start(lane) {
+        return if spare >= max(largest_copy, @bytes_to_save(lane)) { lane } else { none }
+      }
+    }
+
+    for compiler in Compiler.all {
+      largest_copy = max(largest_copy, @copy_to_come(Lane { package: id, compiler }))
     }
   }
 
@@ -328,6 +351,18 @@ fn Schedule.can_start(self, lane: Lane) -> Bool {
 fn Schedule.wanted_room(self, lane: Lane) -> Int {
   first_room = @progress.collection.packages[lane.package].room?.bytes else @options.room
   if @outgrown.get(lane) is some(room) { max(first_room, 2 * room) } else { first_room }
+}
+
+// What the next job of a lane that isn't running has to save, which is its products if it's a test.
+fn Schedule.bytes_to_save(self, lane: Lane) -> Size {
+  if @progress.trials[lane.package].is_built() { @allowance.held_by(lane) } else { 0 }
+}
+
+// The most that a saved copy could add to what the lane holds. A build may fill all its room.
+fn Schedule.copy_to_come(self, lane: Lane) -> Int {
+  is_built = @progress.trials[lane.package].builds.of(lane.compiler).has_passed
+  if not is_built { return @wanted_room(lane) }
+  if @running.has(lane) { 0 } else { @allowance.held_by(lane) }
 }
 
 // There's no point in running the lane with this much room or less.
@@ -355,9 +390,13 @@ fn Schedule.move_to_back(edit self, first: Id) {
 }
 
 fn Schedule.give_up(edit self, lane: Lane) {
-  // A package is only given up if nothing is running, and it has run out with all that's free.
-  proved require @running.is_empty() and @allowance.available_to(lane) <= @room_to_exceed(lane)
-  proved require @progress.may_run(lane.package, lane.compiler)
+  proved require @running.is_empty() and @progress.may_run(lane.package, lane.compiler)
+
+  // A package is only given up if all the room that's left beside its saved copy is no more than it
+  // has run out with, or can't even hold its products.
+  proved require @allowance.available_to(lane) - @bytes_to_save(lane)
+    < max(@room_to_exceed(lane) + 1, @allowance.held_by(lane))
+
   claim identical(self, Schedule { ..old self, progress: @progress, removable: @removable })
   claim @progress.runs_left() < (old @progress).runs_left()
   claim every id: Id { @has_removed(id) == (old self).has_removed(id) }
@@ -369,13 +408,16 @@ fn Schedule.give_up(edit self, lane: Lane) {
 fn Schedule.start(edit self, lane: Lane, room: Size) -> Job {
   require @can_start(lane)
   proved require @progress.may_run(lane.package, lane.compiler) and not @running.has(lane)
-  proved require room <= room_wanted(@progress.collection, @options, @outgrown, lane)
+  proved require @allowance.held_by(lane)
+    <= room
+    <= room_wanted(@progress.collection, @options, @outgrown, lane)
   proved require @running.size < @options.max_jobs and room > @room_to_exceed(lane)
 
   trial = @progress.trials[lane.package]
   stage = trial.stage()
-  job = Job { lane, stage, room, attempt: trial.at(stage).of(lane.compiler).failures + 1 }
-  @allowance.hold(lane, room)
+  attempt = trial.at(stage).of(lane.compiler).failures + 1
+  job = Job { lane, stage, room, saved_bytes: @bytes_to_save(lane), attempt }
+  @allowance.hold(lane, room + job.saved_bytes)
   @running[lane] = job
   job
 }

@@ -25,13 +25,16 @@ fn play(
           is_used = depends_on(collection, job.lane.package, id)
           if is_used {
             expect on_disk.has(Lane { package: id, compiler: job.lane.compiler })
+            expect running.all(other => other.lane.package != id)
           }
         }
 
         expect on_disk.has(job.lane) == (job.stage is :test)
         expect job.room >= (on_disk.get(job.lane) else 0)
         running.push(job)
-        on_disk[job.lane] = job.room
+
+        // A test's products are on the disk twice, and only one of those is in its room.
+        on_disk[job.lane] = job.room + (on_disk.get(job.lane) else 0)
         expect on_disk.values().sum() <= options.disk and running.size <= options.max_jobs
       }
       :remove(id) => {
@@ -78,12 +81,12 @@ test "as many jobs start as the limits on jobs and on disk allow" {
   expect by_disk.start_all() == "p0 old 10, p0 new 10"
 }
 
-test "a package runs ahead of one that's waiting only if there's room for both" {
+test "a package runs ahead of one that's waiting only if there's room for both, and for a copy" {
   collection = collection_of([[], [0], []])
-  var roomy = Schedule.new(collection, limits(60, 10, 9))
+  var roomy = Schedule.new(collection, limits(70, 10, 9))
   expect roomy.start_all() == "p0 old 10, p0 new 10, p2 old 10, p2 new 10"
 
-  var tight = Schedule.new(collection, limits(49, 10, 9))
+  var tight = Schedule.new(collection, limits(each(49, 59), 10, 9))
   expect tight.start_all() == "p0 old 10, p0 new 10"
 }
 
@@ -101,9 +104,11 @@ test "if the packages would fit one at a time, each gets all its room however th
   collection = linked_collection(links)
   room = 8
   ids = ids_below(few)
+
+  // That's two rooms, or if it's more, a test's room beside its copy and the other's products.
   peaks = ids.map(turn => {
     kept = ids.filter(id => id < turn and ids[turn..].any(user => depends_on(collection, user, id)))
-    2 * (room + kept.sum(id => product_sizes[id]))
+    2 * (room + kept.sum(id => product_sizes[id])) + max(2 * product_sizes[turn] - room, 0)
   })
 
   verdicts = play(collection, limits(peaks.max() else 0, room, max_jobs), picks, job => {
@@ -138,7 +143,7 @@ test "the room doubles until it's enough" {
 }
 
 test "if double won't fit, the last try gets all that's free" {
-  (verdicts, rooms) = play_needs([[]], [49], [1], limits(50, 10, 2))
+  (verdicts, rooms) = play_needs([[]], [48], [1], limits(50, 10, 2))
   expect verdicts == [:unchanged] and rooms == [10, 20, 40, 49]
 }
 
@@ -148,14 +153,23 @@ test "a package that can never fit blocks its dependents, and nothing else" {
 }
 
 test "needed products aren't removed to make room" {
-  (verdicts, _) = play_needs([[], [0]], [20, 20], [20, 1], limits(50, 20, 2))
+  (verdicts, _) = play_needs([[], [0]], [20, 21], [20, 1], limits(60, 20, 2))
   expect verdicts == [:unchanged, :out_of_room(:build)]
+}
+
+test "tests are out of room just when their room and the saved copy can't fit, and block nobody" {
+  // The other compiler's products take 20, and so does the copy.
+  needs = each(20, 25)
+  disk = each(50..70)
+  (verdicts, _) = play_needs([[], [0]], [needs, 1], [20, 0], limits(disk, 25, each(1, 4)))
+  expect verdicts
+    == [if disk >= 40 + needs { Verdict.unchanged } else { :out_of_room(:test) }, :unchanged]
 }
 
 test "a package that doesn't fit gets another turn once others have freed their room" {
   // p1 only fits when p0's products have gone, and p3 is the last to need those.
   dependencies: List<List<Id>> = [[], [], [1], [0]]
-  (verdicts, _) = play_needs(dependencies, [20, 40, 1, 1], [20, 1, 1, 1], limits(50, 5, 1))
+  (verdicts, _) = play_needs(dependencies, [20, 40, 1, 1], [20, 1, 1, 1], limits(60, 5, 1))
   expect verdicts.all(verdict => verdict is :unchanged)
 }
 

@@ -63,7 +63,7 @@ fn FakeBuilder.expect_products(self, compiler: Compiler, id: Int) {
 
 FakeBuilder is Builder {
   fn run(self, request: Request) -> Builder.run {
-    Job { lane, stage, room, attempt } = request.job
+    Job { lane, stage, room, attempt, .. } = request.job
     recipe = @recipes[lane.package]
     if recipe is :kills_builder { return :unusable("it's gone") }
     expect Fs.files.has(product_file(lane.compiler, lane.package)) == (stage is :test)
