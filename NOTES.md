@@ -1,7 +1,6 @@
 # Notes
 
 ## Open questions
-- Should tests get their own copy of the products? Today they share one folder with dependents, which run at the same time, and that can blame a dependent with no warning, against rules 2 and 3. If `lib`'s tests delete `lib.a` with the new compiler, which README.md forbids, `app` is called a regression. If they only add `mock.a`, which is allowed, an `app` that links `*.a` can see it come and go, and be called an old failure. A copy would cure both, but doubles the room that tests need. Making dependents wait for tests would cure the second, and slow the survey.
 - Should the survey check what a dependent does to the products below it? Today it can change them unnoticed, and what it adds there isn't counted, against rule 4. A check would mean walking all of them after each run.
 - Should both sides of a disagreement be repeated, and a failure with both compilers too? Today one pass is enough. Of 400 packages whose tests fail half the time with either compiler, 30 were called regressions and 98 old failures. More runs would cost time.
 - Is it right to go by a run's words and its own signal for exhaustion? A failing test that writes to /dev/full on purpose is reported as out of room, and not as a regression. A builder that knows better can exit with 75, but can't overrule the words.
@@ -11,12 +10,13 @@
 1. A package is only called a regression if it passed a stage with the old compiler, and failed that same stage again and again with the new one without ever passing it.
 2. A package is never blamed for a dependency that wouldn't build.
 3. Build products stay on disk while an unfinished package needs them.
-4. The room that builders are given and the products that are kept never add up to more than the disk allowance.
+4. The rooms that builders are given, the products that are kept and the saved copies never add up to more than the disk allowance.
 5. Running out of room is never held against a package. It's tried again with more, and only given up when there's no more to give.
 6. Every survey ends, with each package in exactly one part of the report.
 7. Regressions are ranked by how many other packages they block, each counted once.
 8. Two failures whose errors differ only in their paths and positions, in the forms that README.md lists, are in the same group.
 9. Two failures are in different groups if the lines that are picked or named as their errors have different symbols or messages.
+10. Whatever a package's tests do to their products, its dependents and its repeats see just what its build made.
 
 ## Other rules
 - A stand-in builder is any program that follows the protocol in README.md. No real compiler is needed.
@@ -37,7 +37,9 @@
 - A run also counts as exhausted if it's killed by SIGKILL, as when memory runs out, or exits with 137, or if it fails and has printed "No space left on device", in upper or lower case and on a line of any length.
 - A run that wants more room than will fit waits until it's alone, and gets all that's free. If that's too little, its package gets one more turn after the others, before it's given up.
 - Disk use is the sum of the files' sizes. Folders count as nothing, and links aren't followed.
-- Files that a test adds to the products are removed when it ends. If it grows the build's own files past its room, the survey stops with an error, since those can be neither kept nor removed.
+- A test's room is never less than its products. If less than that is left beside the saved copy, the test isn't run. If the disk itself is too full for the copy, the run counts as exhausted.
+- A package only runs ahead of one that's waiting if that leaves the earlier one its rooms, and space for a saved copy.
+- Hard links within the products are still hard links in a test's copy. A file that the build hard-linked to elsewhere is a separate file there. Owners are kept if the user may set them.
 - If a run leaves a folder that can't be measured or removed, the owner's rights are added to every folder in its products or scratch. Those that stay get their modes back.
 - A build that removes its products folder, and leaves nothing there, still passes. Its products are an empty folder.
 - Processes that a builder leaves behind are killed when it exits, and its exit code still decides the run.

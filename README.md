@@ -67,12 +67,14 @@ A builder is any program. It's started as `BUILDER STAGE PACKAGE DEPENDENCY...`,
 | Variable | Value |
 |-|-|
 | `SURVEY_COMPILER` | What you gave for `--old` or `--new` |
-| `SURVEY_PRODUCTS` | An empty folder for a build to fill, which its tests then get. The products of each dependency, direct or not, are in `../NAME`. Tests and dependents mustn't change what a build made |
+| `SURVEY_PRODUCTS` | An empty folder for a build to fill. Its tests get the same path. The products of each dependency, direct or not, are in `../NAME` |
 | `SURVEY_SCRATCH`, `TMPDIR` | An empty folder that's removed after the run |
 | `SURVEY_ROOM` | How many bytes those two folders may hold together |
 | `SURVEY_ATTEMPT` | 1, and one more for each repeat of a failure |
 
 It exits with 0 if the run passed and 75 if it ran out of room. 137 counts as 75 does, since that's what a shell exits with when its compiler is killed for memory. Any other code is a failure, whose error is taken from what it printed. A build that would otherwise pass has failed if it leaves a file or a link in place of its products folder, and its error is `products folder replaced`. What such a link points to is never touched.
+
+Tests may add, change or remove anything in `SURVEY_PRODUCTS`, even the folder itself. Each run of them, and of a dependent, finds just what the build left: the same files, contents, modes, links and modification times. For that, the build's own folder is saved while tests run in a copy, and a package's runs wait until the tests of everything below it have ended. What's saved counts against the allowance at its full size, beside the run's room. If the two can never fit, the package is out of room at its test stage, which blocks nobody.
 
 Builders run with your rights, so give yours a sandbox if you don't trust the packages.
 
@@ -122,5 +124,3 @@ The proofs of room and products stop at the calls that measure, list and remove 
 ## What's checked at run time
 - A builder's use of disk is measured while it runs, about once a second, and again when it ends. One that's over its room is stopped and counted as exhausted. That isn't a quota: a builder can be over its room between two measurements, what's in a folder that it has made unreadable is only seen when it ends, and what it writes outside its two folders isn't seen at all.
 - The schedule only takes in the end of a job that's running, and whose products fit in its room.
-
-Nothing checks that a builder leaves alone what a build made, and dependents can see what a test adds while it runs. Either can get a dependent blamed, whatever is proved above. NOTES.md has that as an open question.

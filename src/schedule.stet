@@ -18,6 +18,7 @@ pub data Options {
 // holds `saved_bytes` for the build's own products, which are saved while it runs. `attempt` counts
 // from 1, and is one more than the times that this stage has failed with this compiler.
 pub data Job { lane: Lane, stage: Stage, room: Size, saved_bytes: Size, attempt: Int }
+  where saved_bytes <= room
 
 pub type Outcome = completed(Result) | exhausted
 
@@ -55,9 +56,7 @@ pub type Schedule {
   }
 
   // A running job holds all its room and its saved copy.
-  claim every lane, job in @running {
-    @allowance.held_by(lane) == job.room + job.saved_bytes and job.saved_bytes <= job.room
-  }
+  claim every lane, job in @running { @allowance.held_by(lane) == job.room + job.saved_bytes }
 
   // A lane's next room has space for the products it keeps.
   claim every lane: Lane {

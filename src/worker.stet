@@ -25,11 +25,7 @@ pub port Builder {
 }
 
 // The reasons that a survey can't go on, apart from trouble with its folders.
-pub type Halt =
-  | interrupted
-  | name_clash(package: Text)
-  | builder_unusable(Text)
-  | products_overgrown(package: Text)
+pub type Halt = interrupted | name_clash(package: Text) | builder_unusable(Text)
 
 pub Halt is Shown {
   fn text(self) -> Text {
@@ -38,9 +34,6 @@ pub Halt is Shown {
       :name_clash(package) =>
         "the work folder's disk can't tell {package} from another package's name"
       :builder_unusable(reason) => "the builder can't be run: {reason}"
-      :products_overgrown(package) => {
-        "the tests of {package} made its build products larger than their room"
-      }
     }
   }
 }
@@ -191,7 +184,7 @@ fn perform(job: Job, collection: Collection, workspace: Workspace) -> Ended {
 
   // A run that fitted keeps the builder's answer, unless it's a build that passed and was found to
   // have replaced its products folder. That one has failed.
-  claim if succeeds and has_fitted returned true {
+  claim if succeeds and fitted_size returned some(_) {
     every ask_builder returned answer {
       result.outcome
         == if Workspace.is_replaced returned true {
@@ -212,55 +205,69 @@ fn perform(job: Job, collection: Collection, workspace: Workspace) -> Ended {
     Workspace.is_replaced returned false
   }
 
-  // A result only counts if the run's two folders fitted in its room, before they were tidied.
-  claim if succeeds and result.outcome is :completed(_) { has_fitted returned true }
-  claim before has_fitted(_, first, second, room) {
+  // A result only counts if the builder ran, and its two folders fitted in its room before they
+  // were tidied.
+  claim if succeeds and result.outcome is :completed(_) {
+    ask_builder returned _ and fitted_size returned some(_)
+  }
+
+  claim before fitted_size(_, first, second, room) {
     is_folder_of(first, :products, collection, job.lane)
       and is_folder_of(second, :scratch, collection, job.lane)
       and room == job.room
-      and ask_builder returned _
+      and (ask_builder returned _ or Workspace.lend_copy returned false)
       and not Workspace.remove called
-      and not Workspace.remove_all_but called
+      and not Workspace.put_back called
   }
 
-  // It removes only its own scratch, and the products of its own build if that didn't pass.
-  claim before Workspace.remove(_, place) {
-    ask_builder returned _
-      and (is_folder_of(place, :scratch, collection, job.lane)
-        or (job.stage is :build and is_folder_of(place, :products, collection, job.lane)))
-  }
-
-  claim if succeeds {
-    (any Workspace.remove(_, place) returned _ { place.area is :scratch })
-      and (any Workspace.remove(_, place) returned _ { place.area is :products })
-        == (job.stage is :build and result.outcome is not :completed(:passed))
-  }
-
-  // After a test it removes what was added to the products, and keeps all that was there before.
-  claim if succeeds and job.stage is :test { Workspace.remove_all_but returned _ }
-  claim before ask_builder(_, _, _) { Workspace.contents returned _ }
-  claim before Workspace.remove_all_but(_, place, kept) {
+  // A test only runs in a whole copy of its own products, and a build's folder is never set aside.
+  claim before Workspace.set_aside(_, place) {
     job.stage is :test
-      and ask_builder returned _
       and is_folder_of(place, :products, collection, job.lane)
-      and every Workspace.contents(_, listed) returned paths {
-        listed == place and identical(paths, kept)
+      and not Workspace.set_aside called
+  }
+
+  claim before Workspace.lend_copy(_, lent) {
+    any Workspace.set_aside returned saved { identical(saved, lent) }
+  }
+
+  claim before ask_builder(_, _, _) {
+    job.stage is :build or (Workspace.lend_copy returned true and not Workspace.put_back called)
+  }
+
+  // However the test ends, what was set aside is put back.
+  claim if succeeds and job.stage is :test { Workspace.put_back returned _ }
+  claim before Workspace.put_back(_, returning) {
+    any Workspace.set_aside returned saved { identical(saved, returning) }
+  }
+
+  // Besides, it removes only its own scratch, and the products of its own build if that didn't
+  // pass.
+  claim before Workspace.remove(_, place) {
+    fitted_size returned _
+      and (is_folder_of(place, :scratch, collection, job.lane)
+        or is_folder_of(place, :products, collection, job.lane))
+  }
+
+  claim if succeeds {
+    any Workspace.remove(_, place) returned _ { place.area is :scratch }
+  }
+
+  claim if succeeds and job.stage is :build {
+    (any Workspace.remove(_, place) returned _ { place.area is :products })
+      == (result.outcome is not :completed(:passed))
+  }
+
+  // The schedule is told the size of what's left: what a build that passed was found to have made,
+  // or what a test saved.
+  claim if succeeds {
+    match job.stage {
+      :test => result.product_bytes == job.saved_bytes
+      :build if result.outcome is :completed(:passed) => {
+        any fitted_size returned size { size == result.product_bytes }
       }
-  }
-
-  // The schedule is told the size that the products were found to have at the very end.
-  claim if succeeds {
-    last Workspace.measure(_, place) returned bytes
-      and is_folder_of(place, :products, collection, job.lane)
-      and bytes == result.product_bytes
-  }
-
-  claim if succeeds {
-    after Workspace.remove(_, _) returned _ { Workspace.measure returned _ }
-  }
-
-  claim if succeeds {
-    after Workspace.remove_all_but(_, _, _) returned _ { Workspace.measure returned _ }
+      :build => result.product_bytes == 0
+    }
   }
 
   claim never uses files except [
@@ -269,7 +276,9 @@ fn perform(job: Job, collection: Collection, workspace: Workspace) -> Ended {
     Workspace.make,
     Workspace.measure,
     Workspace.remove,
-    Workspace.remove_all_but,
+    Workspace.set_aside,
+    Workspace.lend_copy,
+    Workspace.put_back,
   ]
 
   package = collection.packages[job.lane.package]
@@ -285,10 +294,19 @@ fn perform(job: Job, collection: Collection, workspace: Workspace) -> Ended {
     scratch: workspace.absolute_path(scratch),
   }
 
-  built = workspace.contents(products)
-  answer = ask_builder(request, workspace, [products, scratch])
-  does_fit = has_fitted(workspace, products, scratch, job.room)
-  var outcome: Outcome = if does_fit { answer } else { :exhausted }
+  saved = if job.stage is :test { some(workspace.set_aside(products)) } else { none }
+  is_ready = if saved is some(original) { workspace.lend_copy(original) } else { true }
+  answer: Outcome = if is_ready {
+    ask_builder(request, workspace, [products, scratch])
+  } else {
+    Log.line(
+      system.unquoted_line("{package.name}: the disk is too full for a copy of its products")
+    )
+    :exhausted
+  }
+
+  size = fitted_size(workspace, products, scratch, job.room)
+  var outcome: Outcome = if size is none { :exhausted } else { answer }
   if job.stage is :build and outcome is :completed(:passed) and workspace.is_replaced(products) {
     outcome = :completed(:failed(replaced_error))
   }
@@ -296,27 +314,39 @@ fn perform(job: Job, collection: Collection, workspace: Workspace) -> Ended {
   Log.line(system.unquoted_line("{package.name}: {describe(job, outcome)}"))
 
   workspace.remove(scratch)
-  match job.stage {
-    :build => if outcome is not :completed(:passed) { workspace.remove(products) }
-    :test => workspace.remove_all_but(products, built)
+  product_bytes = if saved is some(original) {
+    workspace.put_back(original)
+    job.saved_bytes
+  } else if outcome is :completed(:passed) and size is some(bytes) {
+    bytes
+  } else {
+    workspace.remove(products)
+    0
   }
 
-  // Tests may have grown the build's own files, which dependents need, so those can't be removed.
-  product_bytes = workspace.measure(products)
-  if product_bytes > job.room { fail Halt.products_overgrown(package.name) }
   Ended { lane: job.lane, outcome, product_bytes }
 }
 
-fn has_fitted(workspace: Workspace, products: Place, scratch: Place, room: Size) -> Bool {
+// Returns the size of the products, or none if they and the scratch don't fit in the room together.
+fn fitted_size(workspace: Workspace, products: Place, scratch: Place, room: Size) -> Size? {
   claim if succeeds {
     any Workspace.measure(_, first) returned kept {
       any Workspace.measure(_, second) returned temporary {
-        first == products and second == scratch and result == (kept + temporary <= room)
+        first == products
+          and second == scratch
+          and if result is some(size) {
+            size == kept and kept + temporary <= room
+          } else {
+            kept + temporary > room
+          }
       }
     }
   }
 
-  workspace.measure(scratch) <= room - workspace.measure(products)
+  claim if succeeds and result is some(size) { size <= room }
+
+  kept = workspace.measure(products)
+  if workspace.measure(scratch) <= room - kept and kept <= room { Size(kept) } else { none }
 }
 
 // Stops the builder if what it writes in these places outgrows its room.

@@ -19,6 +19,7 @@ type Recipe =
   | locks_and_runs_away
   | litters
   | bloats
+  | fills_disk
   | kills_builder
 
 // A builder that writes on the fake disk, and checks the rules about it from there.
@@ -72,7 +73,7 @@ FakeBuilder is Builder {
     write(request.products, "out", min(product_bytes, room))
     scratch_bytes = match recipe {
       :overfills | :runs_away | :locks_and_runs_away => 25
-      :litters => 0
+      :litters | :bloats | :fills_disk => 0
       else => max(room - product_bytes, 0)
     }
 
@@ -81,7 +82,8 @@ FakeBuilder is Builder {
     if recipe is :locks_and_runs_away { lock_a_folder(request.scratch) }
     if recipe is :runs_away | :locks_and_runs_away and room < 35 { _ = tasks.sleep(24h) }
     if recipe is :litters and stage is :test { write(request.products, "litter/junk", 15) }
-    if recipe is :bloats and stage is :test { write(request.products, "out", room + 1) }
+    if recipe is :bloats and stage is :test { write(request.products, "out", 30) }
+    if recipe is :fills_disk { Fs.free_bytes = 0 }
     if recipe is not :runs_away | :locks_and_runs_away | :litters | :bloats {
       expect Fs.files.values().sum(bytes => bytes.size) <= @disk
     }
@@ -200,8 +202,14 @@ test "what tests add to the products is removed, so they can be retried with mor
   expect Log.lines.count(line => line.ends_with("ran out of its 20 B")) == 2
 }
 
-test "tests that grow the build's own files past their room stop the survey" {
-  expect survey([(:bloats, [])], 100, 1) fails Halt.products_overgrown("p0")
+test "tests that grow the build's own files past their room are retried, or given up" {
+  expect survey([(:bloats, []), (:works, [0])], 100, 1) == [:unchanged, :unchanged]
+  expect Log.lines.count(line => line.ends_with("ran out of its 20 B")) == 2
+  expect survey([(:bloats, [])], 49, 1) == [:out_of_room(:test)]
+}
+
+test "tests are out of room if the disk itself is too full for their copy" {
+  expect survey([(:fills_disk, [])], 100, 1) == [:out_of_room(:test)]
 }
 
 test "a builder that can't be run stops the survey, and no package is blamed" {
@@ -215,10 +223,19 @@ test "a survey that's canceled has no verdicts" {
   expect tasks.cancel_when(() => survey(mixed, 200, 4), () => { _ = tasks.sleep(delay) }) fails _
 }
 
+// Faults can fill the disk each time that a package's products are copied. Then it's out of room.
+fn expect_verdicts(verdicts: [Verdict], expected: [Verdict]) {
+  expect verdicts.size == expected.size
+  for id, verdict in verdicts {
+    had_no_copy = Log.lines.has("p{id}: the disk is too full for a copy of its products")
+    expect verdict == expected[id] or (had_no_copy and verdict == :out_of_room(:test))
+  }
+}
+
 test "whatever fails, a survey either stops or has the right verdicts" {
   simulate(() => {
     verdicts = survey(mixed, 200, 4) catch _ { return }
-    expect verdicts == mixed_verdicts
+    expect_verdicts(verdicts, mixed_verdicts)
   })
 }
 
@@ -226,7 +243,7 @@ test "whatever fails, a survey either stops or has the right verdicts" {
 test "a library's products outlast its dependent's runs, in whatever order they end" {
   simulate(() => {
     verdicts = survey([(:works, []), (:breaks, [0])], 80, 4) catch _ { return }
-    expect verdicts == [:unchanged, :regression(:build)]
+    expect_verdicts(verdicts, [:unchanged, :regression(:build)])
   })
 }
 

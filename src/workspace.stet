@@ -92,20 +92,40 @@ fn aside(place: Place) -> Place { Place { ..place, area: :saved } }
 // Moves a place's folder out of a builder's way. It's the original that's saved, so that what goes
 // back is exact, and a file that's linked to from elsewhere can't be changed through the copy.
 pub fn Workspace.set_aside(self, place: Place) -> Saved {
+  claim if succeeds { result.place == place }
+
   stamps = regain_access(@folder(place))
   @move(place, aside(place))
   Saved { place, stamps }
 }
 
-// Fills the place with a copy of what was set aside from it.
-pub fn Workspace.lend_copy(self, saved: Saved) {
+// Fills the place with a copy of what was set aside from it. Returns false if the disk is full.
+pub fn Workspace.lend_copy(self, saved: Saved) -> Bool {
   @make(saved.place)
-  copy_tree(@folder(aside(saved.place)), @folder(saved.place))
+  copy_tree(
+    @folder(aside(saved.place)),
+    @folder(saved.place),
+  ) catch io.Error { reason: :full, .. } {
+    return false
+  }
+
   apply_stamps(@folder(saved.place), saved.stamps)
+  true
 }
 
 // Removes whatever has the place now, and returns the saved folder to it.
 pub fn Workspace.put_back(self, saved: Saved) {
+  // It removes only that place, and fails unless the saved folder has then taken it.
+  claim before Workspace.remove(_, place) { place == saved.place and not io.rename called }
+  claim before io.rename(from, to, _) {
+    Workspace.remove returned _
+      and from == @folder(aside(saved.place))
+      and to == @folder(saved.place)
+  }
+
+  claim if succeeds { io.rename returned _ }
+  claim never uses files except [Workspace.remove, Workspace.make, io.rename, apply_stamps]
+
   @remove(saved.place)
   @move(aside(saved.place), saved.place)
   apply_stamps(@folder(saved.place), saved.stamps)
@@ -115,31 +135,6 @@ fn Workspace.move(self, from: Place, to: Place) {
   @make(to)  // This makes the folders above it, and the rename replaces the empty one.
   io.rename(@folder(from), @folder(to), durable: false)
 }
-
-// Returns the path of everything in a place, relative to it.
-pub fn Workspace.contents(self, place: Place) -> Set<Text> {
-  folder = @folder(place)
-  var paths = Set<Text>()
-  if not is_folder(folder) { return paths }
-  for_each_entry(folder, on_failure: e => fail e, visit: entry => {
-    paths.add(system.decode_file_name(entry.relative_path))
-  })
-
-  paths
-}
-
-pub fn Workspace.remove_all_but(self, place: Place, kept: Set<Text>) {
-  folder = @folder(place)
-
-  // What's inside an added folder goes with it.
-  added = @contents(place).difference(kept)
-  for path in added {
-    if path.cut_last('/') is (parent, some(_)) and added.has(parent) { continue }
-    with_access(folder, () => io.Folder.open_to_edit(folder).remove_tree(path, durable: false))
-  }
-}
-
-fn is_folder(path: Path) -> Bool { io.stat_no_follow(path)?.kind == :folder }
 
 // Unlike io.walk, this reaches entries whose paths are too long for the system to look up.
 // It goes on past an entry that can't be read, unless `on_failure` fails.

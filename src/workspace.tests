@@ -24,13 +24,14 @@ test "a place's size is that of its own files, at any depth" {
   expect workspace.measure(products()) == 0 and Fs.files.has("{lib_folder.display()}2/c")
 }
 
-test "what was added to a place can be removed again" {
+test "what was added to a copy goes with it" {
   workspace = Workspace.create("work")
   for path in ["a", "deep/b"] { Fs.files["{lib_folder.display()}/{path}"] = [1] }
-  before = workspace.contents(products())
+  saved = workspace.set_aside(products())
+  expect workspace.lend_copy(saved)
   for path in ["c", "deep/d", "new/er/e"] { Fs.files["{lib_folder.display()}/{path}"] = [1] }
-  workspace.remove_all_but(products(), before)
-  expect workspace.contents(products()).keys().sorted() == ["a", "deep", "deep/b"]
+  workspace.put_back(saved)
+  expect io.list_names(lib_folder) == ["a", "deep"] and io.list_names("{lib_folder}/deep") == ["b"]
 }
 
 test "a link that a builder leaves isn't followed" {
@@ -122,12 +123,13 @@ test "whatever a test adds to the products, just the build's own files are left"
   }
 
   files = Fs.files.keys().sorted()
-  kept = workspace.contents(products())
+  saved = workspace.set_aside(products())
+  expect workspace.lend_copy(saved)
   for (folder, name) in added {
     workspace.write(products(), "{folder_path(folder)}{name}", 1)
   }
 
-  workspace.remove_all_but(products(), kept)
+  workspace.put_back(saved)
   expect Fs.files.keys().sorted() == files
   expect workspace.measure(products()) == Set.of(built).size
 }
@@ -252,7 +254,7 @@ test "a copy is like the original, and nothing that's done to it lasts" {
 
   Fs.time += 1
   saved = workspace.set_aside(products())
-  workspace.lend_copy(saved)
+  expect workspace.lend_copy(saved)
   expect paths.map(path => looks(metadata_at(path))) == before
   expect metadata_at("y").inode == metadata_at("d/x").inode
 
@@ -281,7 +283,7 @@ test "whatever is locked and however deep, a place is copied and put back with i
   bytes = workspace.measure(products())
 
   saved = workspace.set_aside(products())
-  workspace.lend_copy(saved)
+  expect workspace.lend_copy(saved)
   expect workspace.measure(products()) == bytes
   expect_modes(locks)
   workspace.put_back(saved)
@@ -295,8 +297,8 @@ test "whatever fails, a copy that succeeds is whole, and so is what's put back" 
 
   simulate(() => {
     saved = workspace.set_aside(products()) catch _ { return }
-    workspace.lend_copy(saved) catch _ { return }
-    expect bytes_on_disk() == 8
+    is_whole = workspace.lend_copy(saved) catch _ { return }
+    if is_whole { expect bytes_on_disk() == 8 }
     workspace.write(products(), "a", 5)
     workspace.put_back(saved) catch _ { return }
     expect bytes_on_disk() == 4 and Fs.files["{lib_folder.display()}/a"].size == 2
