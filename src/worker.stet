@@ -241,12 +241,13 @@ fn perform(job: Job, collection: Collection, workspace: Workspace) -> Ended {
     any Workspace.set_aside returned saved { identical(saved, returning) }
   }
 
-  // Besides, it removes only its own scratch, and the products of its own build if that didn't
-  // pass.
+  // It removes only its own scratch, the products of its own build if that didn't pass, and what a
+  // test left in place of those that are saved.
   claim before Workspace.remove(_, place) {
     fitted_size returned _
       and (is_folder_of(place, :scratch, collection, job.lane)
-        or is_folder_of(place, :products, collection, job.lane))
+        or (is_folder_of(place, :products, collection, job.lane)
+          and not Workspace.put_back returned _))
   }
 
   claim if succeeds {
@@ -334,11 +335,8 @@ fn fitted_size(workspace: Workspace, products: Place, scratch: Place, room: Size
       any Workspace.measure(_, second) returned temporary {
         first == products
           and second == scratch
-          and if result is some(size) {
-            size == kept and kept + temporary <= room
-          } else {
-            kept + temporary > room
-          }
+          and (result is not none) == (kept <= room and kept + temporary <= room)
+          and if result is some(size) { size == kept }
       }
     }
   }
@@ -346,7 +344,8 @@ fn fitted_size(workspace: Workspace, products: Place, scratch: Place, room: Size
   claim if succeeds and result is some(size) { size <= room }
 
   kept = workspace.measure(products)
-  if workspace.measure(scratch) <= room - kept and kept <= room { Size(kept) } else { none }
+  temporary = workspace.measure(scratch)
+  if kept <= room and temporary <= room - kept { Size(kept) } else { none }
 }
 
 // Stops the builder if what it writes in these places outgrows its room.

@@ -92,7 +92,9 @@ fn aside(place: Place) -> Place { Place { ..place, area: :saved } }
 // Moves a place's folder out of a builder's way. It's the original that's saved, so that what goes
 // back is exact, and a file that's linked to from elsewhere can't be changed through the copy.
 pub fn Workspace.set_aside(self, place: Place) -> Saved {
-  claim if succeeds { result.place == place }
+  claim if succeeds { result.place == place and io.rename returned _ }
+  claim before io.rename(from, to, _) { from == @folder(place) and to == @folder(aside(place)) }
+  claim never uses files except [regain_access, Workspace.make, io.rename]
 
   stamps = regain_access(@folder(place))
   @move(place, aside(place))
@@ -101,15 +103,18 @@ pub fn Workspace.set_aside(self, place: Place) -> Saved {
 
 // Fills the place with a copy of what was set aside from it. Returns false if the disk is full.
 pub fn Workspace.lend_copy(self, saved: Saved) -> Bool {
-  @make(saved.place)
-  copy_tree(
-    @folder(aside(saved.place)),
-    @folder(saved.place),
-  ) catch io.Error { reason: :full, .. } {
-    return false
+  claim before copy_tree(from, to) {
+    from == @folder(aside(saved.place)) and to == @folder(saved.place)
   }
 
-  apply_stamps(@folder(saved.place), saved.stamps)
+  claim if succeeds and result { copy_tree returned _ and apply_stamps returned _ }
+  claim never uses files except [Workspace.make, copy_tree, apply_stamps]
+
+  folder = @folder(saved.place)
+  original = @folder(aside(saved.place))
+  @make(saved.place)
+  copy_tree(original, folder) catch io.Error { reason: :full, .. } { return false }
+  apply_stamps(folder, saved.stamps)
   true
 }
 
@@ -227,10 +232,9 @@ fn Stamp.apply(self, tree: io.Folder) {
   now = file_details.metadata_in(tree, @path) else fail tree.error(@path, :missing)
   if (now.user, now.group) != (@was.user, @was.group) {
     // Only root may give a file away, and not in every container.
-    file_details.set_metadata(tree, @path, user: @was.user, group: @was.group) catch io.Error {
-      reason: :denied | :invalid,
-      ..,
-    } {}
+    file_details.set_metadata(tree, @path, user: @was.user, group: @was.group) catch e {
+      if e.reason is not :denied | :invalid { fail e }
+    }
   }
 
   if now.mode != @was.mode and now.kind is not :link {
