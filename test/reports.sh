@@ -282,3 +282,47 @@ Out of room
 Unchanged
   app
 END
+
+begin "a copy has odd names and links as they were, and its hard links lead nowhere else" \
+  '{"name": "lib"}, {"name": "mid", "dependencies": ["lib"]},
+  {"name": "app", "dependencies": ["mid"]}'
+cat > build <<'END'
+set -e
+top=$PWD
+cd "$SURVEY_PRODUCTS"
+case $1 in
+  lib) echo built > lib.a ;;
+  mid)
+    ln ../lib/lib.a borrowed; ln borrowed twin; mkfifo pipe
+    ln -s "$top/outside" absolute; ln -s ./../../../x roundabout; ln -s "$(printf '\377')" odd
+    echo x > "$(printf 'a\377\nb')"; echo x > "$(printf '%0255d' 0)"
+    sh "$top/picture" > "$top/built.$SURVEY_COMPILER" ;;
+  app)
+    [ "$(cat ../lib/lib.a)" = built ]
+    cd ../mid; sh "$top/picture" | cmp - "$top/built.$SURVEY_COMPILER" ;;
+esac
+END
+cat > test <<'END'
+set -e
+[ "$1" = mid ] || exit 0
+top=$PWD
+cd "$SURVEY_PRODUCTS"
+sh "$top/picture" | cmp - "$top/built.$SURVEY_COMPILER"
+[ borrowed -ef twin ]
+echo spoiled > borrowed; chmod 600 pipe
+cd ..; rm -r mid; ln -s "$top/outside" mid
+END
+cat > picture <<'END'
+for name in *; do stat -c '%N %F %a %s %y' "$name"; done
+END
+mkdir outside
+echo mine > outside/keep
+expect 0 <<'END'
+3 packages: 3 unchanged
+
+Unchanged
+  app
+  lib
+  mid
+END
+[ "$(cat outside/keep)" = mine ] || { echo "a link was followed"; exit 1; }
