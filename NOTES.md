@@ -1,10 +1,7 @@
 # Notes
 
 ## Open questions
-- Should the survey check what a dependent does to the products below it? Today it can change them unnoticed, and what it adds there isn't counted, against rule 4. A check would mean walking all of them after each run.
-- Should both sides of a disagreement be repeated, and a failure with both compilers too? Today one pass is enough. Of 400 packages whose tests fail half the time with either compiler, 30 were called regressions and 98 old failures. More runs would cost time.
-- Is it right to go by a run's words and its own signal for exhaustion? A failing test that writes to /dev/full on purpose is reported as out of room, and not as a regression. A builder that knows better can exit with 75, but can't overrule the words.
-- When several packages don't fit, which should be given up first? Today it's the first in turn. So one can be called out of room that would have fitted once a hopeless one was given up and its dependencies removed, and the list's order decides. Trying again after each one that's given up would cost more runs.
+None.
 
 ## Rules that must always hold
 1. A package is only called a regression if it passed a stage with the old compiler, and failed that same stage again and again with the new one without ever passing it.
@@ -20,7 +17,8 @@
 
 ## Other rules
 - A stand-in builder is any program that follows the protocol in README.md. No real compiler is needed.
-- Only the side of a disagreement that failed is repeated. So a test that fails at random can still pass once with the old compiler, fail every time with the new one, and be called a regression. More repeats make that less likely.
+- Only the side of a disagreement that failed is repeated, so one pass is enough.
+- What a run writes in a dependency's folder isn't checked, undone or counted against the allowance.
 - A regression blocks every package that depends on it, directly or not, even one that something else blocks too.
 - A blocked package isn't tried with the one compiler that could build it, since half a pair can't show a regression or a fix.
 - If the products that are still needed leave no room for a package, they stay, and the package is reported as out of room, which blames nobody.
@@ -34,8 +32,8 @@
 - A folder in an absolute path may have any of `: = ! $ # & * ^` in its name, as one that's named after `Foo::Bar` does, unless the name ends with `:` or `=`.
 - In a link failure, the quoted symbol is kept as it is, even if it looks like a path.
 - A name with a letter is a path if `:LINE` or `:LINE:COLUMN` follows it, and then a colon and a space, even `localhost:8080: refused`. A name in angle brackets may have any position there, and one with an extension needs only the position.
-- A run also counts as exhausted if it's killed by SIGKILL, as when memory runs out, or exits with 137, or if it fails and has printed "No space left on device", in upper or lower case and on a line of any length.
-- A run that wants more room than will fit waits until it's alone, and gets all that's free. If that's too little, its package gets one more turn after the others, before it's given up.
+- A run also counts as exhausted if it's killed by SIGKILL, as when memory runs out, or exits with 137, or if it fails and has printed "No space left on device", in upper or lower case and on a line of any length. A builder can't overrule those words.
+- A run that wants more room than will fit waits until it's alone, and gets all that's free. If that's too little, its package gets one more turn after the others, before it's given up. If several don't fit, the first in turn is given up first, and isn't tried again.
 - Disk use is the sum of the files' sizes. Folders count as nothing, and links aren't followed.
 - A test's room is never less than its products. If less than that is left beside the saved copy, the test isn't run. If the disk itself is too full for the copy, the run counts as exhausted.
 - A package only runs ahead of one that's waiting if that leaves the earlier one its rooms, and space for a saved copy.

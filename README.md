@@ -78,6 +78,13 @@ Tests may add, change or remove anything in `SURVEY_PRODUCTS`, even the folder i
 
 Builders run with your rights, so give yours a sandbox if you don't trust the packages.
 
+## Limits
+- **A dependent can write in a dependency's folder.** Builders mustn't, but nothing checks. What one changes there stays for later runs, which can get another package blamed, and what it adds isn't counted against the allowance.
+- **Only the side that failed is repeated,** and a failure with both compilers isn't. So tests that fail at random can be called a regression or an old failure. Of 400 packages whose tests failed half the time with either compiler, 30 were called regressions and 98 old failures. More `--repeats` make a false regression less likely.
+- **A full disk is known by its words.** A run that fails and has printed "No space left on device" is exhausted, whatever its builder says. So a failing test that writes to /dev/full on purpose is reported as out of room, and not as a regression.
+- **When several packages don't fit, the first in turn is given up first.** It might have fitted once a hopeless one was given up and its dependencies removed, so the list's order can decide.
+- **A test's copy of the products has no extended attributes or ACLs.** Dependents get the build's own folder, which has them.
+
 ## What's proved
 "Above" and "below" mean depending on, and depended on, directly or not.
 
@@ -102,24 +109,26 @@ These stop at the lists that are printed. Turning them into text is only tested.
 That a job which is handed out comes back is only tested, as is the queue that carries it.
 
 **Room**
-- In the schedule's accounts, the rooms of running jobs and the kept products never add up to more than the allowance. A job's room has space for the products that it starts with.
-- A result only counts if the run's two folders were measured after it, and fitted in its room together. The size that a job reports for the accounts is its products' last measurement, which is taken after all its tidying.
+- In the schedule's accounts, the rooms of running jobs, the kept products and the saved copies never add up to more than the allowance. A test's saved copy counts at the full size of its products, and a job's room has space for the products that it starts with.
+- A result only counts if the run's two folders were measured after it, and fitted in its room together. For the accounts, a build that passed reports that measurement of its products, any other build nothing, and a test the size that it saved.
 - A job only ends once its scratch folder has been removed, and the products of a build that didn't pass.
-- A run that's reported as exhausted changes no package's record, and its next try has more room. A package is only given up when nothing is running, and what's free is no more than it has already run out with.
+- A run that's reported as exhausted changes no package's record, and its next try has more room. A package is only given up when nothing is running, and what's free beside any saved copy is no more than it has already run out with, or is less than its products.
 
 **Products**
 - A package's two product folders are removed once it and all above it have finished, before another job is handed out, and not sooner. So nothing below a running job is removed. No two packages have the same name, which is checked as each is added.
-- Otherwise a job removes only its own scratch, its own build if that didn't pass, or what its test added. The whole workspace is only removed before the first run and after the last.
+- A test only starts once its own products have been set aside and a copy has been made in their place. However it turns out, its job only ends once that place has been cleared, and the saved folder moved back.
+- Otherwise a job removes only its own scratch, or its own build if that didn't pass. The whole workspace is only removed before the first run and after the last.
 
-The proofs of room and products stop at the calls that measure, list and remove a folder. They show which calls are made, on whose folders and in what order, and that a folder only counts as removed if its removal succeeded. What those calls do to the disk is only tested.
+The proofs of room and products stop at the calls that measure, move, copy and remove a folder. They show which calls are made, on whose folders and in what order, and that a folder only counts as removed if its removal succeeded. What those calls do to the disk is only tested.
 
 ## What's only tested
-- That each package, compiler and area has a folder of its own, which is the one that the builder is told of, even on a disk that ignores case. That a measurement is the sum of its files, that a removal frees just that, and that tidying after a test leaves just the build's files.
+- That each package, compiler and area has a folder of its own, which is the one that the builder is told of, even on a disk that ignores case. That a measurement is the sum of its files, that a removal frees just that, and that no link is followed.
+- That a test's copy, and the folder that's put back, have just what the build left, with its modes, links and times.
 - That jobs and their results pass unchanged between tasks, that the tasks never wait for each other forever, and that a builder that hangs is stopped.
 - That a full disk is noticed in a run's output, and that a run which is seen to be over its room is stopped.
 - That the room doubles, and that running jobs side by side never starves packages that would have fitted one at a time in the rooms that they asked for.
-- Reading the options and the list, picking out an error's line and removing its paths, and printing the report.
-- All else that touches processes and files, with simulated faults and with real builders. The recovery of folders that a build has locked is only tested on a simulated disk.
+- Reading the options and the list, picking out or naming an error's line and removing its paths, and printing the report.
+- All else that touches processes and files, with simulated faults and with real builders. Measuring, copying and removing what a build has locked is only tested on a simulated disk.
 
 ## What's checked at run time
 - A builder's use of disk is measured while it runs, about once a second, and again when it ends. One that's over its room is stopped and counted as exhausted. That isn't a quota: a builder can be over its room between two measurements, what's in a folder that it has made unreadable is only seen when it ends, and what it writes outside its two folders isn't seen at all.
