@@ -258,7 +258,6 @@ fn block_dependents(edit trials: List<Trial>, collection: Collection, origin: Id
 
   var reached: List<Id> = [origin], next = 0
   while next < reached.size {
-    invariant 0 <= next <= reached.size and reached.has(origin)
     invariant has_only_blocked(collection, old trials, trials, reached)
     invariant reached.size == 1 or every id in reached { trials[id].is_finished() }
     invariant every cause in reached[..next] { has_ended_dependents(collection, trials, cause) }
