@@ -422,7 +422,9 @@ fn Deed.carry_out(self, products: Str, fill: u8) {
       _ = FileControl.any_link_in(target.text, parent.handle, name)
     })
     :make_hard_link(spot, from) => file_details.make_hard_link_in(top, from.path, spot.path)
-    :make_pipe(spot) => file_details.make_pipe(path_of("{products}/{spot.path}"), 0o644)
+    :make_pipe(spot) => top.with_parent(spot.path, (parent, name) => {
+      _ = FileControl.make_pipe_in(parent.handle, name, 0o644)
+    })
     :remove(spot) => top.remove_tree(spot.path)
     :set_mode(spot, mode) => file_details.set_metadata(top, spot.path, mode: mode.bits)
     :set_time(spot, seconds) => {
@@ -431,14 +433,19 @@ fn Deed.carry_out(self, products: Str, fill: u8) {
   }
 }
 
-// Returns a line for each thing in a folder, with all that a run may rely on. It sees past locks.
+// Returns a line for each thing in a folder, with all that a run may rely on. It sees past locks,
+// and never waits, so that no other task runs while they're off.
 fn picture_of(folder: Str) -> Text {
   Fs.ignores_modes = true
   var lines = "", files = List<Int>()
   file_trees.walk(path_of(folder), entry => {
+    expect entry.event is not :failed(_)
     if entry.event is :found(kind) and file_trees.metadata_of(entry) is some(found) {
       contents: List<u8> = match kind {
-        :file => file_trees.open_entry(entry)?.read_all() else []
+        :file => {
+          file = file_trees.open_entry(entry) else panic("it was just found")
+          file.read_exact(0, found.size) else panic("it was just measured")
+        }
         :link => file_trees.link_target_of(entry)
         else => []
       }
