@@ -7,13 +7,17 @@ None.
 1. A package is only called a regression if it passed a stage with the old compiler, and failed that same stage again and again with the new one without ever passing it.
 2. A package is never blamed for a dependency that wouldn't build.
 3. Build products stay on disk while an unfinished package needs them.
-4. The rooms that builders are given, the products that are kept and the saved copies never add up to more than the disk allowance.
+4. The rooms that builders are given, the saved copies and all kept products, including those from before a stop, never add up to more than the disk allowance.
 5. Running out of room is never held against a package. It's tried again with more, and only given up when there's no more to give.
-6. Every survey ends, with each package in exactly one part of the report.
+6. Every survey that isn't paused or stopped ends, with each package in exactly one part of the report.
 7. Regressions are ranked by how many other packages they block, each counted once.
 8. Two failures whose errors differ only in their paths and positions, in the forms that README.md lists, are in the same group.
 9. Two failures are in different groups if the lines that are picked or named as their errors have different symbols or messages.
 10. Whatever a package's tests do to their products, its dependents and its repeats see just what its build made.
+11. However often a survey is stopped or killed, and at whatever moment, resuming it ends with the report that it would have given unbroken, so long as its runs turn out the same and the disk is enough.
+12. A report so far has each package in exactly one part, and no package in it gets another verdict later unless it's unfinished.
+13. A run whose end was logged is never done again. One that a stop cut short counts for nothing, and nothing that it wrote in its folders is seen.
+14. A refusal runs nothing, prints no report, and leaves the unfinished survey as resumable as it was.
 
 ## Other rules
 - A stand-in builder is any program that follows the protocol in README.md. No real compiler is needed.
@@ -42,8 +46,16 @@ None.
 - A build that removes its products folder, and leaves nothing there, still passes. Its products are an empty folder.
 - Processes that a builder leaves behind are killed when it exits, and its exit code still decides the run.
 - A builder that can't be started, or a folder that can't be made, measured or removed, stops the survey with no report.
-- The survey only writes in `impact-survey.tmp` inside the work folder, which it removes when it starts and when it ends. A second survey in the same work folder is refused.
-- An interrupted survey stops its builders, prints no report, and can't be resumed.
+- The survey only writes in `impact-survey.tmp` inside the work folder. That's removed once the full report has been written, or if the survey stops before any run has ended. A second survey in the same work folder is refused.
+- A survey that's interrupted or stopped by trouble stops its builders, and removes what their runs left. After a kill, the resume does that.
+- A run's end is logged once its folders are tidied and it's in the record. A stop before then cuts it short.
+- A run also counts as cut short if the survey's own signal comes just after its end: within 1 s if the builder died of SIGHUP, SIGINT or SIGTERM, or exited as a shell does for those, and within 0.2 s for SIGKILL or 137. After any other failure that time is as long as the run took, and after a pass a twentieth of it, but neither is over 0.2 s.
+- A record that can't be written stops the survey. So does a report that can't be, and `--resume` then prints it.
+- A command that has no runs left still gives up packages that don't fit, even with `--runs 0`. If no other run is needed, it gives the full report.
+- A package that was put behind the others for lack of room is still behind them after a resume, and gets no further turn.
+- On resuming, `--old`, `--new` and `--builder` are compared as they're spelled, `--timeout` by its length, and the work folder by its real path. The order of a package's dependencies may change.
+- Kept products that have grown still count at the size that their build left. An empty products folder that's missing is gone.
+- A record that has only lost its end is taken for one that a kill cut short, so the runs that it lost are done again. A survey's folder with no record in it counts as no survey.
 - The list is refused if it has an unknown key, a repeated name, an unlisted dependency or a cycle.
 - A name has 1 to 255 bytes, has no slash, comma, space or control character, and doesn't begin with `.`, `-` or `+`.
 - Names that differ only in case, or in how an accent is encoded, are different packages. If the work folder's disk takes two of them for one, the survey is refused before any run.
