@@ -1,4 +1,4 @@
-// The findings of a finished survey, and the report that people read.
+// The findings of a survey so far, and the report that people read.
 import ./collection { Collection, Id }
 import ./progress { Progress, all_above_are_blocked, block_has_a_cause }
 import ./trial { Stage, Trial, Verdict }
@@ -18,7 +18,7 @@ fn error_of(trial: Trial, verdict: Verdict) -> Text {
   match verdict {
     :regression(stage) => trial.at(stage).new.error
     :fix(stage) | :old_failure(stage) => trial.at(stage).old.error
-    :blocked | :out_of_room(_) | :flaky | :unchanged => ""
+    :blocked | :out_of_room(_) | :flaky | :unchanged | :unfinished => ""
   }
 }
 
@@ -38,7 +38,7 @@ pub fn findings_of(progress: Progress) -> List<Finding> {
     match finding.verdict {
       :regression(stage) => finding.error == progress.trials[id].at(stage).new.error
       :fix(stage) | :old_failure(stage) => finding.error == progress.trials[id].at(stage).old.error
-      :blocked | :out_of_room(_) | :flaky | :unchanged => finding.error == ""
+      :blocked | :out_of_room(_) | :flaky | :unchanged | :unfinished => finding.error == ""
     }
   }
 
@@ -57,8 +57,19 @@ pub fn findings_of(progress: Progress) -> List<Finding> {
   // Nobody is blamed for a dependency that wouldn't build, or is called blocked without a cause.
   claim every id, finding in result {
     every library, trial in progress.trials {
-      if progress.collection.depends_on(id, library) and not trial.is_built() {
+      if progress.collection.depends_on(id, library)
+          and trial.is_finished()
+          and not trial.is_built() {
         finding.verdict is :blocked
+      }
+    }
+  }
+
+  // A package has no verdict while one below it may yet build.
+  claim every id, finding in result {
+    every library, trial in progress.trials {
+      if progress.collection.depends_on(id, library) and not trial.is_built() {
+        finding.verdict is :blocked | :unfinished
       }
     }
   }
@@ -78,7 +89,6 @@ pub fn findings_of(progress: Progress) -> List<Finding> {
 
   spec plain = findings
   prove every finding in plain { finding.blocks == 0 and finding.blocked_by.is_empty() }
-  prove every trial in progress.trials { trial.is_finished() }
   for cause, trial in progress.trials {
     invariant findings.size == plain.size
     invariant every id, finding in findings {
@@ -106,8 +116,8 @@ pub fn findings_of(progress: Progress) -> List<Finding> {
 
     // This step keeps the proof's search short.
     prove progress.is_at_fault(cause)
-      == not (trial.is_built() or findings[cause].verdict is :blocked)
-    if trial.is_built() or findings[cause].verdict is :blocked { continue }
+      == not (trial.is_built() or findings[cause].verdict is :blocked | :unfinished)
+    if trial.is_built() or findings[cause].verdict is :blocked | :unfinished { continue }
     blocked = progress.collection.all_dependents(cause)
     findings[cause].blocks = blocked.size
     spec before = findings
@@ -140,7 +150,7 @@ pub fn findings_of(progress: Progress) -> List<Finding> {
 
   // Following them up reaches every package above a broken one.
   prove every cause, trial in progress.trials {
-    if not trial.is_built() {
+    if trial.is_finished() and not trial.is_built() {
       every id: Id {
         if progress.collection.depends_on(id, cause) {
           progress.trials[id].interruption == :blocked
@@ -180,6 +190,7 @@ table Part     | title: Str     | noun: Str     | plural: Str {
   out_of_room  | "Out of room"  | "out of room" | "out of room"
   flaky        | "Flaky"        | "flaky"       | "flaky"
   unchanged    | "Unchanged"    | "unchanged"   | "unchanged"
+  unfinished   | "Unfinished"   | "unfinished"  | "unfinished"
 }
 
 fn part_of(verdict: Verdict) -> Part {
@@ -191,6 +202,7 @@ fn part_of(verdict: Verdict) -> Part {
     :out_of_room(_) => :out_of_room
     :flaky => :flaky
     :unchanged => :unchanged
+    :unfinished => :unfinished
   }
 }
 
@@ -231,6 +243,7 @@ spec fn belongs_in(part: Part, verdict: Verdict) -> Bool {
     :out_of_room => verdict is :out_of_room(_)
     :flaky => verdict is :flaky
     :unchanged => verdict is :unchanged
+    :unfinished => verdict is :unfinished
   }
 }
 
@@ -244,7 +257,8 @@ pub fn render(findings: [Finding]) -> Text {
       :regressions => ranking(members) + "\nRegressions by error\n" + error_groups(members)
       :fixes | :old_failures => error_groups(members)
       :blocked => members.map(each => "  {each.name}: by {causes(each, findings)}\n").join("")
-      :out_of_room | :flaky | :unchanged => members.map(each => "  {entry(each)}\n").join("")
+      :out_of_room | :flaky | :unchanged | :unfinished =>
+        members.map(each => "  {entry(each)}\n").join("")
     })
   }
 
@@ -294,7 +308,7 @@ fn entry(finding: Finding) -> Text {
     :fix(stage) | :old_failure(stage) | :out_of_room(stage) => {
       "{finding.name} ({stage}{if finding.blocks > 0 { ", blocks {finding.blocks}" } else { "" }})"
     }
-    :blocked | :flaky | :unchanged => finding.name
+    :blocked | :flaky | :unchanged | :unfinished => finding.name
   }
 }
 

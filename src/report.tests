@@ -1,5 +1,5 @@
 import ./helpers { Few, collection_of, depends_on, few, ids_below, linked_collection }
-import ./trial { Compiler }
+import ./trial { Compiler, Result }
 
 // How a package behaves when it's run: the stage that each compiler fails, if any.
 table Fate      | with_old: Stage? | with_new: Stage? {
@@ -90,6 +90,50 @@ test "a report with every part" {
   expect render(findings) == expected + "\n"
 }
 
+test "a report so far lists last the packages that have no verdict, and they block nobody yet" {
+  var progress = Progress.new(collection_of([[], [0], [], [0, 2]]), 1)
+  _ = progress.record(0, :old, :passed)
+  _ = progress.record(0, :new, :failed("a repeat is to come"))
+  for compiler in Compiler.all { _ = progress.record(2, compiler, :failed("no")) }
+  expected = """
+    4 packages: 1 old failure, 1 blocked, 2 unfinished
+
+    Old failures
+      no
+        p2 (build, blocks 1)
+
+    Blocked
+      p3: by p2 (old failure)
+
+    Unfinished
+      p0
+      p1
+    """
+  expect render(findings_of(progress)) == expected + "\n"
+}
+
+test "whatever runs follow, only an unfinished package gets another verdict" (
+  links: List<(Few, Few)>,
+  steps: List<(Few, Compiler, Result?)>,
+) {
+  var progress = Progress.new(linked_collection(links), 1)
+  for (id, compiler, run) in steps {
+    if not progress.is_ready(id) or not progress.trials[id].needs_run(compiler) { continue }
+    before = findings_of(progress)
+    _ = if run is some(ending) {
+      progress.record(id, compiler, ending)
+    } else {
+      progress.give_up(id)
+    }
+
+    for at, now in findings_of(progress) {
+      was = before[at]
+      expect was.verdict is :unfinished
+        or (now.verdict, now.error, now.blocks) == (was.verdict, was.error, was.blocks)
+    }
+  }
+}
+
 expect render([]) == "0 packages\n"
 
 test "regressions that block as many are ranked by name" {
@@ -155,6 +199,7 @@ test "the text lists each package in its own part, and nowhere else" (
       :out_of_room(stage) => ["Out of room / {name} ({stage}{note})"]
       :flaky => ["Flaky / {name}"]
       :unchanged => ["Unchanged / {name}"]
+      :unfinished => ["Unfinished / {name}"]
     }
   }
 

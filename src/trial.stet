@@ -40,6 +40,7 @@ pub type Verdict =
   | out_of_room(Stage)
   | flaky
   | unchanged
+  | unfinished
 
 // Why a trial ended before its runs could decide it.
 pub type Interruption = blocked | out_of_room
@@ -152,7 +153,7 @@ pub fn Trial.interrupt(edit self, reason: Interruption) {
 
 // The verdict comes from the first stage that the two compilers didn't both pass.
 pub fn Trial.verdict(self) -> Verdict {
-  require @is_finished()
+  claim (result is :unfinished) == not @is_finished()
 
   // A regression is a pass with the old compiler and repeated failure with the new one at the same
   // stage, and a fix is the reverse.
@@ -169,7 +170,7 @@ pub fn Trial.verdict(self) -> Verdict {
   }
 
   // A package that was never run gets no verdict of its own.
-  claim if not @has_begun() { result is :blocked | :out_of_room(_) }
+  claim if not @has_begun() { result is :blocked | :out_of_room(_) | :unfinished }
 
   // The new compiler isn't blamed for a failure that the old one has too, and nobody is blamed for
   // a trial that was cut short.
@@ -185,6 +186,8 @@ pub fn Trial.verdict(self) -> Verdict {
 
   claim (result is :blocked) == (@interruption == :blocked)
   claim (result is :out_of_room(_)) == (@interruption == :out_of_room)
+
+  if not @is_finished() { return :unfinished }
 
   stage = @stage()
   if @interruption is some(reason) {
