@@ -12,7 +12,11 @@ pub data Options {
   room: Size,
   max_jobs: Size,
   repeats: Repeats,
+  // How many jobs may be started in all, if there's a limit.
+  max_runs: Runs? = none,
 } where room > 0 and max_jobs > 0
+
+pub type Runs = Int where it >= 0
 
 // One run. Its room covers the lane's products and whatever else it writes. Beside that, a test
 // holds `saved_bytes` for the build's own products, which are saved while it runs. `attempt` counts
@@ -23,13 +27,15 @@ pub data Job { lane: Lane, stage: Stage, room: Size, saved_bytes: Size, attempt:
 pub type Outcome = completed(Result) | exhausted
 
 // `remove` names a package whose products have to be off the disk before the next step is asked
-// for.
-pub type Step = start(Job) | remove(Id) | wait | done
+// for. `postpone` and `give_up` tell what has been decided about a package that doesn't fit.
+// `pause` means that the survey needs another run, and may start no more.
+pub type Step = start(Job) | remove(Id) | postpone(Id) | give_up(Id) | wait | pause | done
 
 pub type Schedule {
   pub readonly progress: Progress,
   pub readonly allowance: Allowance,
   pub readonly options: Options,
+  pub readonly runs_allowed: Runs?,
   // The packages in turn, from last to first, so that it's cheap to drop those that finish.
   queue: List<Id>,
   running: Map<Lane, Job> = Map(),
@@ -96,6 +102,7 @@ spec fn is_in_order(progress: Progress, queue: [Id]) -> Bool {
 pub fn Schedule.new(take collection: Collection, options: Options) -> Schedule {
   claim result.options == options and identical(result.progress.collection, collection)
 
+  claim result.runs_allowed == options.max_runs
   claim every id: Id { not result.has_removed(id) }
 
   count = collection.packages.size
@@ -105,6 +112,7 @@ pub fn Schedule.new(take collection: Collection, options: Options) -> Schedule {
     progress: Progress.new(collection, options.repeats),
     allowance: Allowance.new(options.disk),
     options,
+    runs_allowed: options.max_runs,
     queue,
   }
 }
@@ -137,7 +145,7 @@ pub spec fn Schedule.has_removed(self, id: Id) -> Bool {
 }
 
 // How far the survey is from its end. A result or a package that's given up lowers the first
-// number. Failing that, a run that's exhausted lowers the second, and a start or a removal the
+// number. Failing that, a run that's exhausted lowers the second, and any other step the
 // third. None is ever negative, so that can't go on forever.
 pub spec fn Schedule.distance(self) -> (Int, Int, Int) {
   claim result.0 >= 0 and result.1 >= 0 and result.2 >= 0
@@ -145,7 +153,10 @@ pub spec fn Schedule.distance(self) -> (Int, Int, Int) {
   (
     @progress.runs_left(),
     untried_room(@progress.trials.size, @options.disk, @too_little),
-    @removable.size + @options.max_jobs - @running.size,
+    @removable.size
+      + @options.max_jobs
+      - @running.size
+      + max(@progress.trials.size - @postponed.size, 0),
   )
 }
 
@@ -172,9 +183,9 @@ pub fn Schedule.next(edit self) -> Step {
   claim terminates
   claim never panics
 
-  // A start or a removal brings the end nearer, and a wait doesn't put it off.
+  // A wait doesn't put the end off, and any other step brings it nearer.
   claim is_nearer(@distance(), (old self).distance())
-    or (result is :wait | :done and @distance() == (old self).distance())
+    or (result is :wait | :pause | :done and @distance() == (old self).distance())
 
   // A job's room and its saved copy come out of the allowance, and the room is more than the one
   // that it last ran out with.
@@ -193,6 +204,27 @@ pub fn Schedule.next(edit self) -> Step {
 
   claim if result is :done {
     every trial in @progress.trials { trial.is_finished() }
+  }
+
+  // Each start uses up a run. It only pauses when none is left or going, and another is needed.
+  claim match old @runs_allowed {
+    some(allowed) if result is :start(_) => @runs_allowed is some(left) and left == allowed - 1
+    else => @runs_allowed == old @runs_allowed
+  }
+
+  claim if result is :pause {
+    @runs_allowed == 0
+      and @running.is_empty()
+      and any trial in @progress.trials { not trial.is_finished() }
+  }
+
+  // A verdict only changes here if the step tells of it.
+  claim if result is :give_up(id) {
+    id < @progress.trials.size
+      and @progress.trials[id].interruption == :out_of_room
+      and @progress.has_only_changed(old @progress, id)
+  } else {
+    identical(@progress, old @progress)
   }
 
   // A lane has one job at a time.
@@ -223,7 +255,7 @@ pub fn Schedule.next(edit self) -> Step {
     @has_removed(id) == (old self).has_removed(id) or result == :remove(id)
   }
 
-  claim if result is not :remove(_) {
+  claim if result is not :remove(_) | :give_up(_) {
     every id: Id { @has_removed(id) == @progress.has_released(id) }
   }
 
@@ -242,54 +274,57 @@ pub fn Schedule.next(edit self) -> Step {
       or result == :remove(lane.package)
   }
 
-  loop {
-    invariant identical(self, Schedule {
-      ..old self,
-      progress: @progress,
-      queue: @queue,
-      removable: @removable,
-      postponed: @postponed,
-    })
-
-    invariant every id: Id { @has_removed(id) == (old self).has_removed(id) }
-    invariant @progress.runs_left() < (old @progress).runs_left()
-      or (@progress.runs_left() == (old @progress).runs_left() and @removable == old @removable)
-    decreases (@progress.runs_left(), @progress.trials.size - @postponed.size)
-
-    if @removable.pop() is some(id) {
-      @allowance.hold(Lane { package: id, compiler: :old }, 0)
-      @allowance.hold(Lane { package: id, compiler: :new }, 0)
-      return :remove(id)
-    }
-
-    if @running.size >= @options.max_jobs { return :wait }
-    if @first_lane_that_fits() is some(lane) { return :start(@start(lane, @wanted_room(lane))) }
-    if not @running.is_empty() { return :wait }
-
-    // Waiting would free nothing, so the first package has to do with what there is.
-    id = @queue.last() else {
-      prove every each in 0..@progress.trials.size { @progress.has_released(each) } by {
-        released_unless_needed(@progress, each)
-      }
-
-      return :done
-    }
-
-    lane = Lane {
-      package: id,
-      compiler: if @progress.trials[id].needs_run(:old) { :old } else { :new },
-    }
-
-    prove @progress.may_run(id, lane.compiler) and not @running.has(lane)
-    room = min(@wanted_room(lane), @allowance.available_to(lane) - @bytes_to_save(lane))
-    if room > @room_to_exceed(lane) and room >= @allowance.held_by(lane) {
-      return :start(@start(lane, room))
-    }
-
-    // The others may free some room as they finish, so it gets one more turn after theirs.
-    if @postponed.add(id) { @move_to_back(id) } else { @give_up(lane) }
-    proof pigeonhole_in_range(@postponed.keys(), each => each, 0, @progress.trials.size)
+  if @removable.pop() is some(id) {
+    @allowance.hold(Lane { package: id, compiler: :old }, 0)
+    @allowance.hold(Lane { package: id, compiler: :new }, 0)
+    return :remove(id)
   }
+
+  if @running.size >= @options.max_jobs { return :wait }
+  if @first_lane_that_fits() is some(lane) { return @start_if_allowed(lane, @wanted_room(lane)) }
+  if not @running.is_empty() { return :wait }
+
+  // Waiting would free nothing, so the first package has to do with what there is.
+  id = @queue.last() else {
+    prove every each in 0..@progress.trials.size { @progress.has_released(each) } by {
+      released_unless_needed(@progress, each)
+    }
+
+    return :done
+  }
+
+  lane = Lane {
+    package: id,
+    compiler: if @progress.trials[id].needs_run(:old) { :old } else { :new },
+  }
+
+  prove @progress.may_run(id, lane.compiler) and not @running.has(lane)
+  room = min(@wanted_room(lane), @allowance.available_to(lane) - @bytes_to_save(lane))
+  if room > @room_to_exceed(lane) and room >= @allowance.held_by(lane) {
+    return @start_if_allowed(lane, room)
+  }
+
+  // The others may free some room as they finish, so it gets one more turn after theirs.
+  if @postponed.add(id) {
+    proof pigeonhole_in_range(@postponed.keys(), each => each, 0, @progress.trials.size)
+    @move_to_back(id)
+    return :postpone(id)
+  }
+
+  @give_up(lane)
+  :give_up(id)
+}
+
+inline fn Schedule.start_if_allowed(edit self, lane: Lane, room: Size) -> Step {
+  if @runs_allowed is some(allowed) {
+    if allowed == 0 {
+      return if @running.is_empty() { :pause } else { :wait }
+    }
+
+    @runs_allowed = allowed - 1
+  }
+
+  :start(@start(lane, room))
 }
 
 // Returns the first lane that can run with all the room that it wants, and still leave theirs to
@@ -425,6 +460,8 @@ fn Schedule.start(edit self, lane: Lane, room: Size) -> Job {
 pub fn Schedule.finish(edit self, lane: Lane, outcome: Outcome, product_bytes: Size) {
   require @running.get(lane) is some(started) and product_bytes <= started.room
   claim every id: Id { @has_removed(id) == (old self).has_removed(id) }
+
+  claim @runs_allowed == old @runs_allowed
 
   // However a job ends, the end of the survey is nearer.
   claim is_nearer(@distance(), (old self).distance())

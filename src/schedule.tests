@@ -41,6 +41,11 @@ fn play(
         expect running.all(job => job.lane.package != id)
         on_disk.retain((lane, _) => lane.package != id)
       }
+      :postpone(_) | :give_up(_) => {}
+      :pause => {
+        expect running.is_empty()
+        return schedule.progress.trials.map(trial => trial.verdict())
+      }
       :wait => {
         pick = if picks.is_empty() { 0 } else { Int(picks[turn % picks.size]) }
         job = running.remove(pick % running.size)
@@ -171,6 +176,26 @@ test "a package that doesn't fit gets another turn once others have freed their 
   dependencies: List<List<Id>> = [[], [], [1], [0]]
   (verdicts, _) = play_needs(dependencies, [20, 40, 1, 1], [20, 1, 1, 1], limits(60, 5, 1))
   expect verdicts.all(verdict => verdict is :unchanged)
+}
+
+test "a survey pauses just when it needs more runs than it may start" {
+  limit = each(0..=12)
+  var runs = 0
+
+  // Each of the four builds is exhausted once, and the second package's both fail.
+  options = Options { ..limits(1000, 10, each(1, 4)), max_runs: limit }
+  verdicts = play(collection_of([[], []]), options, [], job => {
+    runs += 1
+    if job.room == 10 { return (:exhausted, 0) }
+    (:completed(if job.lane.package == 0 { :passed } else { :failed("error") }), 1)
+  })
+
+  expect runs == min(limit, 10) and verdicts.has(:unfinished) == (limit < 10)
+}
+
+test "a survey whose last run leaves only a package to give up doesn't pause" {
+  options = Options { ..limits(10, 10, 1), max_runs: 1 }
+  expect play_needs([[], [0]], [11, 1], [1, 1], options).0 == [:out_of_room(:build), :blocked]
 }
 
 // What one package does with one compiler. Each stage fails this many times before it passes.

@@ -44,11 +44,7 @@ const replaced_error = "products folder replaced"
 data Ended { lane: Lane, outcome: Outcome, product_bytes: Size }
 
 pub fn run(collection: Collection, options: Options, workspace: Workspace) -> Progress {
-  // A survey that isn't stopped has finished every package in the collection.
-  claim if succeeds {
-    identical(result.collection, collection)
-      and every trial in result.trials { trial.is_finished() and trial.repeats == options.repeats }
-  }
+  claim if succeeds { is_result_of(result, collection, options) }
 
   claim never uses files except [Workspace.first_clash, coordinate, perform]
 
@@ -72,7 +68,15 @@ pub fn run(collection: Collection, options: Options, workspace: Workspace) -> Pr
   }))
 }
 
-// Hands out jobs, takes in how they ended, and removes products, until the schedule is done.
+// A survey that isn't stopped, and has no limit on its runs, finishes every package.
+spec fn is_result_of(progress: Progress, collection: Collection, options: Options) -> Bool {
+  identical(progress.collection, collection) and every trial in progress.trials {
+    trial.repeats == options.repeats and (trial.is_finished() or options.max_runs is not none)
+  }
+}
+
+// Hands out jobs, takes in how they ended, and removes products, until the schedule is done or
+// pauses.
 fn coordinate(
   collection: Collection,
   options: Options,
@@ -80,9 +84,13 @@ fn coordinate(
   jobs: concurrent fn(take queue.Request<Job>) -> queue.Response<Job>,
   ends: concurrent fn(take queue.Request<Ended>) -> queue.Response<Ended>,
 ) -> Progress {
-  claim if succeeds {
-    identical(result.collection, collection)
-      and every trial in result.trials { trial.is_finished() and trial.repeats == options.repeats }
+  claim if succeeds { is_result_of(result, collection, options) }
+
+  // It starts no more runs than it may, and only leaves a package unfinished if it has used them
+  // all.
+  claim if options.max_runs is some(limit) { queue.put<Job>.calls.size <= limit }
+  claim if succeeds and any trial in result.trials { not trial.is_finished() } {
+    options.max_runs is some(limit) and queue.put<Job>.calls.size == limit
   }
 
   // The schedule keeps to the allowance that was given.
@@ -109,7 +117,9 @@ fn coordinate(
   }
 
   claim if succeeds {
-    every id in 0..collection.packages.size { remove_products(id: id) returned _ }
+    every id: Id {
+      if result.has_released(id) { remove_products(id: id) returned _ }
+    }
   }
 
   claim never uses files except [remove_products]
@@ -120,17 +130,24 @@ fn coordinate(
       if schedule.has_removed(id) { remove_products(id: id) returned _ }
     }
 
+    invariant match options.max_runs {
+      some(limit) =>
+        schedule.runs_allowed is some(left) and queue.put<Job>.calls.size + left == limit
+      none => schedule.runs_allowed is none
+    }
+
     // However the runs turn out, there are only so many steps.
     decreases (schedule.distance().0, schedule.distance().1, schedule.distance().2)
 
     match schedule.next() {
       :start(job) => if not queue.put(jobs, job) { fail Halt.interrupted }
       :remove(id) => remove_products(workspace, schedule.progress, id)
+      :postpone(_) | :give_up(_) => {}
       :wait => {
         :ok(ended) = queue.pop(ends) else fail Halt.interrupted
         schedule.finish(ended.lane, ended.outcome, ended.product_bytes)
       }
-      :done => {
+      :pause | :done => {
         queue.close(jobs)
         return schedule.progress
       }
