@@ -11,10 +11,12 @@ pub type Allowance { pub readonly total: Size, pub readonly free: Size, held: Ma
   // No byte is promised twice.
   claim @held.values().sum() + @free == @total
 
-pub fn Allowance.new(total: Size) -> Allowance {
-  claim result.total == total and result.free == total
+pub fn Allowance.new(total: Size, take held: Map<Lane, Size>) -> Allowance {
+  require held.values().sum() <= total
+  claim result.total == total
+  claim every lane: Lane { result.held_by(lane) == (held.get(lane) else 0) }
 
-  Allowance { total, free: total, held: Map() }
+  Allowance { total, free: total - held.values().sum(), held }
 }
 
 pub fn Allowance.held_by(self, lane: Lane) -> Size { @held.get(lane) else 0 }
@@ -34,7 +36,7 @@ pub fn Allowance.hold(edit self, lane: Lane, bytes: Size) {
 }
 
 test "a lane can grow into what's free, and gives back what it doesn't keep" {
-  var allowance = Allowance.new(100)
+  var allowance = Allowance.new(100, Map())
   first = Lane { package: 0, compiler: :old }
   second = Lane { package: 0, compiler: :new }
   allowance.hold(first, 60)

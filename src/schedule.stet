@@ -1,6 +1,7 @@
 // Decides what to run next, and with how much room. It knows nothing of processes or folders.
 import ./allowance { Allowance, Lane }
 import ./collection { Collection, Id }
+import ./history { History }
 import ./progress { Progress, all_below_are_usable, released_unless_needed }
 import ./trial { Compiler, Repeats, Result, Stage }
 
@@ -41,10 +42,12 @@ pub type Schedule {
   running: Map<Lane, Job> = Map(),
   removable: List<Id> = [],
   // For each lane that has run out of room, the most that it ran out with.
-  outgrown: Map<Lane, Size> = Map(),
+  outgrown: Map<Lane, Size>,
   // For each lane whose latest run ran out of room, the room that it had.
-  too_little: Map<Lane, Size> = Map(),
-  postponed: Set<Id> = Set(),
+  too_little: Map<Lane, Size>,
+  // The sizes of the products from before a stop, which may be more than the first rooms are now.
+  inherited: Map<Lane, Size>,
+  postponed: Set<Id>,
 }
   claim @allowance.total == @options.disk and @running.size <= @options.max_jobs
   claim every id in @removable { @progress.has_released(id) }
@@ -67,7 +70,7 @@ pub type Schedule {
   // A lane's next room has space for the products it keeps.
   claim every lane: Lane {
     (if @running.get(lane) is some(job) { job.room } else { @allowance.held_by(lane) })
-      <= room_wanted(@progress.collection, @options, @outgrown, lane)
+      <= room_wanted(@progress.collection, @options, @outgrown, @inherited, lane)
   }
 
   // Nothing is held for a package once its removal has been asked for.
@@ -87,10 +90,12 @@ spec fn room_wanted(
   collection: Collection,
   options: Options,
   outgrown: Map<Lane, Size>,
+  inherited: Map<Lane, Size>,
   lane: Lane,
 ) -> Int {
   package = collection.packages.get(lane.package) else return 0
-  max(package.room?.bytes else options.room, 2 * (outgrown.get(lane) else 0))
+  first_room = max(package.room?.bytes else options.room, inherited.get(lane) else 0)
+  max(first_room, 2 * (outgrown.get(lane) else 0))
 }
 
 spec fn is_in_order(progress: Progress, queue: [Id]) -> Bool {
@@ -99,22 +104,37 @@ spec fn is_in_order(progress: Progress, queue: [Id]) -> Bool {
   }
 }
 
-pub fn Schedule.new(take collection: Collection, options: Options) -> Schedule {
-  claim result.options == options and identical(result.progress.collection, collection)
+// Carries on from a history. The only products on the disk have to be those that it keeps.
+pub fn Schedule.new(history: History, options: Options) -> Schedule {
+  proved require history.kept_bytes() <= options.disk
+  proved require every trial in history.progress.trials { trial.repeats == options.repeats }
+  claim result.options == options and result.runs_allowed == options.max_runs
+  claim identical(result.progress, history.progress)
+  claim every id: Id { result.has_removed(id) == history.progress.has_released(id) }
 
-  claim result.runs_allowed == options.max_runs
-  claim every id: Id { not result.has_removed(id) }
+  // Products from before a stop count against the allowance, and rooms that ran out aren't retried.
+  claim every lane: Lane {
+    result.allowance.held_by(lane) == (history.kept.get(lane) else 0)
+      and result.room_to_exceed(lane) == (history.too_little.get(lane) else 0)
+  }
 
-  count = collection.packages.size
+  count = history.progress.trials.size
   queue = List<Id>.filled_by(count, at => count - 1 - at)
   prove every id in 0..count { queue.has(id) } by { prove queue[count - 1 - id] == id }
-  Schedule {
-    progress: Progress.new(collection, options.repeats),
-    allowance: Allowance.new(options.disk),
+  var schedule = Schedule {
+    progress: history.progress,
+    allowance: Allowance.new(options.disk, history.kept),
     options,
     runs_allowed: options.max_runs,
     queue,
+    outgrown: history.outgrown,
+    too_little: history.too_little,
+    inherited: history.kept,
+    postponed: Set.of(history.postponed),
   }
+
+  for id in history.postponed { schedule.move_to_back(id) }
+  schedule
 }
 
 pub spec fn Schedule.job_in(self, lane: Lane) -> Job? { @running.get(lane) }
@@ -337,7 +357,7 @@ fn Schedule.first_lane_that_fits(edit self) -> Lane? {
   }
 
   claim if result is some(lane) {
-    room_wanted(@progress.collection, @options, @outgrown, lane) + @bytes_to_save(lane)
+    room_wanted(@progress.collection, @options, @outgrown, @inherited, lane) + @bytes_to_save(lane)
       <= @allowance.available_to(lane)
   }
 
@@ -383,7 +403,8 @@ fn Schedule.can_start(self, lane: Lane) -> Bool {
 
 // A lane's room doubles each time that it runs out.
 fn Schedule.wanted_room(self, lane: Lane) -> Int {
-  first_room = @progress.collection.packages[lane.package].room?.bytes else @options.room
+  asked_for = @progress.collection.packages[lane.package].room?.bytes else @options.room
+  first_room = max(asked_for, @inherited.get(lane) else 0)
   if @outgrown.get(lane) is some(room) { max(first_room, 2 * room) } else { first_room }
 }
 
@@ -444,7 +465,7 @@ fn Schedule.start(edit self, lane: Lane, room: Size) -> Job {
   proved require @progress.may_run(lane.package, lane.compiler) and not @running.has(lane)
   proved require @allowance.held_by(lane)
     <= room
-    <= room_wanted(@progress.collection, @options, @outgrown, lane)
+    <= room_wanted(@progress.collection, @options, @outgrown, @inherited, lane)
   proved require @running.size < @options.max_jobs and room > @room_to_exceed(lane)
 
   trial = @progress.trials[lane.package]

@@ -1,4 +1,5 @@
 import ./helpers { Few, collection_of, depends_on, few, ids_below, linked_collection }
+import ./history { Ending }
 import ./trial { Verdict }
 
 type Small = Int where 0 <= it <= 8
@@ -8,6 +9,14 @@ fn limits(disk: Size, room: Size, max_jobs: Size) -> Options {
   Options { disk, room, max_jobs, repeats: 1 }
 }
 
+fn fresh(collection: Collection, options: Options) -> Schedule {
+  Schedule.new(History.new(collection, options.repeats), options)
+}
+
+// The survey is stopped after so many steps, and resumed with these options. The disk is raised to
+// the size of the kept products if it's less.
+data Stop { after: Small, options: Options }
+
 // Plays a survey to its end, and checks the rules about the disk against its own account of it.
 // `picks` chooses which job ends next, and `run` returns its outcome and the size of its products.
 fn play(
@@ -16,9 +25,39 @@ fn play(
   picks: [u8],
   run: fn(Job) -> (Outcome, Size),
 ) -> List<Verdict> {
-  var schedule = Schedule.new(collection, options)
-  var running = List<Job>(), on_disk = Map<Lane, Int>()
+  play_with_stops(collection, options, picks, [], run)
+}
+
+fn play_with_stops(
+  collection: Collection,
+  first_options: Options,
+  picks: [u8],
+  stops: [Stop],
+  run: fn(Job) -> (Outcome, Size),
+) -> List<Verdict> {
+  var options = first_options, history = History.new(collection, first_options.repeats)
+  var schedule = Schedule.new(history, options)
+  var running = List<Job>(), on_disk = Map<Lane, Int>(), stopped = 0, steps = 0
   for turn in 0..10_000 {
+    if stops.get(stopped) is some(stop) and stop.after == steps {
+      for job in running {
+        if job.stage is :test {
+          on_disk[job.lane] -= job.room
+        } else {
+          _ = on_disk.swap_remove(job.lane)
+        }
+      }
+
+      on_disk.retain((lane, _) => not schedule.progress.is_released[lane.package])
+      expect history.kept.size == on_disk.size
+        and history.kept.all((lane, bytes) => on_disk[lane] == bytes)
+      options = Options { ..stop.options, disk: max(stop.options.disk, history.kept_bytes()) }
+      schedule = Schedule.new(history, options)
+      (running, stopped, steps) = ([], stopped + 1, 0)
+      continue
+    }
+
+    steps += 1
     match schedule.next() {
       :start(job) => {
         for id in ids_below(collection.packages.size) {
@@ -41,7 +80,8 @@ fn play(
         expect running.all(job => job.lane.package != id)
         on_disk.retain((lane, _) => lane.package != id)
       }
-      :postpone(_) | :give_up(_) => {}
+      :postpone(id) => expect history.add(id, :postponed)
+      :give_up(id) => expect history.add(id, :given_up)
       :pause => {
         expect running.is_empty()
         return schedule.progress.trials.map(trial => trial.verdict())
@@ -56,7 +96,16 @@ fn play(
           _ = on_disk.swap_remove(job.lane)
         }
 
-        schedule.finish(job.lane, outcome, on_disk.get(job.lane) else 0)
+        left = on_disk.get(job.lane) else 0
+        schedule.finish(job.lane, outcome, left)
+        ending = Ending {
+          compiler: job.lane.compiler,
+          room: job.room,
+          outcome,
+          product_bytes: left,
+        }
+
+        expect history.add(job.lane.package, :ran(ending))
       }
       :done => {
         expect running.is_empty() and on_disk.is_empty()
@@ -79,24 +128,24 @@ fn Schedule.start_all(edit self) -> Text {
 
 test "as many jobs start as the limits on jobs and on disk allow" {
   collection = collection_of([[], [], []])
-  var by_jobs = Schedule.new(collection, limits(100, 10, 3))
+  var by_jobs = fresh(collection, limits(100, 10, 3))
   expect by_jobs.start_all() == "p0 old 10, p0 new 10, p1 old 10"
 
-  var by_disk = Schedule.new(collection, limits(29, 10, 9))
+  var by_disk = fresh(collection, limits(29, 10, 9))
   expect by_disk.start_all() == "p0 old 10, p0 new 10"
 }
 
 test "a package runs ahead of one that's waiting only if there's room for both, and for a copy" {
   collection = collection_of([[], [0], []])
-  var roomy = Schedule.new(collection, limits(70, 10, 9))
+  var roomy = fresh(collection, limits(70, 10, 9))
   expect roomy.start_all() == "p0 old 10, p0 new 10, p2 old 10, p2 new 10"
 
-  var tight = Schedule.new(collection, limits(each(49, 59), 10, 9))
+  var tight = fresh(collection, limits(each(49, 59), 10, 9))
   expect tight.start_all() == "p0 old 10, p0 new 10"
 }
 
 test "a package that asks for more than the allowance is tried with all there is" {
-  var schedule = Schedule.new(collection_of([[]]), limits(30, 50, 9))
+  var schedule = fresh(collection_of([[]]), limits(30, 50, 9))
   expect schedule.start_all() == "p0 old 30"
 }
 
@@ -224,7 +273,55 @@ fn own_verdict(with_old: Behavior, with_new: Behavior) -> Verdict {
   if stages.any(((_, a, b)) => a + b > 0) { :flaky } else { :unchanged }
 }
 
-test "whatever the order and the allowance, a lack of room never changes who is blamed" (
+fn act_out(behaviors: [(Behavior, Behavior)], job: Job) -> (Outcome, Size) {
+  pair = behaviors[job.lane.package]
+  behavior = if job.lane.compiler is :old { pair.0 } else { pair.1 }
+  failures = if job.stage is :build { behavior.build_failures } else { behavior.test_failures }
+  if job.room < max(behavior.needs, behavior.product_bytes) {
+    return (:exhausted, behavior.product_bytes)
+  }
+
+  (
+    :completed(if job.attempt <= failures { :failed("error") } else { :passed }),
+    behavior.product_bytes,
+  )
+}
+
+test "with one job, a survey that's stopped does just the runs of an unbroken one, on any disk" (
+  links: List<(Few, Few)>,
+  behaviors: [(Behavior, Behavior); 6],
+  disk: Tight,
+  first_room: Jobs,
+  gaps: [Small; 30],
+) {
+  collection = linked_collection(links)
+  options = limits(disk, first_room, 1)
+  stops = gaps.map(after => Stop { after, options })
+  var unbroken = List<Job>(), resumed = List<Job>()
+  expected = play(collection, options, [], job => {
+    unbroken.push(job)
+    act_out(behaviors, job)
+  })
+
+  verdicts = play_with_stops(collection, options, [], stops, job => {
+    resumed.push(job)
+    act_out(behaviors, job)
+  })
+
+  expect verdicts == expected and resumed == unbroken
+}
+
+test "a test has room for its products, though the first room was lowered since its build" {
+  stop = Stop { after: 4, options: limits(100, 1, 1) }
+  verdicts = play_with_stops(collection_of([[]]), limits(100, 30, 1), [], [stop], job => {
+    expect job.room == if job.stage is :build { 30 } else { 20 }
+    (:completed(:passed), 20)
+  })
+
+  expect verdicts == [:unchanged]
+}
+
+test "whatever the order, the allowance and the stops, a lack of room never changes who is blamed" (
   links: List<(Few, Few)>,
   behaviors: [(Behavior, Behavior); 6],
   disk: Tight,
@@ -232,24 +329,20 @@ test "whatever the order and the allowance, a lack of room never changes who is 
   first_room: Jobs,
   max_jobs: Jobs,
   picks: List<u8>,
+  changes: List<(Small, Tight, Jobs, Jobs)>,
 ) {
   collection = linked_collection(links)
   options = limits(if is_roomy { 200 } else { disk }, first_room, max_jobs)
-  var exhausted_with = Map<Lane, Size>()
-  verdicts = play(collection, options, picks, job => {
-    expect job.room > (exhausted_with.swap_remove(job.lane) else 0)
-    pair = behaviors[job.lane.package]
-    behavior = if job.lane.compiler is :old { pair.0 } else { pair.1 }
-    failures = if job.stage is :build { behavior.build_failures } else { behavior.test_failures }
-    if job.room < max(behavior.needs, behavior.product_bytes) {
-      exhausted_with[job.lane] = job.room
-      return (:exhausted, behavior.product_bytes)
-    }
+  stops = changes.map(((after, new_disk, room, jobs)) => {
+    Stop { after, options: limits(if is_roomy { 200 } else { new_disk }, room, jobs) }
+  })
 
-    (
-      :completed(if job.attempt <= failures { :failed("error") } else { :passed }),
-      behavior.product_bytes,
-    )
+  var exhausted_with = Map<Lane, Size>()
+  verdicts = play_with_stops(collection, options, picks, stops, job => {
+    expect job.room > (exhausted_with.swap_remove(job.lane) else 0)
+    ending = act_out(behaviors, job)
+    if ending.0 is :exhausted { exhausted_with[job.lane] = job.room }
+    ending
   })
 
   unbuilt = ids_below(few).filter(id => {

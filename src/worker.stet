@@ -4,6 +4,7 @@ import system
 import tasks
 import ./allowance { Lane }
 import ./collection { Collection, Id }
+import ./history { History }
 import ./progress { Progress, released_unless_needed }
 import ./schedule { Job, Options, Outcome, Schedule }
 import ./sizes
@@ -124,7 +125,7 @@ fn coordinate(
 
   claim never uses files except [remove_products]
 
-  var schedule = Schedule.new(collection, options)
+  var schedule = Schedule.new(History.new(collection, options.repeats), options)
   loop {
     invariant every id: Id {
       if schedule.has_removed(id) { remove_products(id: id) returned _ }

@@ -1,0 +1,119 @@
+// Where a survey stands, worked out from the events that it has recorded. None of it depends on the
+// allowance, the first rooms or the list's order, which may change when the survey is resumed.
+import ./allowance { Lane }
+import ./collection { Collection, Id }
+import ./progress { Progress }
+import ./schedule { Outcome }
+import ./trial { Compiler, Repeats }
+
+// How a run ended, and the size of the products that its lane then had.
+pub data Ending { compiler: Compiler, room: Size, outcome: Outcome, product_bytes: Size }
+  where room > 0 and product_bytes <= room
+
+// Something that happened to one package.
+pub type Event = ran(Ending) | postponed | given_up
+
+pub type History {
+  pub readonly progress: Progress,
+  // The size of each lane's products, as its build left them.
+  pub readonly kept: Map<Lane, Size> = Map(),
+  // These three are as in a Schedule.
+  pub readonly outgrown: Map<Lane, Size> = Map(),
+  pub readonly too_little: Map<Lane, Size> = Map(),
+  pub readonly postponed: List<Id> = [],
+}
+  claim every lane: Lane { @kept.has(lane) == has_needed_products(@progress, lane) }
+  claim every lane, room in @too_little { @outgrown.get(lane) is some(most) and 0 < room <= most }
+  claim every id in @postponed { id < @progress.trials.size }
+
+pub spec fn has_needed_products(progress: Progress, lane: Lane) -> Bool {
+  lane.package < progress.trials.size
+    and progress.trials[lane.package].builds.of(lane.compiler).has_passed
+    and not progress.has_released(lane.package)
+}
+
+pub fn History.new(take collection: Collection, repeats: Repeats) -> History {
+  claim result.is_of(collection, repeats) and result.kept.is_empty()
+
+  History { progress: Progress.new(collection, repeats) }
+}
+
+pub spec fn History.is_of(self, collection: Collection, repeats: Repeats) -> Bool {
+  identical(@progress.collection, collection)
+    and every trial in @progress.trials { trial.repeats == repeats }
+}
+
+pub fn History.kept_bytes(self) -> Int { @kept.values().sum() }
+
+// Returns false if the event couldn't have come next.
+pub fn History.add(edit self, id: Id, event: Event) -> Bool {
+  require id < @progress.trials.size
+  claim identical(@progress.collection, old @progress.collection)
+  claim every at, trial in @progress.trials { trial.repeats == (old @progress).trials[at].repeats }
+
+  // Whatever a schedule can do is accepted.
+  claim result == match event {
+    :ran(ending) => (old @progress).may_run(id, ending.compiler)
+    :postponed | :given_up => (old @progress).may_run(id, :old) or (old @progress).may_run(id, :new)
+  }
+
+  // A result is counted once, for its own package, and nothing else but a verdict is counted.
+  claim match event {
+    :ran(Ending { compiler, outcome: :completed(run), .. }) if result => {
+      was = (old @progress).trials[id]
+      @progress.trials[id].has_recorded(was, compiler, was.stage(), run)
+        and @progress.has_only_changed(old @progress, id)
+    }
+    :given_up if result => {
+      @progress.trials[id].interruption == :out_of_room
+        and @progress.has_only_changed(old @progress, id)
+    }
+    else => identical(@progress, old @progress)
+  }
+
+  // Verdicts stand.
+  claim every at, trial in (old @progress).trials {
+    if trial.is_finished() { @progress.trials[at] == trial }
+  }
+
+  if not @progress.is_ready(id) { return false }
+  match event {
+    :ran(ending) => {
+      if not @progress.trials[id].needs_run(ending.compiler) { return false }
+      @add_run(id, ending)
+    }
+    :postponed => @postponed.push(id)
+    :given_up => forget(edit @kept, @progress.give_up(id))
+  }
+
+  true
+}
+
+fn History.add_run(edit self, id: Id, ending: Ending) {
+  proved require @progress.may_run(id, ending.compiler)
+
+  lane = Lane { package: id, compiler: ending.compiler }
+  match ending.outcome {
+    :completed(run) => {
+      _ = @too_little.swap_remove(lane)
+      if run is :passed { @kept[lane] = ending.product_bytes }
+      forget(edit @kept, @progress.record(id, lane.compiler, run))
+    }
+    :exhausted => {
+      @too_little[lane] = ending.room
+      edit most = @outgrown.get_or_insert(lane, 0)
+      most = max(most, ending.room)
+    }
+  }
+}
+
+fn forget(edit kept: Map<Lane, Size>, released: [Id]) {
+  claim every lane: Lane {
+    kept.has(lane) == ((old kept).has(lane) and not released.has(lane.package))
+  }
+
+  for package in released {
+    _ = kept.swap_remove(Lane { package, compiler: :old })
+    _ = kept.swap_remove(Lane { package, compiler: :new })
+  }
+}
