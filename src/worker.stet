@@ -9,7 +9,7 @@ import ./progress { Progress, released_unless_needed }
 import ./schedule { Job, Options, Outcome, Schedule }
 import ./sizes
 import ./trial { Compiler }
-import ./workspace { Area, Place, Workspace }
+import ./workspace { Area, Place, Workspace, stamps_of }
 
 // All that a builder is told. The folders' paths are absolute.
 pub data Request {
@@ -180,7 +180,9 @@ fn remove_products(workspace: Workspace, progress: Progress, id: Id) {
   proof released_unless_needed(progress, id)
   package = progress.collection.packages[id].name
   for compiler in Compiler.all {
-    workspace.remove(Place { area: :products, compiler, package })
+    products = Place { area: :products, compiler, package }
+    workspace.remove(products)
+    workspace.remove(stamps_of(products))
   }
 }
 
@@ -277,6 +279,12 @@ fn perform(job: Job, collection: Collection, workspace: Workspace) -> Ended {
       == (result.outcome is not :completed(:passed))
   }
 
+  // The products of a build that passed are readied to outlast a stop.
+  claim before Workspace.keep(_, place) { is_folder_of(place, :products, collection, job.lane) }
+  claim if succeeds and job.stage is :build and result.outcome is :completed(:passed) {
+    Workspace.keep returned _
+  }
+
   // The schedule is told the size of what's left: what a build that passed was found to have made,
   // or what a test saved.
   claim if succeeds {
@@ -292,6 +300,7 @@ fn perform(job: Job, collection: Collection, workspace: Workspace) -> Ended {
   claim never uses files except [
     files.read,
     Builder.run,
+    Workspace.keep,
     Workspace.make,
     Workspace.measure,
     Workspace.remove,
@@ -337,6 +346,7 @@ fn perform(job: Job, collection: Collection, workspace: Workspace) -> Ended {
     workspace.put_back(original)
     job.saved_bytes
   } else if outcome is :completed(:passed) and size is some(bytes) {
+    workspace.keep(products)
     bytes
   } else {
     workspace.remove(products)

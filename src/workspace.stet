@@ -3,17 +3,20 @@
 import file_details
 import file_trees
 import io
+import json { Json }
 import system
 import tasks
 import unix { FileControl, Metadata }
+import ./checked_lines { Mark }
+import ./record { Damaged }
 import ./trial { Compiler }
 
 // `absolute_top` is how builders are told of `top`, since they may change their working folder.
 pub type Workspace { top: Path, absolute_top: Text }
 
 // Products outlast their run, and scratch doesn't. Builders aren't told of `saved`, which has a
-// build's own products while its tests use a copy.
-pub type Area = products | scratch | saved
+// build's own products while its tests use a copy, or of `stamps`, whose places are files.
+pub type Area = products | scratch | saved | stamps
 
 // One package's folder in one area, for one compiler.
 pub data Place { area: Area, compiler: Compiler, package: Text }
@@ -52,6 +55,10 @@ pub fn Workspace.absolute_path(self, place: Place) -> Text {
 }
 
 pub fn Workspace.make(self, place: Place) { io.make_folders(@folder(place), durable: false) }
+
+fn Workspace.make_parent(self, place: Place) {
+  io.make_folders("{@top}/{place.area.name}/{place.compiler.name}", durable: false)
+}
 
 pub fn Workspace.remove(self, place: Place) {
   // It removes that one folder, and fails unless the removal succeeded.
@@ -94,7 +101,7 @@ fn aside(place: Place) -> Place { Place { ..place, area: :saved } }
 pub fn Workspace.set_aside(self, place: Place) -> Saved {
   claim if succeeds { result.place == place and io.rename returned _ }
   claim before io.rename(from, to, _) { from == @folder(place) and to == @folder(aside(place)) }
-  claim never uses files except [regain_access, Workspace.make, io.rename]
+  claim never uses files except [regain_access, Workspace.make_parent, io.rename]
 
   stamps = regain_access(@folder(place))
   @move(place, aside(place))
@@ -129,16 +136,72 @@ pub fn Workspace.put_back(self, saved: Saved) {
   }
 
   claim if succeeds { io.rename returned _ }
-  claim never uses files except [Workspace.remove, Workspace.make, io.rename, apply_stamps]
+  claim never uses files except [Workspace.remove, Workspace.make_parent, io.rename, apply_stamps]
 
   @remove(saved.place)
   @move(aside(saved.place), saved.place)
   apply_stamps(@folder(saved.place), saved.stamps)
 }
 
+// Only the rename may make the new folder, or a stop could leave an empty one to be taken for it.
 fn Workspace.move(self, from: Place, to: Place) {
-  @make(to)  // This makes the folders above it, and the rename replaces the empty one.
+  @make_parent(to)
   io.rename(@folder(from), @folder(to), durable: false)
+}
+
+// Readies the products of a build that passed to outlast a stop. Measuring and testing them changes
+// some modes and times for a while, so this saves what those were.
+pub fn Workspace.keep(self, place: Place) {
+  @make(place)  // The build may have removed it, and later it would seem to be lost.
+  stamps = regain_access(@folder(place)).filter(stamp => stamp.is_at_risk)
+  if stamps.is_empty() { return }
+
+  apply_stamps(@folder(place), stamps)
+  @make_parent(stamps_of(place))
+  var start = Mark {}
+  io.save(@folder(stamps_of(place)), start.add(json.encode(Stamps { stamps })), durable: false)
+}
+
+pub fn stamps_of(place: Place) -> Place { Place { ..place, area: :stamps } }
+
+fn Workspace.is_set_aside(self, place: Place) -> Bool {
+  io.stat_no_follow(@folder(aside(place))) is not none
+}
+
+// After a stop, returns the size of the build's own folder, wherever it is, or none if it's gone.
+pub fn Workspace.measure_kept(self, place: Place) -> Int? {
+  original = if @is_set_aside(place) { aside(place) } else { place }
+  if io.stat_no_follow(@folder(original))?.kind == :folder { @measure(original) } else { none }
+}
+
+// After a stop, makes kept products as their build left them. It can be stopped and done again.
+pub fn Workspace.recover(self, place: Place) {
+  // What's in the place is only removed if the build's own folder is there to take it.
+  claim before Workspace.put_back(_, saved) {
+    saved.place == place and Workspace.is_set_aside(place: place) returned true
+  }
+
+  claim never uses files except [
+    files.read,
+    Workspace.put_back,
+    regain_access,
+    io.Folder.open_to_edit,
+    apply_stamps,
+  ]
+
+  if @is_set_aside(place) { @put_back(Saved { place, stamps: [] }) }
+
+  bytes = io.read(@folder(stamps_of(place))) catch io.Error { reason: :missing, .. } { return }
+  ([text], _) = checked_lines.parse(bytes) else fail Damaged {}
+  Stamps { stamps } = json.decode_saved<Stamps>(text) catch _ { fail Damaged {} }
+
+  folder = @folder(place)
+  _ = regain_access(folder)
+  tree = io.Folder.open_to_edit(folder)
+  apply_stamps(
+    folder,
+    stamps.filter(stamp => file_details.metadata_in(tree, stamp.path) is not none),
+  )
 }
 
 // Unlike io.walk, this reaches entries whose paths are too long for the system to look up.
@@ -187,13 +250,44 @@ fn with_access<R: Owned>(folder: Path, action: fn() -> R fails io.Error) -> R {
 }
 
 const owner_rights = 0o700
+const owner_may_read = 0o400
 
 // What an entry of a tree was like. `path` is relative to the top, and a tree's stamps list each
 // folder before what's in it.
-data Stamp { path: Text, was: Metadata }
+data Stamp {
+  path: Text,
+  mode: Int,
+  user: Int,
+  group: Int,
+  modified: system.FileTime,
+  is_at_risk: Bool,
+}
+
+data Stamps { stamps: List<Stamp> }
+
+Stamps is Json { is_saved = true }
+
+// An entry is at risk if it has to be unlocked to be copied, or if a test's copy shares it.
+fn Stamp.new(path: Str, was: Metadata) -> Stamp {
+  is_at_risk = match was.kind {
+    :folder => (was.mode & owner_rights) != owner_rights
+    :file => (was.mode & owner_may_read) == 0
+    :link => false
+    else => true
+  }
+
+  Stamp {
+    path,
+    mode: was.mode,
+    user: was.user,
+    group: was.group,
+    modified: was.modified,
+    is_at_risk,
+  }
+}
 
 // Gives the owner every right to each folder in a tree, and changes nothing else. Returns a
-// stamp of all but the regular files, as they were.
+// stamp of all but the readable regular files, as they were.
 fn regain_access(folder: Path) -> List<Stamp> {
   claim never uses files except [
     files.read,
@@ -206,15 +300,15 @@ fn regain_access(folder: Path) -> List<Stamp> {
   if top.kind is not :folder { return [] }
   file_details.chmod(folder, top.mode | owner_rights)
   tree = io.Folder.open_to_edit(folder)
-  var stamps: List<Stamp> = [Stamp { path: "", was: top }]
+  var stamps: List<Stamp> = [Stamp("", top)]
   for_each_entry(folder, on_failure: e => fail e, visit: entry => {
-    if entry.event is not :found(:file) and file_trees.metadata_of(entry) is some(found) {
-      path = system.decode_file_name(entry.relative_path)
-      if found.kind is :folder and (found.mode & owner_rights) != owner_rights {
-        file_details.set_metadata(tree, path, mode: found.mode | owner_rights)
+    if file_trees.metadata_of(entry) is some(found) {
+      stamp = Stamp(system.decode_file_name(entry.relative_path), found)
+      if found.kind is :folder and stamp.is_at_risk {
+        file_details.set_metadata(tree, stamp.path, mode: found.mode | owner_rights)
       }
 
-      stamps.push(Stamp { path, was: found })
+      if found.kind is not :file or stamp.is_at_risk { stamps.push(stamp) }
     }
   })
 
@@ -230,20 +324,18 @@ fn apply_stamps(folder: Path, stamps: [Stamp]) {
 // It leaves alone what's right already, which may belong to another user.
 fn Stamp.apply(self, tree: io.Folder) {
   now = file_details.metadata_in(tree, @path) else fail tree.error(@path, :missing)
-  if (now.user, now.group) != (@was.user, @was.group) {
+  if (now.user, now.group) != (@user, @group) {
     // Only root may give a file away, and not in every container.
-    file_details.set_metadata(tree, @path, user: @was.user, group: @was.group) catch e {
+    file_details.set_metadata(tree, @path, user: @user, group: @group) catch e {
       if e.reason is not :denied | :invalid { fail e }
     }
   }
 
-  if now.mode != @was.mode and now.kind is not :link {
-    file_details.set_metadata(tree, @path, mode: @was.mode)
+  if now.mode != @mode and now.kind is not :link {
+    file_details.set_metadata(tree, @path, mode: @mode)
   }
 
-  if now.modified != @was.modified {
-    file_details.set_metadata(tree, @path, modified: @was.modified)
-  }
+  if now.modified != @modified { file_details.set_metadata(tree, @path, modified: @modified) }
 }
 
 // Copies a tree whose folders are unlocked into an empty folder. It only stamps the regular files.
@@ -261,7 +353,7 @@ fn copy_tree(from: Path, to: Path) {
       _ if first_names.get((was.device, was.inode)) is some(first) => {
         file_details.make_hard_link_in(target, first, path)
       }
-      :file => copy_file(source, target, Stamp { path, was })
+      :file => copy_file(source, target, Stamp(path, was))
       :link => copy_link(entry, target, path)
       // A pipe, a socket or a device has no contents to change, so the two trees share it.
       else => share(source, target, path)
@@ -288,9 +380,9 @@ fn share(source: io.Folder, target: io.Folder, path: Str) {
 
 fn copy_file(source: io.Folder, target: io.Folder, stamp: Stamp) {
   original = source.open(stamp.path) catch io.Error { reason: :denied, .. } {
-    file_details.set_metadata(source, stamp.path, mode: stamp.was.mode | owner_rights)
+    file_details.set_metadata(source, stamp.path, mode: stamp.mode | owner_rights)
     opened = source.open(stamp.path)
-    file_details.set_metadata(opened, mode: stamp.was.mode)
+    file_details.set_metadata(opened, mode: stamp.mode)
     opened
   }
 

@@ -1,3 +1,4 @@
+import sim
 import system { Disks, FakeDisk }
 
 with Fs, Disk, Disks, FileInfo, FileControl = FakeDisk.new()
@@ -303,4 +304,55 @@ test "whatever fails, a copy that succeeds is whole, and so is what's put back" 
     workspace.put_back(saved) catch _ { return }
     expect bytes_on_disk() == 4 and Fs.files["{lib_folder.display()}/a"].size == 2
   })
+}
+
+test "wherever tests or a recovery are killed, the products end up as their build left them" {
+  set_time_limit(120s)
+  workspace = Workspace.create("work")
+  workspace.write(products(), "d/x", 3)
+  file_details.make_pipe("{lib_folder}/pipe", 0o640)
+  tree = io.Folder.open_to_edit(lib_folder)
+  file_details.set_metadata(tree, "d/x", mode: 0o200)
+  file_details.set_metadata(tree, "d", mode: 0o100)
+  file_details.set_metadata(tree, mode: each(0o755, 0o500))
+  paths: List<Text> = ["", "d", "d/x", "pipe"]
+  before = paths.map(path => looks(metadata_at(path)))
+  workspace.keep(products())
+
+  simulate(only: [:crash], () => sim.with_crashes(() => {
+    {
+      Fs.time += 1
+      expect workspace.measure_kept(products()) == 3
+      workspace.recover(products())
+      expect paths.map(path => looks(metadata_at(path))) == before
+
+      saved = workspace.set_aside(products())
+      expect workspace.lend_copy(saved)
+      workspace.write(products(), "junk", 5)
+      file_details.set_metadata(io.Folder.open_to_edit(lib_folder), "pipe", mode: 0o777)
+      workspace.put_back(saved)
+    } catch e {
+      panic("{e}")
+    }
+  }))
+
+  expect paths.map(path => looks(metadata_at(path))) == before
+  expect workspace.measure(products()) == 3 and not workspace.is_set_aside(products())
+}
+
+test "kept products are gone if their folder is, though their build had removed it" {
+  workspace = Workspace.create("work")
+  workspace.keep(products())
+  expect workspace.measure_kept(products()) == 0
+  workspace.remove(products())
+  if each(true, false) { io.save(lib_folder, "a file") }
+  expect workspace.measure_kept(products()) is none
+}
+
+test "damaged stamps aren't used" {
+  workspace = Workspace.create("work")
+  workspace.fill_and_lock([], Map.of_pairs([(Folder.d, Lock.read_only)]))
+  workspace.keep(products())
+  _ = Fs.files["work/impact-survey.tmp/stamps/new/lib"].pop()
+  expect workspace.recover(products()) fails Damaged {}
 }
