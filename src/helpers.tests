@@ -1,5 +1,6 @@
 // Small collections for tests, and a plain reading of what "depends on" means.
 import ./collection { Collection, Id, Package }
+import ./record { Terms }
 
 pub const few = 6
 
@@ -28,3 +29,15 @@ pub fn depends_on(collection: Collection, id: Id, other: Id) -> Bool {
 }
 
 pub fn ids_below(count: Size) -> List<Id> { List<Id>.filled_by(count, id => id) }
+
+pub fn terms_of(collection: Collection) -> Terms {
+  Terms {
+    old_compiler: "cc-1",
+    new_compiler: "cc\n2",
+    builder: "./make-it",
+    repeats: 1,
+    timeout_micros: 1,
+    folder: "/here/work",
+    packages: record.packages_of(collection),
+  }
+}

@@ -8,6 +8,8 @@ import system
 import tasks
 import ./builder { BuilderProgram }
 import ./collection { Collection }
+import ./history { History }
+import ./record { Record, Terms }
 import ./report { Finding }
 import ./schedule
 import ./sizes { Space }
@@ -19,6 +21,7 @@ claim never uses files except [
   files.read,
   io.make_folders,
   io.lock,
+  Record.create,
   Workspace.create,
   Workspace.destroy,
   worker.run,
@@ -86,6 +89,18 @@ fn limits_of(options: Options) -> schedule.Options {
   schedule.Options { disk, room, max_jobs: options.jobs, repeats: options.repeats }
 }
 
+fn terms_of(options: Options, collection: Collection, workspace: Workspace) -> Terms {
+  Terms {
+    old_compiler: options.old_compiler,
+    new_compiler: options.new_compiler,
+    builder: "{options.builder.setting()}",
+    repeats: options.repeats,
+    timeout_micros: options.timeout.micros(),
+    folder: workspace.absolute_top,
+    packages: record.packages_of(collection),
+  }
+}
+
 fn survey(options: Options, collection: Collection) -> List<Finding> {
   // The whole workspace is only removed before the first run, and after the last.
   claim before Workspace.create(_) { not worker.run called }
@@ -107,7 +122,8 @@ fn survey(options: Options, collection: Collection) -> List<Finding> {
 
   folders = Workspace.create(options.work.path())
   progress = with Builder = program {
-    worker.run(collection, limits_of(options), folders)
+    var opened = Record.create(folders.record_file(), terms_of(options, collection, folders))
+    worker.run(History.new(collection, options.repeats), limits_of(options), folders, edit opened)
   } catch e {
     // The first failure is the one to report, and the next survey removes whatever is left.
     tasks.uncanceled(forever, () => folders.destroy()) catch _ {}

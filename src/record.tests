@@ -1,22 +1,10 @@
 import system { FakeDisk }
-import ./helpers { collection_of }
+import ./helpers { collection_of, terms_of }
 import ./history { Ending }
 
 with Fs, Disk, FileInfo, FileControl = FakeDisk.new()
 
 const path: Path = "record"
-
-fn terms_of(collection: Collection) -> Terms {
-  Terms {
-    old_compiler: "cc-1",
-    new_compiler: "cc\n2",
-    builder: "./make-it",
-    repeats: 2,
-    timeout_micros: 1,
-    folder: "/here/work",
-    packages: packages_of(collection),
-  }
-}
 
 fn create() -> Record { Record.create(path, terms_of(collection_of([[], [0]]))) }
 

@@ -106,7 +106,7 @@ spec fn is_in_order(progress: Progress, queue: [Id]) -> Bool {
 
 // Carries on from a history. The only products on the disk have to be those that it keeps.
 pub fn Schedule.new(history: History, options: Options) -> Schedule {
-  proved require history.kept_bytes() <= options.disk
+  proved require history.kept.values().sum() <= options.disk
   proved require every trial in history.progress.trials { trial.repeats == options.repeats }
   claim result.options == options and result.runs_allowed == options.max_runs
   claim identical(result.progress, history.progress)

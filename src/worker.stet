@@ -4,8 +4,9 @@ import system
 import tasks
 import ./allowance { Lane }
 import ./collection { Collection, Id }
-import ./history { History }
+import ./history { Ending, History }
 import ./progress { Progress, released_unless_needed }
+import ./record { Record }
 import ./schedule { Job, Options, Outcome, Schedule }
 import ./sizes
 import ./trial { Compiler }
@@ -42,13 +43,21 @@ pub Halt is Shown {
 const min_watch_pause = 1s
 const replaced_error = "products folder replaced"
 
-data Ended { lane: Lane, outcome: Outcome, product_bytes: Size }
+data Ended { job: Job, outcome: Outcome, product_bytes: Size }
 
-pub fn run(collection: Collection, options: Options, workspace: Workspace) -> Progress {
-  claim if succeeds { is_result_of(result, collection, options) }
+// Carries on from a history, and adds whatever happens to the record.
+pub fn run(
+  history: History,
+  options: Options,
+  workspace: Workspace,
+  edit record: Record,
+) -> Progress {
+  proved require can_carry_on(history, options)
+  claim if succeeds { is_result_of(result, history.progress.collection, options) }
 
   claim never uses files except [Workspace.first_clash, coordinate, perform]
 
+  collection = history.progress.collection
   names = collection.packages.map(package => package.name)
   if workspace.first_clash(names) is some(name) { fail Halt.name_clash(name) }
 
@@ -57,7 +66,7 @@ pub fn run(collection: Collection, options: Options, workspace: Workspace) -> Pr
   // The schedule never has more jobs out than there are workers, so neither queue can fill up.
   Queue<Job>.new(workers).with_handle(jobs => Queue<Ended>.new(workers).with_handle(ends => {
     (progress, _) = tasks.all(
-      () => coordinate(collection, options, workspace, jobs, ends),
+      () => coordinate(history, options, workspace, edit record, jobs, ends),
       () => tasks.each_index(workers, _ => {
         while queue.pop(jobs) is :ok(job) {
           if not queue.put(ends, perform(job, collection, workspace)) { return }
@@ -67,6 +76,11 @@ pub fn run(collection: Collection, options: Options, workspace: Workspace) -> Pr
 
     progress
   }))
+}
+
+pub spec fn can_carry_on(history: History, options: Options) -> Bool {
+  history.kept.values().sum() <= options.disk
+    and every trial in history.progress.trials { trial.repeats == options.repeats }
 }
 
 // A survey that isn't stopped, and has no limit on its runs, finishes every package.
@@ -79,13 +93,15 @@ spec fn is_result_of(progress: Progress, collection: Collection, options: Option
 // Hands out jobs, takes in how they ended, and removes products, until the schedule is done or
 // pauses.
 fn coordinate(
-  collection: Collection,
+  history: History,
   options: Options,
   workspace: Workspace,
+  edit record: Record,
   jobs: concurrent fn(take queue.Request<Job>) -> queue.Response<Job>,
   ends: concurrent fn(take queue.Request<Ended>) -> queue.Response<Ended>,
 ) -> Progress {
-  claim if succeeds { is_result_of(result, collection, options) }
+  proved require can_carry_on(history, options)
+  claim if succeeds { is_result_of(result, history.progress.collection, options) }
 
   // It starts no more runs than it may, and only leaves a package unfinished if it has used them
   // all.
@@ -100,7 +116,24 @@ fn coordinate(
   // The workers get the schedule's own jobs, and the schedule gets their own answers.
   claim before queue.put<Job>(_, job) { last Schedule.next returned step and step == :start(job) }
   claim before Schedule.finish(_, lane, outcome, product_bytes) {
-    last queue.pop<Ended>(_) returned :ok(ended) and ended == Ended { lane, outcome, product_bytes }
+    last queue.pop<Ended>(_) returned :ok(ended)
+      and (ended.job.lane, ended.outcome, ended.product_bytes) == (lane, outcome, product_bytes)
+  }
+
+  // Nothing is started, removed or reported on the strength of an event that isn't in the record.
+  claim before Schedule.finish(_, _, _, _) {
+    last queue.pop<Ended>(_) returned :ok(ended) and record_run(ended: ended) returned _
+  }
+
+  claim before Schedule.next(_) {
+    every Schedule.next returned step {
+      if step is :give_up(id) {
+        Record.add(
+          package: history.progress.collection.packages[id].name,
+          event: :given_up,
+        ) returned _
+      }
+    }
   }
 
   // It never waits for a job that it didn't hand out.
@@ -119,16 +152,21 @@ fn coordinate(
 
   claim if succeeds {
     every id: Id {
-      if result.has_released(id) { remove_products(id: id) returned _ }
+      if result.has_released(id) {
+        history.progress.has_released(id) or remove_products(id: id) returned _
+      }
     }
   }
 
-  claim never uses files except [remove_products]
+  claim never uses files except [remove_products, Record.add]
 
-  var schedule = Schedule.new(History.new(collection, options.repeats), options)
+  collection = history.progress.collection
+  var schedule = Schedule.new(history, options)
   loop {
     invariant every id: Id {
-      if schedule.has_removed(id) { remove_products(id: id) returned _ }
+      if schedule.has_removed(id) {
+        history.progress.has_released(id) or remove_products(id: id) returned _
+      }
     }
 
     invariant match options.max_runs {
@@ -143,10 +181,12 @@ fn coordinate(
     match schedule.next() {
       :start(job) => if not queue.put(jobs, job) { fail Halt.interrupted }
       :remove(id) => remove_products(workspace, schedule.progress, id)
-      :postpone(_) | :give_up(_) => {}
+      :postpone(id) => record.add(collection.packages[id].name, :postponed)
+      :give_up(id) => record.add(collection.packages[id].name, :given_up)
       :wait => {
         :ok(ended) = queue.pop(ends) else fail Halt.interrupted
-        schedule.finish(ended.lane, ended.outcome, ended.product_bytes)
+        record_run(edit record, collection, ended)
+        schedule.finish(ended.job.lane, ended.outcome, ended.product_bytes)
       }
       :pause | :done => {
         queue.close(jobs)
@@ -154,6 +194,30 @@ fn coordinate(
       }
     }
   }
+}
+
+fn record_run(edit record: Record, collection: Collection, ended: Ended) {
+  // A run is recorded as it ended, and only logged once it has been.
+  claim before Record.add(_, package, event) {
+    package == collection.packages[ended.job.lane.package].name
+      and event is :ran(ending)
+      and (ending.compiler, ending.room) == (ended.job.lane.compiler, ended.job.room)
+      and (ending.outcome, ending.product_bytes) == (ended.outcome, ended.product_bytes)
+  }
+
+  claim before Log.line(_) { Record.add returned _ }
+  claim if succeeds { Record.add returned _ }
+
+  Ended { job, outcome, product_bytes } = ended
+  name = collection.packages[job.lane.package].name
+  record.add(name, :ran(Ending {
+    compiler: job.lane.compiler,
+    room: job.room,
+    outcome,
+    product_bytes,
+  }))
+
+  Log.line(system.unquoted_line("{name}: {describe(job, outcome)}"))
 }
 
 fn remove_products(workspace: Workspace, progress: Progress, id: Id) {
@@ -193,7 +257,7 @@ spec fn is_folder_of(place: Place, area: Area, collection: Collection, lane: Lan
 
 // Runs a job, and leaves nothing of it on disk but the products of a build that passed.
 fn perform(job: Job, collection: Collection, workspace: Workspace) -> Ended {
-  claim if succeeds { result.lane == job.lane and result.product_bytes <= job.room }
+  claim if succeeds { result.job == job and result.product_bytes <= job.room }
 
   // The builder is asked once, about this job.
   claim before ask_builder(request, _, _) {
@@ -339,8 +403,6 @@ fn perform(job: Job, collection: Collection, workspace: Workspace) -> Ended {
     outcome = :completed(:failed(replaced_error))
   }
 
-  Log.line(system.unquoted_line("{package.name}: {describe(job, outcome)}"))
-
   workspace.remove(scratch)
   product_bytes = if saved is some(original) {
     workspace.put_back(original)
@@ -353,7 +415,7 @@ fn perform(job: Job, collection: Collection, workspace: Workspace) -> Ended {
     0
   }
 
-  Ended { lane: job.lane, outcome, product_bytes }
+  Ended { job, outcome, product_bytes }
 }
 
 // Returns the size of the products, or none if they and the scratch don't fit in the room together.

@@ -5,7 +5,7 @@ import io
 import system { Disks, FakeDisk, FakeLog }
 import unix { FileControl }
 import ./collection { Package }
-import ./helpers { Few, collection_of, depends_on, few, ids_below, linked_collection }
+import ./helpers { Few, collection_of, depends_on, few, ids_below, linked_collection, terms_of }
 import ./trial { Verdict }
 
 // What a package does when it's built. Each run takes a few seconds.
@@ -26,6 +26,7 @@ type Recipe =
 type FakeBuilder { recipes: List<Recipe>, collection: Collection, disk: Size }
 
 const product_bytes = 10
+const record_file = "work/impact-survey.tmp/record"
 
 fn product_file(compiler: Compiler, id: Int) -> Text {
   "work/impact-survey.tmp/products/{compiler}/p{id}/out"
@@ -85,7 +86,7 @@ FakeBuilder is Builder {
     if recipe is :bloats and stage is :test { write(request.products, "out", 30) }
     if recipe is :fills_disk { Fs.free_bytes = 0 }
     if recipe is not :runs_away | :locks_and_runs_away | :litters | :bloats {
-      expect Fs.files.values().sum(bytes => bytes.size) <= @disk
+      expect Fs.files.values().sum(bytes => bytes.size) - Fs.files[record_file].size <= @disk
     }
 
     _ = tasks.sleep(Duration.from_seconds(2 + (lane.package + Int(lane.compiler)) % 3))
@@ -107,12 +108,21 @@ FakeBuilder is Builder {
 
 with Fs, Disk, Disks, FileInfo, FileControl = FakeDisk.new(), Log = FakeLog.new()
 
+fn run_afresh(collection: Collection, options: Options) -> Progress {
+  workspace = Workspace.create("work")
+  var opened = Record.create(workspace.record_file(), terms_of(collection))
+  run(History.new(collection, options.repeats), options, workspace, edit opened)
+}
+
 fn survey(packages: [(Recipe, List<Size>)], disk: Size, max_jobs: Size) -> List<Verdict> {
   collection = collection_of(packages.map(each => each.1))
   with Builder = FakeBuilder { recipes: packages.map(each => each.0), collection, disk } {
-    progress =
-      run(collection, Options { disk, room: 20, max_jobs, repeats: 1 }, Workspace.create("work"))
-    expect Fs.files.is_empty()
+    progress = run_afresh(collection, Options { disk, room: 20, max_jobs, repeats: 1 })
+    expect Fs.files.keys() == [record_file]
+
+    // The record tells the same story.
+    recorded = record.read("work/impact-survey.tmp/record")?.replay(collection)
+    expect (recorded?.progress.trials else []) == progress.trials
     progress.trials.map(trial => trial.verdict())
   }
 }
@@ -208,8 +218,26 @@ test "tests that grow the build's own files past their room are retried, or give
   expect survey([(:bloats, [])], 49, 1) == [:out_of_room(:test)]
 }
 
+// A builder that leaves space on the disk for the record, but not for a copy of its products.
+type Hog {}
+
+Hog is Builder {
+  fn run(self, request: Request) -> Builder.run {
+    write(request.products, "out", 5000)
+    Fs.free_bytes = 4000
+    :ended(:completed(:passed))
+  }
+}
+
 test "tests are out of room if the disk itself is too full for their copy" {
-  expect survey([(:fills_disk, [])], 100, 1) == [:out_of_room(:test)]
+  options = Options { disk: 50_000, room: 10_000, max_jobs: 1, repeats: 1 }
+  progress = with Builder = Hog {} { run_afresh(collection_of([[]]), options) }
+  expect progress.trials.map(trial => trial.verdict()) == [:out_of_room(:test)]
+}
+
+test "a run that can't be recorded isn't logged, and stops the survey" {
+  expect survey([(:fills_disk, [])], 100, 1) fails io.Error { reason: :full, .. }
+  expect Log.lines.is_empty()
 }
 
 test "a builder that can't be run stops the survey, and no package is blamed" {
@@ -300,15 +328,13 @@ test "on any disk, each package has its folders to itself, or else the survey is
   is_ambiguous = ignores_case and Set.of(spellings.map(each => each.number)).size < spellings.size
 
   options = Options { disk: 1000, room: 20, max_jobs, repeats: 1 }
-  progress = with Builder = Signer {} {
-    run(collection, options, Workspace.create("work"))
-  } catch _ {
+  progress = with Builder = Signer {} { run_afresh(collection, options) } catch _ {
     expect is_ambiguous and Log.lines.is_empty()
     return
   }
 
   expect progress.trials.all(trial => trial.verdict() is :unchanged)
-  expect not is_ambiguous and Fs.files.is_empty()
+  expect not is_ambiguous and Fs.files.keys() == [record_file]
 }
 
 // What a run may leave in place of one of its folders.
@@ -354,9 +380,7 @@ test "whatever a build leaves in place of a folder, the survey ends and nothing 
   }
 
   options = Options { disk: 100, room: 20, max_jobs: 2, repeats: 1 }
-  progress = with Builder = swapper {
-    run(collection_of([[], [0]]), options, Workspace.create("work"))
-  }
+  progress = with Builder = swapper { run_afresh(collection_of([[], [0]]), options) }
 
   is_replaced = swapper.area is :products and swapper.stand_in is not :nothing
   expected: (List<Verdict>, Text) = match swapper.outcome {
@@ -369,7 +393,8 @@ test "whatever a build leaves in place of a folder, the survey ends and nothing 
 
   verdicts = progress.trials.map(trial => trial.verdict())
   expect (verdicts, progress.trials[0].builds.new.error) == expected
-  expect Fs.files.keys() == ["mine/keep"] and file_details.metadata("mine", false)?.mode == 0o500
+  expect Fs.files.keys().sorted() == ["mine/keep", record_file]
+    and file_details.metadata("mine", false)?.mode == 0o500
 }
 
 // A place in the products folder.
@@ -514,7 +539,7 @@ test "whatever tests do to their products, repeats and dependents find just what
   Fs.files["mine/keep"] = [1]
   options = Options { disk: 1 << 20, room: 40, max_jobs, repeats: 1 }
   progress = with Builder = Vandal { in_build, in_test, stand_in } {
-    run(collection_of([[], [0], [1]]), options, Workspace.create("work"))
+    run_afresh(collection_of([[], [0], [1]]), options)
   }
 
   expect progress.trials.all(trial => trial.verdict() is :flaky)

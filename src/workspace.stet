@@ -12,7 +12,7 @@ import ./record { Damaged }
 import ./trial { Compiler }
 
 // `absolute_top` is how builders are told of `top`, since they may change their working folder.
-pub type Workspace { top: Path, absolute_top: Text }
+pub type Workspace { top: Path, pub readonly absolute_top: Text }
 
 // Products outlast their run, and scratch doesn't. Builders aren't told of `saved`, which has a
 // build's own products while its tests use a copy, or of `stamps`, whose places are files.
@@ -28,6 +28,8 @@ pub fn Workspace.create(work: Path) -> Workspace {
   io.make_folders(top, durable: false)
   Workspace { top, absolute_top: io.real_path(top) }
 }
+
+pub fn Workspace.record_file(self) -> Path { "{@top}/record" }
 
 pub fn Workspace.destroy(self) { remove_tree(@top) }
 
