@@ -8,9 +8,9 @@ import system
 import tasks
 import ./builder { BuilderProgram }
 import ./collection { Collection }
-import ./history { History }
-import ./record { Record, Terms }
+import ./record { Terms }
 import ./report { Finding }
+import ./resume
 import ./schedule
 import ./sizes { Space }
 import ./worker { Builder }
@@ -21,9 +21,10 @@ claim never uses files except [
   files.read,
   io.make_folders,
   io.lock,
-  Record.create,
-  Workspace.create,
+  Workspace.open,
   Workspace.destroy,
+  resume.begin,
+  resume.tidy_after_stop,
   worker.run,
 ]
 
@@ -39,7 +40,9 @@ data Options {
   jobs: Jobs = 4,         // how many runs to have going at once
   repeats: Repeats = 2,   // how often to repeat a failure that the other compiler passed
   timeout: Timeout = 1h,  // the time limit for each run
-}
+  resume: Bool,           // carry on the work folder's unfinished survey, if it has one
+  restart: Bool,          // discard whatever survey is there, and start afresh
+} where not (resume and restart), "give --resume or --restart, but not both"
 
 Options is cli.Cli {
   packages as "PACKAGES"
@@ -101,17 +104,22 @@ fn terms_of(options: Options, collection: Collection, workspace: Workspace) -> T
   }
 }
 
-fn survey(options: Options, collection: Collection) -> List<Finding> {
-  // The whole workspace is only removed before the first run, and after the last.
-  claim before Workspace.create(_) { not worker.run called }
-  claim before Workspace.destroy(_) { worker.run returned _ or worker.run failed _ }
-  claim if succeeds { Workspace.destroy returned _ }
+fn mode_of(options: Options) -> resume.Mode {
+  claim (result is :restart) == options.restart and (result is :resume) == options.resume
 
+  if options.restart { :restart } else if options.resume { :resume } else { :refuse }
+}
+
+fn survey(options: Options, collection: Collection, workspace: Workspace) -> List<Finding> {
   // There's a finding for each package that was listed.
   claim if succeeds {
     result.size == collection.packages.size
       and every id, finding in result { finding.name == collection.packages[id].name }
   }
+
+  // A survey that's refused runs nothing, and isn't tidied.
+  claim before worker.run(_, _, _, _) { resume.begin returned _ }
+  claim before resume.tidy_after_stop(_, _) { worker.run failed _ }
 
   program = BuilderProgram {
     program: options.builder,
@@ -120,21 +128,24 @@ fn survey(options: Options, collection: Collection) -> List<Finding> {
     timeout: options.timeout,
   }
 
-  folders = Workspace.create(options.work.path())
+  terms = terms_of(options, collection, workspace)
+  limits = limits_of(options)
+  var (history, opened) = resume.begin(mode_of(options), workspace, terms, collection, limits.disk)
   progress = with Builder = program {
-    var opened = Record.create(folders.record_file(), terms_of(options, collection, folders))
-    worker.run(History.new(collection, options.repeats), limits_of(options), folders, edit opened)
+    worker.run(history, limits, workspace, edit opened)
   } catch e {
-    // The first failure is the one to report, and the next survey removes whatever is left.
-    tasks.uncanceled(forever, () => folders.destroy()) catch _ {}
+    // The first failure is the one to report, and a resume removes whatever is left.
+    tasks.uncanceled(forever, () => resume.tidy_after_stop(workspace, collection)) catch _ {}
     fail e
   }
 
-  folders.destroy()
   report.findings_of(progress)
 }
 
 fn run(options: Options) -> u8 {
+  // A survey's folder is only removed here once its report has been written.
+  claim before Workspace.destroy(_) { io.write_stdout returned _ or survey failed _ }
+
   collection = Collection.parse(io.read(options.packages.path())) catch e {
     return complain(if e is io.Error(_) { "{e}" } else { "{options.packages}: {e}" })
   }
@@ -146,8 +157,14 @@ fn run(options: Options) -> u8 {
     return complain("another survey is using {options.work}")
   }
 
-  findings = survey(options, collection)
+  workspace = Workspace.open(work)
+  findings = survey(options, collection, workspace) catch e {
+    tasks.uncanceled(forever, () => resume.remove_if_none(workspace)) catch _ {}
+    fail e
+  }
+
   io.write_stdout(report.render(findings))
+  tasks.uncanceled(forever, () => workspace.destroy())
   exit_for(findings).code
 }
 
@@ -155,7 +172,7 @@ fn complain(message: Str) -> u8 {
   io.report(Exit.trouble.code, "impact-survey: {system.unquoted_line(message)}")
 }
 
-// After a signal, the builders have to stop and a large workspace has to be removed.
+// After a signal, the builders have to stop and what they've left has to be removed.
 const cleanup_time = 10m
 
 fn main() -> u8 {

@@ -1,5 +1,6 @@
 // These tests run the real main on a simulated machine, with scripts for builders.
 import exec { Script }
+import unix
 import server/scenarios { CommandResult, run_command, start_command }
 
 const listing = `{"packages": [{"name": "app", "dependencies": ["lib"]}, {"name": "lib"}]}`
@@ -133,6 +134,173 @@ test "a signal stops the builders and removes their folders" {
     expect process.wait_for_exit(1m) == 128 + 15
     expect Exec.calls.size == 2 and Exec.signals.has(:term)
     expect scenarios.read_file("work/impact-survey.tmp/products/old/lib/out") is none
+  })
+}
+
+const unchanged = "2 packages: 2 unchanged\n\nUnchanged\n  app\n  lib\n"
+const folder = "work/impact-survey.tmp"
+const record_file = "work/impact-survey.tmp/record"
+const library = "work/impact-survey.tmp/products/new/lib/out"
+
+// Leaves a survey in which lib has built, and its tests were cut short. The new compiler's products
+// have 5 bytes.
+fn stop_in_tests(signal: unix.SignalKind) {
+  process = start_command(command)
+  scenarios.wait(1s)
+  scenarios.write_file(library, "built")
+  scenarios.wait(6s)
+  scenarios.write_file(library, "spoiled")
+  scenarios.write_file("{folder}/scratch/new/lib/junk", "x")
+  process.signal(signal)
+  expect process.wait_for_exit(1m) is not none and process.stdout() == ""
+  expect Exec.calls.size == 4
+}
+
+fn has_folder() -> Bool {
+  scenarios.main_host().edit_disk(disk => disk.is_folder(folder))
+}
+
+// Expects the survey that `stop_in_tests` left to end, without building lib again.
+fn expect_resumable(arguments: Str = command) {
+  process = start_command("{arguments} --resume")
+  scenarios.wait(1s)
+  expect scenarios.read_file(library) == "built"
+  expect scenarios.read_file("{folder}/scratch/new/lib/junk") is none
+  expect process.wait_for_exit(1m) == 0 and process.stdout() == unchanged
+  expect Exec.calls.size == 4 + 6 and not has_folder()
+}
+
+fn expect_refusal(arguments: Str, message: Str) {
+  expect run_command(arguments)
+    == CommandResult { exit_code: 2, stderr: "impact-survey: {message}\n" }
+  expect Exec.calls.size == 4
+}
+
+test "a survey is resumed after a signal or a kill, and its tests find what the build left" {
+  with_tool(() => {
+    stop_in_tests(each(unix.SignalKind.int, :term, :hup, :kill))
+    expect_resumable()
+  })
+}
+
+test "a signal leaves only the record and the products that are still needed" {
+  with_tool(() => {
+    stop_in_tests(:term)
+    files = scenarios.main_host().edit_disk(disk => disk.files.keys())
+    expect files.sorted() == ["packages.json", library, record_file]
+  })
+}
+
+test "a survey that trouble stopped is resumed" {
+  with_tool(() => {
+    Exec.register_once("make-it", Script { runnable: false }, ["build", "app"])
+    expect run_command("{command} --jobs 1").exit_code == 2
+    result = run_command("{command} --resume")
+    expect result.stdout == unchanged and not result.stderr.contains("lib: ")
+  })
+}
+
+test "a survey in which no run has ended counts as none" {
+  with_tool(() => {
+    process = start_command(command)
+    scenarios.wait(1s)
+    process.signal(each(unix.SignalKind.term, :kill))
+    expect process.wait_for_exit(1m) is not none
+    other = command.replace("cc-2", "cc-3")
+    expect run_command(other + each("", " --resume", " --restart")).stdout == unchanged
+  })
+}
+
+test "the limits and the list's rooms and order may change" {
+  with_tool(() => {
+    stop_in_tests(:kill)
+    scenarios.write_file(
+      "other.json",
+      `{"packages": [{"name": "lib", "room": "1"}, {"name": "app", "dependencies": ["lib", "lib"]}]}`,
+    )
+    other = command.replace("packages.json", "other.json").replace("16M", "1K")
+    expect_resumable("{other.replace("work work", "work ./work/")} --jobs 2 --room 2 --timeout 60m")
+  })
+}
+
+test "a refusal says why, runs nothing, and leaves the survey resumable" {
+  with_tool(() => {
+    stop_in_tests(each(unix.SignalKind.term, :kill))
+    expect_refusal(command, "the work folder has an unfinished survey: give --resume or --restart")
+
+    both = run_command("{command} --resume --restart")
+    expect both.exit_code == 2 and both.stderr.contains("--resume or --restart, but not both")
+
+    scenarios.write_file("more.json", listing.replace(`"lib"}`, `"lib"}, {"name": "x"}`))
+    scenarios.write_file("unlinked.json", listing.replace(`["lib"]`, "[]"))
+    changes = [
+      ("cc-1", "cc-0", `--old was "cc-1"`),
+      ("cc-2", "cc-3", `--new was "cc-2"`),
+      ("make-it", "make-do", `--builder was "make-it"`),
+      ("16M", "16M --repeats 3", "--repeats was 2"),
+      ("16M", "16M --timeout 2h", "--timeout was 3600s"),
+      ("16M", "4", "the kept products take 5 bytes, which is more than --disk"),
+      ("packages.json", "more.json", "the packages or their dependencies differ"),
+      ("packages.json", "unlinked.json", "the packages or their dependencies differ"),
+    ]
+    for (was, now, why) in changes {
+      expect_refusal("{command.replace(was, now)} --resume", "can't resume: {why}")
+    }
+
+    expect_resumable()
+  })
+}
+
+test "a survey isn't resumed with too little of its products, or with a damaged record" {
+  with_tool(() => {
+    stop_in_tests(:term)
+    scenarios.write_file(library, "less")
+    expect_refusal(
+      "{command} --resume",
+      "can't resume: the products of lib are gone, or smaller than its build left them",
+    )
+    scenarios.write_file(library, "built")
+
+    intact = scenarios.read_file(record_file) else panic("runs have ended")
+    scenarios.write_file(record_file, each(intact.replace("old", "new"), intact + "junk\n", ""))
+    expect_refusal("{command} --resume", "the survey's record is damaged")
+    expect_refusal(command, "the work folder has an unfinished survey: give --resume or --restart")
+    scenarios.write_file(record_file, intact)
+    expect_resumable()
+  })
+}
+
+test "a restart discards whatever is there" {
+  with_tool(() => {
+    stop_in_tests(:kill)
+    if each(true, false) { scenarios.write_file(record_file, "junk") }
+    process = start_command("{command.replace("cc-2", "cc-3")} --restart")
+    scenarios.wait(1s)
+    expect scenarios.read_file(library) is none
+    expect process.wait_for_exit(1m) == 0 and Exec.calls.size == 4 + 8 and not has_folder()
+  })
+}
+
+test "a restart that's refused discards nothing" {
+  with_tool(() => {
+    stop_in_tests(:kill)
+    scenarios.write_file("cases.json", `{"packages": [{"name": "Foo"}, {"name": "foo"}]}`)
+    scenarios.main_host().edit_disk(disk => { disk.ignores_case = true })
+    expect_refusal(
+      "{command.replace("packages.json", "cases.json")} --restart",
+      "the work folder's disk can't tell foo from another package's name",
+    )
+    expect_resumable()
+  })
+}
+
+test "a report that couldn't be written is given by a resume, with no more runs" {
+  with_tool(() => {
+    process = start_command(command, has_piped_output: true)
+    process.close_output()
+    expect process.wait_for_exit(1m) is some(code) and code != 0
+    expect run_command("{command} --resume") == CommandResult { stdout: unchanged }
+    expect Exec.calls.size == 8 and not has_folder()
   })
 }
 

@@ -27,14 +27,12 @@ pub port Builder {
 }
 
 // The reasons that a survey can't go on, apart from trouble with its folders.
-pub type Halt = interrupted | name_clash(package: Text) | builder_unusable(Text)
+pub type Halt = interrupted | builder_unusable(Text)
 
 pub Halt is Shown {
   fn text(self) -> Text {
     match self {
       :interrupted => "the survey was interrupted"
-      :name_clash(package) =>
-        "the work folder's disk can't tell {package} from another package's name"
       :builder_unusable(reason) => "the builder can't be run: {reason}"
     }
   }
@@ -55,12 +53,9 @@ pub fn run(
   proved require can_carry_on(history, options)
   claim if succeeds { is_result_of(result, history.progress.collection, options) }
 
-  claim never uses files except [Workspace.first_clash, coordinate, perform]
+  claim never uses files except [coordinate, perform]
 
   collection = history.progress.collection
-  names = collection.packages.map(package => package.name)
-  if workspace.first_clash(names) is some(name) { fail Halt.name_clash(name) }
-
   workers = min(options.max_jobs, 2 * collection.packages.size)
 
   // The schedule never has more jobs out than there are workers, so neither queue can fill up.

@@ -6,6 +6,7 @@ import system { Disks, FakeDisk, FakeLog }
 import unix { FileControl }
 import ./collection { Package }
 import ./helpers { Few, collection_of, depends_on, few, ids_below, linked_collection, terms_of }
+import ./resume
 import ./trial { Verdict }
 
 // What a package does when it's built. Each run takes a few seconds.
@@ -109,9 +110,10 @@ FakeBuilder is Builder {
 with Fs, Disk, Disks, FileInfo, FileControl = FakeDisk.new(), Log = FakeLog.new()
 
 fn run_afresh(collection: Collection, options: Options) -> Progress {
-  workspace = Workspace.create("work")
-  var opened = Record.create(workspace.record_file(), terms_of(collection))
-  run(History.new(collection, options.repeats), options, workspace, edit opened)
+  workspace = Workspace.open("work")
+  var (history, opened) =
+    resume.begin(:restart, workspace, terms_of(collection), collection, options.disk)
+  run(history, options, workspace, edit opened)
 }
 
 fn survey(packages: [(Recipe, List<Size>)], disk: Size, max_jobs: Size) -> List<Verdict> {

@@ -21,22 +21,33 @@ pub type Area = products | scratch | saved | stamps
 // One package's folder in one area, for one compiler.
 pub data Place { area: Area, compiler: Compiler, package: Text }
 
-// Removes anything that a killed survey left behind, which would take up the allowance unseen.
-pub fn Workspace.create(work: Path) -> Workspace {
+// Makes the survey's folder, unless it's there already.
+pub fn Workspace.open(work: Path) -> Workspace {
   top: Path = "{work}/impact-survey.tmp"
-  remove_tree(top)
+  if io.stat_no_follow(top) is some(found) and found.kind is not :folder { remove_tree(top) }
   io.make_folders(top, durable: false)
   Workspace { top, absolute_top: io.real_path(top) }
 }
 
 pub fn Workspace.record_file(self) -> Path { "{@top}/record" }
 
-pub fn Workspace.destroy(self) { remove_tree(@top) }
+// The record goes first, so that a stop partway leaves no survey, and not one that lacks products.
+pub fn Workspace.destroy(self) {
+  with_access(@top, () => io.remove_tree(@record_file(), durable: false))
+  remove_tree(@top)
+}
+
+// Removes all that an earlier survey left behind, which would take up the allowance unseen.
+pub fn Workspace.clear(self) {
+  @destroy()
+  io.make_folders(@top, durable: false)
+}
 
 // Returns the first of these names that the disk takes for an earlier one, as some do with Foo and
 // foo. Disks differ in which those are, so it tries making an empty file of each name.
 pub fn Workspace.first_clash(self, names: [Text]) -> Text? {
   folder: Path = "{@top}/names"
+  remove_tree(folder)
   io.make_folders(folder, durable: false)
   for name in names {
     _ = io.create_new("{folder}/{name}", replacing: none) catch io.Error { reason: :exists, .. } {

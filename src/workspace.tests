@@ -9,14 +9,15 @@ const lib_folder: Path = "work/impact-survey.tmp/products/new/lib"
 
 test "leftovers are removed, and the user's own files aren't" {
   for path in ["work/notes", "{lib_folder.display()}/stale"] { Fs.files[path] = [1] }
-  workspace = Workspace.create("work")
+  workspace = Workspace.open("work")
+  workspace.clear()
   expect workspace.measure(products()) == 0
   workspace.destroy()
   expect io.list_names("work") == ["notes"]
 }
 
 test "a place's size is that of its own files, at any depth" {
-  workspace = Workspace.create("work")
+  workspace = Workspace.open("work")
   for path in ["/a", "/deep/er/b", "2/c"] { Fs.files["{lib_folder.display()}{path}"] = [1, 2, 3] }
 
   expect workspace.measure(products()) == 6
@@ -26,7 +27,7 @@ test "a place's size is that of its own files, at any depth" {
 }
 
 test "what was added to a copy goes with it" {
-  workspace = Workspace.create("work")
+  workspace = Workspace.open("work")
   for path in ["a", "deep/b"] { Fs.files["{lib_folder.display()}/{path}"] = [1] }
   saved = workspace.set_aside(products())
   expect workspace.lend_copy(saved)
@@ -37,7 +38,7 @@ test "what was added to a copy goes with it" {
 
 test "a link that a builder leaves isn't followed" {
   Fs.files["work/mine/large"] = List.filled(5000, u8(0))
-  workspace = Workspace.create("work")
+  workspace = Workspace.open("work")
   workspace.make(products())
   if each(true, false) {
     file_details.make_symlink("../../../../mine", "{lib_folder}/link")
@@ -52,7 +53,7 @@ test "a link that a builder leaves isn't followed" {
 }
 
 test "folders that a builder has locked are opened again" {
-  workspace = Workspace.create("work")
+  workspace = Workspace.open("work")
   io.make_folders("{lib_folder}/cache/module")
   file_details.chmod("{lib_folder}/cache/module", 0o500)
   file_details.chmod("{lib_folder}/cache", 0o100)
@@ -88,7 +89,7 @@ fn Workspace.write(self, place: Place, name: Str, bytes: Int) {
 fn bytes_on_disk() -> Int { Fs.files.values().sum(bytes => bytes.size) }
 
 test "removing a place frees just what it measured, and leaves every other place alone" {
-  workspace = Workspace.create("work")
+  workspace = Workspace.open("work")
   places = all_places()
   for at, place in places { workspace.write(place, "deep/out", at + 1) }
 
@@ -116,7 +117,7 @@ test "whatever a test adds to the products, just the build's own files are left"
   built: List<(Folder, Name)>,
   added: List<(Folder, Name)>,
 ) {
-  workspace = Workspace.create("work")
+  workspace = Workspace.open("work")
   workspace.make(products())
   workspace.write(Place { ..products(), compiler: :old }, "d/x", 5)
   for (folder, name) in built {
@@ -136,7 +137,7 @@ test "whatever a test adds to the products, just the build's own files are left"
 }
 
 test "whatever fails, a removal that succeeds has freed the room, and a measurement is never low" {
-  workspace = Workspace.create("work")
+  workspace = Workspace.open("work")
   for name in ["a", "deep/b", "deep/er/c"] { workspace.write(products(), name, 2) }
 
   simulate(() => {
@@ -170,7 +171,7 @@ test "a look at a place in use counts every file that isn't in a locked folder" 
   files: List<(Folder, Name)>,
   locks: Map<Folder, Lock>,
 ) {
-  workspace = Workspace.create("work")
+  workspace = Workspace.open("work")
   workspace.fill_and_lock(files, locks)
   visible = Set.of(files).count(((folder, _)) => {
     locks.all((locked, lock) => {
@@ -194,7 +195,7 @@ fn lock_a_deep_folder(lock: Lock) {
 }
 
 test "a locked folder is removed, even if its path is too long for the system to look up" {
-  workspace = Workspace.create("work")
+  workspace = Workspace.open("work")
   workspace.make(products())
   lock_a_deep_folder(:read_only)
   workspace.remove(products())
@@ -202,7 +203,7 @@ test "a locked folder is removed, even if its path is too long for the system to
 }
 
 test "opening a locked folder leaves the modes of the build's other folders alone" {
-  workspace = Workspace.create("work")
+  workspace = Workspace.open("work")
   workspace.fill_and_lock([], Map.of_pairs([(Folder.dd, Lock.closed)]))
   expect workspace.measure(products()) == 0
   expect file_details.metadata(path_of(:d), false)?.mode == 0o755
@@ -226,7 +227,7 @@ test "whatever is locked and however deep, a place is measured with its modes ke
   locks: Map<Folder, Lock>,
   deep_lock: Lock?,
 ) {
-  workspace = Workspace.create("work")
+  workspace = Workspace.open("work")
   workspace.make(products())
   if deep_lock is some(lock) { lock_a_deep_folder(lock) }
   workspace.fill_and_lock(files, locks)
@@ -242,7 +243,7 @@ fn metadata_at(path: Str) -> Metadata {
 }
 
 test "a copy is like the original, and nothing that's done to it lasts" {
-  workspace = Workspace.create("work")
+  workspace = Workspace.open("work")
   workspace.write(products(), "d/x", 3)
   tree = io.Folder.open_to_edit(lib_folder)
   file_details.make_hard_link_in(tree, "d/x", "y")
@@ -277,7 +278,7 @@ test "whatever is locked and however deep, a place is copied and put back with i
   locks: Map<Folder, Lock>,
   deep_lock: Lock?,
 ) {
-  workspace = Workspace.create("work")
+  workspace = Workspace.open("work")
   workspace.make(products())
   if deep_lock is some(lock) { lock_a_deep_folder(lock) }
   workspace.fill_and_lock(files, locks)
@@ -293,7 +294,7 @@ test "whatever is locked and however deep, a place is copied and put back with i
 }
 
 test "whatever fails, a copy that succeeds is whole, and so is what's put back" {
-  workspace = Workspace.create("work")
+  workspace = Workspace.open("work")
   for name in ["a", "deep/b"] { workspace.write(products(), name, 2) }
 
   simulate(() => {
@@ -308,7 +309,7 @@ test "whatever fails, a copy that succeeds is whole, and so is what's put back" 
 
 test "wherever tests or a recovery are killed, the products end up as their build left them" {
   set_time_limit(120s)
-  workspace = Workspace.create("work")
+  workspace = Workspace.open("work")
   workspace.write(products(), "d/x", 3)
   file_details.make_pipe("{lib_folder}/pipe", 0o640)
   tree = io.Folder.open_to_edit(lib_folder)
@@ -341,7 +342,7 @@ test "wherever tests or a recovery are killed, the products end up as their buil
 }
 
 test "kept products are gone if their folder is, though their build had removed it" {
-  workspace = Workspace.create("work")
+  workspace = Workspace.open("work")
   workspace.keep(products())
   expect workspace.measure_kept(products()) == 0
   workspace.remove(products())
@@ -350,7 +351,7 @@ test "kept products are gone if their folder is, though their build had removed 
 }
 
 test "damaged stamps aren't used" {
-  workspace = Workspace.create("work")
+  workspace = Workspace.open("work")
   workspace.fill_and_lock([], Map.of_pairs([(Folder.d, Lock.read_only)]))
   workspace.keep(products())
   _ = Fs.files["work/impact-survey.tmp/stamps/new/lib"].pop()
