@@ -40,6 +40,7 @@ data Options {
   jobs: Jobs = 4,         // how many runs to have going at once
   repeats: Repeats = 2,   // how often to repeat a failure that the other compiler passed
   timeout: Timeout = 1h,  // the time limit for each run
+  runs: schedule.Runs?,   // pause after starting this many runs (default: no limit)
   resume: Bool,           // carry on the work folder's unfinished survey, if it has one
   restart: Bool,          // discard whatever survey is there, and start afresh
 } where not (resume and restart), "give --resume or --restart, but not both"
@@ -52,6 +53,7 @@ Options is cli.Cli {
   work as "--work FOLDER"
   disk as "--disk SIZE"
   room as "--room SIZE"
+  runs as "--runs N"
 }
 
 type Jobs = Int where 1 <= it <= 1 << 56  // The schedule counts jobs in a Size.
@@ -63,16 +65,22 @@ table Exit    | code: u8 {
   regressions | 1
   trouble     | 2
   incomplete  | 3
+  paused      | 4
 }
 
 fn exit_for(findings: [Finding]) -> Exit {
   // A script that reads only the exit code never misses a regression, or a survey that's
   // incomplete.
-  claim (result.code == 1) == any finding in findings { finding.verdict is :regression(_) }
-  claim (result.code == 0)
-    == every finding in findings { finding.verdict is not :regression(_) | :out_of_room(_) }
-  claim result.code is 0 | 1 | 3
+  claim (result.code == 4) == any finding in findings { finding.verdict is :unfinished }
+  claim (result.code == 1)
+    == (result.code != 4 and any finding in findings { finding.verdict is :regression(_) })
+  claim (result.code == 0) == every finding in findings {
+    finding.verdict is not :regression(_) | :out_of_room(_) | :unfinished
+  }
 
+  claim result.code is 0 | 1 | 3 | 4
+
+  if findings.any(finding => finding.verdict is :unfinished) { return :paused }
   if findings.any(finding => finding.verdict is :regression(_)) { return :regressions }
   if findings.any(finding => finding.verdict is :out_of_room(_)) { :incomplete } else { :clean }
 }
@@ -80,8 +88,8 @@ fn exit_for(findings: [Finding]) -> Exit {
 fn limits_of(options: Options) -> schedule.Options {
   // Any options that are accepted give limits, and those are the user's own.
   claim never panics
-  claim (result.disk, result.max_jobs, result.repeats)
-    == (options.disk.bytes, options.jobs, options.repeats)
+  claim (result.disk, result.max_jobs, result.repeats, result.max_runs)
+    == (options.disk.bytes, options.jobs, options.repeats, options.runs)
   claim if options.room is some(room) { result.room == room.bytes }
 
   disk = options.disk.bytes
@@ -89,7 +97,13 @@ fn limits_of(options: Options) -> schedule.Options {
   // By default the first runs take a quarter of the disk, which leaves some for products and
   // retries.
   room = options.room?.bytes else max(disk / options.jobs / 4, 1)
-  schedule.Options { disk, room, max_jobs: options.jobs, repeats: options.repeats }
+  schedule.Options {
+    disk,
+    room,
+    max_jobs: options.jobs,
+    repeats: options.repeats,
+    max_runs: options.runs,
+  }
 }
 
 fn terms_of(options: Options, collection: Collection, workspace: Workspace) -> Terms {
@@ -143,8 +157,14 @@ fn survey(options: Options, collection: Collection, workspace: Workspace) -> Lis
 }
 
 fn run(options: Options) -> u8 {
-  // A survey's folder is only removed here once its report has been written.
-  claim before Workspace.destroy(_) { io.write_stdout returned _ or survey failed _ }
+  // A survey's folder is only removed once its full report has been written, or if no run has
+  // ended.
+  claim before Workspace.destroy(_) {
+    record.read returned none
+      or (io.write_stdout returned _ and any survey returned findings {
+        every finding in findings { finding.verdict is not :unfinished }
+      })
+  }
 
   collection = Collection.parse(io.read(options.packages.path())) catch e {
     return complain(if e is io.Error(_) { "{e}" } else { "{options.packages}: {e}" })
@@ -164,8 +184,12 @@ fn run(options: Options) -> u8 {
   }
 
   io.write_stdout(report.render(findings))
-  tasks.uncanceled(forever, () => workspace.destroy())
-  exit_for(findings).code
+  exit = exit_for(findings)
+  tasks.uncanceled(forever, () => {
+    if exit is :paused { resume.remove_if_none(workspace) } else { workspace.destroy() }
+  })
+
+  exit.code
 }
 
 fn complain(message: Str) -> u8 {

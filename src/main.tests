@@ -82,7 +82,7 @@ test "trouble exits with 2, and prints no report" {
     expect run_command(command.replace("packages.json", "none"))
       == CommandResult { exit_code: 2, stderr: "impact-survey: \"none\": no such file or folder\n" }
 
-    for option in ["--repeats 0", "--jobs 0", "--room 0", "--timeout 0s"] {
+    for option in ["--repeats 0", "--jobs 0", "--room 0", "--timeout 0s", "--runs -1"] {
       result = run_command("{command} {option}")
       expect result.exit_code == 2 and result.stdout == "" and Exec.calls.is_empty()
     }
@@ -188,6 +188,49 @@ test "a signal leaves only the record and the products that are still needed" {
     stop_in_tests(:term)
     files = scenarios.main_host().edit_disk(disk => disk.files.keys())
     expect files.sorted() == ["packages.json", library, record_file]
+  })
+}
+
+test "a survey pauses with 4 whatever it has found, and no run is done twice" {
+  with_tool(() => {
+    scenarios.write_file("packages.json", `{"packages": [{"name": "bad"}, {"name": "lib"}]}`)
+    Exec.register("make-it", Script { code: 1 }, ["bad"])
+    Exec.register_once("make-it", Script {}, ["bad"])
+    paused = run_command("{command} --jobs 1 --runs 5")
+    expect paused.exit_code == 4 and Exec.calls.size == 5
+    expect paused.stdout.starts_with("2 packages: 1 regression, 1 unfinished\n")
+    expect paused.stdout.ends_with("\nUnfinished\n  lib\n")
+    expect run_command("{command} --resume --runs 0")
+      == CommandResult { exit_code: 4, stdout: paused.stdout }
+
+    expect run_command("{command} --resume --runs 3").exit_code == 1
+    expect Exec.calls.size == 8 and not has_folder()
+  })
+}
+
+test "a pause before any run leaves nothing behind" {
+  with_tool(() => {
+    expect run_command("{command} --runs 0") == CommandResult {
+      exit_code: 4,
+      stdout: "2 packages: 2 unfinished\n\nUnfinished\n  app\n  lib\n",
+    }
+
+    expect Exec.calls.is_empty() and not has_folder()
+  })
+}
+
+test "a package that was given up stays out of room, though the disk grows" {
+  with_tool(() => {
+    scenarios.write_file("packages.json", `{"packages": [{"name": "big"}, {"name": "huge"}]}`)
+    Exec.register("make-it", Script { code: 75 })
+    expect run_command("{command} --room 16M --runs 1").exit_code == 4
+    process = start_command("{command} --room 16M --resume", has_piped_output: true)
+    process.close_output()
+    expect process.wait_for_exit(1m) is not none
+
+    result = run_command("{command.replace("16M", "1G")} --resume")
+    expect result.exit_code == 3 and result.stdout.starts_with("2 packages: 2 out of room\n")
+    expect Exec.calls.size == 2
   })
 }
 
