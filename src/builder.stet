@@ -2,6 +2,7 @@
 import cli
 import exec { any_argument, any_env }
 import streams { LineReader }
+import tasks
 import ./errors { Finder }
 import ./worker { Builder, Request }
 
@@ -23,6 +24,9 @@ const sigkill = 9
 
 // A shell exits with this when its command got that signal.
 const sigkill_code = 128 + sigkill
+
+// A shutdown or a user stops a program with one of these: SIGHUP, SIGINT and SIGTERM.
+const stop_signals = [1, 2, 15]
 
 // Only one line of the output is kept, so a run may print any amount. A longer line than this is
 // passed over.
@@ -47,6 +51,7 @@ pub BuilderProgram is Builder {
       ],
     }
 
+    start = Clock.monotonic()
     var output = Output.new()
     result = exec.run_streaming(
       "{@program.setting()} {any_argument(arguments)}",
@@ -58,8 +63,25 @@ pub BuilderProgram is Builder {
       e.result
     }
 
+    doubt = time_in_doubt(result.status, Clock.monotonic() - start)
+    if tasks.sleep(doubt) is not :woke { return answer_for(:canceled, output) }
+
     output.add([], is_last: true)
     answer_for(result.status, output)
+  }
+}
+
+// At a shutdown, a builder may get its signal before the survey does, and may then end in any way.
+// So an ending is only believed if the survey is still going this much later. The wait is shorter
+// the less the ending looks like a signal's work, so that quick runs stay quick.
+fn time_in_doubt(status: exec.ExitStatus, run_time: Duration) -> Duration {
+  match status {
+    :killed(signal) if stop_signals.has(signal) => 1s
+    :exited(code) if stop_signals.any(signal => code == 128 + signal) => 1s
+    :killed(signal) if signal == sigkill => 200ms
+    :exited(code) if code == sigkill_code => 200ms
+    :exited(0) => min(run_time / 20, 200ms)
+    else => min(run_time, 200ms)
   }
 }
 

@@ -89,3 +89,10 @@ test "naming an error changes no outcome, and only a timeout's error stays" {
   expect answer(status, [output, "survey-", "error: mine"])
     == if is_renamed { failure("mine") } else { plain }
 }
+
+expect time_in_doubt(each(exec.ExitStatus.killed(15), :killed(2), :killed(1), :exited(143)), 1ms)
+  == 1s
+
+expect time_in_doubt(each(exec.ExitStatus.killed(9), :exited(137)), 1ms) == 200ms
+expect time_in_doubt(each(exec.ExitStatus.exited(0), :exited(2), :exited(75)), 1h) == 200ms
+expect time_in_doubt(:exited(1), 20ms) == 20ms and time_in_doubt(:exited(0), 20ms) == 1ms

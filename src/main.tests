@@ -234,6 +234,32 @@ test "a package that was given up stays out of room, though the disk grows" {
   })
 }
 
+test "a run counts for nothing if its builder got the signal just before the survey did" {
+  with_tool(() => {
+    (code, gap) =
+      each((143, 900ms), (130, 900ms), (129, 900ms), (137, 150ms), (1, 150ms), (0, 150ms))
+    Exec.register_once("make-it", Script { code, steps: [:sleep(5s)] }, ["build", "app"])
+    process = start_command("{command} --jobs 1")
+    while Exec.calls.size < 5 { scenarios.wait(20ms) }
+    scenarios.wait(5s + gap)
+    process.signal(:term)
+    expect process.wait_for_exit(1m) == 143 and not process.stderr().contains("app: ")
+
+    expect run_command("{command} --jobs 1 --resume").stdout == unchanged
+    expect Exec.calls.size == 9 and Exec.calls[5] == Exec.calls[4]
+    for name in ["SURVEY_COMPILER", "SURVEY_ATTEMPT", "SURVEY_ROOM"] {
+      expect variable(Exec.start_settings[5], name) == variable(Exec.start_settings[4], name)
+    }
+  })
+}
+
+test "a builder that alone gets a signal has failed" {
+  with_tool(() => {
+    Exec.register("make-it", Script { code: 143 })
+    expect run_command(command).stdout.contains("Old failures\n  exit code 143\n")
+  })
+}
+
 test "a survey that trouble stopped is resumed" {
   with_tool(() => {
     Exec.register_once("make-it", Script { runnable: false }, ["build", "app"])
