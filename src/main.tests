@@ -260,6 +260,18 @@ test "a builder that alone gets a signal has failed" {
   })
 }
 
+test "after a kill or a failing disk anywhere in a command, a resume gives the same report" {
+  set_time_limit(120s)
+  with_tool(() => {
+    Exec.register("make-it", Script {})
+    option = each("--resume", "--restart")
+    expect run_command("{command} --runs 7").exit_code == 4
+    _ = simulate(only: [:crash, :error], () => run_command("{command} {option}"))
+    result = run_command("{command} --resume")
+    expect result.exit_code == 0 and result.stdout == unchanged and not has_folder()
+  })
+}
+
 test "a survey that trouble stopped is resumed" {
   with_tool(() => {
     Exec.register_once("make-it", Script { runnable: false }, ["build", "app"])

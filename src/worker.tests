@@ -2,6 +2,7 @@ import codec
 import file_details
 import file_trees
 import io
+import sim
 import system { Disks, FakeDisk, FakeLog }
 import unix { FileControl }
 import ./collection { Package }
@@ -109,17 +110,18 @@ FakeBuilder is Builder {
 
 with Fs, Disk, Disks, FileInfo, FileControl = FakeDisk.new(), Log = FakeLog.new()
 
-fn run_afresh(collection: Collection, options: Options) -> Progress {
+// Carries on the survey that's on the disk, or else starts one.
+fn resume_or_start(collection: Collection, options: Options) -> Progress {
   workspace = Workspace.open("work")
   var (history, opened) =
-    resume.begin(:restart, workspace, terms_of(collection), collection, options.disk)
+    resume.begin(:resume, workspace, terms_of(collection), collection, options.disk)
   run(history, options, workspace, edit opened)
 }
 
 fn survey(packages: [(Recipe, List<Size>)], disk: Size, max_jobs: Size) -> List<Verdict> {
   collection = collection_of(packages.map(each => each.1))
   with Builder = FakeBuilder { recipes: packages.map(each => each.0), collection, disk } {
-    progress = run_afresh(collection, Options { disk, room: 20, max_jobs, repeats: 1 })
+    progress = resume_or_start(collection, Options { disk, room: 20, max_jobs, repeats: 1 })
     expect Fs.files.keys() == [record_file]
 
     // The record tells the same story.
@@ -217,6 +219,7 @@ test "what tests add to the products is removed, so they can be retried with mor
 test "tests that grow the build's own files past their room are retried, or given up" {
   expect survey([(:bloats, []), (:works, [0])], 100, 1) == [:unchanged, :unchanged]
   expect Log.lines.count(line => line.ends_with("ran out of its 20 B")) == 2
+  Workspace.open("work").destroy()
   expect survey([(:bloats, [])], 49, 1) == [:out_of_room(:test)]
 }
 
@@ -233,7 +236,7 @@ Hog is Builder {
 
 test "tests are out of room if the disk itself is too full for their copy" {
   options = Options { disk: 50_000, room: 10_000, max_jobs: 1, repeats: 1 }
-  progress = with Builder = Hog {} { run_afresh(collection_of([[]]), options) }
+  progress = with Builder = Hog {} { resume_or_start(collection_of([[]]), options) }
   expect progress.trials.map(trial => trial.verdict()) == [:out_of_room(:test)]
 }
 
@@ -330,7 +333,7 @@ test "on any disk, each package has its folders to itself, or else the survey is
   is_ambiguous = ignores_case and Set.of(spellings.map(each => each.number)).size < spellings.size
 
   options = Options { disk: 1000, room: 20, max_jobs, repeats: 1 }
-  progress = with Builder = Signer {} { run_afresh(collection, options) } catch _ {
+  progress = with Builder = Signer {} { resume_or_start(collection, options) } catch _ {
     expect is_ambiguous and Log.lines.is_empty()
     return
   }
@@ -382,7 +385,7 @@ test "whatever a build leaves in place of a folder, the survey ends and nothing 
   }
 
   options = Options { disk: 100, room: 20, max_jobs: 2, repeats: 1 }
-  progress = with Builder = swapper { run_afresh(collection_of([[], [0]]), options) }
+  progress = with Builder = swapper { resume_or_start(collection_of([[], [0]]), options) }
 
   is_replaced = swapper.area is :products and swapper.stand_in is not :nothing
   expected: (List<Verdict>, Text) = match swapper.outcome {
@@ -507,6 +510,10 @@ fn Vandal.act(self, request: Request) {
       == Fs.files[picture_file(lane.compiler, id)].utf8_lossy()
   }
 
+  if stage is :build { expect io.list_names(path_of(request.products)).is_empty() }
+  expect io.list_names(path_of(request.scratch)).is_empty()
+  write(request.scratch, "temporary", 1)
+
   Fs.time += 1_000_000_000
   for at, deed in if stage is :build { @in_build } else { @in_test } {
     // One that makes no sense, such as a file in a file, is passed over.
@@ -541,9 +548,67 @@ test "whatever tests do to their products, repeats and dependents find just what
   Fs.files["mine/keep"] = [1]
   options = Options { disk: 1 << 20, room: 40, max_jobs, repeats: 1 }
   progress = with Builder = Vandal { in_build, in_test, stand_in } {
-    run_afresh(collection_of([[], [0], [1]]), options)
+    resume_or_start(collection_of([[], [0], [1]]), options)
   }
 
   expect progress.trials.all(trial => trial.verdict() is :flaky)
   expect io.list_names("mine") == ["keep"] and Fs.files["mine/keep"] == [1]
+}
+
+// Each of these runs can only end once in a survey with one repeat.
+fn expect_no_run_twice() {
+  expect Log.lines.all(line => {
+    Log.lines.count(other => other == line) <= if line.ends_with("failed: no") { 2 } else { 1 }
+  })
+}
+
+test "wherever a survey is killed, a resume has the same verdicts and repeats no logged run" {
+  set_time_limit(120s)
+  packages: List<(Recipe, List<Size>)> = [(:needs_room, []), (:breaks, [0])]
+  max_jobs = each(1, 3)
+  verdicts = simulate(only: [:crash], () => sim.with_crashes(() => {
+    survey(packages, 120, max_jobs) catch e { panic("{e}") }
+  }))
+
+  expect verdicts == [:unchanged, :regression(:build)]
+  expect_no_run_twice()
+}
+
+test "whatever trouble stops a survey, a resume has the right verdicts" {
+  set_time_limit(120s)
+  packages: List<(Recipe, List<Size>)> = [(:works, []), (:breaks, [0])]
+  simulate(() => {
+    _ = survey(packages, 80, 2) catch _ { return }
+  })
+
+  expect_verdicts(survey(packages, 80, 2), [:unchanged, :regression(:build)])
+  expect_no_run_twice()
+}
+
+test "wherever a survey is killed, later runs find just what the builds left" {
+  set_time_limit(120s)
+  vandal = Vandal {
+    in_build: [
+      :append(:a_in_d, 3),
+      :make_pipe(:b),
+      :set_mode(:a_in_d, :closed),
+      :set_mode(:d, :hidden),
+    ],
+    in_test: [:append(:a, 2), :set_mode(:b, :everyone), :set_mode(:d, :everyone), :remove(:a_in_d)],
+    stand_in: none,
+  }
+
+  options = Options { disk: 1000, room: 40, max_jobs: 1, repeats: 1 }
+  verdicts = simulate(only: [:crash], () => sim.with_crashes(() => {
+    Fs.ignores_modes = false  // The builder may have been killed while it took a picture.
+    progress = with Builder = vandal {
+      resume_or_start(collection_of([[], [0]]), options)
+    } catch e {
+      panic("{e}")
+    }
+
+    progress.trials.map(trial => trial.verdict())
+  }))
+
+  expect verdicts == [:flaky, :flaky]
 }

@@ -22,6 +22,16 @@ case "$1 $2 $SURVEY_COMPILER" in
     name=$(printf '%0200d' 0)
     cd "$SURVEY_PRODUCTS" && mkdir -p up && mkdir -p "new/$(printf '\377')$1" || exit 1
     for _ in $(seq 30); do mv new "up/$name" && mv up new && mkdir up || exit 1; done ;;
+  "build shuts-down new")
+    # At first it signals the survey and itself together, and then ends as the file `ending` says.
+    if mkdir signaled 2> /dev/null; then
+      until [ -s survey-pid ]; do sleep 0.1; done
+      touch "$SURVEY_PRODUCTS/half-made"
+      trap "$(cat ending)" TERM
+      kill -TERM "$(cat survey-pid)" $$
+    fi
+    [ "$SURVEY_ATTEMPT $SURVEY_ROOM $(ls "$SURVEY_PRODUCTS")" = "1 100000 " ] ;;
+  "test shuts-down "*) [ -z "$(ls "$SURVEY_PRODUCTS")" ] ;;
   "build hangs "*) echo stale > "$SURVEY_PRODUCTS/out"; echo $$ >> pids; exec sleep 60 ;;
   "build wants-empty-folders "*) [ ! -e "$SURVEY_PRODUCTS/../hangs" ] ;;
 esac
@@ -77,3 +87,17 @@ interrupt TERM 143
 [ -z "$(ls -A work)" ] || fail "files were left after SIGTERM"
 interrupt KILL 137
 survey wants-empty-folders 0 "1 unchanged"
+
+flags="$flags --jobs 1 --resume"
+for ending in - "exit 0" "exit 1" "exit 75"; do
+  echo "$ending" > ending
+  rm -rf signaled survey-pid
+  list shuts-down
+  "$PROGRAM" packages.json $flags > report 2> log &
+  echo $! > survey-pid
+  code=0
+  wait $! || code=$?
+  [ "$code" = 143 ] && [ ! -s report ] || fail "$ending: expected exit code 143 and no report"
+  survey shuts-down 0 "1 unchanged"
+  [ "$(wc -l < log)" = 3 ] || fail "$ending: expected one build and two tests"
+done
