@@ -157,10 +157,11 @@ fn survey(options: Options, collection: Collection, workspace: Workspace) -> Lis
 }
 
 fn run(options: Options) -> u8 {
-  // A survey's folder is only removed once its full report has been written, or if no run has
-  // ended.
+  // A survey's folder is only removed once its full report has been written, if no run has ended,
+  // or for a restart that hasn't yet run anything.
   claim before Workspace.destroy(_) {
     record.read returned none
+      or (options.restart and not worker.run called)
       or (io.write_stdout returned _ and any survey returned findings {
         every finding in findings { finding.verdict is not :unfinished }
       })

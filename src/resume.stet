@@ -154,10 +154,13 @@ fn tidy(workspace: Workspace, history: History) {
 }
 
 fn tidy_lane(workspace: Workspace, history: History, lane: Lane) {
+  // Apart from the test's copy that a recovery replaces, no needed products are removed.
   claim before Workspace.remove(_, place) {
     (place.compiler, place.package)
         == (lane.compiler, history.progress.collection.packages[lane.package].name)
-      and (place.area is :scratch or not has_needed_products(history.progress, lane))
+      and (place.area is :scratch
+        or not has_needed_products(history.progress, lane)
+        or Workspace.is_set_aside(place: place) returned true)
   }
 
   claim if succeeds {

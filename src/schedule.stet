@@ -335,7 +335,9 @@ pub fn Schedule.next(edit self) -> Step {
   :give_up(id)
 }
 
-inline fn Schedule.start_if_allowed(edit self, lane: Lane, room: Size) -> Step {
+fn Schedule.start_if_allowed(edit self, lane: Lane, room: Size) -> Step {
+  proved require @is_startable(lane, room)
+
   if @runs_allowed is some(allowed) {
     if allowed == 0 {
       return if @running.is_empty() { :pause } else { :wait }
@@ -345,6 +347,16 @@ inline fn Schedule.start_if_allowed(edit self, lane: Lane, room: Size) -> Step {
   }
 
   :start(@start(lane, room))
+}
+
+spec fn Schedule.is_startable(self, lane: Lane, room: Size) -> Bool {
+  @progress.may_run(lane.package, lane.compiler)
+    and not @running.has(lane)
+    and @allowance.held_by(lane)
+      <= room
+      <= room_wanted(@progress.collection, @options, @outgrown, @inherited, lane)
+    and @running.size < @options.max_jobs
+    and room > @room_to_exceed(lane)
 }
 
 // Returns the first lane that can run with all the room that it wants, and still leave theirs to
@@ -462,11 +474,7 @@ fn Schedule.give_up(edit self, lane: Lane) {
 // allow(slow-guard): one pass over a package's dependencies is cheap beside a build.
 fn Schedule.start(edit self, lane: Lane, room: Size) -> Job {
   require @can_start(lane)
-  proved require @progress.may_run(lane.package, lane.compiler) and not @running.has(lane)
-  proved require @allowance.held_by(lane)
-    <= room
-    <= room_wanted(@progress.collection, @options, @outgrown, @inherited, lane)
-  proved require @running.size < @options.max_jobs and room > @room_to_exceed(lane)
+  proved require @is_startable(lane, room)
 
   trial = @progress.trials[lane.package]
   stage = trial.stage()
@@ -481,7 +489,6 @@ fn Schedule.start(edit self, lane: Lane, room: Size) -> Job {
 pub fn Schedule.finish(edit self, lane: Lane, outcome: Outcome, product_bytes: Size) {
   require @running.get(lane) is some(started) and product_bytes <= started.room
   claim every id: Id { @has_removed(id) == (old self).has_removed(id) }
-
   claim @runs_allowed == old @runs_allowed
 
   // However a job ends, the end of the survey is nearer.

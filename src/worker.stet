@@ -121,13 +121,10 @@ fn coordinate(
   }
 
   claim before Schedule.next(_) {
-    every Schedule.next returned step {
-      if step is :give_up(id) {
-        Record.add(
-          package: history.progress.collection.packages[id].name,
-          event: :given_up,
-        ) returned _
-      }
+    if last Schedule.next returned :give_up(id) {
+      last Record.add(_, package, event) returned _
+        and package == history.progress.collection.packages[id].name
+        and event is :given_up
     }
   }
 

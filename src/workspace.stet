@@ -177,7 +177,7 @@ pub fn Workspace.keep(self, place: Place) {
 
 pub fn stamps_of(place: Place) -> Place { Place { ..place, area: :stamps } }
 
-fn Workspace.is_set_aside(self, place: Place) -> Bool {
+pub fn Workspace.is_set_aside(self, place: Place) -> Bool {
   io.stat_no_follow(@folder(aside(place))) is not none
 }
 
