@@ -49,7 +49,7 @@ None.
 - The survey only writes in `impact-survey.tmp` inside the work folder. That's removed once the full report has been written, or if the survey stops before any run has ended. A second survey in the same work folder is refused.
 - A survey that's interrupted or stopped by trouble stops its builders, and removes what their runs left. After a kill, the resume does that.
 - A run's end is logged once its folders are tidied and it's in the record. A stop before then cuts it short.
-- A run also counts as cut short if the survey's own signal comes just after its end: within 1 s if the builder died of SIGHUP, SIGINT or SIGTERM, or exited as a shell does for those, and within 0.2 s for SIGKILL or 137. After any other failure that time is as long as the run took, and after a pass a twentieth of it, but neither is over 0.2 s.
+- A run also counts as cut short if the survey's own signal comes just after its end: within 1 s if the builder died of SIGHUP, SIGINT or SIGTERM, or exited as a shell does for those, and within 0.2 s for SIGKILL or 137. After any other failure that time is as long as the run took, and after a pass a twentieth of it in whole milliseconds, but neither is over 0.2 s.
 - A record that can't be written stops the survey. So does a report that can't be, and `--resume` then prints it.
 - A command that has no runs left still gives up packages that don't fit, even with `--runs 0`. If no other run is needed, it gives the full report.
 - A package that was put behind the others for lack of room is still behind them after a resume, and gets no further turn.

@@ -1,6 +1,7 @@
 // Runs the operator's builder program, and reads how each run ended. README.md has the protocol.
 import cli
 import exec { any_argument, any_env }
+import sockets { Signals }
 import streams { LineReader }
 import tasks
 import ./errors { Finder }
@@ -11,6 +12,8 @@ pub data BuilderProgram {
   old_compiler: Text,
   new_compiler: Text,
   timeout: Duration,
+  // The level at which the signals that stop the survey are caught, unless they couldn't be.
+  signal_level: Int?,
 }
 
 // How long a builder has to clean up, between SIGTERM and SIGKILL.
@@ -64,7 +67,12 @@ pub BuilderProgram is Builder {
     }
 
     doubt = time_in_doubt(result.status, Clock.monotonic() - start)
-    if tasks.sleep(doubt) is not :woke { return answer_for(:canceled, output) }
+    if tasks.sleep(doubt) is not :woke { return :canceled }
+
+    // On a busy machine, the cancel can come well after the signal that causes it.
+    if @signal_level is some(level) and Signals.received(level, 0) is not :quiet {
+      return :canceled
+    }
 
     output.add([], is_last: true)
     answer_for(result.status, output)
@@ -80,7 +88,7 @@ fn time_in_doubt(status: exec.ExitStatus, run_time: Duration) -> Duration {
     :exited(code) if stop_signals.any(signal => code == 128 + signal) => 1s
     :killed(signal) if signal == sigkill => 200ms
     :exited(code) if code == sigkill_code => 200ms
-    :exited(0) => min(run_time / 20, 200ms)
+    :exited(0) => min(run_time / 20, 200ms).round_down(1ms)
     else => min(run_time, 200ms)
   }
 }

@@ -3,9 +3,10 @@
 // Builds and tests the packages with both compilers, and prints a report of what changed.
 import cli
 import io
-import sockets
+import sockets { Signals }
 import system
 import tasks
+import unix
 import ./builder { BuilderProgram }
 import ./collection { Collection }
 import ./record { Terms }
@@ -124,7 +125,12 @@ fn mode_of(options: Options) -> resume.Mode {
   if options.restart { :restart } else if options.resume { :resume } else { :refuse }
 }
 
-fn survey(options: Options, collection: Collection, workspace: Workspace) -> List<Finding> {
+fn survey(
+  options: Options,
+  collection: Collection,
+  workspace: Workspace,
+  signal_level: Int?,
+) -> List<Finding> {
   // There's a finding for each package that was listed.
   claim if succeeds {
     result.size == collection.packages.size
@@ -140,6 +146,7 @@ fn survey(options: Options, collection: Collection, workspace: Workspace) -> Lis
     old_compiler: options.old_compiler,
     new_compiler: options.new_compiler,
     timeout: options.timeout,
+    signal_level,
   }
 
   terms = terms_of(options, collection, workspace)
@@ -156,7 +163,7 @@ fn survey(options: Options, collection: Collection, workspace: Workspace) -> Lis
   report.findings_of(progress)
 }
 
-fn run(options: Options) -> u8 {
+fn run(options: Options, signal_level: Int?) -> u8 {
   // A survey's folder is only removed once its full report has been written, if no run has ended,
   // or for a restart that hasn't yet run anything.
   claim before Workspace.destroy(_) {
@@ -179,7 +186,7 @@ fn run(options: Options) -> u8 {
   }
 
   workspace = Workspace.open(work)
-  findings = survey(options, collection, workspace) catch e {
+  findings = survey(options, collection, workspace, signal_level) catch e {
     tasks.uncanceled(forever, () => resume.remove_if_none(workspace)) catch _ {}
     fail e
   }
@@ -200,12 +207,20 @@ fn complain(message: Str) -> u8 {
 // After a signal, the builders have to stop and what they've left has to be removed.
 const cleanup_time = 10m
 
+const stop_signals: List<unix.SignalKind> = [:int, :term, :hup]
+
 fn main() -> u8 {
   options = cli.read<Options>("impact-survey") catch e { return cli.report(e) }
-  (exit_code, received) = sockets.until_signal([:int, :term, :hup], cleanup_time, () => {
-    run(options) catch e {
+  (exit_code, received) = sockets.until_signal(stop_signals, cleanup_time, () => {
+    // With a level of its own, the survey can ask at any moment whether a signal has come.
+    caught = Signals.catch(stop_signals, false, cleanup_time.ms())
+    level = if caught is :held(number, _) { some(number) } else { none }
+    code = run(options, level) catch e {
       complain(if tasks.is_canceled() { "interrupted" } else { "{e}" })
     }
+
+    if level is some(number) { _ = Signals.release(number, false) }
+    code
   })
 
   if received is some(signal) { Signals.exit_with_signal(signal) }

@@ -32,7 +32,7 @@ pub type Halt = interrupted | builder_unusable(Text)
 pub Halt is Shown {
   fn text(self) -> Text {
     match self {
-      :interrupted => "the survey was interrupted"
+      :interrupted => "interrupted"
       :builder_unusable(reason) => "the builder can't be run: {reason}"
     }
   }
