@@ -70,7 +70,8 @@ pub BuilderProgram is Builder {
     if tasks.sleep(doubt) is not :woke { return :canceled }
 
     // On a busy machine, the cancel can come well after the signal that causes it.
-    if @signal_level is some(level) and Signals.received(level, 0) is not :quiet {
+    if @signal_level is some(level)
+        and Signals.received(level, 0) is :ok(_) | :timed_out | :canceled {
       return :canceled
     }
 

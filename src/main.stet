@@ -137,6 +137,11 @@ fn survey(
       and every id, finding in result { finding.name == collection.packages[id].name }
   }
 
+  // The workspace is only emptied before the first run, and only for a restart if it has a survey.
+  claim before Workspace.destroy(_) {
+    not worker.run called and (options.restart or record.read returned none)
+  }
+
   // A survey that's refused runs nothing, and isn't tidied.
   claim before worker.run(_, _, _, _) { resume.begin returned _ }
   claim before resume.tidy_after_stop(_, _) { worker.run failed _ }
@@ -164,15 +169,15 @@ fn survey(
 }
 
 fn run(options: Options, signal_level: Int?) -> u8 {
-  // A survey's folder is only removed once its full report has been written, if no run has ended,
-  // or for a restart that hasn't yet run anything.
-  claim before Workspace.destroy(_) {
-    record.read returned none
-      or (options.restart and not worker.run called)
-      or (io.write_stdout returned _ and any survey returned findings {
-        every finding in findings { finding.verdict is not :unfinished }
-      })
-  }
+  claim never uses files except [
+    files.read,
+    io.make_folders,
+    io.lock,
+    Workspace.open,
+    survey,
+    resume.remove_if_none,
+    conclude,
+  ]
 
   collection = Collection.parse(io.read(options.packages.path())) catch e {
     return complain(if e is io.Error(_) { "{e}" } else { "{options.packages}: {e}" })
@@ -191,13 +196,28 @@ fn run(options: Options, signal_level: Int?) -> u8 {
     fail e
   }
 
+  conclude(findings, workspace).code
+}
+
+fn conclude(findings: [Finding], workspace: Workspace) -> Exit {
+  claim if succeeds { result == exit_for(findings) }
+
+  // The folder is only removed once the full report has been written, or if no run has ended.
+  claim before Workspace.destroy(_) {
+    io.write_stdout returned _
+      and (record.read returned none
+        or every finding in findings { finding.verdict is not :unfinished })
+  }
+
+  claim if succeeds and result is not :paused { Workspace.destroy returned _ }
+
   io.write_stdout(report.render(findings))
   exit = exit_for(findings)
   tasks.uncanceled(forever, () => {
     if exit is :paused { resume.remove_if_none(workspace) } else { workspace.destroy() }
   })
 
-  exit.code
+  exit
 }
 
 fn complain(message: Str) -> u8 {
