@@ -94,7 +94,7 @@ fn carry_on(
     contents.terms == terms
       and result.0.is_of(collection, terms.repeats)
       and result.0.kept.values().sum() <= disk
-      and tidy returned _
+      and any tidy(_, tidied) returned _ { identical(tidied, result.0) }
   }
 
   // Nothing is removed, and the record isn't touched, until nothing can be refused.
@@ -147,6 +147,12 @@ fn products_of(collection: Collection, lane: Lane) -> Place {
 
 // Removes all that runs have left but the products that are still needed, and recovers those.
 fn tidy(workspace: Workspace, history: History) {
+  claim if succeeds {
+    every lane: Lane {
+      if lane.package < history.progress.trials.size { tidy_lane(lane: lane) returned _ }
+    }
+  }
+
   collection = history.progress.collection
   for package in 0..collection.packages.size {
     for compiler in Compiler.all { tidy_lane(workspace, history, Lane { package, compiler }) }
@@ -169,7 +175,9 @@ fn tidy_lane(workspace: Workspace, history: History, lane: Lane) {
 
   claim if succeeds {
     if has_needed_products(history.progress, lane) {
-      Workspace.recover returned _
+      any Workspace.recover(_, place) returned _ {
+        place == products_of(history.progress.collection, lane)
+      }
     } else {
       any Workspace.remove(_, place) returned _ { place.area is :products }
     }
