@@ -30,8 +30,9 @@ The demo's builder is a stand-in that acts out demo/recipes, so it needs no comp
 | out of room | a run needed more disk than could be given |
 | flaky | the compilers disagreed, but a repeat passed |
 | unchanged | everything passed the first time |
+| unfinished | the survey paused before it had a verdict |
 
-The exit code is 1 if there's a regression, or else 3 if a package ran out of room, or else 0. It's 2 if the survey couldn't be done.
+The exit code is 1 if there's a regression, or else 3 if a package ran out of room, or else 0. It's 4 if the survey paused, whatever it has found, and 2 if it was refused or couldn't go on.
 
 | Option | Default | Meaning |
 |-|-|-|
@@ -39,6 +40,37 @@ The exit code is 1 if there's a regression, or else 3 if a package ran out of ro
 | `--room SIZE` | disk / jobs / 4 | The room that a run gets at first. It doubles each time that the run is exhausted |
 | `--repeats N` | 2 | How many more times a failure is tried when the other compiler passed |
 | `--timeout TIME` | 1h | How long a run may take before it counts as failed |
+| `--runs N` | no limit | How many runs this command may start, counting repeats and exhausted runs. If the survey needs more, it pauses |
+| `--resume` | | Carry on the work folder's unfinished survey, or start one if there's none |
+| `--restart` | | Discard whatever survey is there, and start afresh |
+
+## Pausing and resuming
+A survey records its progress in `impact-survey.tmp` inside the work folder, which stays until the full report has been written. The record doesn't count against the allowance. This pauses the demo after 12 runs:
+
+    tmp/main demo/packages.json --builder demo/stand-in --old cc-1 --new cc-2 --work tmp/work --disk 8M --jobs 1 --runs 12
+
+It exits with 4, and prints the report so far, which has one more part:
+
+    13 packages: 2 regressions, 3 blocked, 1 unchanged, 7 unfinished
+    ...
+    Unfinished
+      browser
+      floats
+      ...
+
+This carries it on, and ends with the report in demo/report.txt:
+
+    tmp/main demo/packages.json --builder demo/stand-in --old cc-1 --new cc-2 --work tmp/work --disk 8M --resume
+
+The same goes for a survey that was stopped by Ctrl-C, a shutdown, a kill or trouble. That prints no report, but `--resume --runs 0` shows where it stands. With neither `--resume` nor `--restart`, an unfinished survey is refused. One in which no run has ended counts as none.
+
+A run whose end was logged is never done again, and verdicts stand, even out of room. A run that the stop cut short is done again, as the same attempt, and what it wrote in its folders is gone. You may change `--disk`, `--jobs`, `--room` and `--runs`, and the list's rooms and order. Resuming is refused, and the survey is left as it was, if:
+
+- `--old`, `--new`, `--builder`, `--repeats` or `--timeout` differs, or the packages or their dependencies do
+- the work folder has moved, since builds record their paths
+- the kept products are more than `--disk`
+- products that are still needed are gone, or smaller than their build left them
+- the record is damaged, other than by a kill
 
 ## How errors are grouped
 Each failure is reduced to one line, for the report and the log, and those with the same line are grouped.
@@ -79,7 +111,10 @@ Tests may add, change or remove anything in `SURVEY_PRODUCTS`, even the folder i
 Builders run with your rights, so give yours a sandbox if you don't trust the packages.
 
 ## Limits
-- **A dependent can write in a dependency's folder.** Builders mustn't, but nothing checks. What one changes there stays for later runs, which can get another package blamed, and what it adds isn't counted against the allowance.
+- **A compiler or builder that changed under the same name isn't noticed.** A resume only compares what you gave for `--old`, `--new` and `--builder`, so its report would mix runs from before and after the change. Use `--restart` after an upgrade.
+- **A power cut can lose what the system hadn't yet written to the disk,** which on Linux is usually the last half minute. Neither the record nor the products are forced there. Runs that the record has lost are done again, though they were logged. If the cut leaves the record damaged, or needed products gone or smaller, resuming is refused, and the whole survey is lost. Products that kept their size but lost their contents aren't noticed, and can get a package blamed. A kill or an orderly reboot loses none of this.
+- **A builder that's signaled well before the survey has failed.** The survey waits up to a second for its own signal, as NOTES.md says.
+- **A dependent can write in a dependency's folder.** Builders mustn't, but nothing checks. What one changes there stays for later runs, even if a stop cut it short, which can get another package blamed, and what it adds isn't counted against the allowance.
 - **Only the side that failed is repeated,** and a failure with both compilers isn't. So tests that fail at random can be called a regression or an old failure. Of 400 packages whose tests failed half the time with either compiler, 30 were called regressions and 98 old failures. More `--repeats` make a false regression less likely.
 - **A full disk is known by its words.** A run that fails and has printed "No space left on device" is exhausted, whatever its builder says. So a failing test that writes to /dev/full on purpose is reported as out of room, and not as a regression.
 - **When several packages don't fit, the first in turn is given up first.** It might have fitted once a hopeless one was given up and its dependencies removed, so the list's order can decide.
@@ -92,24 +127,25 @@ Builders run with your rights, so give yours a sandbox if you don't trust the pa
 - A package is only called a regression if a stage's record has a pass with the old compiler, and only failures with the new one: the first and every repeat. One whose runs all took place, and left such a record, is always called one. The same goes for fixes, in reverse.
 - A package is only called unchanged or flaky if it passed both stages with both compilers.
 - The schedule records each result once, for the package, compiler and stage that its job ran. A job's result is the builder's own answer, except that a build which passed has failed if its products folder is found to be replaced. No build passes without that look.
-- A package is only run, blamed or given up if everything below it built with both compilers, and has no test running or still to run. Every package above one that didn't build is called blocked, and no other is.
+- A package is only run, blamed or given up if everything below it built with both compilers, and has no test running or still to run. Every package above one that finished without building is called blocked, and no other is.
+- A package is called unfinished just when it still needs a run.
 
 **The report**
 - Each listed package has one finding, with its own name, verdict and error.
-- A package that had its turn and didn't build counts each package above it once, and is named as a cause by just those. No other package counts any.
+- A package that had its turn and finished without building counts each package above it once, and is named as a cause by just those. No other package counts any.
 - Each finding is in exactly one part of the report, which is the one for its verdict. Where a part is grouped, findings share a group just when they have the same error line. The ranking has each regression once, by its count and then by name.
-- The exit code that's chosen for a report is 1 just when there's a regression, and 0 just when there's neither that nor a package out of room.
+- The exit code that's chosen for a report is 4 just when a package is unfinished. Otherwise it's 1 just when there's a regression, and 0 just when there's neither that nor a package out of room.
 
 These stop at the lists that are printed. Turning them into text is only tested.
 
 **Ending**
-- Whatever the runs' outcomes and their order, a survey takes only finitely many steps: starting a job, taking in its end, or removing products. Choosing the next step always returns, and never panics.
-- The survey only waits while a job that it has handed out is still out. Unless it's stopped, it only ends when every package has finished.
+- Whatever the runs' outcomes and their order, a survey takes only finitely many steps: starting a job, taking in its end, postponing or giving up a package, or removing products. Choosing the next step always returns, and never panics.
+- The survey only waits while a job that it has handed out is still out. Unless it's stopped, it only ends when every package has finished, or when it has started all the runs that `--runs` allows and they have ended. It never starts more.
 
 That a job which is handed out comes back is only tested, as is the queue that carries it.
 
 **Room**
-- In the schedule's accounts, the rooms of running jobs, the kept products and the saved copies never add up to more than the allowance. A test's saved copy counts at the full size of its products, and a job's room has space for the products that it starts with.
+- In the schedule's accounts, the rooms of running jobs, the kept products and the saved copies never add up to more than the allowance. A resumed schedule begins by counting the products that its record keeps. A test's saved copy counts at the full size of its products, and a job's room has space for the products that it starts with.
 - A result only counts if the run's two folders were measured after it, and fitted in its room together. For the accounts, a build that passed reports that measurement of its products, any other build nothing, and a test the size that it saved.
 - A job only ends once its scratch folder has been removed, and the products of a build that didn't pass.
 - A run that's reported as exhausted changes no package's record, and its next try has more room. A package is only given up when nothing is running, and what's free beside any saved copy is no more than it has already run out with, or is less than its products.
@@ -117,11 +153,21 @@ That a job which is handed out comes back is only tested, as is the queue that c
 **Products**
 - A package's two product folders are removed once it and all above it have finished, before another job is handed out, and not sooner. So nothing below a running job is removed. No two packages have the same name, which is checked as each is added.
 - A test only starts once its own products have been set aside and a copy has been made in their place. However it turns out, its job only ends once that place has been cleared, and the saved folder moved back.
-- Otherwise a job removes only its own scratch, or its own build if that didn't pass. The whole workspace is only removed before the first run and after the last.
+- Otherwise a job removes only its own scratch, or its own build if that didn't pass.
+- The survey's whole folder is only removed before a command's first run, for `--restart` or if the record shows no run, or afterwards, if the full report has been written or the record still shows none. A survey that ends with its full report has removed it.
 
-The proofs of room and products stop at the calls that measure, move, copy and remove a folder. They show which calls are made, on whose folders and in what order, and that a folder only counts as removed if its removal succeeded. What those calls do to the disk is only tested.
+**Resuming**
+- A run's end is written to the record, with its own package, compiler, room and outcome, before it's logged or the schedule takes it in. A package that's given up is recorded before the next step.
+- Replaying a recorded result counts it once, for its own package and compiler, and never changes a package that has finished. The products that are kept are just those of builds that passed and are still needed.
+- A survey is only carried on for `--resume`, if the terms in its record are those of the command, and its kept products fit in the allowance. A resume that's refused for one of those, or for lost products, hasn't begun to remove anything or to change the record.
+- Before a resumed survey runs anything, every package's scratch has been removed, and its products have been recovered if they're still needed, and removed if they aren't.
+
+The proofs of room, products and resuming stop at the calls that measure, move, copy and remove a folder. They show which calls are made, on whose folders and in what order, and that a folder only counts as removed if its removal succeeded. What those calls do to the disk is only tested.
 
 ## What's only tested
+- That a survey which is stopped or killed at any moment, and resumed, ends with the report of an unbroken one. Kills are simulated at samples of its file operations, and sent for real. With one job, the schedule does just the same runs on any allowance.
+- That a survey's terms are taken from its options, list and work folder. That the record reads back as it was written, that damage to it is noticed, and that lost products are. That recovered products are as their build left them, with their modes.
+- That a report so far never has a verdict that changes later, and that a run counts for nothing if its builder got the survey's signal too.
 - That each package, compiler and area has a folder of its own, which is the one that the builder is told of, even on a disk that ignores case. That a measurement is the sum of its files, that a removal frees just that, and that no link is followed.
 - That a test's copy, and the folder that's put back, have just what the build left, with its modes, links and times.
 - That jobs and their results pass unchanged between tasks, that the tasks never wait for each other forever, and that a builder that hangs is stopped.
