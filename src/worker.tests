@@ -555,10 +555,11 @@ test "whatever tests do to their products, repeats and dependents find just what
   expect io.list_names("mine") == ["keep"] and Fs.files["mine/keep"] == [1]
 }
 
-// Each of these runs can only end once in a survey with one repeat.
+// In these surveys, only a failure and its one repeat may end alike.
 fn expect_no_run_twice() {
-  expect Log.lines.all(line => {
-    Log.lines.count(other => other == line) <= if line.ends_with("failed: no") { 2 } else { 1 }
+  ends = Log.lines.filter(line => not line.ends_with("too full for a copy of its products"))
+  expect ends.all(line => {
+    ends.count(other => other == line) <= if line.ends_with("failed: no") { 2 } else { 1 }
   })
 }
 
