@@ -1,7 +1,9 @@
 # Notes
 
 ## Open questions
-None.
+1. Should leaving out `--skip` bring a skipped package back? It needn't be the same from one command to the next, but rule 12 lets no verdict change, and the products below the package may be gone. So a package that has been skipped stays skipped. One that was still waiting for a build below it is run.
+2. Should `--skip` overrule a verdict that a package already has? By rule 12 it can't, so the name is refused, unless the package is blocked or skipped.
+3. Should a report so far list a package as skipped while something below it has yet to build? It may still turn out to be blocked, so by rule 12 it's unfinished until then, and blocks nobody yet.
 
 ## Rules that must always hold
 1. A package is only called a regression if it passed a stage with the old compiler, and failed that same stage again and again with the new one without ever passing it.
@@ -14,10 +16,12 @@ None.
 8. Two failures whose errors differ only in their paths and positions, in the forms that README.md lists, are in the same group.
 9. Two failures are in different groups if the lines that are picked or named as their errors have different symbols or messages.
 10. Whatever a package's tests do to their products, its dependents and its repeats see just what its build made.
-11. However often a survey is stopped or killed, and at whatever moment, resuming it ends with the report that it would have given unbroken, so long as its runs turn out the same and the disk is enough.
+11. However often a survey is stopped or killed, and at whatever moment, resuming it with the same skips ends with the report that it would have given unbroken, so long as its runs turn out the same and the disk is enough.
 12. A report so far has each package in exactly one part, and no package in it gets another verdict later unless it's unfinished.
 13. A run whose end was logged is never done again. One that a stop cut short counts for nothing, and nothing that it wrote in its folders is seen.
 14. A refusal runs nothing, prints no report, and leaves the unfinished survey as resumable as it was.
+15. A command never starts a run of a package that it was told to skip.
+16. So long as the disk is enough, skipping a package changes the verdict of no other, except those that depend on it.
 
 ## Other rules
 - A stand-in builder is any program that follows the protocol in README.md. No real compiler is needed.
@@ -46,12 +50,16 @@ None.
 - A build that removes its products folder, and leaves nothing there, still passes. Its products are an empty folder.
 - Processes that a builder leaves behind are killed when it exits, and its exit code still decides the run.
 - A builder that can't be started, or a folder that can't be made, measured or removed, stops the survey with no report.
-- The survey only writes in `impact-survey.tmp` inside the work folder. That's removed once the full report has been written, or if the survey stops before any run has ended. A second survey in the same work folder is refused.
+- The survey only writes in `impact-survey.tmp` inside the work folder. That's removed once the full report has been written, or if the survey stops before any run has ended or any package has been skipped. A second survey in the same work folder is refused.
 - A survey that's interrupted or stopped by trouble stops its builders, and removes what their runs left. After a kill, the resume does that.
 - A run's end is logged once its folders are tidied and it's in the record. A stop before then cuts it short.
 - A run also counts as cut short if the survey's own signal comes just after its end: within 1 s if the builder died of SIGHUP, SIGINT or SIGTERM, or exited as a shell does for those, and within 0.2 s for SIGKILL or 137. After any other failure that time is as long as the run took, and after a pass a twentieth of it in whole milliseconds, but neither is over 0.2 s.
 - A record that can't be written stops the survey. So does a report that can't be, and `--resume` then prints it.
 - A command that has no runs left still gives up packages that don't fit, even with `--runs 0`. If no other run is needed, it gives the full report.
+- A package is skipped as soon as everything below it has built with both compilers, even with `--runs 0`. What's below it is still built and tested.
+- A skipped package's failures so far aren't reported, even if only a repeat was left.
+- A survey that has only skipped packages is carried on by `--resume` with the same terms. To any other command it counts as none.
+- A resume looks for lost products, and compares the kept ones with `--disk`, before it skips anything.
 - A package that was put behind the others for lack of room is still behind them after a resume, and gets no further turn.
 - On resuming, `--old`, `--new` and `--builder` are compared as they're spelled, `--timeout` by its length, and the work folder by its real path. The order of a package's dependencies may change.
 - Kept products that have grown still count at the size that their build left. An empty products folder that's missing is gone.
