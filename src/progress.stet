@@ -22,6 +22,13 @@ pub type Progress {
     }
   }
 
+  // A package is only skipped once nothing below it can block it.
+  claim every id, trial in @trials {
+    if trial.interruption == :skipped {
+      every dependency in @collection.packages[id].dependencies { @trials[dependency].is_built() }
+    }
+  }
+
   // A package is only called blocked if one of its dependencies will never build.
   claim every id, trial in @trials {
     if trial.interruption == :blocked {
@@ -178,6 +185,14 @@ pub spec fn Progress.may_run(self, id: Id, compiler: Compiler) -> Bool {
     }
 }
 
+// Whether the package is unfinished, and can no longer be blocked. Its dependencies may still have
+// tests to run, since those block nobody.
+pub fn Progress.can_skip(self, id: Id) -> Bool {
+  id < @trials.size
+    and not @trials[id].is_finished()
+    and @collection.packages[id].dependencies.all(dependency => @trials[dependency].is_built())
+}
+
 pub spec fn Progress.runs_left(self) -> Int {
   claim result >= 0
 
@@ -242,6 +257,33 @@ pub fn Progress.give_up(edit self, id: Id) -> List<Id> {
   }
 
   @trials[id].interrupt(:out_of_room)
+  ended = block_dependents(edit @trials, @collection, id)
+  release_from(edit @is_released, @trials, @collection, ended)
+}
+
+// Ends a trial at the user's wish, and returns the packages that this releases.
+// allow(slow-guard): one pass over a package's dependencies is cheap beside a build.
+pub fn Progress.skip(edit self, id: Id) -> List<Id> {
+  require @can_skip(id)
+  claim was_interrupted((old @trials)[id], @trials[id], :skipped)
+  claim @has_only_changed(old self, id)
+  claim @runs_left() < (old self).runs_left()
+  claim every released in result {
+    @has_released(released) and not (old self).has_released(released)
+  }
+
+  claim every other: Id {
+    @has_released(other) == ((old self).has_released(other) or result.has(other))
+  }
+
+  // Only packages above it are affected, and none if it had built.
+  claim every other, trial in @trials {
+    if other != id and trial != (old @trials)[other] {
+      @collection.depends_on(other, id) and not @trials[id].is_built()
+    }
+  }
+
+  @trials[id].interrupt(:skipped)
   ended = block_dependents(edit @trials, @collection, id)
   release_from(edit @is_released, @trials, @collection, ended)
 }

@@ -5,7 +5,7 @@ fn Progress.pass_stage(edit self, id: Id) -> List<Id> {
   @record(id, :old, :passed) + @record(id, :new, :passed)
 }
 
-test "a dependent waits for the tests to end, whether they pass, fail or run out of room" {
+test "a dependent waits for the tests to end, whether they pass, fail, lack room or are skipped" {
   var progress = Progress.new(collection_of([[], [0]]), 1)
   _ = progress.pass_stage(0)
   _ = progress.record(0, :old, :passed)
@@ -13,6 +13,7 @@ test "a dependent waits for the tests to end, whether they pass, fail or run out
   match each(Event.all) {
     :pass => _ = progress.record(0, :new, :passed)
     :give_up => _ = progress.give_up(0)
+    :skip => _ = progress.skip(0)
     :fail_run => {
       _ = progress.record(0, :new, :failed("error"))
       expect not progress.is_ready(1)
@@ -36,7 +37,16 @@ test "a blocked package doesn't hold on to its other dependencies" {
   expect progress.trials[2].verdict() == :blocked
 }
 
-type Event = pass | fail_run | give_up
+test "a package can be skipped once its dependencies have built, and their tests keep the products" {
+  var progress = Progress.new(collection_of([[], [0], [1]]), 1)
+  _ = progress.record(0, :old, :passed)
+  expect not progress.can_skip(1)
+  _ = progress.record(0, :new, :passed)
+  expect progress.skip(1).sorted() == [1, 2] and not progress.can_skip(1)
+  expect progress.pass_stage(0) == [0]
+}
+
+type Event = pass | fail_run | give_up | skip
 
 test "packages are ready, blocked and released exactly when the rules say" (
   links: List<(Few, Few)>,
@@ -52,11 +62,13 @@ test "packages are ready, blocked and released exactly when the rules say" (
   }
 
   for (id, compiler, event) in all_steps {
-    if not progress.is_ready(id) or not progress.trials[id].needs_run(compiler) { continue }
+    can_run = progress.is_ready(id) and progress.trials[id].needs_run(compiler)
+    if not (can_run or (event is :skip and progress.can_skip(id))) { continue }
     released += match event {
       :pass => progress.record(id, compiler, :passed)
       :fail_run => progress.record(id, compiler, :failed("error"))
       :give_up => progress.give_up(id)
+      :skip => progress.skip(id)
     }
 
     unfinished = ids_below(few).filter(p => not progress.trials[p].is_finished())

@@ -18,7 +18,7 @@ fn error_of(trial: Trial, verdict: Verdict) -> Text {
   match verdict {
     :regression(stage) => trial.at(stage).new.error
     :fix(stage) | :old_failure(stage) => trial.at(stage).old.error
-    :blocked | :out_of_room(_) | :flaky | :unchanged | :unfinished => ""
+    :blocked | :out_of_room(_) | :skipped(_) | :flaky | :unchanged | :unfinished => ""
   }
 }
 
@@ -38,7 +38,8 @@ pub fn findings_of(progress: Progress) -> List<Finding> {
     match finding.verdict {
       :regression(stage) => finding.error == progress.trials[id].at(stage).new.error
       :fix(stage) | :old_failure(stage) => finding.error == progress.trials[id].at(stage).old.error
-      :blocked | :out_of_room(_) | :flaky | :unchanged | :unfinished => finding.error == ""
+      :blocked | :out_of_room(_) | :skipped(_) | :flaky | :unchanged | :unfinished =>
+        finding.error == ""
     }
   }
 
@@ -188,6 +189,7 @@ table Part     | title: Str     | noun: Str     | plural: Str {
   old_failures | "Old failures" | "old failure" | "old failures"
   blocked      | "Blocked"      | "blocked"     | "blocked"
   out_of_room  | "Out of room"  | "out of room" | "out of room"
+  skipped      | "Skipped"      | "skipped"     | "skipped"
   flaky        | "Flaky"        | "flaky"       | "flaky"
   unchanged    | "Unchanged"    | "unchanged"   | "unchanged"
   unfinished   | "Unfinished"   | "unfinished"  | "unfinished"
@@ -200,6 +202,7 @@ fn part_of(verdict: Verdict) -> Part {
     :old_failure(_) => :old_failures
     :blocked => :blocked
     :out_of_room(_) => :out_of_room
+    :skipped(_) => :skipped
     :flaky => :flaky
     :unchanged => :unchanged
     :unfinished => :unfinished
@@ -241,6 +244,7 @@ spec fn belongs_in(part: Part, verdict: Verdict) -> Bool {
     :old_failures => verdict is :old_failure(_)
     :blocked => verdict is :blocked
     :out_of_room => verdict is :out_of_room(_)
+    :skipped => verdict is :skipped(_)
     :flaky => verdict is :flaky
     :unchanged => verdict is :unchanged
     :unfinished => verdict is :unfinished
@@ -257,7 +261,7 @@ pub fn render(findings: [Finding]) -> Text {
       :regressions => ranking(members) + "\nRegressions by error\n" + error_groups(members)
       :fixes | :old_failures => error_groups(members)
       :blocked => members.map(each => "  {each.name}: by {causes(each, findings)}\n").join("")
-      :out_of_room | :flaky | :unchanged | :unfinished =>
+      :out_of_room | :skipped | :flaky | :unchanged | :unfinished =>
         members.map(each => "  {entry(each)}\n").join("")
     })
   }
@@ -305,7 +309,7 @@ fn error_groups(findings: [Finding]) -> Text {
 fn entry(finding: Finding) -> Text {
   match finding.verdict {
     :regression(stage) => "{finding.name} ({stage}, blocks {finding.blocks})"
-    :fix(stage) | :old_failure(stage) | :out_of_room(stage) => {
+    :fix(stage) | :old_failure(stage) | :out_of_room(stage) | :skipped(stage) => {
       "{finding.name} ({stage}{if finding.blocks > 0 { ", blocks {finding.blocks}" } else { "" }})"
     }
     :blocked | :flaky | :unchanged | :unfinished => finding.name

@@ -10,6 +10,7 @@ table Fate      | with_old: Stage? | with_new: Stage? {
   always_broken | :build           | :build
   flickers      | none             | none
   too_big       | none             | none
+  skipped       | none             | none
 }
 
 fn survey(collection: Collection, fates: [Fate]) -> List<Finding> {
@@ -17,6 +18,7 @@ fn survey(collection: Collection, fates: [Fate]) -> List<Finding> {
   for id in ids_below(fates.size) {
     fate = fates[id]
     if fate is :too_big and progress.is_ready(id) { _ = progress.give_up(id) }
+    if fate is :skipped and progress.can_skip(id) { _ = progress.skip(id) }
     if fate is :flickers and progress.is_ready(id) {
       _ = progress.record(id, :new, :failed("once"))
     }
@@ -47,10 +49,12 @@ test "a report with every part" {
     (:works, [7, 8]),
     (:flickers, []),
     (:works, [0, 10]),
+    (:skipped, [11]),
+    (:skipped, [12]),
   ]
   findings = survey(collection_of(packages.map(each => each.1)), packages.map(each => each.0))
   expected = """
-    12 packages: 3 regressions, 1 fix, 1 old failure, 4 blocked, 1 out of room, 1 flaky, 1 unchanged
+    14 packages: 3 regressions, 1 fix, 1 old failure, 5 blocked, 1 out of room, 1 skipped, 1 flaky, 1 unchanged
 
     Regressions
       1. p2 (build, blocks 3)
@@ -73,6 +77,7 @@ test "a report with every part" {
         p5 (build, blocks 1)
 
     Blocked
+      p13: by p12 (skipped)
       p3: by p2 (regression)
       p4: by p2 (regression)
       p6: by p1 (regression), p2 (regression), p5 (old failure)
@@ -80,6 +85,9 @@ test "a report with every part" {
 
     Out of room
       p8 (build, blocks 1)
+
+    Skipped
+      p12 (build, blocks 1)
 
     Flaky
       p10
@@ -112,18 +120,21 @@ test "a report so far lists last the packages that have no verdict, and they blo
   expect render(findings_of(progress)) == expected + "\n"
 }
 
-test "whatever runs follow, only an unfinished package gets another verdict" (
+type Move = ran(Compiler, Result) | give_up | skip
+
+test "whatever runs and skips follow, only an unfinished package gets another verdict" (
   links: List<(Few, Few)>,
-  steps: List<(Few, Compiler, Result?)>,
+  steps: List<(Few, Move)>,
 ) {
   var progress = Progress.new(linked_collection(links), 1)
-  for (id, compiler, run) in steps {
-    if not progress.is_ready(id) or not progress.trials[id].needs_run(compiler) { continue }
+  for (id, move) in steps {
     before = findings_of(progress)
-    _ = if run is some(ending) {
-      progress.record(id, compiler, ending)
-    } else {
-      progress.give_up(id)
+    match move {
+      :ran(compiler, run) if progress.is_ready(id) and progress.trials[id].needs_run(compiler) =>
+        _ = progress.record(id, compiler, run)
+      :give_up if progress.is_ready(id) => _ = progress.give_up(id)
+      :skip if progress.can_skip(id) => _ = progress.skip(id)
+      else => continue
     }
 
     for at, now in findings_of(progress) {
@@ -148,7 +159,8 @@ test "a package that doesn't build blocks each package above it once" (
   collection = linked_collection(links)
   findings = survey(collection, fates)
   ids = ids_below(few)
-  unbuildable = ids.filter(id => fates[id] is :breaks | :mends | :always_broken | :too_big)
+  unbuildable =
+    ids.filter(id => fates[id] is :breaks | :mends | :always_broken | :too_big | :skipped)
   at_fault = unbuildable.filter(id => not unbuildable.any(d => depends_on(collection, id, d)))
   for id in ids {
     above = ids.count(user => depends_on(collection, user, id))
@@ -197,6 +209,7 @@ test "the text lists each package in its own part, and nowhere else" (
       :old_failure(stage) => ["Old failures / {error} / {name} ({stage}{note})"]
       :blocked => ["Blocked / {name}: by"]
       :out_of_room(stage) => ["Out of room / {name} ({stage}{note})"]
+      :skipped(stage) => ["Skipped / {name} ({stage}{note})"]
       :flaky => ["Flaky / {name}"]
       :unchanged => ["Unchanged / {name}"]
       :unfinished => ["Unfinished / {name}"]

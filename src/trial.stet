@@ -38,12 +38,13 @@ pub type Verdict =
   | old_failure(Stage)
   | blocked
   | out_of_room(Stage)
+  | skipped(Stage)
   | flaky
   | unchanged
   | unfinished
 
 // Why a trial ended before its runs could decide it.
-pub type Interruption = blocked | out_of_room
+pub type Interruption = blocked | out_of_room | skipped
 
 pub type Trial {
   pub readonly repeats: Repeats,
@@ -170,7 +171,9 @@ pub fn Trial.verdict(self) -> Verdict {
   }
 
   // A package that was never run gets no verdict of its own.
-  claim if not @has_begun() { result is :blocked | :out_of_room(_) | :unfinished }
+  claim if not @has_begun() {
+    result is :blocked | :out_of_room(_) | :skipped(_) | :unfinished
+  }
 
   // The new compiler isn't blamed for a failure that the old one has too, and nobody is blamed for
   // a trial that was cut short.
@@ -186,6 +189,8 @@ pub fn Trial.verdict(self) -> Verdict {
 
   claim (result is :blocked) == (@interruption == :blocked)
   claim (result is :out_of_room(_)) == (@interruption == :out_of_room)
+  claim (result is :skipped(_)) == (@interruption == :skipped)
+  claim if result is :skipped(stage) { (stage is :test) == @builds.both_passed() }
 
   if not @is_finished() { return :unfinished }
 
@@ -194,6 +199,7 @@ pub fn Trial.verdict(self) -> Verdict {
     return match reason {
       :blocked => :blocked
       :out_of_room => :out_of_room(stage)
+      :skipped => :skipped(stage)
     }
   }
 

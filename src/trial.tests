@@ -37,3 +37,16 @@ test "a failure that couldn't be repeated for lack of room is no regression" {
   trial.interrupt(:out_of_room)
   expect trial.verdict() == :out_of_room(:build)
 }
+
+test "a failure whose repeats were skipped is no regression, at either stage" {
+  var trial = Trial.new(1)
+  stage = each(Stage.all)
+  if stage is :test {
+    for compiler in Compiler.all { trial.record(compiler, :passed) }
+  }
+
+  trial.record(:old, :passed)
+  trial.record(:new, :failed("error"))
+  trial.interrupt(:skipped)
+  expect trial.verdict() == :skipped(stage)
+}
