@@ -11,7 +11,7 @@ pub data Ending { compiler: Compiler, room: Size, outcome: Outcome, product_byte
   where room > 0 and product_bytes <= room
 
 // Something that happened to one package.
-pub type Event = ran(Ending) | postponed | given_up
+pub type Event = ran(Ending) | postponed | given_up | skipped
 
 pub type History {
   pub readonly progress: Progress,
@@ -55,6 +55,7 @@ pub fn History.add(edit self, id: Id, event: Event) -> Bool {
   claim result == match event {
     :ran(ending) => (old @progress).may_run(id, ending.compiler)
     :postponed | :given_up => (old @progress).may_run(id, :old) or (old @progress).may_run(id, :new)
+    :skipped => (old @progress).can_skip(id)
   }
 
   // A result is counted once, for its own package, and nothing else but a verdict is counted.
@@ -64,10 +65,8 @@ pub fn History.add(edit self, id: Id, event: Event) -> Bool {
       @progress.trials[id].has_recorded(was, compiler, was.stage(), run)
         and @progress.has_only_changed(old @progress, id)
     }
-    :given_up if result => {
-      @progress.trials[id].interruption == :out_of_room
-        and @progress.has_only_changed(old @progress, id)
-    }
+    :given_up if result => @progress.has_interrupted(old @progress, id, :out_of_room)
+    :skipped if result => @progress.has_interrupted(old @progress, id, :skipped)
     else => identical(@progress, old @progress)
   }
 
@@ -76,7 +75,8 @@ pub fn History.add(edit self, id: Id, event: Event) -> Bool {
     if trial.is_finished() { @progress.trials[at] == trial }
   }
 
-  if not @progress.is_ready(id) { return false }
+  has_turn = if event is :skipped { @progress.can_skip(id) } else { @progress.is_ready(id) }
+  if not has_turn { return false }
   match event {
     :ran(ending) => {
       if not @progress.trials[id].needs_run(ending.compiler) { return false }
@@ -84,6 +84,7 @@ pub fn History.add(edit self, id: Id, event: Event) -> Bool {
     }
     :postponed => @postponed.push(id)
     :given_up => forget(edit @kept, @progress.give_up(id))
+    :skipped => forget(edit @kept, @progress.skip(id))
   }
 
   true

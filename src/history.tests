@@ -11,12 +11,12 @@ test "products are kept from their build until nothing needs them" {
   }
 
   expect history.add(1, passed(:old, 10)) and history.kept_bytes() == 17
-  expect history.add(1, :given_up) and history.kept.is_empty()
+  expect history.add(1, each(Event.given_up, :skipped)) and history.kept.is_empty()
 }
 
 test "an event that couldn't have come next is refused" {
   var history = History.new(collection_of([[], [0]]), 1)
   expect history.add(0, passed(:old, 3))
   expect not history.add(0, passed(:old, 3))
-  expect not history.add(1, each(passed(:old, 3), :postponed, :given_up))
+  expect not history.add(1, each(passed(:old, 3), :postponed, :given_up, :skipped))
 }

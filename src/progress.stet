@@ -215,6 +215,11 @@ pub spec fn Progress.has_only_changed(self, before: Progress, id: Id) -> Bool {
   }
 }
 
+// Whether the only change since `before` is that this package was interrupted, and others blocked.
+pub spec fn Progress.has_interrupted(self, before: Progress, id: Id, reason: Interruption) -> Bool {
+  id < @trials.size and @trials[id].interruption == reason and @has_only_changed(before, id)
+}
+
 spec fn was_interrupted(before: Trial, after: Trial, reason: Interruption) -> Bool {
   not before.is_finished()
     and after.interruption == reason

@@ -15,6 +15,8 @@ pub data Options {
   repeats: Repeats,
   // How many jobs may be started in all, if there's a limit.
   max_runs: Runs? = none,
+  // The packages that mustn't be run.
+  skips: List<Id> = [],
 } where room > 0 and max_jobs > 0
 
 pub type Runs = Int where it >= 0
@@ -29,8 +31,17 @@ pub type Outcome = completed(Result) | exhausted
 
 // `remove` names a package whose products have to be off the disk before the next step is asked
 // for. `postpone` and `give_up` tell what has been decided about a package that doesn't fit.
-// `pause` means that the survey needs another run, and may start no more.
-pub type Step = start(Job) | remove(Id) | postpone(Id) | give_up(Id) | wait | pause | done
+// `skip` tells that a package has been skipped. `pause` means that the survey needs another run,
+// and may start no more.
+pub type Step =
+  | start(Job)
+  | remove(Id)
+  | postpone(Id)
+  | give_up(Id)
+  | skip(Id)
+  | wait
+  | pause
+  | done
 
 pub type Schedule {
   pub readonly progress: Progress,
@@ -63,6 +74,9 @@ pub type Schedule {
       and @progress.may_run(lane.package, lane.compiler)
       and job.stage == @progress.trials[lane.package].stage()
   }
+
+  // No package is running that was to be skipped.
+  claim every lane, _ in @running { not @options.skips.has(lane.package) }
 
   // A running job holds all its room and its saved copy.
   claim every lane, job in @running { @allowance.held_by(lane) == job.room + job.saved_bytes }
@@ -164,8 +178,8 @@ pub spec fn Schedule.has_removed(self, id: Id) -> Bool {
   @progress.has_released(id) and not @removable.has(id)
 }
 
-// How far the survey is from its end. A result or a package that's given up lowers the first
-// number. Failing that, a run that's exhausted lowers the second, and any other step the
+// How far the survey is from its end. A result, or a package that's given up or skipped, lowers the
+// first number. Failing that, a run that's exhausted lowers the second, and any other step the
 // third. None is ever negative, so that can't go on forever.
 pub spec fn Schedule.distance(self) -> (Int, Int, Int) {
   claim result.0 >= 0 and result.1 >= 0 and result.2 >= 0
@@ -239,12 +253,23 @@ pub fn Schedule.next(edit self) -> Step {
   }
 
   // A verdict only changes here if the step tells of it.
-  claim if result is :give_up(id) {
-    id < @progress.trials.size
-      and @progress.trials[id].interruption == :out_of_room
-      and @progress.has_only_changed(old @progress, id)
-  } else {
-    identical(@progress, old @progress)
+  claim match result {
+    :give_up(id) => @progress.has_interrupted(old @progress, id, :out_of_room)
+    :skip(id) => @progress.has_interrupted(old @progress, id, :skipped)
+    else => identical(@progress, old @progress)
+  }
+
+  // A package that's to be skipped is never run or given up, and no other is skipped.
+  claim match result {
+    :start(job) => not @options.skips.has(job.lane.package)
+    :give_up(id) => not @options.skips.has(id)
+    :skip(id) => @options.skips.has(id)
+    else => true
+  }
+
+  // No report leaves one unfinished that could have been skipped.
+  claim if result is :pause {
+    every id in @options.skips { not @progress.can_skip(id) }
   }
 
   // A lane has one job at a time.
@@ -258,7 +283,7 @@ pub fn Schedule.next(edit self) -> Step {
       }
   }
 
-  // No run is recorded here, though a package may be given up.
+  // No run is recorded here, though a package may be given up or skipped.
   claim every id, trial in @progress.trials {
     (trial.builds, trial.tests)
       == ((old @progress).trials[id].builds, (old @progress).trials[id].tests)
@@ -275,7 +300,7 @@ pub fn Schedule.next(edit self) -> Step {
     @has_removed(id) == (old self).has_removed(id) or result == :remove(id)
   }
 
-  claim if result is not :remove(_) | :give_up(_) {
+  claim if result is not :remove(_) | :give_up(_) | :skip(_) {
     every id: Id { @has_removed(id) == @progress.has_released(id) }
   }
 
@@ -298,6 +323,12 @@ pub fn Schedule.next(edit self) -> Step {
     @allowance.hold(Lane { package: id, compiler: :old }, 0)
     @allowance.hold(Lane { package: id, compiler: :new }, 0)
     return :remove(id)
+  }
+
+  // A package that's ready to run can be skipped too, so this comes before any start.
+  if @options.skips.first_where(id => @progress.can_skip(id)) is some(id) {
+    @removable += @progress.skip(id)
+    return :skip(id)
   }
 
   if @running.size >= @options.max_jobs { return :wait }
@@ -352,6 +383,7 @@ fn Schedule.start_if_allowed(edit self, lane: Lane, room: Size) -> Step {
 spec fn Schedule.is_startable(self, lane: Lane, room: Size) -> Bool {
   @progress.may_run(lane.package, lane.compiler)
     and not @running.has(lane)
+    and not @options.skips.has(lane.package)
     and @allowance.held_by(lane)
       <= room
       <= room_wanted(@progress.collection, @options, @outgrown, @inherited, lane)

@@ -60,6 +60,7 @@ fn play_with_stops(
     steps += 1
     match schedule.next() {
       :start(job) => {
+        expect not options.skips.has(job.lane.package)
         for id in ids_below(collection.packages.size) {
           is_used = depends_on(collection, job.lane.package, id)
           if is_used {
@@ -82,6 +83,7 @@ fn play_with_stops(
       }
       :postpone(id) => expect history.add(id, :postponed)
       :give_up(id) => expect history.add(id, :given_up)
+      :skip(id) => expect history.add(id, :skipped)
       :pause => {
         expect running.is_empty()
         return schedule.progress.trials.map(trial => trial.verdict())
@@ -247,6 +249,15 @@ test "a survey whose last run leaves only a package to give up doesn't pause" {
   expect play_needs([[], [0]], [11, 1], [1, 1], options).0 == [:out_of_room(:build), :blocked]
 }
 
+test "a skip uses no run, and waits for the builds below it but not for their tests" {
+  limit = each(0..=4)
+  options = Options { ..limits(100, 10, each(1, 4)), max_runs: limit, skips: [1] }
+  verdicts = play(collection_of([[], [0], [1]]), options, [], _ => (:completed(:passed), 1))
+  expect verdicts[0] == if limit < 4 { Verdict.unfinished } else { :unchanged }
+  expect verdicts[1] == if limit < 2 { Verdict.unfinished } else { :skipped(:build) }
+  expect verdicts[2] == if limit < 2 { Verdict.unfinished } else { :blocked }
+}
+
 // What one package does with one compiler. Each stage fails this many times before it passes.
 data Behavior {
   needs: Small,
@@ -356,4 +367,78 @@ test "whatever the order, the allowance and the stops, a lack of room never chan
       expect verdicts[id] == own_verdict(behaviors[id].0, behaviors[id].1)
     }
   }
+}
+
+test "whatever each command skips, only those packages and the ones above them lose their verdicts" (
+  links: List<(Few, Few)>,
+  behaviors: [(Behavior, Behavior); 6],
+  max_jobs: Jobs,
+  picks: List<u8>,
+  first_skips: Few?,
+  changes: List<(Small, Few?, Few?)>,
+) {
+  collection = linked_collection(links)
+  roomy = limits(200, 8, max_jobs)
+  skipping = Options { ..roomy, skips: ids_below(few).filter(id => id == first_skips) }
+  stops = changes.map(((after, a, b)) => {
+    Stop {
+      after,
+      options: Options { ..roomy, skips: ids_below(few).filter(id => id == a or id == b) },
+    }
+  })
+
+  var built = Set<Lane>()
+  verdicts = play_with_stops(collection, skipping, picks, stops, job => {
+    ending = act_out(behaviors, job)
+    if ending.0 is :completed(:passed) { built.add(job.lane) }
+    ending
+  })
+
+  unbuilt = ids_below(few).filter(package => {
+    Compiler.all.any(compiler => not built.has(Lane { package, compiler }))
+  })
+
+  for id in ids_below(few) {
+    is_named = id == first_skips or stops.any(stop => stop.options.skips.has(id))
+    if unbuilt.any(cause => depends_on(collection, id, cause)) {
+      expect verdicts[id] == :blocked
+    } else if is_named and verdicts[id] is :skipped(stage) {
+      expect (stage is :build) == unbuilt.has(id)
+    } else {
+      expect verdicts[id] == own_verdict(behaviors[id].0, behaviors[id].1)
+    }
+  }
+}
+
+test "with the same skips, a survey ends alike however it's stopped" (
+  links: List<(Few, Few)>,
+  behaviors: [(Behavior, Behavior); 6],
+  skips: List<Few>,
+  max_jobs: Jobs,
+  picks: List<u8>,
+  gaps: List<Small>,
+) {
+  collection = linked_collection(links)
+  options = Options { ..limits(200, 2, max_jobs), skips: skips.map(id => Id(id)) }
+  stops = gaps.map(after => Stop { after, options })
+  verdicts = play_with_stops(collection, options, picks, stops, job => act_out(behaviors, job))
+
+  var expected = List<Verdict>(), unbuilt = List<Id>()
+  for id in ids_below(few) {
+    verdict: Verdict = if unbuilt.any(cause => depends_on(collection, id, cause)) {
+      :blocked
+    } else if options.skips.has(id) {
+      :skipped(:build)
+    } else {
+      own_verdict(behaviors[id].0, behaviors[id].1)
+    }
+
+    if verdict is :regression(:build) | :fix(:build) | :old_failure(:build) | :skipped(_) {
+      unbuilt.push(id)
+    }
+
+    expected.push(verdict)
+  }
+
+  expect verdicts == expected
 }

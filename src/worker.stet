@@ -105,6 +105,9 @@ fn coordinate(
     options.max_runs is some(limit) and queue.put<Job>.calls.size == limit
   }
 
+  // It starts no run of a package that it was told to skip.
+  claim before queue.put<Job>(_, job) { not options.skips.has(job.lane.package) }
+
   // The schedule keeps to the allowance that was given.
   claim before Schedule.new(_, given) { given == options }
 
@@ -125,6 +128,14 @@ fn coordinate(
       last Record.add(_, package, event) returned _
         and package == history.progress.collection.packages[id].name
         and event is :given_up
+    }
+  }
+
+  claim before Schedule.next(_) {
+    if last Schedule.next returned :skip(id) {
+      last Record.add(_, package, event) returned _
+        and package == history.progress.collection.packages[id].name
+        and event is :skipped
     }
   }
 
@@ -175,6 +186,7 @@ fn coordinate(
       :remove(id) => remove_products(workspace, schedule.progress, id)
       :postpone(id) => record.add(collection.packages[id].name, :postponed)
       :give_up(id) => record.add(collection.packages[id].name, :given_up)
+      :skip(id) => record.add(collection.packages[id].name, :skipped)
       :wait => {
         :ok(ended) = queue.pop(ends) else fail Halt.interrupted
         record_run(edit record, collection, ended)

@@ -118,10 +118,16 @@ fn resume_or_start(collection: Collection, options: Options) -> Progress {
   run(history, options, workspace, edit opened)
 }
 
-fn survey(packages: [(Recipe, List<Size>)], disk: Size, max_jobs: Size) -> List<Verdict> {
+fn survey(
+  packages: [(Recipe, List<Size>)],
+  disk: Size,
+  max_jobs: Size,
+  skips: [Id] = [],
+) -> List<Verdict> {
   collection = collection_of(packages.map(each => each.1))
   with Builder = FakeBuilder { recipes: packages.map(each => each.0), collection, disk } {
-    progress = resume_or_start(collection, Options { disk, room: 20, max_jobs, repeats: 1 })
+    options = Options { disk, room: 20, max_jobs, repeats: 1, skips }
+    progress = resume_or_start(collection, options)
     expect Fs.files.keys() == [record_file]
 
     // The record tells the same story.
@@ -572,6 +578,17 @@ test "wherever a survey is killed, a resume has the same verdicts and repeats no
   }))
 
   expect verdicts == [:unchanged, :regression(:build)]
+  expect_no_run_twice()
+}
+
+test "wherever a survey is killed, a skipped package isn't run, and no products are left" {
+  set_time_limit(120s)
+  packages: List<(Recipe, List<Size>)> = [(:works, []), (:kills_builder, [0]), (:works, [1])]
+  verdicts = simulate(only: [:crash], () => sim.with_crashes(() => {
+    survey(packages, 120, 2, skips: [1]) catch e { panic("{e}") }
+  }))
+
+  expect verdicts == [:unchanged, :skipped(:build), :blocked]
   expect_no_run_twice()
 }
 
