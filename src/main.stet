@@ -8,7 +8,7 @@ import system
 import tasks
 import unix
 import ./builder { BuilderProgram }
-import ./collection { Collection }
+import ./collection { Collection, Id }
 import ./record { Terms }
 import ./report { Finding }
 import ./resume
@@ -42,6 +42,7 @@ data Options {
   repeats: Repeats = 2,   // how often to repeat a failure that the other compiler passed
   timeout: Timeout = 1h,  // the time limit for each run
   runs: schedule.Runs?,   // pause after starting this many runs (default: no limit)
+  skip: List<Text>,       // start no run of this package (may be given several times)
   resume: Bool,           // carry on the work folder's unfinished survey, if it has one
   restart: Bool,          // discard whatever survey is there, and start afresh
 } where not (resume and restart), "give --resume or --restart, but not both"
@@ -55,6 +56,7 @@ Options is cli.Cli {
   disk as "--disk SIZE"
   room as "--room SIZE"
   runs as "--runs N"
+  skip as "--skip NAME"
 }
 
 type Jobs = Int where 1 <= it <= 1 << 56  // The schedule counts jobs in a Size.
@@ -86,11 +88,36 @@ fn exit_for(findings: [Finding]) -> Exit {
   if findings.any(finding => finding.verdict is :out_of_room(_)) { :incomplete } else { :clean }
 }
 
-fn limits_of(options: Options) -> schedule.Options {
+fn skips_of(options: Options, collection: Collection) -> List<Id> {
+  // Just the packages that were named are skipped, and just a name that isn't listed is refused.
+  claim if succeeds {
+    every id, package in collection.packages { result.has(id) == options.skip.has(package.name) }
+  }
+
+  claim succeeds == every name in options.skip {
+    any package in collection.packages { package.name == name }
+  }
+
+  listed = Set.of(collection.packages.map(package => package.name))
+  for name in options.skip {
+    if not listed.has(name) { fail resume.Refusal.skip_unlisted(name) }
+  }
+
+  named = Set.of(options.skip)
+  var skips = List<Id>()
+  for id, package in collection.packages {
+    if named.has(package.name) { skips.push(id) }
+  }
+
+  skips
+}
+
+fn limits_of(options: Options, skips: List<Id>) -> schedule.Options {
   // Any options that are accepted give limits, and those are the user's own.
   claim never panics
   claim (result.disk, result.max_jobs, result.repeats, result.max_runs)
     == (options.disk.bytes, options.jobs, options.repeats, options.runs)
+  claim result.skips == skips
   claim if options.room is some(room) { result.room == room.bytes }
 
   disk = options.disk.bytes
@@ -104,6 +131,7 @@ fn limits_of(options: Options) -> schedule.Options {
     max_jobs: options.jobs,
     repeats: options.repeats,
     max_runs: options.runs,
+    skips,
   }
 }
 
@@ -142,6 +170,13 @@ fn survey(
     not worker.run called and (options.restart or record.read returned none)
   }
 
+  // The worker is told to skip just the packages that the command names.
+  claim before worker.run(_, given, _, _) {
+    every id, package in collection.packages {
+      given.skips.has(id) == options.skip.has(package.name)
+    }
+  }
+
   // A survey that's refused runs nothing, and isn't tidied.
   claim before worker.run(_, _, _, _) { resume.begin returned _ }
   claim before resume.tidy_after_stop(_, _) { worker.run failed _ }
@@ -155,8 +190,9 @@ fn survey(
   }
 
   terms = terms_of(options, collection, workspace)
-  limits = limits_of(options)
-  var (history, opened) = resume.begin(mode_of(options), workspace, terms, collection, limits.disk)
+  limits = limits_of(options, skips_of(options, collection))
+  var (history, opened) =
+    resume.begin(mode_of(options), workspace, terms, collection, limits.disk, limits.skips)
   progress = with Builder = program {
     worker.run(history, limits, workspace, edit opened)
   } catch e {

@@ -2,7 +2,7 @@
 import io
 import json
 import ./allowance { Lane }
-import ./collection { Collection }
+import ./collection { Collection, Id }
 import ./history { History, has_needed_products }
 import ./record { Contents, Damaged, Record, Terms }
 import ./trial { Compiler }
@@ -19,6 +19,8 @@ pub type Refusal =
   | moved(from: Text)
   | over_allowance(kept_bytes: Int)
   | products_lost(package: Text)
+  | skip_unlisted(name: Text)
+  | skip_too_late(package: Text)
 
 pub Refusal is Shown {
   fn text(self) -> Text {
@@ -33,6 +35,8 @@ pub Refusal is Shown {
         "can't resume: the kept products take {bytes} bytes, which is more than --disk"
       :products_lost(package) =>
         "can't resume: the products of {package} are gone, or smaller than its build left them"
+      :skip_unlisted(name) => "can't skip \"{name}\": it isn't listed"
+      :skip_too_late(package) => "can't skip {package}: it already has a verdict"
     }
   }
 }
@@ -44,6 +48,7 @@ pub fn begin(
   terms: Terms,
   collection: Collection,
   disk: Size,
+  skips: [Id],
 ) -> (History, Record) {
   claim if succeeds {
     result.0.is_of(collection, terms.repeats) and result.0.kept.values().sum() <= disk
@@ -51,7 +56,7 @@ pub fn begin(
 
   // An unfinished survey is only discarded, or carried on, if that was asked for.
   claim before start_afresh(_, _, _) { mode is :restart or record.read returned none }
-  claim before carry_on(_, _, _, _, _) { mode is :resume }
+  claim before carry_on(_, _, _, _, _, _) { mode is :resume }
   claim never uses files except [files.read, start_afresh, carry_on]
 
   if mode is :restart { return start_afresh(workspace, terms, collection) }
@@ -62,7 +67,7 @@ pub fn begin(
 
   contents = found else return start_afresh(workspace, terms, collection)
   if mode is :refuse { fail Refusal.unfinished }
-  carry_on(contents, workspace, terms, collection, disk)
+  carry_on(contents, workspace, terms, collection, disk, skips)
 }
 
 fn start_afresh(workspace: Workspace, terms: Terms, collection: Collection) -> (History, Record) {
@@ -89,12 +94,20 @@ fn carry_on(
   terms: Terms,
   collection: Collection,
   disk: Size,
+  skips: [Id],
 ) -> (History, Record) {
   claim if succeeds {
     contents.terms == terms
       and result.0.is_of(collection, terms.repeats)
       and result.0.kept.values().sum() <= disk
       and any tidy(_, tidied) returned _ { identical(tidied, result.0) }
+  }
+
+  // A package that's to be skipped won't be reported with a verdict of its own.
+  claim if succeeds {
+    every id, trial in result.0.progress.trials {
+      if skips.has(id) { trial.verdict() is :unfinished | :blocked | :skipped(_) }
+    }
   }
 
   // Nothing is removed, and the record isn't touched, until nothing can be refused.
@@ -104,6 +117,12 @@ fn carry_on(
   if difference(contents.terms, terms) is some(refusal) { fail refusal }
 
   history = contents.replay(collection)
+  for id in skips {
+    if history.progress.trials[id].verdict() is not :unfinished | :blocked | :skipped(_) {
+      fail Refusal.skip_too_late(collection.packages[id].name)
+    }
+  }
+
   if history.kept_bytes() > disk { fail Refusal.over_allowance(history.kept_bytes()) }
   for lane, built in history.kept {
     products = products_of(collection, lane)

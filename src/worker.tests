@@ -114,7 +114,7 @@ with Fs, Disk, Disks, FileInfo, FileControl = FakeDisk.new(), Log = FakeLog.new(
 fn resume_or_start(collection: Collection, options: Options) -> Progress {
   workspace = Workspace.open("work")
   var (history, opened) =
-    resume.begin(:resume, workspace, terms_of(collection), collection, options.disk)
+    resume.begin(:resume, workspace, terms_of(collection), collection, options.disk, options.skips)
   run(history, options, workspace, edit opened)
 }
 
