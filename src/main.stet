@@ -165,9 +165,12 @@ fn survey(
       and every id, finding in result { finding.name == collection.packages[id].name }
   }
 
-  // The workspace is only emptied before the first run, and only for a restart if it has a survey.
+  // The workspace is only emptied before the first run, and only for a restart if a run has ended.
   claim before Workspace.destroy(_) {
-    not worker.run called and (options.restart or record.read returned none)
+    not worker.run called
+      and (options.restart
+        or record.read returned none
+        or any record.read returned some(contents) { contents.has_only_skips() })
   }
 
   // The worker is told to skip just the packages that the command names.

@@ -419,6 +419,19 @@ test "a package that may yet be blocked is unfinished, and is only skipped if it
   })
 }
 
+test "skips before any run are kept by a resume, and stand in the way of no other survey" {
+  with_tool(() => {
+    scenarios.write_file("packages.json", listing.replace(`["lib"]`, "[]"))
+    expect run_command("{command} --skip app --runs 0").exit_code == 4
+    (next, report) = each(
+      ("{command} --resume", app_skipped),
+      (command, unchanged),
+      ("{command.replace("cc-2", "cc-3")} --resume", unchanged),
+    )
+    expect run_command(next).stdout == report and not has_folder()
+  })
+}
+
 test "a skip is refused if its name isn't listed, and the survey stays resumable" {
   with_tool(() => {
     stop_in_tests(:kill)

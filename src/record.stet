@@ -42,7 +42,7 @@ pub Damaged is Shown {
 // What a record had when it was read.
 pub type Contents { pub readonly terms: Terms, entries: List<Entry>, end: Mark }
 
-// Returns none if there's no record, or no run has ended.
+// Returns none if there's no record, or it has no event.
 pub fn read(path: Path) -> Contents? {
   bytes = io.read(path) catch io.Error { reason: :missing, .. } { return none }
   (texts, end) = checked_lines.parse(bytes) else fail Damaged {}
@@ -53,6 +53,8 @@ pub fn read(path: Path) -> Contents? {
   entries = texts[1..].map(text => json.decode_saved<Entry>(text)) catch _ { fail Damaged {} }
   if entries.is_empty() { none } else { Contents { terms, entries, end } }
 }
+
+pub fn Contents.has_only_skips(self) -> Bool { @entries.all(entry => entry.event is :skipped) }
 
 pub fn Contents.replay(self, collection: Collection) -> History {
   claim if succeeds { result.is_of(collection, @terms.repeats) }

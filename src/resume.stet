@@ -55,7 +55,12 @@ pub fn begin(
   }
 
   // An unfinished survey is only discarded, or carried on, if that was asked for.
-  claim before start_afresh(_, _, _) { mode is :restart or record.read returned none }
+  claim before start_afresh(_, _, _) {
+    mode is :restart or record.read returned none or any record.read returned some(contents) {
+      contents.has_only_skips() and (mode is :refuse or contents.terms != terms)
+    }
+  }
+
   claim before carry_on(_, _, _, _, _, _) { mode is :resume }
   claim never uses files except [files.read, start_afresh, carry_on]
 
@@ -66,6 +71,13 @@ pub fn begin(
   }
 
   contents = found else return start_afresh(workspace, terms, collection)
+
+  // A resume has to keep skips, which may have been reported. But they cost no runs, so they're no
+  // reason to refuse another survey.
+  if contents.has_only_skips() and (mode is :refuse or contents.terms != terms) {
+    return start_afresh(workspace, terms, collection)
+  }
+
   if mode is :refuse { fail Refusal.unfinished }
   carry_on(contents, workspace, terms, collection, disk, skips)
 }
@@ -218,7 +230,8 @@ pub fn tidy_after_stop(workspace: Workspace, collection: Collection) {
   tidy(workspace, contents.replay(collection))
 }
 
-// A survey in which no run has ended counts as none, and so leaves nothing behind.
+// A survey that has neither ended a run nor skipped a package counts as none, and so leaves nothing
+// behind.
 pub fn remove_if_none(workspace: Workspace) {
   claim before Workspace.destroy(_) { record.read returned none }
 
