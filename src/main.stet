@@ -42,7 +42,7 @@ data Options {
   repeats: Repeats = 2,   // how often to repeat a failure that the other compiler passed
   timeout: Timeout = 1h,  // the time limit for each run
   runs: schedule.Runs?,   // pause after starting this many runs (default: no limit)
-  skip: List<Text>,       // start no run of this package (may be given several times)
+  skip: List<Text>,       // start no run of this package
   resume: Bool,           // carry on the work folder's unfinished survey, if it has one
   restart: Bool,          // discard whatever survey is there, and start afresh
 } where not (resume and restart), "give --resume or --restart, but not both"

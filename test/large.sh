@@ -44,3 +44,9 @@ head -n 8 report | diff expected -
 [ "$code" = 1 ] || { echo "expected exit code 1, but got $code"; exit 1; }
 heaviest=$(sort -n weights | tail -n 1)
 [ "$heaviest" -le 60000 ] || { echo "the products took $heaviest bytes"; exit 1; }
+
+# With every package from p16 on skipped, only p1 to p15 are run.
+skips=$(awk 'BEGIN { for (n = 16; n <= 2000; n++) print "--skip p" n }')
+"$PROGRAM" packages.json --builder ./builder --old old --new new --work work \
+  --disk 60000 --room 1000 --jobs 8 --runs 60 $skips > report 2> log
+head -n 1 report | grep -x "2,000 packages: 1,969 blocked, 16 skipped, 15 unchanged"
