@@ -28,11 +28,12 @@ The demo's builder is a stand-in that acts out demo/recipes, so it needs no comp
 | an old failure | it failed the same stage with both |
 | blocked | something that it depends on, directly or not, didn't build with both. The report names each such package |
 | out of room | a run needed more disk than could be given |
+| skipped | you gave `--skip` for it, and everything below it built with both |
 | flaky | the compilers disagreed, but a repeat passed |
 | unchanged | everything passed the first time |
 | unfinished | the survey paused before it had a verdict |
 
-The exit code is 1 if there's a regression, or else 3 if a package ran out of room, or else 0. It's 4 if the survey paused, whatever it has found, and 2 if it was refused or couldn't go on.
+The exit code is 1 if there's a regression, or else 3 if a package ran out of room, or else 0. A skip doesn't raise it. It's 4 if the survey paused, whatever it has found, and 2 if it was refused or couldn't go on.
 
 | Option | Default | Meaning |
 |-|-|-|
@@ -41,6 +42,7 @@ The exit code is 1 if there's a regression, or else 3 if a package ran out of ro
 | `--repeats N` | 2 | How many more times a failure is tried when the other compiler passed |
 | `--timeout TIME` | 1h | How long a run may take before it counts as failed |
 | `--runs N` | no limit | How many runs this command may start, counting repeats and exhausted runs. If the survey needs more, it pauses |
+| `--skip NAME` | | Start no run of this package. It may be given several times |
 | `--resume` | | Carry on the work folder's unfinished survey, or start one if there's none |
 | `--restart` | | Discard whatever survey is there, and start afresh |
 
@@ -62,15 +64,33 @@ This carries it on, and ends with the report in demo/report.txt:
 
     tmp/main demo/packages.json --builder demo/stand-in --old cc-1 --new cc-2 --work tmp/work --disk 8M --resume
 
-The same goes for a survey that was stopped by Ctrl-C, a shutdown, a kill or trouble. That prints no report, but `--resume --runs 0` shows where it stands. With neither `--resume` nor `--restart`, an unfinished survey is refused. One in which no run has ended counts as none.
+The same goes for a survey that was stopped by Ctrl-C, a shutdown, a kill or trouble. That prints no report, but `--resume --runs 0` shows where it stands. With neither `--resume` nor `--restart`, an unfinished survey is refused. One in which no run has ended counts as none, except that `--resume` keeps any packages that it has skipped.
 
-A run whose end was logged is never done again, and verdicts stand, even out of room. A run that the stop cut short is done again, as the same attempt, and what it wrote in its folders is gone. You may change `--disk`, `--jobs`, `--room` and `--runs`, and the list's rooms and order. Resuming is refused, and the survey is left as it was, if:
+A run whose end was logged is never done again, and verdicts stand, even out of room. A run that the stop cut short is done again, as the same attempt, and what it wrote in its folders is gone. You may change `--disk`, `--jobs`, `--room`, `--runs` and `--skip`, and the list's rooms and order. Resuming is refused, and the survey is left as it was, if:
 
 - `--old`, `--new`, `--builder`, `--repeats` or `--timeout` differs, or the packages or their dependencies do
 - the work folder has moved, since builds record their paths
 - the kept products are more than `--disk`
 - products that are still needed are gone, or smaller than their build left them
 - the record is damaged, other than by a kill
+
+## Skipping a package
+If a package hangs the machine, or is known to be hopeless, give `--skip NAME` to a new survey or with `--resume`. No run of it is started, and that uses none of `--runs`. The report lists it after `Out of room`, with the stage that it had reached:
+
+    Blocked
+      png: by zlib (skipped)
+      viewer: by zlib (skipped)
+
+    Skipped
+      core (test)
+      docs (build)
+      zlib (build, blocks 2)
+
+If it hadn't built with both compilers, the packages above it are blocked. If it had, only its tests are skipped, which blocks nobody.
+
+- **It's skipped once everything below it has built with both compilers.** If something there doesn't build, it's blocked instead. Until that's known, a report so far lists it as unfinished, and the next command has to name it again, or it may be run.
+- **From then on the verdict stands,** like any other, whether or not later commands name it. Only `--restart` brings it back.
+- **A name is refused,** with exit code 2, if it isn't in the list, or if its package already has a verdict other than blocked or skipped. The survey is left as it was.
 
 ## How errors are grouped
 Each failure is reduced to one line, for the report and the log, and those with the same line are grouped.
@@ -128,7 +148,7 @@ Builders run with your rights, so give yours a sandbox if you don't trust the pa
 - A package is only called unchanged or flaky if it passed both stages with both compilers.
 - The schedule records each result once, for the package, compiler and stage that its job ran. A job's result is the builder's own answer, except that a build which passed has failed if its products folder is found to be replaced. No build passes without that look.
 - A package is only run, blamed or given up if everything below it built with both compilers, and has no test running or still to run. Every package above one that finished without building is called blocked, and no other is.
-- A package is called unfinished just when it still needs a run.
+- A package is called unfinished just when it still needs a run, or is waiting to be skipped.
 
 **The report**
 - Each listed package has one finding, with its own name, verdict and error.
@@ -139,7 +159,7 @@ Builders run with your rights, so give yours a sandbox if you don't trust the pa
 These stop at the lists that are printed. Turning them into text is only tested.
 
 **Ending**
-- Whatever the runs' outcomes and their order, a survey takes only finitely many steps: starting a job, taking in its end, postponing or giving up a package, or removing products. Choosing the next step always returns, and never panics.
+- Whatever the runs' outcomes and their order, a survey takes only finitely many steps: starting a job, taking in its end, postponing, giving up or skipping a package, or removing products. Choosing the next step always returns, and never panics.
 - The survey only waits while a job that it has handed out is still out. Unless it's stopped, it only ends when every package has finished, or when it has started all the runs that `--runs` allows and they have ended. It never starts more.
 
 That a job which is handed out comes back is only tested, as is the queue that carries it.
@@ -157,15 +177,21 @@ That a job which is handed out comes back is only tested, as is the queue that c
 - The survey's whole folder is only removed before a command's first run, for `--restart` or if the record shows no run, or afterwards, if the full report has been written or the record still shows none. A survey that ends with its full report has removed it.
 
 **Resuming**
-- A run's end is written to the record, with its own package, compiler, room and outcome, before it's logged or the schedule takes it in. A package that's given up is recorded before the next step.
+- A run's end is written to the record, with its own package, compiler, room and outcome, before it's logged or the schedule takes it in. A package that's given up or skipped is recorded before the next step.
 - Replaying a recorded result counts it once, for its own package and compiler, and never changes a package that has finished. The products that are kept are just those of builds that passed and are still needed.
 - A survey is only carried on for `--resume`, if the terms in its record are those of the command, and its kept products fit in the allowance. A resume that's refused for one of those, or for lost products, hasn't begun to remove anything or to change the record.
 - Before a resumed survey runs anything, every package's scratch has been removed, and its products have been recovered if they're still needed, and removed if they aren't.
+
+**Skipping**
+- No job is handed out for a package that the command names with `--skip`, and the schedule skips no other. A name that isn't listed is refused, and so is one whose package has a verdict other than blocked or skipped.
+- A package is only skipped once everything below it has built with both compilers, and the schedule doesn't pause while a named one could be. Its stage is `test` just when it had built with both.
+- The step that skips a package uses no run, and changes no other package's record, except to block those above it if it hadn't built.
 
 The proofs of room, products and resuming stop at the calls that measure, move, copy and remove a folder. They show which calls are made, on whose folders and in what order, and that a folder only counts as removed if its removal succeeded. What those calls do to the disk is only tested.
 
 ## What's only tested
 - That a survey which is stopped or killed at any moment, and resumed, ends with the report of an unbroken one. Kills are simulated at samples of its file operations, and sent for real. With one job, the schedule does just the same runs on any allowance.
+- That with enough disk, a whole survey with skips gives every package that isn't skipped or blocked the verdict that it would have had without them.
 - That a survey's terms are taken from its options, list and work folder. That the record reads back as it was written, that damage to it is noticed, and that lost products are. That recovered products are as their build left them, with their modes.
 - That a report so far never has a verdict that changes later, and that a run counts for nothing if its builder got the survey's signal too.
 - That each package, compiler and area has a folder of its own, which is the one that the builder is told of, even on a disk that ignores case. That a measurement is the sum of its files, that a removal frees just that, and that no link is followed.
