@@ -180,6 +180,8 @@ fn survey(
     }
   }
 
+  claim before worker.run(history, given, _, _) { resume.can_honor(history, given.skips) }
+
   // A survey that's refused runs nothing, and isn't tidied.
   claim before worker.run(_, _, _, _) { resume.begin returned _ }
   claim before resume.tidy_after_stop(_, _) { worker.run failed _ }

@@ -54,6 +54,8 @@ pub fn begin(
     result.0.is_of(collection, terms.repeats) and result.0.kept.values().sum() <= disk
   }
 
+  claim if succeeds { can_honor(result.0, skips) }
+
   // An unfinished survey is only discarded, or carried on, if that was asked for.
   claim before start_afresh(_, _, _) {
     mode is :restart or record.read returned none or any record.read returned some(contents) {
@@ -80,6 +82,13 @@ pub fn begin(
 
   if mode is :refuse { fail Refusal.unfinished }
   carry_on(contents, workspace, terms, collection, disk, skips)
+}
+
+// Whether none of the packages to skip has a verdict of its own, which would have to stand.
+pub spec fn can_honor(history: History, skips: [Id]) -> Bool {
+  every id, trial in history.progress.trials {
+    if skips.has(id) { trial.verdict() is :unfinished | :blocked | :skipped(_) }
+  }
 }
 
 fn start_afresh(workspace: Workspace, terms: Terms, collection: Collection) -> (History, Record) {
@@ -115,12 +124,7 @@ fn carry_on(
       and any tidy(_, tidied) returned _ { identical(tidied, result.0) }
   }
 
-  // A package that's to be skipped won't be reported with a verdict of its own.
-  claim if succeeds {
-    every id, trial in result.0.progress.trials {
-      if skips.has(id) { trial.verdict() is :unfinished | :blocked | :skipped(_) }
-    }
-  }
+  claim if succeeds { can_honor(result.0, skips) }
 
   // Nothing is removed, and the record isn't touched, until nothing can be refused.
   claim if fails Refusal(_) { tidy never called and Record.reopen never called }
