@@ -141,18 +141,19 @@ Builders run with your rights, so give yours a sandbox if you don't trust the pa
 - **A test's copy of the products has no extended attributes or ACLs.** Dependents get the build's own folder, which has them.
 
 ## What's proved
-"Above" and "below" mean depending on, and depended on, directly or not.
+"Above" and "below" mean depending on, and depended on, directly or not. The schedule is the part of the program that decides what runs next. A job is one run, with the work on its folders before and after. A result is a pass or a failure, so a run that's exhausted has none. The record is the file that a resume reads.
 
 **Verdicts**
-- A package is only called a regression if a stage's record has a pass with the old compiler, and only failures with the new one: the first and every repeat. One whose runs all took place, and left such a record, is always called one. The same goes for fixes, in reverse.
+- A package is only called a regression if it passed a stage with the old compiler, and failed it with the new one the first time and on every repeat. A package with those results is always called one. The same goes for fixes, in reverse.
 - A package is only called unchanged or flaky if it passed both stages with both compilers.
-- The schedule records each result once, for the package, compiler and stage that its job ran. A job's result is the builder's own answer, except that a build which passed has failed if its products folder is found to be replaced. No build passes without that look.
+- Each result is counted once, for the package, compiler and stage that its job ran.
+- If a job has a result, it's the builder's own answer, except that a build fails if its products folder is found to be replaced. That's always looked for before a build passes.
 - A package is only run, blamed or given up if everything below it built with both compilers, and has no test running or still to run. Every package above one that finished without building is called blocked, and no other is.
 - A package is called unfinished just when it still needs a run, or is waiting to be skipped.
 
 **The report**
 - Each listed package has one finding, with its own name, verdict and error.
-- A package that had its turn and finished without building counts each package above it once, and is named as a cause by just those. No other package counts any.
+- A package that finished without building, and wasn't blocked itself, blocks each package above it, counted once. Just those name it as a cause. No other package blocks any.
 - Each finding is in exactly one part of the report, which is the one for its verdict. Where a part is grouped, findings share a group just when they have the same error line. The ranking has each regression once, by its count and then by name.
 - The exit code that's chosen for a report is 4 just when a package is unfinished. Otherwise it's 1 just when there's a regression, and 0 just when there's neither that nor a package out of room.
 
@@ -165,27 +166,29 @@ These stop at the lists that are printed. Turning them into text is only tested.
 That a job which is handed out comes back is only tested, as is the queue that carries it.
 
 **Room**
-- In the schedule's accounts, the rooms of running jobs, the kept products and the saved copies never add up to more than the allowance. A resumed schedule begins by counting the products that its record keeps. A test's saved copy counts at the full size of its products, and a job's room has space for the products that it starts with.
-- A result only counts if the run's two folders were measured after it, and fitted in its room together. For the accounts, a build that passed reports that measurement of its products, any other build nothing, and a test the size that it saved.
+- In the schedule's accounts, the rooms of running jobs, the kept products and the saved copies never add up to more than the allowance. A resumed schedule begins by counting the kept products. A test's saved copy counts at the full size of its products, and a job's room has space for the products that it starts with.
+- A result only counts if the run's two folders were measured after it, and fitted in its room together. Products then count at the size that was measured after their build passed.
 - A job only ends once its scratch folder has been removed, and the products of a build that didn't pass.
-- A run that's reported as exhausted changes no package's record, and its next try has more room. A package is only given up when nothing is running, and what's free beside any saved copy is no more than it has already run out with, or is less than its products.
+- A run that's reported as exhausted changes no package's results, and its next try has more room. A package is only given up when nothing is running, and what's free beside any saved copy is no more than it has already run out with, or is less than its products.
 
 **Products**
 - A package's two product folders are removed once it and all above it have finished, before another job is handed out, and not sooner. So nothing below a running job is removed. No two packages have the same name, which is checked as each is added.
 - A test only starts once its own products have been set aside and a copy has been made in their place. However it turns out, its job only ends once that place has been cleared, and the saved folder moved back.
 - Otherwise a job removes only its own scratch, or its own build if that didn't pass.
-- The survey's whole folder is only removed before a command's first run, for `--restart` or if the record shows no run, or afterwards, if the full report has been written or the record still shows none. A survey that ends with its full report has removed it.
+- The survey's whole folder is only removed in three cases: at the start of a `--restart`, when no run is found in the record, and once the full report has been written. A survey that ends with its full report has removed it.
 
 **Resuming**
 - A run's end is written to the record, with its own package, compiler, room and outcome, before it's logged or the schedule takes it in. A package that's given up or skipped is recorded before the next step.
 - Replaying a recorded result counts it once, for its own package and compiler, and never changes a package that has finished. The products that are kept are just those of builds that passed and are still needed.
 - A survey is only carried on for `--resume`, if the terms in its record are those of the command, and its kept products fit in the allowance. A resume that's refused for one of those, or for lost products, hasn't begun to remove anything or to change the record.
-- Before a resumed survey runs anything, every package's scratch has been removed, and its products have been recovered if they're still needed, and removed if they aren't.
+- Before a resumed survey runs anything, every package's scratch has been removed, and its products have been recovered if they're still needed, and removed if they aren't. That doesn't cover products that were set aside for a test, if the record has lost their build. Those stay on disk uncounted, and can break the resume, as REVIEWS.md shows.
+
+Reading the record is only tested: whether it has any run in it, that every line is replayed for the right package, and the sizes that it gives for kept products and for rooms that ran out. The rules above on resuming, room and removing the survey's folder rely on that.
 
 **Skipping**
 - No job is handed out for a package that the command names with `--skip`, and the schedule skips no other. A name that isn't listed is refused, and so is one whose package has a verdict other than blocked or skipped.
-- A package is only skipped once everything below it has built with both compilers, and the schedule doesn't pause while a named one could be. Its stage is `test` just when it had built with both.
-- The step that skips a package uses no run, and changes no other package's record, except to block those above it if it hadn't built.
+- A package is only skipped once everything below it has built with both compilers, and the survey doesn't pause while a named package is ready to be skipped. Its stage is `test` just when it had built with both.
+- Skipping a package uses no run, and at that moment changes no other package's results or verdict, except to block those above it if it hadn't built.
 
 The proofs of room, products and resuming stop at the calls that measure, move, copy and remove a folder. They show which calls are made, on whose folders and in what order, and that a folder only counts as removed if its removal succeeded. What those calls do to the disk is only tested.
 
