@@ -52,3 +52,56 @@ These follow README.md or NOTES.md, but could hurt a user. Each was seen.
 - **Different missing headers are one error,** `fatal error: <path>: No such file or directory`, as for `zlib.h` and `openssl/ssl.h`.
 
 README.md also says that the list's order can decide which package is given up. One try, in both orders, didn't show that.
+
+## 2027-01-07, at 36ed494
+The code is the same as above, so those three bugs stand. This review looked elsewhere. Tried, with the built program, and found right:
+- 600 random collections on a tight disk. With one job, pausing every few runs always gave the unbroken report. With `room`s that were enough, four jobs starved nothing that one job had fitted.
+- Real failures from gcc, ld, cargo, Go and Python, in pairs. None was split by its paths or positions. 3,000 outputs of random bytes gave the same report after a resume.
+- Locked folders, files and pipes on a real disk, with and without pauses. That was still as root, but with no capabilities, so that modes applied.
+- 1,000 jobs, `nohup`, a builder's own daemon beside other jobs, endless output, products of 100,000 files, and broken or odd lists.
+- 40,000 packages with random dependencies and a pause, which took 91 s in all.
+
+No real full disk or power cut was tried. `survey` and `b` are as above.
+
+### Bugs
+**1. One package with deeply nested products freezes the whole survey for minutes, and gets healthy packages blamed.**
+
+    {"packages": [{"name": "deep"}, {"name": "a"}, {"name": "app", "dependencies": ["a"]}]}
+
+    [ $1.$2 = build.deep ] && cd $SURVEY_PRODUCTS && mkdir -p $(yes confdir3 | head -600 | tr '\n' /)
+    [ $2 = a ] && sleep 3 && seq 100000
+    exit 0
+
+Run `survey --timeout 10s`. Those are just 600 empty folders, as a check of the longest path may leave in a build tree. It should report `3 unchanged` in seconds, as it does in 6 s with 400 folders. No run needs more than 3 s, and test/processes.sh shows that long paths are meant to work.
+
+It took 198 s, and exited with 0 and `1 old failure, 1 blocked, 1 flaky`. `a` had `timed out` with both compilers, so neither it nor app was compared. deep was flaky, since a test of it that exits at once had `timed out` too.
+
+The freeze comes after deep's builds, and grows fast once the paths pass about 4,096 bytes. With deep alone and the default timeout:
+
+| Nested folders | The survey took |
+|-|-|
+| 470 named `confdir3` | 3 s |
+| 600 | 100 s |
+| 1,000 | over 400 s, when I killed it |
+| 2,000 named `d` | 11 s |
+| 2,200 | over 400 s, when I killed it |
+
+`du` and `rm -r` each take under a second on the last. SIGTERM doesn't end the freeze: with 5,000 named `d`, the survey went on for 10 more minutes, and then ended with `stopped: the grace period after a signal ran out`. `kill -9` and then `--resume --skip deep` does get past it. I only saw the wrong verdicts with a short timeout.
+
+**2. A log that isn't being read makes healthy packages fail,** as when it's piped to a pager that's left waiting. It's another way to the harm of the earlier review's bug 2, with no signal.
+
+List `a`, then `app` which depends on it, and then 100 packages with names of 200 letters, so that the log soon fills a pipe. The builder is `[ $2 = a ] && { sleep 2; seq 100000; }; exit 0`. Run:
+
+    survey --room 1K --timeout 4s 2>&1 > report | (sleep 8; cat > /dev/null)
+
+It should report `102 unchanged`, as it does with `2> /dev/null`, since a's runs need 2 s. It reported `a` as an old failure, `timed out`, and app as blocked.
+
+### For the owner to decide
+These follow README.md or NOTES.md, but could hurt a user. Each was seen.
+- **`--jobs` can decide a verdict.** List core, app which depends on it, and other. Each build leaves 300K, and each test uses 100K of scratch. With `--disk 1800K`, all are unchanged with `--jobs 1`, but with the default of 4, app is out of room at its tests, 10 times in 10. README.md only promises otherwise where the first rooms were enough. It happened in 5 of 300 random collections that needed retries.
+- **With the default room, one slow package can leave the other jobs idle,** however large the disk. While a package with 8 dependents built, none of 20 unrelated ones ran, with `--disk 1T`. So a package that hangs can hold up everything for its whole timeout. Eight separate chains took 18 s with `--jobs 8`, and 10 s with `--room 1M` too.
+- **Hard links and sparse files count at their full size.** A 3 MB program with 140 more names was out of room at its tests with `--disk 1G`. So was a test that made an empty sparse file of 8G, which hid its regression.
+- **"Disk quota exceeded" is held against the package.** A build that failed with those words under the new compiler was a regression. Only "No space left on device" counts as exhausted.
+- **A builder that sends its output through a filter can lose its error,** since the filter is killed as the builder exits. With `exec > >(sed 's/^/> /') 2>&1` in bash, 9 of 100 packages with one gcc error were grouped as `exit code 1`. With `tee`, none was.
+- **The same crash under a bash builder makes a group for each package,** since the error has the process's id: `line <n>: 30755 Aborted <path>`.
+- **Cargo's link failures are all one error,** ``error: linking with `cc` failed: exit status: 1``, whichever symbol is missing. A Go test's error is its name and time, as in `--- FAIL: TestA (0.00s)`, and not its message.
