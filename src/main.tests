@@ -71,6 +71,44 @@ test "a run that hangs is stopped, and counts as a failure" {
   })
 }
 
+type Pause = Int where 1 <= it <= 300
+type Length = blink | moment | long | overnight
+
+table time_of(length: Length) -> Duration {
+  :blink     => 15ms
+  :moment    => 400ms
+  :long      => 11s
+  :overnight => 9h
+}
+
+// Each suspension begins so many milliseconds after the last one ended.
+type Suspensions = List<(Pause, Length)> where it.size <= 25
+
+test "a run times out just when it outlasts its limit by more than the survey was suspended" (
+  suspensions: Suspensions,
+  is_too_slow: Bool,
+) {
+  with_tool(() => {
+    var run_time = if is_too_slow { 10.5s } else { 9.5s }
+    for (_, length) in suspensions { run_time += time_of(length) }
+    Exec.register("make-it", Script { steps: [:sleep(run_time)] })
+
+    process = start_command("{command} --timeout 10s --runs 2")
+    while Exec.calls.size < 2 { scenarios.wait(1ms) }
+    for (pause, length) in suspensions {
+      scenarios.wait(pause * 1ms)
+      process.signal(:stop)
+      scenarios.wait(time_of(length))
+      process.signal(:cont)
+    }
+
+    expect process.wait_for_exit(1m) is not none
+    ending = if is_too_slow { "failed: timed out" } else { "passed" }
+    expect process.stderr().lines().sorted()
+      == ["lib: build with new {ending}", "lib: build with old {ending}"]
+  })
+}
+
 test "trouble exits with 2, and prints no report" {
   with_tool(() => {
     scenarios.write_file("cycle.json", `{"packages": [{"name": "a", "dependencies": ["a"]}]}`)
