@@ -22,6 +22,7 @@
 14. A refusal runs nothing, prints no report, and leaves the unfinished survey as resumable as it was.
 15. A command never starts a run of a package that it was told to skip.
 16. So long as the disk is enough, skipping a package changes the verdict of no other, except those that depend on it.
+17. No run times out because the survey held it up.
 
 ## Other rules
 - A stand-in builder is any program that follows the protocol in README.md. No real compiler is needed.
@@ -48,6 +49,7 @@
 - Hard links within the products are still hard links in a test's copy. A file that the build hard-linked to elsewhere is a separate file there. Owners are kept if the user may set them.
 - If a run leaves a folder that can't be measured or removed, the owner's rights are added to every folder in its products or scratch. Those that stay get their modes back.
 - A build that removes its products folder, and leaves nothing there, still passes. Its products are an empty folder.
+- A run's time is counted in steps of a thousandth of `--timeout`, but at least 10 ms and at most 100 ms. A step that takes over twice as long was held up, and counts as half a step, even if the run wasn't waiting. Reading a run's output on time doesn't hold it up, so one that prints for ever times out.
 - Processes that a builder leaves behind are killed when it exits, and its exit code still decides the run.
 - A builder that can't be started, or a folder that can't be made, measured or removed, stops the survey with no report.
 - The survey only writes in `impact-survey.tmp` inside the work folder. That's removed once the full report has been written, or if the survey stops before any run has ended or any package has been skipped. A second survey in the same work folder is refused.

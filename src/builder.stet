@@ -19,6 +19,10 @@ pub data BuilderProgram {
 // How long a builder has to clean up, between SIGTERM and SIGKILL.
 const grace = 3s
 
+// The bounds on the steps in which a run's time is counted.
+const min_step = 10ms
+const max_step = 100ms
+
 const out_of_room_code = 75
 const full_disk_message = "no space left on device"
 
@@ -56,17 +60,25 @@ pub BuilderProgram is Builder {
 
     start = Clock.monotonic()
     var output = Output.new()
-    result = exec.run_streaming(
-      "{@program.setting()} {any_argument(arguments)}",
-      options,
-      timeout: @timeout,
-      stop: exec.StopOptions { grace },
-      on_output: chunk => output.add(chunk, is_last: false),
-    ) catch e {
-      e.result
+    (result, is_overdue) = tasks.race(
+      () => exec.run_streaming(
+        "{@program.setting()} {any_argument(arguments)}",
+        options,
+        stop: exec.StopOptions { grace },
+        on_output: chunk => output.add(chunk, is_last: false),
+      ) catch e {
+        e.result
+      },
+      () => wait_until_overdue(@timeout),
+    )
+
+    status: exec.ExitStatus = if is_overdue and result.status is :canceled {
+      :timed_out
+    } else {
+      result.status
     }
 
-    doubt = time_in_doubt(result.status, Clock.monotonic() - start)
+    doubt = time_in_doubt(status, Clock.monotonic() - start)
     if tasks.sleep(doubt) is not :woke { return :canceled }
 
     // On a busy machine, the cancel can come well after the signal that causes it.
@@ -76,8 +88,28 @@ pub BuilderProgram is Builder {
     }
 
     output.add([], is_last: true)
-    answer_for(result.status, output)
+    answer_for(status, output)
   }
+}
+
+// Waits until the survey has been attending to a run for this long. Returns false if it's canceled
+// first.
+//
+// A survey that's suspended or blocked reads no output, and so can keep any run waiting. Nothing
+// says when that begins, so the time is counted in short steps, and a hold-up makes one end late.
+fn wait_until_overdue(timeout: Duration) -> Bool {
+  step = max(min_step, min(timeout / 1000, max_step))
+  var left = timeout, last = Clock.monotonic()
+  while left > 0s {
+    if tasks.sleep(min(step, left)) is not :woke { return false }
+    now = Clock.monotonic()
+
+    // A late step still counts a little, or a survey that's always busy would never stop a hang.
+    left -= if now - last <= step * 2 { now - last } else { step / 2 }
+    last = now
+  }
+
+  true
 }
 
 // At a shutdown, a builder may get its signal before the survey does, and may then end in any way.
