@@ -66,8 +66,22 @@ unread() {
   [ "$(sort -u log | grep -c ' passed$') $(grep -c '' log)" = "408 408" ] || fail "the log is wrong"
 }
 
+unread_and_slow() {
+  begin "a run that's too slow times out, though the log isn't read"
+  echo '[ $1 != a ] || sleep 6' > build
+  survey_unread --timeout 3s
+  expect_line "102 packages: 1 old failure, 1 blocked, 100 unchanged"
+}
+
+unread_and_impatient() {
+  begin "a builder with a time limit of its own isn't kept waiting by the log"
+  echo '[ $1 != a ] || { sleep 2; timeout 4 seq 100000; }' > build
+  survey_unread
+  expect_line "102 packages: 102 unchanged"
+}
+
 pids=
-for case in suspended hung endless unread; do
+for case in suspended hung endless unread unread_and_slow unread_and_impatient; do
   "$case" &
   pids="$pids $!"
 done
