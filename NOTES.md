@@ -22,7 +22,7 @@
 14. A refusal runs nothing, prints no report, and leaves the unfinished survey as resumable as it was.
 15. A command never starts a run of a package that it was told to skip.
 16. So long as the disk is enough, skipping a package changes the verdict of no other, except those that depend on it.
-17. No run times out because the survey held it up.
+17. No run times out because the survey held it up. An unread log may delay the survey, but changes no outcome and loses no line.
 
 ## Other rules
 - A stand-in builder is any program that follows the protocol in README.md. No real compiler is needed.
@@ -55,6 +55,7 @@
 - The survey only writes in `impact-survey.tmp` inside the work folder. That's removed once the full report has been written, or if the survey stops before any run has ended or any package has been skipped. A second survey in the same work folder is refused.
 - A survey that's interrupted or stopped by trouble stops its builders, and removes what their runs left. After a kill, the resume does that.
 - A run's end is logged once its folders are tidied and it's in the record. A stop before then cuts it short.
+- While the log isn't read, the runs that are going carry on and are timed as usual, but no more are recorded or started. After a signal to stop, a line that's still unread 5 s later is dropped.
 - A run also counts as cut short if the survey's own signal comes just after its end: within 1 s if the builder died of SIGHUP, SIGINT or SIGTERM, or exited as a shell does for those, and within 0.2 s for SIGKILL or 137. After any other failure that time is as long as the run took, and after a pass a twentieth of it in whole milliseconds, but neither is over 0.2 s.
 - A record that can't be written stops the survey. So does a report that can't be, and `--resume` then prints it.
 - A command that has no runs left still gives up packages that don't fit, even with `--runs 0`. If no other run is needed, it gives the full report.

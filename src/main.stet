@@ -12,6 +12,7 @@ import ./collection { Collection, Id }
 import ./record { Terms }
 import ./report { Finding }
 import ./resume
+import ./run_log { ErrorStream, RunLog }
 import ./schedule
 import ./sizes { Space }
 import ./worker { Builder }
@@ -198,7 +199,7 @@ fn survey(
   limits = limits_of(options, skips_of(options, collection))
   var (history, opened) =
     resume.begin(mode_of(options), workspace, terms, collection, limits.disk, limits.skips)
-  progress = with Builder = program {
+  progress = with Builder = program, RunLog = ErrorStream.open() {
     worker.run(history, limits, workspace, edit opened)
   } catch e {
     // The first failure is the one to report, and a resume removes whatever is left.

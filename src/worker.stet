@@ -7,6 +7,7 @@ import ./collection { Collection, Id }
 import ./history { Ending, History }
 import ./progress { Progress, released_unless_needed }
 import ./record { Record }
+import ./run_log { RunLog }
 import ./schedule { Job, Options, Outcome, Schedule }
 import ./sizes
 import ./trial { Compiler }
@@ -209,7 +210,7 @@ fn record_run(edit record: Record, collection: Collection, ended: Ended) {
       and (ending.outcome, ending.product_bytes) == (ended.outcome, ended.product_bytes)
   }
 
-  claim before Log.line(_) { Record.add returned _ }
+  claim before RunLog.line(_) { Record.add returned _ }
   claim if succeeds { Record.add returned _ }
 
   Ended { job, outcome, product_bytes } = ended
@@ -221,7 +222,7 @@ fn record_run(edit record: Record, collection: Collection, ended: Ended) {
     product_bytes,
   }))
 
-  Log.line(system.unquoted_line("{name}: {describe(job, outcome)}"))
+  _ = RunLog.line(system.unquoted_line("{name}: {describe(job, outcome)}"))
 }
 
 fn remove_products(workspace: Workspace, progress: Progress, id: Id) {
@@ -395,7 +396,7 @@ fn perform(job: Job, collection: Collection, workspace: Workspace) -> Ended {
   answer: Outcome = if is_ready {
     ask_builder(request, workspace, [products, scratch])
   } else {
-    Log.line(
+    _ = RunLog.line(
       system.unquoted_line("{package.name}: the disk is too full for a copy of its products")
     )
     :exhausted
