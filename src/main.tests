@@ -389,6 +389,25 @@ test "a survey isn't resumed with too little of its products, or with a damaged 
   })
 }
 
+test "a resume does again the runs that the record has lost, and doesn't see what they left" {
+  with_tool(() => {
+    stop_in_tests(:kill)
+    scenarios.write_file("{folder}/saved/new/lib/out", each("built", "\0\0\0\0\0", ""))
+
+    // Only the old compiler's build is left.
+    lines = (scenarios.read_file(record_file) else panic("runs have ended")).lines()
+    expect lines.size == 3 and lines[1].contains(`"old"`)
+    scenarios.write_file(record_file, "{lines[0]}\n{lines[1]}\n")
+
+    process = start_command("{command} --resume")
+    scenarios.wait(1s)
+    files = scenarios.main_host().edit_disk(disk => disk.files.keys())
+    expect files.sorted() == ["packages.json", record_file]
+    expect process.wait_for_exit(1m) == 0 and process.stdout() == unchanged
+    expect Exec.calls.size == 4 + 7
+  })
+}
+
 test "a restart discards whatever is there" {
   with_tool(() => {
     stop_in_tests(:kill)
