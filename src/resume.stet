@@ -6,7 +6,7 @@ import ./collection { Collection, Id }
 import ./history { History, has_needed_products }
 import ./record { Contents, Damaged, Record, Terms }
 import ./trial { Compiler }
-import ./workspace { Place, Workspace, stamps_of }
+import ./workspace { Area, Place, Workspace, stamps_of }
 
 // What to do if the workspace has an unfinished survey.
 pub type Mode = refuse | resume | restart
@@ -214,7 +214,10 @@ fn tidy_lane(workspace: Workspace, history: History, lane: Lane) {
         place == products_of(history.progress.collection, lane)
       }
     } else {
-      any Workspace.remove(_, place) returned _ { place.area is :products }
+      // With no build to keep, nothing of the lane's is left in any area.
+      every area: Area {
+        any Workspace.remove(_, place) returned _ { place.area == area }
+      }
     }
   }
 

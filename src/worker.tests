@@ -630,3 +630,49 @@ test "wherever a survey is killed, later runs find just what the builds left" {
 
   expect verdicts == [:flaky, :flaky]
 }
+
+// Takes whole events off the record's end, as a power cut can.
+fn lose_events(count: Int) {
+  lines = (Fs.files.get(record_file) else return).utf8_lossy().lines().map(line => "{line}\n")
+  Fs.files[record_file] = lines.first_items(max(lines.size - count, 1)).join("").into_bytes()
+}
+
+// Returns all that's in the survey's folder beside the record, as in products/old/p0.
+fn places_on_disk() -> List<Text> {
+  top = io.Folder.open_to_read("work/impact-survey.tmp")
+  paths = top.walk(enter: path => path.count("/") < 2).map(entry => entry.name)
+  paths.filter(path => path.count("/") == 2)
+}
+
+test "wherever a survey is killed, and whatever its record loses, a resume keeps only known builds" {
+  set_time_limit(120s)
+  vandal = Vandal {
+    in_build: [:append(:a_in_d, 3), :set_mode(:d, :read_only)],
+    in_test: [:append(:a, 2)],
+    stand_in: none,
+  }
+
+  collection = collection_of([[], [0]])
+  options = Options { disk: 1000, room: 40, max_jobs: 1, repeats: 1 }
+  lost = each(0, 1, 3)
+  simulate(only: [:crash], () => sim.with_crashes(() => {
+    Fs.ignores_modes = false
+    had_finished = Log.lines.has("p1: test with new passed")
+    lose_events(lost)
+    {
+      workspace = Workspace.open("work")
+      var (history, opened) =
+        resume.begin(:resume, workspace, terms_of(collection), collection, options.disk, [])
+      known = history.kept.keys().flat_map(lane => {
+        ["products", "stamps"].map(area => "{area}/{lane.compiler}/p{lane.package}")
+      })
+
+      expect places_on_disk().sorted() == known.sorted()
+      progress = with Builder = vandal { run(history, options, workspace, edit opened) }
+      expect progress.trials.all(trial => trial.verdict() is :flaky)
+    } catch e {
+      // Products are removed after the last run, and are missed if the record then loses it.
+      expect e is resume.Refusal(:products_lost(_)) and lost > 0 and had_finished
+    }
+  }))
+}
