@@ -23,6 +23,7 @@
 15. A command never starts a run of a package that it was told to skip.
 16. So long as the disk is enough, skipping a package changes the verdict of no other, except those that depend on it.
 17. No run times out because the survey held it up. An unread log may delay the survey, but changes no outcome and loses no line.
+18. Nothing left by a run that the record has lost is seen by a later run, or stays on disk uncounted.
 
 ## Other rules
 - A stand-in builder is any program that follows the protocol in README.md. No real compiler is needed.
@@ -66,7 +67,7 @@
 - A package that was put behind the others for lack of room is still behind them after a resume, and gets no further turn.
 - On resuming, `--old`, `--new` and `--builder` are compared as they're spelled, `--timeout` by its length, and the work folder by its real path. The order of a package's dependencies may change.
 - Kept products that have grown still count at the size that their build left. An empty products folder that's missing is gone.
-- A record that has only lost its end is taken for one that a kill cut short, so the runs that it lost are done again. A survey's folder with no record in it counts as no survey.
+- A record that has only lost its end is taken for one that a kill cut short, so what's left of the runs that it lost is removed, and they're done again. If they had let products be removed, those are needed again, and the resume is refused. A survey's folder with no record in it counts as no survey.
 - The list is refused if it has an unknown key, a repeated name, an unlisted dependency or a cycle.
 - A name has 1 to 255 bytes, has no slash, comma, space or control character, and doesn't begin with `.`, `-` or `+`.
 - Names that differ only in case, or in how an accent is encoded, are different packages. If the work folder's disk takes two of them for one, the survey is refused before any run.

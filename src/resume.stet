@@ -6,7 +6,7 @@ import ./collection { Collection, Id }
 import ./history { History, has_needed_products }
 import ./record { Contents, Damaged, Record, Terms }
 import ./trial { Compiler }
-import ./workspace { Area, Place, Workspace, stamps_of }
+import ./workspace { Area, Place, Workspace }
 
 // What to do if the workspace has an unfinished survey.
 pub type Mode = refuse | resume | restart
@@ -222,12 +222,12 @@ fn tidy_lane(workspace: Workspace, history: History, lane: Lane) {
   }
 
   products = products_of(history.progress.collection, lane)
-  workspace.remove(Place { ..products, area: :scratch })
   if history.kept.has(lane) {
+    workspace.remove(Place { ..products, area: :scratch })
     workspace.recover(products)
   } else {
-    workspace.remove(products)
-    workspace.remove(stamps_of(products))
+    // The record may have lost the build, and so any run after it.
+    for area in Area.all { workspace.remove(Place { ..products, area }) }
   }
 }
 

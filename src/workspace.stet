@@ -171,8 +171,13 @@ pub fn Workspace.keep(self, place: Place) {
 
   apply_stamps(@folder(place), stamps)
   @make_parent(stamps_of(place))
+
+  // A kill could leave a save's temporary file for good, whereas a resume removes this one, since
+  // the build isn't in the record yet.
+  file = io.create_new(@folder(stamps_of(place)), replacing: none)
   var start = Mark {}
-  io.save(@folder(stamps_of(place)), start.add(json.encode(Stamps { stamps })), durable: false)
+  file.add(start.add(json.encode(Stamps { stamps })))
+  file.close()
 }
 
 pub fn stamps_of(place: Place) -> Place { Place { ..place, area: :stamps } }
