@@ -80,9 +80,29 @@ unread_and_impatient() {
   expect_line "102 packages: 102 unchanged"
 }
 
+# deep's build nests this many folders of this name, beside the slow and unrelated a. Its tests and
+# its dependent count them.
+nested() {
+  begin "$1 nested folders hold up nothing"
+  echo '{"packages": [{"name": "deep"}, {"name": "top", "dependencies": ["deep"]},
+    {"name": "a"}, {"name": "app", "dependencies": ["a"]}]}' > packages.json
+  count="[ \$(find \"\$SURVEY_PRODUCTS/../deep\" -name $2 | wc -l) = $1 ]"
+  cat > build <<END
+case \$1 in
+  deep) cd "\$SURVEY_PRODUCTS" && mkdir -p \$(yes $2 | head -n $1 | tr '\n' /) ;;
+  top) $count ;;
+  a) sleep 3; seq 100000 ;;
+esac
+END
+  echo "[ \$1 != deep ] || $count" > test
+  timeout -s KILL 45 "$PROGRAM" $flags --timeout 10s > report 2> log || fail "it didn't end"
+  expect_line "4 packages: 4 unchanged"
+}
+
 pids=
-for case in suspended hung endless unread unread_and_slow unread_and_impatient; do
-  "$case" &
+for case in suspended hung endless unread unread_and_slow unread_and_impatient \
+    "nested 600 confdir3" "nested 2200 d"; do
+  $case &
   pids="$pids $!"
 done
 code=0
