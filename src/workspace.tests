@@ -357,3 +357,96 @@ test "damaged stamps aren't used" {
   _ = Fs.files["work/impact-survey.tmp/stamps/new/lib"].pop()
   expect workspace.recover(products()) fails Damaged {}
 }
+
+// What each folder of a deep tree has in it, beside the next.
+type Content = file | locked_file | link | pipe | side_folder | link_to_first | link_to_last
+
+// Nests folders whose path soon gets too long for the system to look up.
+fn nest(depth: Int, contents: Set<Content>, lock: Lock?) {
+  name = "m".repeat(250)
+  top = io.Folder.open_to_edit(lib_folder)
+  paths = List<Text>.filled_by(depth, level => "{name}/".repeat(level) + name)
+  first = "first"
+  last = "{paths[depth - 1]}/last"
+  top.make_folders(paths[depth - 1], durable: false)
+  for path in [first, last] { top.save(path, "x", durable: false) }
+
+  // A walk finds some of these before the next folder, and some after it.
+  for path in reverse paths {
+    folder = top.subfolder(path)
+    for content in contents {
+      match content {
+        :file => folder.save("z-file", "x", durable: false)
+        :locked_file => folder.save("a-locked", "x", mode: 0o200, durable: false)
+        :link => file_details.make_symlink_below(folder, "z-link", "nowhere")
+        :pipe => expect FileControl.make_pipe_in(folder.handle, "a-pipe", 0o640) is :done
+        :side_folder => folder.make_folders("z-side/d", durable: false)
+        :link_to_first => file_details.make_hard_link_in(top, first, "{path}/z-first")
+        :link_to_last => file_details.make_hard_link_in(top, last, "{path}/a-last")
+      }
+    }
+
+    if lock is some(locked) { file_details.set_metadata(folder, mode: locked.mode) }
+  }
+}
+
+// Returns how each entry of the products looks.
+fn all_looks() -> List<Text> {
+  Fs.ignores_modes = true
+  var found = List<Text>()
+  for_each_entry(lib_folder, on_failure: e => fail e, visit: entry => {
+    metadata = file_trees.metadata_of(entry) else panic("it was just found")
+    found.push("{entry.depth} {entry.name.utf8_lossy()} {looks(metadata)}")
+  })
+
+  Fs.ignores_modes = false
+  found
+}
+
+// Does all that a survey does to products, and returns how many opens that took for each entry.
+fn opens_per_entry(depth: Int, contents: Set<Content>, lock: Lock?) -> Int {
+  workspace = Workspace.open("work")
+  workspace.make(products())
+  nest(depth, contents, lock)
+  built = all_looks()
+  opens_before = Disk.open.calls.size
+
+  Fs.time += 1
+  _ = workspace.measure(products())
+  workspace.keep(products())
+  saved = workspace.set_aside(products())
+  expect workspace.lend_copy(saved) and all_looks() == built
+  workspace.put_back(saved)
+  workspace.recover(products())
+  expect all_looks() == built
+  workspace.destroy()
+  (Disk.open.calls.size - opens_before) / built.size
+}
+
+test "whatever deep products have in them, they're kept exactly, at much the same cost per entry" (
+  contents: Set<Content>,
+  lock: Lock?,
+) {
+  set_time_limit(120s)
+  expect opens_per_entry(40, contents, lock) < 2 * opens_per_entry(10, contents, lock)
+}
+
+test "other tasks run while a large tree is measured, kept or put back" {
+  workspace = Workspace.open("work")
+  workspace.make(products())
+  nest(3, Set(), :read_only)
+  saved = workspace.set_aside(products())
+  expect workspace.lend_copy(saved)
+
+  // A cancel only reaches work that gives the others a turn.
+  work = each(0..4)
+  expect tasks.cancel_when(
+    () => match work {
+      0 => _ = workspace.measure(products())
+      1 => _ = regain_access(lib_folder)
+      2 => apply_stamps(lib_folder, saved.stamps)
+      else => workspace.keep(products())
+    },
+    () => {},
+  ) fails io.Error { reason: :canceled, .. }
+}
