@@ -9,6 +9,7 @@ import tasks
 import unix { FileControl, Metadata }
 import ./checked_lines { Mark }
 import ./record { Damaged }
+import ./trail { Trail }
 import ./trial { Compiler }
 
 // `absolute_top` is how builders are told of `top`, since they may change their working folder.
@@ -215,11 +216,21 @@ pub fn Workspace.recover(self, place: Place) {
 
   folder = @folder(place)
   _ = regain_access(folder)
-  tree = io.Folder.open_to_edit(folder)
-  apply_stamps(
-    folder,
-    stamps.filter(stamp => file_details.metadata_in(tree, stamp.path) is not none),
-  )
+  var tree = Trail.open(folder)
+  apply_stamps(folder, stamps.filter(stamp => is_there(edit tree, stamp.path)))
+}
+
+fn is_there(edit tree: Trail, path: Str) -> Bool {
+  tree.with_parent(path, (parent, name) => {
+    file_details.metadata_in(parent, name) is not none
+  }) catch io.Error { reason: :missing | :not_folder, .. } {
+    false
+  }
+}
+
+// Other runs' output still has to be read while a large tree is worked on.
+fn let_others_run(folder: Path) {
+  if not tasks.yield_now() { fail io.error(folder, :canceled) }
 }
 
 // Unlike io.walk, this reaches entries whose paths are too long for the system to look up.
@@ -230,6 +241,7 @@ fn for_each_entry(
   visit: fn(file_trees.WalkEntry) fails io.Error,
 ) {
   file_trees.walk(folder, entry => {
+    let_others_run(folder)
     if entry.event is :failed(reason) { on_failure(file_trees.error_at(entry, reason)) }
     if entry.event is :found(_) and not entry.relative_path.is_empty() {
       visit(entry) catch e { on_failure(e) }
@@ -317,13 +329,15 @@ fn regain_access(folder: Path) -> List<Stamp> {
   top = file_details.metadata(folder, false) else return []
   if top.kind is not :folder { return [] }
   file_details.chmod(folder, top.mode | owner_rights)
-  tree = io.Folder.open_to_edit(folder)
+  var tree = Trail.open(folder)
   var stamps: List<Stamp> = [Stamp("", top)]
   for_each_entry(folder, on_failure: e => fail e, visit: entry => {
     if file_trees.metadata_of(entry) is some(found) {
       stamp = Stamp(system.decode_file_name(entry.relative_path), found)
       if found.kind is :folder and stamp.is_at_risk {
-        file_details.set_metadata(tree, stamp.path, mode: found.mode | owner_rights)
+        tree.with_parent(stamp.path, (parent, name) => {
+          file_details.set_metadata(parent, name, mode: found.mode | owner_rights)
+        })
       }
 
       if found.kind is not :file or stamp.is_at_risk { stamps.push(stamp) }
@@ -335,76 +349,80 @@ fn regain_access(folder: Path) -> List<Stamp> {
 
 // A folder is done after what's in it, since its mode may lock that away.
 fn apply_stamps(folder: Path, stamps: [Stamp]) {
-  tree = io.Folder.open_to_edit(folder)
-  for stamp in reverse stamps { stamp.apply(tree) }
+  var tree = Trail.open(folder)
+  for stamp in reverse stamps {
+    let_others_run(folder)
+    tree.with_parent(stamp.path, (parent, name) => stamp.apply(parent, name))
+  }
 }
 
 // It leaves alone what's right already, which may belong to another user.
-fn Stamp.apply(self, tree: io.Folder) {
-  now = file_details.metadata_in(tree, @path) else fail tree.error(@path, :missing)
+fn Stamp.apply(self, parent: io.Folder, name: Str) {
+  now = file_details.metadata_in(parent, name) else fail parent.error(name, :missing)
   if (now.user, now.group) != (@user, @group) {
     // Only root may give a file away, and not in every container.
-    file_details.set_metadata(tree, @path, user: @user, group: @group) catch e {
+    file_details.set_metadata(parent, name, user: @user, group: @group) catch e {
       if e.reason is not :denied | :invalid { fail e }
     }
   }
 
   if now.mode != @mode and now.kind is not :link {
-    file_details.set_metadata(tree, @path, mode: @mode)
+    file_details.set_metadata(parent, name, mode: @mode)
   }
 
-  if now.modified != @modified { file_details.set_metadata(tree, @path, modified: @modified) }
+  if now.modified != @modified { file_details.set_metadata(parent, name, modified: @modified) }
 }
 
 // Copies a tree whose folders are unlocked into an empty folder. It only stamps the regular files.
 fn copy_tree(from: Path, to: Path) {
-  source = io.Folder.open_to_edit(from)
-  target = io.Folder.open_to_edit(to)
+  var sources = Trail.open(from), targets = Trail.open(to), copies = Trail.open(to)
 
-  // For each file with several names, the one that it was copied under.
-  var first_names = Map<(Int, Int), Text>()
+  // For each file with several names, the last one that it was copied under.
+  var copied_as = Map<(Int, Int), Text>()
   for_each_entry(from, on_failure: e => fail e, visit: entry => {
     path = system.decode_file_name(entry.relative_path)
-    was = file_trees.metadata_of(entry) else fail source.error(path, :missing)
-    match was.kind {
-      :folder => target.make_folders(path, durable: false)
-      _ if first_names.get((was.device, was.inode)) is some(first) => {
-        file_details.make_hard_link_in(target, first, path)
+    was = file_trees.metadata_of(entry) else fail file_trees.error_at(entry, :missing)
+    targets.with_parent(path, (target, name) => match was.kind {
+      :folder => target.make_folders(name, durable: false)
+      _ if copied_as.get((was.device, was.inode)) is some(earlier) => {
+        copies.with_parent(earlier, (parent, old_name) => hard_link(parent, old_name, target, name))
       }
-      :file => copy_file(source, target, Stamp(path, was))
-      :link => copy_link(entry, target, path)
+      :file => sources.with_parent(path, (source, _) => {
+        copy_file(source, target, name, Stamp(path, was))
+      })
+      :link => copy_link(entry, target, name)
       // A pipe, a socket or a device has no contents to change, so the two trees share it.
-      else => share(source, target, path)
-    }
+      else => sources.with_parent(path, (source, _) => hard_link(source, name, target, name))
+    })
 
-    if was.kind is not :folder and was.links > 1 { first_names[(was.device, was.inode)] = path }
+    if was.kind is not :folder and was.links > 1 { copied_as[(was.device, was.inode)] = path }
   })
 }
 
 // The new link has the same text, wherever that leads. Neither is followed.
-fn copy_link(link: file_trees.WalkEntry, target: io.Folder, path: Str) {
+fn copy_link(link: file_trees.WalkEntry, target: io.Folder, name: Str) {
   text = file_trees.link_target_of(link)
-  target.with_parent(path, (parent, _) => {
-    if FileControl.any_link_in(text, parent.handle, link.name) is :failed(reason) { fail reason }
-  })
+  if FileControl.any_link_in(text, target.handle, link.name) is :failed(reason) {
+    fail target.error(name, reason)
+  }
 }
 
-fn share(source: io.Folder, target: io.Folder, path: Str) {
-  source.with_parent(path, (from, name) => target.with_parent(path, (to, _) => {
-    raw = system.raw_name_bytes(name)
-    if FileControl.link_in(from.handle, raw, to.handle, raw) is :failed(reason) { fail reason }
-  }))
+fn hard_link(source: io.Folder, name: Str, target: io.Folder, new_name: Str) {
+  (from, to) = (system.raw_name_bytes(name), system.raw_name_bytes(new_name))
+  if FileControl.link_in(source.handle, from, target.handle, to) is :failed(reason) {
+    fail target.error(new_name, reason)
+  }
 }
 
-fn copy_file(source: io.Folder, target: io.Folder, stamp: Stamp) {
-  original = source.open(stamp.path) catch io.Error { reason: :denied, .. } {
-    file_details.set_metadata(source, stamp.path, mode: stamp.mode | owner_rights)
-    opened = source.open(stamp.path)
+fn copy_file(source: io.Folder, target: io.Folder, name: Str, stamp: Stamp) {
+  original = source.open(name) catch io.Error { reason: :denied, .. } {
+    file_details.set_metadata(source, name, mode: stamp.mode | owner_rights)
+    opened = source.open(name)
     file_details.set_metadata(opened, mode: stamp.mode)
     opened
   }
 
-  duplicate = target.create_new(stamp.path, replacing: none, mode: 0o600)
+  duplicate = target.create_new(name, replacing: none, mode: 0o600)
   original.read_with(chunk => {
     // Other runs' output still has to be read while large products are copied.
     if not tasks.yield_now() { fail duplicate.error(:canceled) }
@@ -412,5 +430,5 @@ fn copy_file(source: io.Folder, target: io.Folder, stamp: Stamp) {
   })
 
   duplicate.close()
-  stamp.apply(target)
+  stamp.apply(target, name)
 }
