@@ -109,6 +109,21 @@ test "a run times out just when it outlasts its limit by more than the survey wa
   })
 }
 
+test "a run's room is still watched after the survey was held up while it looked" {
+  with_tool(() => {
+    Exec.register("make-it", Script { steps: [:sleep(24h)] })
+    process = start_command("{command} --room 4 --runs 1")
+    scenarios.wait(each(500ms, 3500ms))
+    scenarios.set_disk_fault(:stalled("{folder}/scratch/old/lib"))
+    scenarios.wait(each(1m, 10m))
+    scenarios.set_disk_fault(:ok)
+    scenarios.wait(5s)
+    scenarios.write_file("{folder}/scratch/old/lib/junk", "too much")
+    expect process.wait_for_exit(5s) == 4
+    expect process.stderr() == "lib: build with old ran out of its 4 B\n"
+  })
+}
+
 test "trouble exits with 2, and prints no report" {
   with_tool(() => {
     scenarios.write_file("cycle.json", `{"packages": [{"name": "a", "dependencies": ["a"]}]}`)
