@@ -466,7 +466,7 @@ fn ask_builder(request: Request, workspace: Workspace, places: [Place]) -> Outco
 
 // Returns false if it's canceled first.
 fn wait_until_outgrown(workspace: Workspace, places: [Place], room: Size) -> Bool {
-  var pause = min_watch_pause
+  var pause = min_watch_pause, last_took = 0s
   while tasks.sleep(pause) is :woke {
     start = Clock.monotonic()
     var left: Int = room
@@ -475,8 +475,11 @@ fn wait_until_outgrown(workspace: Workspace, places: [Place], room: Size) -> Boo
       if left < 0 { return true }
     }
 
-    // Looking at a large tree holds up the other tasks, so it's done less often.
-    pause = max(min_watch_pause, (Clock.monotonic() - start) * 10)
+    // Looking at a large tree takes time from the other tasks, so it's done less often. One slow
+    // look alone may only mean that the survey was held up.
+    took = Clock.monotonic() - start
+    pause = max(min_watch_pause, min(took, last_took) * 10)
+    last_took = took
   }
 
   false
