@@ -60,6 +60,21 @@ test "a package that never has enough room exits with 3" {
   })
 }
 
+test "a build that's over a disk quota gets more room, but one that's over another has failed" {
+  with_tool(() => {
+    (output, exit_code, summary) = each(
+      ("cc: error: Disk quota exceeded\n", 3, "1 blocked, 1 out of room"),
+      ("ld: final link failed: DISK QUOTA EXCEEDED\n", 3, "1 blocked, 1 out of room"),
+      ("error: API quota exceeded\n", 1, "1 regression, 1 blocked"),
+    )
+    Exec.register("make-it", Script { code: 1, steps: [:stdout(output)] })
+    Exec.register_once("make-it", Script { steps: [:stdout(output)] })
+    result = run_command("{command} --jobs 1")
+    expect result.exit_code == exit_code and result.stdout.starts_with("2 packages: {summary}\n")
+    expect result.stderr.starts_with("lib: build with old passed\n")
+  })
+}
+
 test "a run that hangs is stopped, and counts as a failure" {
   with_tool(() => {
     Exec.register("make-it", Script { steps: [:sleep(24h)], ignores_signals: true }, [
