@@ -17,6 +17,8 @@ expect answer(:exited(75), ["error: too big\n"]) == :ended(:exhausted)
 expect answer(:killed(9), []) == :ended(:exhausted)
 expect answer(:exited(137), ["Killed\n"]) == :ended(:exhausted)
 expect answer(:exited(1), ["error: a\nld: No space left on device\n"]) == :ended(:exhausted)
+expect answer(:exited(0), ["Disk quota exceeded\n"]) == :ended(:completed(:passed))
+expect answer(:exited(1), ["error: API quota exceeded\n"]) == failure("error: API quota exceeded")
 expect answer(:not_runnable, []) is :unusable(_)
 
 test "an error is found after a line that's too long" {
@@ -48,12 +50,12 @@ test "a failure is exhausted just when it tells of a full disk, however its outp
   is_whole: Bool,
 ) {
   var message = ""
-  for at, letter in "no space left on device".char_list() {
+  for at, letter in each("no space left on device", "disk quota exceeded").char_list() {
     message.push_char(if is_upper[at] { letter.upper_ascii() } else { letter })
   }
 
   // The ending arrives in pieces, on a line that may be too long to keep.
-  ending = "write: {if is_whole { message } else { message.replace(" ", "\n") }} (os error 28)"
+  ending = "cc: write: {if is_whole { message } else { message.replace(" ", "\n") }} (os error 28)"
   var chunks: List<Text> = [each("", "error: no\n"), "x".repeat(each(0, max_line_bytes))], from = 0
   for cut in cuts.sorted() {
     chunks.push(ending[from..cut])
