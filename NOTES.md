@@ -42,7 +42,7 @@
 - A folder in an absolute path may have any of `: = ! $ # & * ^` in its name, as one that's named after `Foo::Bar` does, unless the name ends with `:` or `=`.
 - In a link failure, the quoted symbol is kept as it is, even if it looks like a path.
 - A name with a letter is a path if `:LINE` or `:LINE:COLUMN` follows it, and then a colon and a space, even `localhost:8080: refused`. A name in angle brackets may have any position there, and one with an extension needs only the position.
-- A run also counts as exhausted if it's killed by SIGKILL, as when memory runs out, or exits with 137, or if it fails and has printed "No space left on device", in upper or lower case and on a line of any length. A builder can't overrule those words.
+- A run also counts as exhausted if it's killed by SIGKILL, as when memory runs out, or exits with 137, or if it fails and has printed "No space left on device" or "Disk quota exceeded", in upper or lower case and on a line of any length. A builder can't overrule those words.
 - A run that wants more room than will fit waits until it's alone, and gets all that's free. If that's too little, its package gets one more turn after the others, before it's given up. If several don't fit, the first in turn is given up first, and isn't tried again.
 - Disk use is the sum of the files' sizes. Folders count as nothing, and links aren't followed.
 - A test's room is never less than its products. If less than that is left beside the saved copy, the test isn't run. If the disk itself is too full for the copy, the run counts as exhausted.

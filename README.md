@@ -136,7 +136,7 @@ Builders run with your rights, so give yours a sandbox if you don't trust the pa
 - **A builder that's signaled well before the survey has failed.** The survey waits up to a second for its own signal, as NOTES.md says.
 - **A dependent can write in a dependency's folder.** Builders mustn't, but nothing checks. What one changes there stays for later runs, even if a stop cut it short, which can get another package blamed, and what it adds isn't counted against the allowance.
 - **Only the side that failed is repeated,** and a failure with both compilers isn't. So tests that fail at random can be called a regression or an old failure. Of 400 packages whose tests failed half the time with either compiler, 30 were called regressions and 98 old failures. More `--repeats` make a false regression less likely.
-- **A full disk is known by its words.** A run that fails and has printed "No space left on device" is exhausted, whatever its builder says. So a failing test that writes to /dev/full on purpose is reported as out of room, and not as a regression.
+- **A full disk is known by its words.** A run that fails and has printed "No space left on device" or "Disk quota exceeded" is exhausted, whatever its builder says. So a failing test that prints either on purpose, as by writing to /dev/full, is reported as out of room, and not as a regression.
 - **When several packages don't fit, the first in turn is given up first.** It might have fitted once a hopeless one was given up and its dependencies removed, so the list's order can decide.
 - **A test's copy of the products has no extended attributes or ACLs.** Dependents get the build's own folder, which has them.
 

@@ -24,7 +24,8 @@ const min_step = 10ms
 const max_step = 100ms
 
 const out_of_room_code = 75
-const full_disk_message = "no space left on device"
+const full_disk_messages: List<Text> = ["no space left on device", "disk quota exceeded"]
+const max_message_bytes = full_disk_messages.map(message => message.size).max() else 0
 
 // The kernel sends this when the machine runs out of memory.
 const sigkill = 9
@@ -141,8 +142,8 @@ fn Output.new() -> Output {
 fn Output.add(edit self, chunk: [u8], is_last: Bool) {
   // A full disk counts even on a line that's too long to keep.
   recent = @tail + chunk.lower_ascii()
-  if recent.contains(full_disk_message) { @has_found_disk_full = true }
-  @tail = copy recent.last_items(full_disk_message.size)
+  if full_disk_messages.any(message => recent.contains(message)) { @has_found_disk_full = true }
+  @tail = copy recent.last_items(max_message_bytes)
 
   var unread = copy chunk
   while @lines.next_from_buffer(edit unread, is_last) catch streams.LineTooLong(_) { continue } {
