@@ -24,6 +24,7 @@
 16. So long as the disk is enough, skipping a package changes the verdict of no other, except those that depend on it.
 17. No run times out because the survey held it up. An unread log may delay the survey, but changes no outcome and loses no line.
 18. Nothing left by a run that the record has lost is seen by a later run, or stays on disk uncounted.
+19. A survey with a recorded run is only discarded by `--restart`, or once its full report is written.
 
 ## Other rules
 - A stand-in builder is any program that follows the protocol in README.md. No real compiler is needed.

@@ -171,7 +171,7 @@ fn survey(
     not worker.run called
       and (options.restart
         or record.read returned none
-        or any record.read returned some(contents) { contents.has_only_skips() })
+        or any record.read returned some(contents) { not contents.has_work() })
   }
 
   // The worker is told to skip just the packages that the command names.

@@ -519,6 +519,25 @@ test "skips before any run are kept by a resume, and stand in the way of no othe
   })
 }
 
+test "a survey with both a run and a skip is kept, whichever came first" {
+  with_tool(() => {
+    scenarios.write_file("packages.json", listing.replace(`["lib"]`, "[]"))
+    expect run_command("{command} --jobs 1 {each("--skip app --runs 0", "--runs 1")}").exit_code
+      == 4
+    runs = 2 - Exec.calls.size
+    expect run_command("{command} --resume --skip app --runs {runs}").exit_code == 4
+    recorded = scenarios.read_file(record_file)
+
+    for other in [command, "{command.replace("cc-2", "cc-3")} --resume"] {
+      result = run_command(other)
+      expect result.exit_code == 2 and result.stdout == "" and Exec.calls.size == 2
+      expect scenarios.read_file(record_file) == recorded
+    }
+
+    expect run_command("{command} --resume").stdout == app_skipped
+  })
+}
+
 test "a skip is refused if its name isn't listed, and the survey stays resumable" {
   with_tool(() => {
     stop_in_tests(:kill)

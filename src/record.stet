@@ -54,7 +54,16 @@ pub fn read(path: Path) -> Contents? {
   if entries.is_empty() { none } else { Contents { terms, entries, end } }
 }
 
-pub fn Contents.has_only_skips(self) -> Bool { @entries.all(entry => entry.event is :skipped) }
+pub fn Contents.has_only_skips(self) -> Bool {
+  claim result == not @has_work()
+
+  @entries.all(entry => entry.event is :skipped)
+}
+
+// Whether discarding the survey would lose a run, or a decision on room, whatever else it has.
+pub spec fn Contents.has_work(self) -> Bool {
+  any entry in @entries { entry.event is :ran(_) | :postponed | :given_up }
+}
 
 pub fn Contents.replay(self, collection: Collection) -> History {
   claim if succeeds { result.is_of(collection, @terms.repeats) }

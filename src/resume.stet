@@ -59,7 +59,7 @@ pub fn begin(
   // An unfinished survey is only discarded, or carried on, if that was asked for.
   claim before start_afresh(_, _, _) {
     mode is :restart or record.read returned none or any record.read returned some(contents) {
-      contents.has_only_skips() and (mode is :refuse or contents.terms != terms)
+      not contents.has_work() and (mode is :refuse or contents.terms != terms)
     }
   }
 
