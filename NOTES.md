@@ -1,9 +1,7 @@
 # Notes
 
 ## Open questions
-1. Should leaving out `--skip` bring a skipped package back? It needn't be the same from one command to the next, but rule 12 lets no verdict change, and the products below the package may be gone. So a package that has been skipped stays skipped. One that was still waiting for a build below it is run.
-2. Should `--skip` overrule a verdict that a package already has? By rule 12 it can't, so the name is refused, unless the package is blocked or skipped.
-3. Should a report so far list a package as skipped while something below it has yet to build? It may still turn out to be blocked, so by rule 12 it's unfinished until then, and blocks nobody yet.
+None.
 
 ## Rules that must always hold
 1. A package is only called a regression if it passed a stage with the old compiler, and failed that same stage again and again with the new one without ever passing it.
@@ -14,7 +12,7 @@
 6. Every survey that isn't paused or stopped ends, with each package in exactly one part of the report.
 7. Regressions are ranked by how many other packages they block, each counted once.
 8. Two failures whose errors differ only in their paths and positions, in the forms that README.md lists, are in the same group.
-9. Two failures are in different groups if the lines that are picked or named as their errors have different symbols or messages.
+9. Two failures are in different groups if the lines that are picked or named as their errors have different symbols or messages. But the text can't tell `parse/2` or `sun/misc/Unsafe` from a path, so whatever looks like a path is removed first, as is a missing header's name.
 10. Whatever a package's tests do to their products, its dependents and its repeats see just what its build made.
 11. However often a survey is stopped or killed, and at whatever moment, resuming it with the same skips ends with the report that it would have given unbroken, so long as its runs turn out the same and the disk is enough.
 12. A report so far has each package in exactly one part, and no package in it gets another verdict later unless it's unfinished.
@@ -62,6 +60,9 @@
 - A record that can't be written stops the survey. So does a report that can't be, and `--resume` then prints it.
 - A command that has no runs left still gives up packages that don't fit, even with `--runs 0`. If no other run is needed, it gives the full report.
 - A package is skipped as soon as everything below it has built with both compilers, even with `--runs 0`. What's below it is still built and tested.
+- A package that has been skipped stays skipped, even if a later command leaves out `--skip`. One that was still waiting for a build below it is run.
+- `--skip` overrules no verdict. The name of a package that has one is refused, unless it's blocked or skipped.
+- While something below a package to skip has yet to build, a report so far lists it as unfinished, and it blocks nobody.
 - A skipped package's failures so far aren't reported, even if only a repeat was left.
 - A survey that has only skipped packages is carried on by `--resume` with the same terms. To any other command it counts as none.
 - A resume looks for lost products, and compares the kept ones with `--disk`, before it skips anything.

@@ -40,7 +40,7 @@ The exit code is 1 if there's a regression, or else 3 if a package ran out of ro
 | `--jobs N` | 4 | How many runs go at once |
 | `--room SIZE` | disk / jobs / 4 | The room that a run gets at first. It doubles each time that the run is exhausted |
 | `--repeats N` | 2 | How many more times a failure is tried when the other compiler passed |
-| `--timeout TIME` | 1h | How long a run may take before it counts as failed |
+| `--timeout TIME` | 1h | How long a run may take before it counts as failed. Time for which the survey is suspended or held up isn't counted |
 | `--runs N` | no limit | How many runs this command may start, counting repeats and exhausted runs. If the survey needs more, it pauses |
 | `--skip NAME` | | Start no run of this package. It may be given several times |
 | `--resume` | | Carry on the work folder's unfinished survey, or start one if there's none |
@@ -73,6 +73,8 @@ A run whose end was logged is never done again, and verdicts stand, even out of 
 - the kept products are more than `--disk`
 - products that are still needed are gone, or smaller than their build left them
 - the record is damaged, other than by a kill
+
+To halt a survey for a while, you can also suspend it, as by Ctrl-Z. Its builders go on until they have to wait for it, and that time doesn't count towards `--timeout`. A log that isn't being read, as under a pager, only delays the runs that are still to start.
 
 ## Skipping a package
 If a package hangs the machine, or is known to be hopeless, give `--skip NAME` to a new survey or with `--resume`. No run of it is started, and that uses none of `--runs`. The report lists it after `Out of room`, with the stage that it had reached:
@@ -132,12 +134,22 @@ Builders run with your rights, so give yours a sandbox if you don't trust the pa
 
 ## Limits
 - **A compiler or builder that changed under the same name isn't noticed.** A resume only compares what you gave for `--old`, `--new` and `--builder`, so its report would mix runs from before and after the change. Use `--restart` after an upgrade.
-- **A power cut can lose what the system hadn't yet written to the disk,** which on Linux is usually the last half minute. Neither the record nor the products are forced there. Runs that the record has lost are done again, though they were logged. If the cut leaves the record damaged, or needed products gone or smaller, resuming is refused, and the whole survey is lost. Products that kept their size but lost their contents aren't noticed, and can get a package blamed. A kill or an orderly reboot loses none of this.
+- **A power cut can lose what the system hadn't yet written to the disk,** which on Linux is usually the last half minute. Neither the record nor the products are forced there. Runs that the record has lost are done again, though they were logged, and what they left in their folders is removed first. If the cut leaves the record damaged, or needed products gone or smaller, resuming is refused, and the whole survey is lost. Products that kept their size but lost their contents aren't noticed, and can get a package blamed. A kill or an orderly reboot loses none of this.
+- **A long suspension can stop the survey,** if it lasts over 30 s and began just as a builder was starting. The survey then says `it's busy` and exits with 2. Nobody is blamed, and `--resume` carries on.
+- **A timeout is only exact to a step,** which is 10 to 100 ms. Each hold-up can still count for up to two steps, and on a machine that's so busy that every step is late, a run that hangs gets several times its limit.
 - **A builder that's signaled well before the survey has failed.** The survey waits up to a second for its own signal, as NOTES.md says.
 - **A dependent can write in a dependency's folder.** Builders mustn't, but nothing checks. What one changes there stays for later runs, even if a stop cut it short, which can get another package blamed, and what it adds isn't counted against the allowance.
 - **Only the side that failed is repeated,** and a failure with both compilers isn't. So tests that fail at random can be called a regression or an old failure. Of 400 packages whose tests failed half the time with either compiler, 30 were called regressions and 98 old failures. More `--repeats` make a false regression less likely.
 - **A full disk is known by its words.** A run that fails and has printed "No space left on device" or "Disk quota exceeded" is exhausted, whatever its builder says. So a failing test that prints either on purpose, as by writing to /dev/full, is reported as out of room, and not as a regression.
 - **When several packages don't fit, the first in turn is given up first.** It might have fitted once a hopeless one was given up and its dependencies removed, so the list's order can decide.
+- **`--jobs` can decide a verdict on a tight disk.** Other packages' products can leave no room for a retry that would have fitted with `--jobs 1`. Use that, or give each package a `room` that's enough.
+- **With the default room, one slow package can leave the other jobs idle,** however large the disk, since room is held for those that wait for it. A smaller `--room` lets others run.
+- **A package that's waiting to be skipped keeps its dependencies' products on disk,** which can put others out of room. Give more `--disk`, or leave it out of a new survey's list.
+- **Hard links and sparse files count at their full size,** for each name. Give more `--disk`, or have the builder use symbolic links and remove such files.
+- **Very deep products are slow,** though other jobs go on meanwhile. A package with 2,200 nested folders takes seconds, and one with 10,000 takes minutes.
+- **Whatever looks like a path is removed from an error,** since the text can't tell `parse/2` or `sun/misc/Unsafe` from one. So is a missing header's name. Errors that differ only in those share a group, unless the builder respells the name in its `survey-error:` line, as `parse_2` or `zlib_h`.
+- **Some tools' errors group badly.** Bash puts a process's id in a crash's line, so each has its own group. Cargo's link failures all read ``linking with `cc` failed``, and a Go test's error is its name and time. Have the builder name the error.
+- **A builder that sends its output through a filter can lose its error,** as with bash's `exec > >(sed …)`, since the filter is killed when the builder exits. Have it wait for the filter, or print a file as the builder above does.
 - **A test's copy of the products has no extended attributes or ACLs.** Dependents get the build's own folder, which has them.
 
 ## What's proved
@@ -175,15 +187,15 @@ That a job which is handed out comes back is only tested, as is the queue that c
 - A package's two product folders are removed once it and all above it have finished, before another job is handed out, and not sooner. So nothing below a running job is removed. No two packages have the same name, which is checked as each is added.
 - A test only starts once its own products have been set aside and a copy has been made in their place. However it turns out, its job only ends once that place has been cleared, and the saved folder moved back.
 - Otherwise a job removes only its own scratch, or its own build if that didn't pass.
-- The survey's whole folder is only removed in three cases: at the start of a `--restart`, when no run is found in the record, and once the full report has been written. A survey that ends with its full report has removed it.
+- The survey's whole folder is only removed in three cases: at the start of a `--restart`, when no run is found in the record, and once the full report has been written. One run is enough to keep it, whatever skips the record has too. A survey that ends with its full report has removed it.
 
 **Resuming**
 - A run's end is written to the record, with its own package, compiler, room and outcome, before it's logged or the schedule takes it in. A package that's given up or skipped is recorded before the next step.
 - Replaying a recorded result counts it once, for its own package and compiler, and never changes a package that has finished. The products that are kept are just those of builds that passed and are still needed.
 - A survey is only carried on for `--resume`, if the terms in its record are those of the command, and its kept products fit in the allowance. A resume that's refused for one of those, or for lost products, hasn't begun to remove anything or to change the record.
-- Before a resumed survey runs anything, every package's scratch has been removed, and its products have been recovered if they're still needed, and removed if they aren't. That doesn't cover products that were set aside for a test, if the record has lost their build. Those stay on disk uncounted, and can break the resume, as REVIEWS.md shows.
+- Before a resumed survey runs anything, every package's scratch has been removed, and its products have been recovered if they're still needed, and otherwise all of its folders have been removed, including any that was set aside for a test. That covers every build that the record has lost.
 
-Reading the record is only tested: whether it has any run in it, that every line is replayed for the right package, and the sizes that it gives for kept products and for rooms that ran out. The rules above on resuming, room and removing the survey's folder rely on that.
+Reading the record is only tested: that each of its events is found, that every line is replayed for the right package, and the sizes that it gives for kept products and for rooms that ran out. The rules above on resuming, room and removing the survey's folder rely on that.
 
 **Skipping**
 - No job is handed out for a package that the command names with `--skip`, and the schedule skips no other. A name that isn't listed is refused, and so is one whose package has a verdict other than blocked or skipped.
@@ -200,7 +212,9 @@ The proofs of room, products and resuming stop at the calls that measure, move, 
 - That each package, compiler and area has a folder of its own, which is the one that the builder is told of, even on a disk that ignores case. That a measurement is the sum of its files, that a removal frees just that, and that no link is followed.
 - That a test's copy, and the folder that's put back, have just what the build left, with its modes, links and times.
 - That jobs and their results pass unchanged between tasks, that the tasks never wait for each other forever, and that a builder that hangs is stopped.
-- That a full disk is noticed in a run's output, and that a run which is seen to be over its room is stopped.
+- That a timeout leaves out the time for which the survey is suspended, that a run which hangs still times out, and that an unread log changes no outcome and loses no line.
+- That a resume finds nothing else of the runs that the record has lost, and that deeply nested products are kept exactly and hold up no other job.
+- That a full disk or a disk quota is noticed in a run's output, and that a run which is seen to be over its room is stopped.
 - That the room doubles, and that running jobs side by side never starves packages that would have fitted one at a time in the rooms that they asked for.
 - Reading the options and the list, picking out or naming an error's line and removing its paths, and printing the report.
 - All else that touches processes and files, with simulated faults and with real builders. Measuring, copying and removing what a build has locked is only tested on a simulated disk.
