@@ -372,7 +372,7 @@ fn nest(depth: Int, contents: Set<Content>, lock: Lock?) {
   for path in [first, last] { top.save(path, "x", durable: false) }
 
   // A walk finds some of these before the next folder, and some after it.
-  for path in reverse paths {
+  for path in paths {
     folder = top.subfolder(path)
     for content in contents {
       match content {
@@ -385,8 +385,10 @@ fn nest(depth: Int, contents: Set<Content>, lock: Lock?) {
         :link_to_last => file_details.make_hard_link_in(top, last, "{path}/a-last")
       }
     }
+  }
 
-    if lock is some(locked) { file_details.set_metadata(folder, mode: locked.mode) }
+  if lock is some(locked) {
+    for path in reverse paths { file_details.set_metadata(top, path, mode: locked.mode) }
   }
 }
 
