@@ -43,6 +43,28 @@ hung() {
   [ "$code" = 1 ] || fail "expected exit code 1, but got $code"
 }
 
+# A builder's parent is the survey's process that tracks its run. This suspends that for 3 s, once.
+suspend_parent='if mkdir once 2> /dev/null; then
+  sleep 0.2
+  setsid sh -c "kill -STOP $PPID; touch stopped; sleep 3; kill -CONT $PPID" > /dev/null 2>&1 &
+  while [ ! -e stopped ]; do sleep 0.05; done
+fi'
+
+parent_suspended() {
+  begin "a run that ends while its tracker is suspended passes"
+  printf '%s\n' "$suspend_parent" "seq 100000" > build
+  "$PROGRAM" $flags --jobs 1 --timeout 2s > report 2> log
+  expect_line "2 packages: 2 unchanged"
+}
+
+parent_suspended_and_hung() {
+  begin "a run that hangs times out once its tracker carries on"
+  printf '%s\n' '[ $SURVEY_COMPILER = old ] && exit 0' "$suspend_parent" "exec sleep 30" > build
+  "$PROGRAM" $flags --jobs 1 --timeout 1s --repeats 1 > report 2> log || [ $? = 1 ]
+  expect_line "2 packages: 1 regression, 1 blocked"
+  expect_line "  timed out"
+}
+
 endless() {
   begin "a run that never stops printing times out"
   echo 'exec yes' > build
@@ -100,8 +122,8 @@ END
 }
 
 pids=
-for case in suspended hung endless unread unread_and_slow unread_and_impatient \
-    "nested 600 confdir3" "nested 2200 d"; do
+for case in suspended hung parent_suspended parent_suspended_and_hung endless \
+    unread unread_and_slow unread_and_impatient "nested 600 confdir3" "nested 2200 d"; do
   $case &
   pids="$pids $!"
 done
