@@ -50,6 +50,7 @@ None.
 - If a run leaves a folder that can't be measured or removed, the owner's rights are added to every folder in its products or scratch. Those that stay get their modes back.
 - A build that removes its products folder, and leaves nothing there, still passes. Its products are an empty folder.
 - A run's time is counted in steps of a thousandth of `--timeout`, but at least 10 ms and at most 100 ms. A step that takes over twice as long was held up, and counts as half a step, even if the run wasn't waiting. Reading a run's output on time doesn't hold it up, so one that prints for ever times out.
+- A builder's parent is a process that the survey starts to track its run. While any of those is suspended, no run's time is counted. That's only seen on Linux, by a look in /proc every 20 ms, or less often with over 10 runs going.
 - Processes that a builder leaves behind are killed when it exits, and its exit code still decides the run.
 - A builder that can't be started, or a folder that can't be made, measured or removed, stops the survey with no report.
 - The survey only writes in `impact-survey.tmp` inside the work folder. That's removed once the full report has been written, or if the survey stops before any run has ended or any package has been skipped. A second survey in the same work folder is refused.

@@ -74,7 +74,7 @@ A run whose end was logged is never done again, and verdicts stand, even out of 
 - products that are still needed are gone, or smaller than their build left them
 - the record is damaged, other than by a kill
 
-To halt a survey for a while, you can also suspend it, as by Ctrl-Z. Its builders go on until they have to wait for it, and that time doesn't count towards `--timeout`. A log that isn't being read, as under a pager, only delays the runs that are still to start.
+To halt a survey for a while, you can also suspend it, as by Ctrl-Z. Its builders go on until they have to wait for it, and that time doesn't count towards `--timeout`. On Linux the same goes for the `stet-exec` processes that track its runs, whose state it reads in /proc. A log that isn't being read, as under a pager, only delays the runs that are still to start.
 
 ## Skipping a package
 If a package hangs the machine, or is known to be hopeless, give `--skip NAME` to a new survey or with `--resume`. No run of it is started, and that uses none of `--runs`. The report lists it after `Out of room`, with the stage that it had reached:

@@ -5,6 +5,7 @@ import sockets { Signals }
 import streams { LineReader }
 import tasks
 import ./errors { Finder }
+import ./trackers
 import ./worker { Builder, Request }
 
 pub data BuilderProgram {
@@ -105,8 +106,11 @@ fn wait_until_overdue(timeout: Duration) -> Bool {
     if tasks.sleep(min(step, left)) is not :woke { return false }
     now = Clock.monotonic()
 
-    // A late step still counts a little, or a survey that's always busy would never stop a hang.
-    left -= if now - last <= step * 2 { now - last } else { step / 2 }
+    if not trackers.is_any_suspended() {
+      // A late step still counts a little, or a survey that's always busy would never stop a hang.
+      left -= if now - last <= step * 2 { now - last } else { step / 2 }
+    }
+
     last = now
   }
 

@@ -124,6 +124,23 @@ test "a run times out just when it outlasts its limit by more than the survey wa
   })
 }
 
+test "time doesn't count towards a timeout while any of the survey's trackers is suspended" {
+  with_tool(() => {
+    state = each("T", "S", "Z")
+    (run_time, is_too_slow) = each((29.5s, state != "T"), (30.5s, true))
+    Exec.register("make-it", Script { steps: [:sleep(run_time)] })
+    scenarios.write_file("/proc/thread-self/children", "7 8 9 ")
+    scenarios.write_file("/proc/8/stat", "8 (a) T b) S 1")
+    process = start_command("{command} --timeout 10s --runs 2")
+    scenarios.wait(1s)
+    scenarios.write_file("/proc/9/stat", "9 (stet-exec) {state} 1")
+    scenarios.wait(20s)
+    scenarios.write_file("/proc/9/stat", "9 (stet-exec) S 1")
+    expect process.wait_for_exit(1m) is not none
+    expect process.stderr().count(if is_too_slow { "timed out" } else { "passed" }) == 2
+  })
+}
+
 test "a run's room is still watched after the survey was held up while it looked" {
   with_tool(() => {
     Exec.register("make-it", Script { steps: [:sleep(24h)] })
