@@ -166,3 +166,49 @@ Unchanged
   core
 END
 [ -z "$(ls -A work)" ] || { echo "files were left in the work folder"; exit 1; }
+
+begin "a survey with runs and a skip is kept, and no run sees a build that its record lacks"
+cat > packages.json <<'END'
+{"packages": [{"name": "first"},
+  {"name": "core", "dependencies": ["first"]},
+  {"name": "app", "dependencies": ["core"]},
+  {"name": "docs"}]}
+END
+cat > build <<'END'
+if grep -rqs spoilt work; then echo "error: a lost build is still on disk"; exit 1; fi
+[ $1 = core ] && echo good > "$SURVEY_PRODUCTS/lib"
+if [ $1 = app ] && ! grep -q good "$SURVEY_PRODUCTS/../core/lib"; then echo "error: bad library"; exit 1; fi
+exit 0
+END
+echo "exit 0" > test
+flags="packages.json --work work --disk 1M --jobs 1"
+expect 4 $flags --new new --skip docs --runs 4 <<'END'
+4 packages: 1 skipped, 1 unchanged, 2 unfinished
+
+Skipped
+  docs (build)
+
+Unchanged
+  first
+
+Unfinished
+  app
+  core
+END
+refuse --resume $flags --new new
+refuse --new $flags --new newer --resume
+for place in saved/new products/new products/old; do
+  mkdir -p "work/impact-survey.tmp/$place/core"
+  echo spoilt > "work/impact-survey.tmp/$place/core/lib"
+done
+expect 0 $flags --new new --resume <<'END'
+4 packages: 1 skipped, 3 unchanged
+
+Skipped
+  docs (build)
+
+Unchanged
+  app
+  core
+  first
+END

@@ -326,3 +326,37 @@ Unchanged
   mid
 END
 [ "$(cat outside/keep)" = mine ] || { echo "a link was followed"; exit 1; }
+
+begin "a disk quota is a lack of room, and no other quota is" \
+  '{"name": "large"}, {"name": "huge"}, {"name": "app", "dependencies": ["huge"]},
+  {"name": "chatty"}, {"name": "client"}'
+cat > build <<'END'
+[ $SURVEY_COMPILER = old ] && exit 0
+case $1 in
+  large) [ $SURVEY_ROOM -ge 200000 ] && exit 0; echo "cc: error: Disk quota exceeded";;
+  huge) echo "ld: final link failed: DISK QUOTA EXCEEDED";;
+  chatty) echo "Disk quota exceeded"; exit 0;;
+  client) echo "error: API quota exceeded";;
+esac
+exit 1
+END
+expect 1 <<'END'
+5 packages: 1 regression, 1 blocked, 1 out of room, 2 unchanged
+
+Regressions
+  1. client (build, blocks 0)
+
+Regressions by error
+  error: API quota exceeded
+    client (build, blocks 0)
+
+Blocked
+  app: by huge (out of room)
+
+Out of room
+  huge (build, blocks 1)
+
+Unchanged
+  chatty
+  large
+END
