@@ -1,13 +1,9 @@
 #!/bin/sh
 # Kills and interrupts a real survey at many moments, and expects the report of an unbroken one.
 set -eu
+. "$(dirname "$0")/helpers.sh"
 
-# The packages form a binary tree, in which pN depends on p(N/2).
-awk 'BEGIN {
-  printf "{\"packages\": [{\"name\": \"p1\"}"
-  for (n = 2; n <= 60; n++) printf ", {\"name\": \"p%d\", \"dependencies\": [\"p%d\"]}", n, n / 2
-  print "]}"
-}' > packages.json
+list_binary_tree 60
 
 # A run fails if it sees anything that another has left. Tests spoil their products.
 cat > builder <<'END'
@@ -33,27 +29,28 @@ case "$1 $n $SURVEY_COMPILER" in
 esac
 END
 chmod +x builder
-flags="--builder ./builder --old old --new new --work work --disk 1M --room 1000"
+flags="packages.json --builder ./builder --old old --new new --work work --disk 1M --room 1000"
 
-"$PROGRAM" packages.json $flags > expected 2> unbroken || [ $? = 1 ]
-grep -qx "60 packages: 2 regressions, 1 fix, 6 blocked, 1 flaky, 50 unchanged" expected
+survey $flags
+expect_code 1
+expect_line "60 packages: 2 regressions, 1 fix, 6 blocked, 1 flaky, 50 unchanged"
+mv report expected
+mv log unbroken
 
 # Each command gets a little longer than the last, so the survey ends on any machine.
-: > log
 round=0
 while [ ! -s report ]; do
   round=$((round + 1))
-  "$PROGRAM" packages.json $flags --resume --jobs $((round % 4 + 1)) > report 2>> log &
+  "$PROGRAM" $flags --resume --jobs $((round % 4 + 1)) > report 2>> log &
   sleep "$(awk "BEGIN { print $round / 1000 }")"
   if [ $((round % 2)) = 0 ]; then signal=KILL; else signal=TERM; fi
   kill "-$signal" $! 2> /dev/null || true
-  code=0
-  wait $! 2> /dev/null || code=$?
-  case $code in 1 | 137 | 143) ;; *) tail log; echo "unexpected exit code $code"; exit 1 ;; esac
+  wait_for_survey $!
+  case $code in 1 | 137 | 143) ;; *) fail "unexpected exit code $code" ;; esac
 done
 diff expected report
 
 # No run was logged that the unbroken survey didn't log, or more often.
 sort unbroken > sorted
 grep '^p' log | sort | comm -13 sorted - > again
-[ ! -s again ] || { cat again; echo "these runs were done again"; exit 1; }
+[ ! -s again ] || fail "these runs were done again: $(cat again)"

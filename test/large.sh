@@ -1,13 +1,9 @@
 #!/bin/sh
 # Surveys 2,000 packages under an allowance that holds only a small share of their products.
 set -eu
+. "$(dirname "$0")/helpers.sh"
 
-# The packages form a binary tree, in which pN depends on p(N/2).
-awk 'BEGIN {
-  printf "{\"packages\": [{\"name\": \"p1\"}"
-  for (n = 2; n <= 2000; n++) printf ", {\"name\": \"p%d\", \"dependencies\": [\"p%d\"]}", n, n / 2
-  print "]}"
-}' > packages.json
+list_binary_tree 2000
 
 # Each run needs the products of everything below its package. Now and then one weighs the disk.
 cat > builder <<'END'
@@ -25,11 +21,10 @@ case "$1 $2 $SURVEY_COMPILER" in
 esac
 END
 chmod +x builder
+flags="packages.json --builder ./builder --old old --new new --work work"
+flags="$flags --disk 60000 --room 1000 --jobs 8"
 
-code=0
-"$PROGRAM" packages.json --builder ./builder --old old --new new --work work \
-  --disk 60000 --room 1000 --jobs 8 > report 2> log || code=$?
-
+survey $flags
 cat > expected <<'END'
 2,000 packages: 2 regressions, 68 blocked, 1,930 unchanged
 
@@ -41,12 +36,12 @@ Regressions by error
   error: no
 END
 head -n 8 report | diff expected -
-[ "$code" = 1 ] || { echo "expected exit code 1, but got $code"; exit 1; }
+expect_code 1
 heaviest=$(sort -n weights | tail -n 1)
-[ "$heaviest" -le 60000 ] || { echo "the products took $heaviest bytes"; exit 1; }
+[ "$heaviest" -le 60000 ] || fail "the products took $heaviest bytes"
 
 # With every package from p16 on skipped, only p1 to p15 are run.
 skips=$(awk 'BEGIN { for (n = 16; n <= 2000; n++) print "--skip p" n }')
-"$PROGRAM" packages.json --builder ./builder --old old --new new --work work \
-  --disk 60000 --room 1000 --jobs 8 --runs 60 $skips > report 2> log
+survey $flags --runs 60 $skips
+expect_code 0
 head -n 1 report | grep -x "2,000 packages: 1,969 blocked, 16 skipped, 15 unchanged"

@@ -3,8 +3,9 @@
 # Each is made of one piece that could begin a path or a position, which mustn't be scanned again
 # from every repeat. The builder then names one such line as its error.
 set -eu
+. "$(dirname "$0")/helpers.sh"
 
-echo '{"packages": [{"name": "a"}]}' > packages.json
+list_packages '{"name": "a"}'
 cat > builder <<'END'
 #!/bin/sh
 [ "$SURVEY_COMPILER" = old ] || { cat output; exit 1; }
@@ -16,11 +17,11 @@ for piece in '1:' 'a:1:' 'a(1,' 'a:[1,' 'a:(1,1)-' 'a:(a+0x1' '<a ' '<a>:1' '`/a
   printf 'error: %s:\n%s the end\n' "$line" "$line" > joined
   printf 'survey-error: error: %s the end\n' "$line" > named
   for form in joined named; do
+    case_name="$piece, $form"
     cp "$form" output
-    code=0
-    timeout -s KILL 10 "$PROGRAM" packages.json --builder ./builder --old old --new new \
-      --work work --disk 1M --repeats 9 > report 2> log || code=$?
-    [ "$code" = 1 ] || { echo "$piece: expected exit code 1 within 10 s, but got $code"; exit 1; }
-    grep -q '^  error: .* the end$' report || { echo "$piece: the message is missing"; exit 1; }
+    survey_within 10 packages.json --builder ./builder --old old --new new \
+      --work work --disk 1M --repeats 9
+    expect_code 1
+    grep -q '^  error: .* the end$' report || fail "the message is missing"
   done
 done

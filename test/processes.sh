@@ -1,6 +1,7 @@
 #!/bin/sh
 # Tries the built program on builders that misbehave, with real processes, signals and files.
 set -eu
+. "$(dirname "$0")/helpers.sh"
 
 cat > builder <<'END'
 #!/bin/sh
@@ -37,19 +38,22 @@ case "$1 $2 $SURVEY_COMPILER" in
 esac
 END
 chmod +x builder
-flags="--builder ./builder --old old --new new --work work --disk 1M --room 100000"
+flags="packages.json --builder ./builder --old old --new new --work work --disk 1M --room 100000"
 
-fail() { echo "$1"; cat report log; exit 1; }
-list() { echo "{\"packages\": [{\"name\": \"$1\"}]}" > packages.json; : > pids; }
+# The cases share one work folder, so that each would see what the last had left.
+list_one() {
+  case_name=$1
+  list_packages "{\"name\": \"$1\"}"
+  : > pids
+}
 
-# Surveys one package, and expects this exit code and this line in the report.
-survey() {
-  list "$1"
-  code=0
-  "$PROGRAM" packages.json $flags > report 2> log || code=$?
-  [ "$code" = "$2" ] || fail "$1: expected exit code $2, but got $code"
-  grep -qF -- "$3" report || fail "$1: expected '$3' in the report"
-  [ -z "$(ls -A work)" ] || fail "$1: files were left in the work folder"
+# survey_one PACKAGE CODE WORDS
+# Expects this exit code, and these words in the report.
+survey_one() {
+  list_one "$1"
+  survey $flags
+  expect_code "$2"
+  grep -qF -- "$3" report || fail "expected '$3' in the report"
 }
 
 eventually() {
@@ -60,25 +64,24 @@ eventually() {
 both_have_started() { [ "$(wc -l < pids)" = 2 ]; }
 all_have_ended() { for pid in $(cat pids); do ! kill -0 "$pid" 2> /dev/null || return 1; done; }
 
-survey meets 0 "1 unchanged"
-survey digs-deep 0 "1 unchanged"
-survey crashes 1 "killed by signal 11"
-survey chatters 1 "error: at last"
-survey leaves-a-child 0 "1 unchanged"
+survey_one meets 0 "1 unchanged"
+survey_one digs-deep 0 "1 unchanged"
+survey_one crashes 1 "killed by signal 11"
+survey_one chatters 1 "error: at last"
+survey_one leaves-a-child 0 "1 unchanged"
 all_have_ended || fail "a builder's child outlived its run"
-survey leaves-a-child-and-fails 1 "error: no"
-survey overfills 0 "1 unchanged"
+survey_one leaves-a-child-and-fails 1 "error: no"
+survey_one overfills 0 "1 unchanged"
 [ "$(grep -c 'ran out of' log)" = 2 ] || fail "each build should have been stopped once"
 
 # Starts a survey that hangs, and ends it with this signal.
 interrupt() {
-  list hangs
-  "$PROGRAM" packages.json $flags > report 2> log &
+  list_one hangs
+  "$PROGRAM" $flags > report 2> log &
   survey_pid=$!
   eventually both_have_started
   kill "-$1" "$survey_pid"
-  code=0
-  wait "$survey_pid" || code=$?
+  wait_for_survey "$survey_pid"
   [ "$code" = "$2" ] && [ ! -s report ] || fail "$1: expected exit code $2 and no report"
   eventually all_have_ended
 }
@@ -86,18 +89,17 @@ interrupt() {
 interrupt TERM 143
 [ -z "$(ls -A work)" ] || fail "files were left after SIGTERM"
 interrupt KILL 137
-survey wants-empty-folders 0 "1 unchanged"
+survey_one wants-empty-folders 0 "1 unchanged"
 
 flags="$flags --jobs 1 --resume"
 for ending in - "exit 0" "exit 1" "exit 75"; do
   echo "$ending" > ending
   rm -rf signaled survey-pid
-  list shuts-down
-  "$PROGRAM" packages.json $flags > report 2> log &
+  list_one shuts-down
+  "$PROGRAM" $flags > report 2> log &
   echo $! > survey-pid
-  code=0
-  wait $! || code=$?
+  wait_for_survey $!
   [ "$code" = 143 ] && [ ! -s report ] || fail "$ending: expected exit code 143 and no report"
-  survey shuts-down 0 "1 unchanged"
+  survey_one shuts-down 0 "1 unchanged"
   [ "$(wc -l < log)" = 3 ] || fail "$ending: expected one build and two tests"
 done

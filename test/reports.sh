@@ -1,27 +1,7 @@
 #!/bin/sh
 # Runs whole surveys with real files and builders, and compares their reports.
 set -eu
-top=$PWD
-
-# Begins a case in a folder of its own, with these packages. Its builder is sh, so the files `build`
-# and `test` are the two stages.
-begin() {
-  echo "$1"
-  cd "$(mktemp -d "$top/case.XXXXXX")"
-  echo "{\"packages\": [$2]}" > packages.json
-  echo "exit 0" > test
-}
-
-# Expects this exit code, and the report on standard input.
-expect() {
-  cat > expected
-  code=0
-  "$PROGRAM" packages.json --builder sh --old old --new new --work work --disk 1M \
-    > report 2> log || code=$?
-  diff expected report || { cat log; exit 1; }
-  [ "$code" = "$1" ] || { echo "expected exit code $1, but got $code"; exit 1; }
-  [ -z "$(ls -A work)" ] || { echo "files were left in the work folder"; exit 1; }
-}
+. "$(dirname "$0")/helpers.sh"
 
 begin "a compiler that's killed below its builder is exhausted" \
   '{"name": "big"}, {"name": "crashes"}, {"name": "huge"},
@@ -34,7 +14,7 @@ case $1 in
   crashes) exit 139 ;;
 esac
 END
-expect 1 <<'END'
+expect 1 $flags <<'END'
 4 packages: 1 regression, 1 blocked, 1 out of room, 1 unchanged
 
 Regressions
@@ -84,7 +64,7 @@ cat > out/nano <<'END'
 survey-error:
 make: *** [Makefile:2: all] Error 1
 END
-expect 1 <<'END'
+expect 1 $flags <<'END'
 6 packages: 5 regressions, 1 unchanged
 
 Regressions
@@ -124,7 +104,7 @@ esac
 END
 mkdir outside
 echo mine > outside/keep
-expect 1 <<'END'
+expect 1 $flags <<'END'
 5 packages: 3 regressions, 1 blocked, 1 unchanged
 
 Regressions
@@ -161,7 +141,7 @@ case $1.$SURVEY_COMPILER in
   zlib.old) rm -r "$SURVEY_PRODUCTS"; echo gone > "$SURVEY_PRODUCTS" ;;
 esac
 END
-expect 0 <<'END'
+expect 0 $flags <<'END'
 3 packages: 3 unchanged
 
 Unchanged
@@ -186,7 +166,7 @@ sleep 0.3
 touch "tested.$SURVEY_COMPILER.$SURVEY_ATTEMPT"
 [ "$SURVEY_COMPILER" = old ] || { echo "error: wrong sum"; exit 1; }
 END
-expect 1 <<'END'
+expect 1 $flags <<'END'
 3 packages: 1 regression, 2 unchanged
 
 Regressions
@@ -228,7 +208,7 @@ cd "$1"
 echo "error: stale products"
 exit 1
 END
-expect 0 <<'END'
+expect 0 $flags <<'END'
 2 packages: 1 flaky, 1 unchanged
 
 Flaky
@@ -254,7 +234,7 @@ case $1 in
   endless) head -c 2000000 /dev/zero >> log ;;
 esac
 END
-expect 3 <<'END'
+expect 3 $flags <<'END'
 3 packages: 1 out of room, 2 unchanged
 
 Out of room
@@ -273,7 +253,7 @@ case $1 in
   app) [ "$(wc -c < "$SURVEY_PRODUCTS/../large/large.a")" -eq 400000 ] ;;
 esac
 END
-expect 3 <<'END'
+expect 3 $flags <<'END'
 2 packages: 1 out of room, 1 unchanged
 
 Out of room
@@ -317,7 +297,7 @@ for name in *; do stat -c '%N %F %a %s %y' "$name"; done
 END
 mkdir outside
 echo mine > outside/keep
-expect 0 <<'END'
+expect 0 $flags <<'END'
 3 packages: 3 unchanged
 
 Unchanged
@@ -340,7 +320,7 @@ case $1 in
 esac
 exit 1
 END
-expect 1 <<'END'
+expect 1 $flags <<'END'
 5 packages: 1 regression, 1 blocked, 1 out of room, 2 unchanged
 
 Regressions

@@ -1,41 +1,19 @@
 #!/bin/sh
 # Skips packages, with real files and builders.
 set -eu
-top=$PWD
+. "$(dirname "$0")/helpers.sh"
 
-# Begins a case in a folder of its own. Its builder is sh, so the files `build` and `test` are the
-# two stages.
-begin() {
-  echo "$1"
-  cd "$(mktemp -d "$top/case.XXXXXX")"
-}
-
-# Expects this exit code from these options, and the report on standard input.
-expect() {
-  cat > expected
-  expected_code=$1
-  shift
-  code=0
-  "$PROGRAM" packages.json --builder sh --old old --new new --work work --disk 1M "$@" \
-    > report 2> log || code=$?
-  [ "$code" = "$expected_code" ] || { cat log; echo "expected $expected_code, not $code"; exit 1; }
-  diff expected report
-}
-
-begin "a skip blocks what's above it, uses no runs, and may be given twice"
-cat > packages.json <<'END'
-{"packages": [{"name": "zlib"},
+begin "a skip blocks what's above it, uses no runs, and may be given twice" \
+  '{"name": "zlib"},
   {"name": "png", "dependencies": ["zlib"]},
   {"name": "viewer", "dependencies": ["png"]},
   {"name": "docs", "dependencies": ["core"]},
-  {"name": "core"}]}
-END
+  {"name": "core"}'
 cat > build <<'END'
 [ -z "$2" ] || [ -s "$SURVEY_PRODUCTS/../$2/lib.a" ] || { echo "survey-error: lib.a is missing"; exit 1; }
 echo made > "$SURVEY_PRODUCTS/lib.a"
 END
-echo 'exit 0' > test
-expect 0 --skip zlib --skip docs --skip zlib --runs 4 <<'END'
+expect 0 $flags --skip zlib --skip docs --skip zlib --runs 4 <<'END'
 5 packages: 2 blocked, 2 skipped, 1 unchanged
 
 Blocked
@@ -50,20 +28,18 @@ Unchanged
   core
 END
 
-begin "skipped packages come between those out of room and the flaky ones"
-cat > packages.json <<'END'
-{"packages": [{"name": "app", "dependencies": ["slow", "huge"]},
+begin "skipped packages come between those out of room and the flaky ones" \
+  '{"name": "app", "dependencies": ["slow", "huge"]},
   {"name": "slow"},
   {"name": "huge"},
   {"name": "racy"},
-  {"name": "plain"}]}
-END
+  {"name": "plain"}'
 cat > build <<'END'
 [ "$1" = huge ] && exit 75
 echo made > "$SURVEY_PRODUCTS/lib.a"
 END
 echo 'if [ "$1.$SURVEY_COMPILER.$SURVEY_ATTEMPT" = racy.new.1 ]; then echo "error: lost the race"; exit 1; fi' > test
-expect 3 --skip slow <<'END'
+expect 3 $flags --skip slow <<'END'
 5 packages: 1 blocked, 1 out of room, 1 skipped, 1 flaky, 1 unchanged
 
 Blocked
@@ -82,21 +58,18 @@ Unchanged
   plain
 END
 
-begin "a package above one that doesn't build is blocked, and not skipped"
-cat > packages.json <<'END'
-{"packages": [{"name": "parser"},
+begin "a package above one that doesn't build is blocked, and not skipped" \
+  '{"name": "parser"},
   {"name": "json", "dependencies": ["parser"]},
   {"name": "server", "dependencies": ["json"]},
   {"name": "gui"},
-  {"name": "editor", "dependencies": ["gui"]}]}
-END
+  {"name": "editor", "dependencies": ["gui"]}'
 cat > build <<'END'
 if [ "$1.$SURVEY_COMPILER" = parser.new ]; then echo "src/p.c:3:1: error: unknown type"; exit 1; fi
 [ -z "$2" ] || [ -s "$SURVEY_PRODUCTS/../$2/lib.a" ] || { echo "survey-error: lib.a is missing"; exit 1; }
 echo made > "$SURVEY_PRODUCTS/lib.a"
 END
-echo 'exit 0' > test
-expect 1 --skip json --skip gui --skip editor <<'END'
+expect 1 $flags --skip json --skip gui --skip editor <<'END'
 5 packages: 1 regression, 3 blocked, 1 skipped
 
 Regressions
@@ -115,8 +88,8 @@ Skipped
   gui (build, blocks 1)
 END
 
-begin "a resume skips only the tests of a package that has built"
-echo '{"packages": [{"name": "core"}, {"name": "app", "dependencies": ["core"]}]}' > packages.json
+begin "a resume skips only the tests of a package that has built" \
+  '{"name": "core"}, {"name": "app", "dependencies": ["core"]}'
 cat > build <<'END'
 mkdir "built.$1.$SURVEY_COMPILER" || { echo "survey-error: built twice"; exit 1; }
 [ -z "$2" ] || [ -s "$SURVEY_PRODUCTS/../$2/lib.a" ] || { echo "survey-error: lib.a is missing"; exit 1; }
@@ -126,16 +99,15 @@ cat > test <<'END'
 [ "$1" = core ] && touch core-was-tested
 [ ! -e core-was-tested ] || { echo "survey-error: core was tested"; exit 1; }
 END
-expect 4 --runs 2 <<'END'
+expect 4 $flags --runs 2 <<'END'
 2 packages: 2 unfinished
 
 Unfinished
   app
   core
 END
-expect 2 --resume --skip coer < /dev/null
-grep -q coer log
-expect 0 --resume --skip core <<'END'
+expect_refusal coer $flags --resume --skip coer
+expect 0 $flags --resume --skip core <<'END'
 2 packages: 1 skipped, 1 unchanged
 
 Skipped
@@ -145,11 +117,11 @@ Unchanged
   app
 END
 
-begin "a survey that's left with nothing to run is finished"
-echo '{"packages": [{"name": "core"}, {"name": "app", "dependencies": ["core"]}]}' > packages.json
+begin "a survey that's left with nothing to run is finished" \
+  '{"name": "core"}, {"name": "app", "dependencies": ["core"]}'
 echo 'exit 1' > build
 echo 'exit 1' > test
-expect 0 --skip core --runs 0 <<'END'
+expect 0 $flags --skip core --runs 0 <<'END'
 2 packages: 1 blocked, 1 skipped
 
 Blocked
