@@ -340,3 +340,119 @@ Unchanged
   chatty
   large
 END
+
+begin "a blocked package is counted once for each cause, and names them all" \
+  '{"name": "viewer", "dependencies": ["png", "tiff", "font"]},
+  {"name": "png", "dependencies": ["zlib"]}, {"name": "tiff", "dependencies": ["zlib"]},
+  {"name": "zlib"}, {"name": "font"},
+  {"name": "printer", "dependencies": ["lpr", "ink", "font"]}, {"name": "ink"}, {"name": "lpr"}'
+cat > build <<'END'
+case $1.$SURVEY_COMPILER in
+  zlib.new | font.new | ink.old | lpr.*) echo "error: $SURVEY_COMPILER says no"; exit 1 ;;
+esac
+END
+expect 1 $flags <<'END'
+8 packages: 2 regressions, 1 fix, 1 old failure, 4 blocked
+
+Regressions
+  1. zlib (build, blocks 3)
+  2. font (build, blocks 2)
+
+Regressions by error
+  error: new says no
+    font (build, blocks 2)
+    zlib (build, blocks 3)
+
+Fixes
+  error: old says no
+    ink (build, blocks 1)
+
+Old failures
+  error: old says no
+    lpr (build, blocks 1)
+
+Blocked
+  png: by zlib (regression)
+  printer: by font (regression), ink (fix), lpr (old failure)
+  tiff: by zlib (regression)
+  viewer: by font (regression), zlib (regression)
+END
+
+begin "tests are repeated as often as --repeats says, unless both compilers failed" \
+  '{"name": "late"}, {"name": "never"}, {"name": "both"}'
+cat > test <<'END'
+case $1.$SURVEY_COMPILER.$SURVEY_ATTEMPT in
+  late.new.[123] | never.new.* | both.*.1) echo "error: attempt $SURVEY_ATTEMPT"; exit 1 ;;
+esac
+END
+expect 1 $flags --repeats 3 <<'END'
+3 packages: 1 regression, 1 old failure, 1 flaky
+
+Regressions
+  1. never (test, blocks 0)
+
+Regressions by error
+  error: attempt 4
+    never (test, blocks 0)
+
+Old failures
+  error: attempt 1
+    both (test)
+
+Flaky
+  late
+END
+
+begin "a room doubles from the package's own, and running out uses no attempt" \
+  '{"name": "plain"}, {"name": "own", "room": "3K"}'
+cat > build <<'END'
+[ $SURVEY_COMPILER = old ] && exit 0
+[ $SURVEY_ROOM -ge 10000 ] || exit 75
+echo "error: $SURVEY_ROOM bytes on attempt $SURVEY_ATTEMPT"
+exit 1
+END
+expect 1 $flags <<'END'
+2 packages: 2 regressions
+
+Regressions
+  1. own (build, blocks 0)
+  2. plain (build, blocks 0)
+
+Regressions by error
+  error: 12288 bytes on attempt 3
+    own (build, blocks 0)
+  error: 65536 bytes on attempt 3
+    plain (build, blocks 0)
+END
+
+begin "a builder that alone gets a signal has failed, unless that's SIGKILL" \
+  '{"name": "term"}, {"name": "shell"}, {"name": "memory"}'
+cat > build <<'END'
+[ $SURVEY_COMPILER = old ] && exit 0
+case $1 in
+  term) kill -TERM $$ ;;
+  shell) exit 130 ;;
+  memory) kill -KILL $$ ;;
+esac
+END
+expect 1 $flags --repeats 1 <<'END'
+3 packages: 2 regressions, 1 out of room
+
+Regressions
+  1. shell (build, blocks 0)
+  2. term (build, blocks 0)
+
+Regressions by error
+  exit code 130
+    shell (build, blocks 0)
+  killed by signal 15
+    term (build, blocks 0)
+
+Out of room
+  memory (build)
+END
+
+begin "a list with a cycle is refused" \
+  '{"name": "app", "dependencies": ["a"]}, {"name": "a", "dependencies": ["b"]},
+  {"name": "b", "dependencies": ["a"]}'
+expect_refusal cycle $flags

@@ -130,3 +130,31 @@ Blocked
 Skipped
   core (build, blocks 1)
 END
+
+begin "a survey that has only skipped is kept by a resume, and replaced by a new one" \
+  '{"name": "core"}, {"name": "docs"}'
+expect 4 $flags --skip docs --runs 0 <<'END'
+2 packages: 1 skipped, 1 unfinished
+
+Skipped
+  docs (build)
+
+Unfinished
+  core
+END
+expect 4 $flags --resume --runs 0 <<'END'
+2 packages: 1 skipped, 1 unfinished
+
+Skipped
+  docs (build)
+
+Unfinished
+  core
+END
+expect 0 $flags <<'END'
+2 packages: 2 unchanged
+
+Unchanged
+  core
+  docs
+END
