@@ -6,6 +6,9 @@ pub const few = 6
 
 pub type Few = Int where 0 <= it < few
 
+// How many jobs may run at once.
+pub type Jobs = Int where 1 <= it <= 5
+
 // Returns a collection of packages p0, p1 and so on, with these dependencies.
 pub fn collection_of(dependencies: [List<Id>]) -> Collection {
   var collection = Collection.empty()

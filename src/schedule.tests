@@ -1,9 +1,9 @@
-import ./helpers { Few, collection_of, depends_on, few, ids_below, linked_collection }
+import ./helpers { Few, Jobs, collection_of, depends_on, few, ids_below, linked_collection }
 import ./history { Ending }
 import ./trial { Verdict }
 
 type Small = Int where 0 <= it <= 8
-type Jobs = Int where 1 <= it <= 5
+type FirstRoom = Int where 1 <= it <= 5
 
 fn limits(disk: Size, room: Size, max_jobs: Size) -> Options {
   Options { disk, room, max_jobs, repeats: 1 }
@@ -302,7 +302,7 @@ test "with one job, a survey that's stopped does just the runs of an unbroken on
   links: List<(Few, Few)>,
   behaviors: [(Behavior, Behavior); 6],
   disk: Tight,
-  first_room: Jobs,
+  first_room: FirstRoom,
   gaps: [Small; 30],
 ) {
   collection = linked_collection(links)
@@ -337,10 +337,10 @@ test "whatever the order, the allowance and the stops, a lack of room never chan
   behaviors: [(Behavior, Behavior); 6],
   disk: Tight,
   is_roomy: Bool,
-  first_room: Jobs,
+  first_room: FirstRoom,
   max_jobs: Jobs,
   picks: List<u8>,
-  changes: List<(Small, Tight, Jobs, Jobs)>,
+  changes: List<(Small, Tight, FirstRoom, Jobs)>,
 ) {
   collection = linked_collection(links)
   options = limits(if is_roomy { 200 } else { disk }, first_room, max_jobs)

@@ -5,8 +5,11 @@ import io
 import sim
 import system { Disks, FakeDisk, FakeLog }
 import unix { FileControl }
+import ./as_builder { path_of, write }
 import ./collection { Package }
-import ./helpers { Few, collection_of, depends_on, few, ids_below, linked_collection, terms_of }
+import ./helpers {
+  Few, Jobs, collection_of, depends_on, few, ids_below, linked_collection, terms_of,
+}
 import ./resume
 import ./trial { Verdict }
 
@@ -32,19 +35,6 @@ const record_file = "work/impact-survey.tmp/record"
 
 fn product_file(compiler: Compiler, id: Int) -> Text {
   "work/impact-survey.tmp/products/{compiler}/p{id}/out"
-}
-
-fn relative(folder: Str) -> Str {
-  folder[folder.find_bytes("work/") else panic("a folder is below work/")..]
-}
-
-fn path_of(folder: Str) -> Path {
-  here: Path = "."
-  here.inside(relative(folder)) else panic("it's a plain path")
-}
-
-fn write(folder: Str, name: Str, bytes: Int) {
-  Fs.files["{relative(folder)}/{name}"] = List.filled(bytes, u8(0))
 }
 
 // Leaves a folder that can't be read, as a test of permissions does.
@@ -162,7 +152,6 @@ test "the verdicts and the disk's rules hold for any number of jobs at once" {
 // These recipes fill their whole room and no more, so the builder can weigh the disk in each run.
 type Tidy = Recipe where it is :works | :breaks | :flickers | :needs_room
 type Tight = Int where 1 <= it <= 250
-type Jobs = Int where 1 <= it <= 5
 
 test "for any graph and allowance, the disk has all that a run needs and is never overfilled" (
   links: List<(Few, Few)>,

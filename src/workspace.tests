@@ -1,5 +1,6 @@
 import sim
 import system { Disks, FakeDisk }
+import ./as_builder { write }
 
 with Fs, Disk, Disks, FileInfo, FileControl = FakeDisk.new()
 
@@ -58,11 +59,11 @@ test "folders that a builder has locked are opened again" {
   file_details.chmod("{lib_folder}/cache/module", 0o500)
   file_details.chmod("{lib_folder}/cache", 0o100)
 
-  // The fake disk denies its user nothing, so the first try is made to fail.
+  // The disk denies the first try.
   var tries = 0
   with_access(lib_folder, () => {
     tries += 1
-    if tries == 1 { fail io.error(lib_folder, :denied) }
+    _ = io.list_names("{lib_folder}/cache")
   })
 
   expect tries == 2
@@ -79,19 +80,12 @@ fn all_places() -> List<Place> {
   }))
 }
 
-// Writes in a place as a builder would, by the path that it's told.
-fn Workspace.write(self, place: Place, name: Str, bytes: Int) {
-  path = @absolute_path(place)
-  relative = path[path.find_bytes("work/") else panic("a folder is below work/")..]
-  Fs.files["{relative}/{name}"] = List.filled(bytes, u8(0))
-}
-
 fn bytes_on_disk() -> Int { Fs.files.values().sum(bytes => bytes.size) }
 
 test "removing a place frees just what it measured, and leaves every other place alone" {
   workspace = Workspace.open("work")
   places = all_places()
-  for at, place in places { workspace.write(place, "deep/out", at + 1) }
+  for at, place in places { write(workspace.absolute_path(place), "deep/out", at + 1) }
 
   before = bytes_on_disk()
   removed = each(0..places.size)
@@ -119,16 +113,16 @@ test "whatever a test adds to the products, just the build's own files are left"
 ) {
   workspace = Workspace.open("work")
   workspace.make(products())
-  workspace.write(Place { ..products(), compiler: :old }, "d/x", 5)
+  write(workspace.absolute_path(Place { ..products(), compiler: :old }), "d/x", 5)
   for (folder, name) in built {
-    workspace.write(products(), "{folder_path(folder)}{name}", 1)
+    write(workspace.absolute_path(products()), "{folder_path(folder)}{name}", 1)
   }
 
   files = Fs.files.keys().sorted()
   saved = workspace.set_aside(products())
   expect workspace.lend_copy(saved)
   for (folder, name) in added {
-    workspace.write(products(), "{folder_path(folder)}{name}", 1)
+    write(workspace.absolute_path(products()), "{folder_path(folder)}{name}", 1)
   }
 
   workspace.put_back(saved)
@@ -138,7 +132,7 @@ test "whatever a test adds to the products, just the build's own files are left"
 
 test "whatever fails, a removal that succeeds has freed the room, and a measurement is never low" {
   workspace = Workspace.open("work")
-  for name in ["a", "deep/b", "deep/er/c"] { workspace.write(products(), name, 2) }
+  for name in ["a", "deep/b", "deep/er/c"] { write(workspace.absolute_path(products()), name, 2) }
 
   simulate(() => {
     expect (workspace.measure(products()) catch _ { return }) == 6
@@ -157,7 +151,10 @@ table Lock   | mode: Int {
 // Writes a byte in each file, and then locks the folders, from the deepest up.
 fn Workspace.fill_and_lock(self, files: [(Folder, Name)], locks: Map<Folder, Lock>) {
   for folder in Folder.all { io.make_folders(path_of(folder)) }
-  for (folder, name) in files { @write(products(), "{folder_path(folder)}{name}", 1) }
+  for (folder, name) in files {
+    write(@absolute_path(products()), "{folder_path(folder)}{name}", 1)
+  }
+
   for folder in reverse Folder.all {
     if locks.get(folder) is some(lock) { file_details.chmod(path_of(folder), lock.mode) }
   }
@@ -244,7 +241,7 @@ fn metadata_at(path: Str) -> Metadata {
 
 test "a copy is like the original, and nothing that's done to it lasts" {
   workspace = Workspace.open("work")
-  workspace.write(products(), "d/x", 3)
+  write(workspace.absolute_path(products()), "d/x", 3)
   tree = io.Folder.open_to_edit(lib_folder)
   file_details.make_hard_link_in(tree, "d/x", "y")
   file_details.make_symlink("/here/elsewhere", "{lib_folder}/link")
@@ -295,13 +292,13 @@ test "whatever is locked and however deep, a place is copied and put back with i
 
 test "whatever fails, a copy that succeeds is whole, and so is what's put back" {
   workspace = Workspace.open("work")
-  for name in ["a", "deep/b"] { workspace.write(products(), name, 2) }
+  for name in ["a", "deep/b"] { write(workspace.absolute_path(products()), name, 2) }
 
   simulate(() => {
     saved = workspace.set_aside(products()) catch _ { return }
     is_whole = workspace.lend_copy(saved) catch _ { return }
     if is_whole { expect bytes_on_disk() == 8 }
-    workspace.write(products(), "a", 5)
+    write(workspace.absolute_path(products()), "a", 5)
     workspace.put_back(saved) catch _ { return }
     expect bytes_on_disk() == 4 and Fs.files["{lib_folder.display()}/a"].size == 2
   })
@@ -310,7 +307,7 @@ test "whatever fails, a copy that succeeds is whole, and so is what's put back" 
 test "wherever tests or a recovery are killed, the products end up as their build left them" {
   set_time_limit(120s)
   workspace = Workspace.open("work")
-  workspace.write(products(), "d/x", 3)
+  write(workspace.absolute_path(products()), "d/x", 3)
   file_details.make_pipe("{lib_folder}/pipe", 0o640)
   tree = io.Folder.open_to_edit(lib_folder)
   file_details.set_metadata(tree, "d/x", mode: 0o200)
@@ -329,7 +326,7 @@ test "wherever tests or a recovery are killed, the products end up as their buil
 
       saved = workspace.set_aside(products())
       expect workspace.lend_copy(saved)
-      workspace.write(products(), "junk", 5)
+      write(workspace.absolute_path(products()), "junk", 5)
       file_details.set_metadata(io.Folder.open_to_edit(lib_folder), "pipe", mode: 0o777)
       workspace.put_back(saved)
     } catch e {
