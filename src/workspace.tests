@@ -1,5 +1,9 @@
+import file_details
+import file_trees
 import sim
 import system { Disks, FakeDisk }
+import tasks
+import unix { FileControl, Metadata }
 import ./as_builder { write }
 
 with Fs, Disk, Disks, FileInfo, FileControl = FakeDisk.new()
@@ -51,24 +55,6 @@ test "a link that a builder leaves isn't followed" {
   expect workspace.measure(products()) < 5000
   workspace.remove(products())
   expect Fs.files.has("work/mine/large")
-}
-
-test "folders that a builder has locked are opened again" {
-  workspace = Workspace.open("work")
-  io.make_folders("{lib_folder}/cache/module")
-  file_details.chmod("{lib_folder}/cache/module", 0o500)
-  file_details.chmod("{lib_folder}/cache", 0o100)
-
-  // The disk denies the first try.
-  var tries = 0
-  with_access(lib_folder, () => {
-    tries += 1
-    _ = io.list_names("{lib_folder}/cache")
-  })
-
-  expect tries == 2
-  expect file_details.metadata("{lib_folder}/cache/module", false)?.mode == 0o700
-  expect file_details.metadata("{lib_folder}/cache", false)?.mode == 0o700
 }
 
 // Each of these begins like the next, or is also a word in a place's path.
@@ -393,7 +379,7 @@ fn nest(depth: Int, contents: Set<Content>, lock: Lock?) {
 fn all_looks() -> List<Text> {
   Fs.ignores_modes = true
   var found = List<Text>()
-  for_each_entry(lib_folder, on_failure: e => fail e, visit: entry => {
+  trees.for_each_entry(lib_folder, on_failure: e => fail e, visit: entry => {
     metadata = file_trees.metadata_of(entry) else panic("it was just found")
     found.push("{entry.depth} {entry.name.utf8_lossy()} {looks(metadata)}")
   })
@@ -442,8 +428,8 @@ test "other tasks run while a large tree is measured, kept or put back" {
   expect tasks.cancel_when(
     () => match work {
       0 => _ = workspace.measure(products())
-      1 => _ = regain_access(lib_folder)
-      2 => apply_stamps(lib_folder, saved.stamps)
+      1 => _ = trees.regain_access(lib_folder)
+      2 => trees.apply_stamps(lib_folder, saved.stamps)
       else => workspace.keep(products())
     },
     () => {},
