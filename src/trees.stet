@@ -34,7 +34,7 @@ pub fn for_each_entry(
 // Returns the total size of the files in a tree that nobody is writing in.
 pub fn measure(folder: Path) -> Int {
   bytes_below(folder, on_failure: e => fail e) catch io.Error { reason: :denied, .. } {
-    stamps = regain_access(folder)
+    stamps = unlock_and_stamp(folder)
     bytes = bytes_below(folder, on_failure: e => fail e)
     apply_stamps(folder, stamps)
     bytes
@@ -63,14 +63,14 @@ fn bytes_below(folder: Path, on_failure: fn(io.Error) fails io.Error) -> Int {
   total
 }
 
-pub fn remove_tree(folder: Path) {
+pub fn remove(folder: Path) {
   with_access(folder, () => io.remove_tree(folder, durable: false))
 }
 
 // Some builds leave folders that their own user may not change or read, as Go's module cache does.
 pub fn with_access<R: Owned>(folder: Path, action: fn() -> R fails io.Error) -> R {
   action() catch io.Error { reason: :denied, .. } {
-    _ = regain_access(folder)
+    _ = unlock_and_stamp(folder)
     action()
   }
 }
@@ -110,7 +110,7 @@ fn Stamp.new(path: Str, was: Metadata) -> Stamp {
 
 // Gives the owner every right to each folder in a tree, and changes nothing else. Returns a
 // stamp of all but the readable regular files, as they were.
-pub fn regain_access(folder: Path) -> List<Stamp> {
+pub fn unlock_and_stamp(folder: Path) -> List<Stamp> {
   claim never uses files except [
     files.read,
     file_details.chmod,
@@ -151,7 +151,7 @@ pub fn apply_stamps(folder: Path, stamps: [Stamp]) {
 // The same, for a tree that may be locked, or have lost some of the entries since they were
 // stamped.
 pub fn apply_old_stamps(folder: Path, stamps: [Stamp]) {
-  _ = regain_access(folder)
+  _ = unlock_and_stamp(folder)
   var tree = Trail.open(folder)
   apply_stamps(folder, stamps.filter(stamp => is_there(edit tree, stamp.path)))
 }
@@ -182,7 +182,7 @@ fn Stamp.apply(self, parent: io.Folder, name: Str) {
 }
 
 // Copies a tree whose folders are unlocked into an empty folder. It only stamps the regular files.
-pub fn copy_tree(from: Path, to: Path) {
+pub fn copy_into(from: Path, to: Path) {
   var sources = Trail.open(from)
   var targets = Trail.open(to)
   var copies = Trail.open(to)
@@ -198,7 +198,7 @@ pub fn copy_tree(from: Path, to: Path) {
         copies.with_parent(earlier, (parent, old_name) => hard_link(parent, old_name, target, name))
       }
       :file => sources.with_parent(path, (source, _) => {
-        copy_file(source, target, name, Stamp(path, was))
+        copy_file(to, source, target, name, Stamp(path, was))
       })
       :link => copy_link(entry, target, name)
       // A pipe, a socket or a device has no contents to change, so the two trees share it.
@@ -224,7 +224,8 @@ fn hard_link(source: io.Folder, name: Str, target: io.Folder, new_name: Str) {
   }
 }
 
-fn copy_file(source: io.Folder, target: io.Folder, name: Str, stamp: Stamp) {
+// `top` is the tree that the copy is in.
+fn copy_file(top: Path, source: io.Folder, target: io.Folder, name: Str, stamp: Stamp) {
   original = source.open(name) catch io.Error { reason: :denied, .. } {
     file_details.set_metadata(source, name, mode: stamp.mode | owner_rights)
     opened = source.open(name)
@@ -234,8 +235,7 @@ fn copy_file(source: io.Folder, target: io.Folder, name: Str, stamp: Stamp) {
 
   duplicate = target.create_new(name, replacing: none, mode: 0o600)
   original.read_with(chunk => {
-    // Other runs' output still has to be read while large products are copied.
-    if not tasks.yield_now() { fail duplicate.error(:canceled) }
+    let_others_run(top)
     duplicate.add(chunk)
   })
 

@@ -14,13 +14,16 @@ pub type Workspace { top: Path, pub readonly absolute_top: Text }
 // build's own products while its tests use a copy, or of `stamps`, whose places are files.
 pub type Area = products | scratch | saved | stamps
 
-// One package's folder in one area, for one compiler.
+// One package's folder or file in one area, for one compiler.
 pub data Place { area: Area, compiler: Compiler, package: Text }
+
+// The layout: the names that lead from the top to a place, as in products/new/zlib.
+fn Place.names(self) -> List<Text> { [@area.name, @compiler.name, @package] }
 
 // Makes the survey's folder, unless it's there already.
 pub fn Workspace.open(work: Path) -> Workspace {
   top: Path = "{work}/impact-survey.tmp"
-  if io.stat_no_follow(top) is some(found) and found.kind is not :folder { trees.remove_tree(top) }
+  if io.stat_no_follow(top) is some(found) and found.kind is not :folder { trees.remove(top) }
   io.make_folders(top, durable: false)
   Workspace { top, absolute_top: io.real_path(top) }
 }
@@ -30,7 +33,7 @@ pub fn Workspace.record_file(self) -> Path { "{@top}/record" }
 // The record goes first, so that a stop partway leaves no survey, and not one that lacks products.
 pub fn Workspace.destroy(self) {
   trees.with_access(@top, () => io.remove_tree(@record_file(), durable: false))
-  trees.remove_tree(@top)
+  trees.remove(@top)
 }
 
 // Removes all that an earlier survey left behind, which would take up the allowance unseen.
@@ -43,7 +46,7 @@ pub fn Workspace.clear(self) {
 // foo. Disks differ in which those are, so it tries making an empty file of each name.
 pub fn Workspace.first_clash(self, names: [Text]) -> Text? {
   folder: Path = "{@top}/names"
-  trees.remove_tree(folder)
+  trees.remove(folder)
   io.make_folders(folder, durable: false)
   for name in names {
     _ = io.create_new("{folder}/{name}", replacing: none) catch io.Error { reason: :exists, .. } {
@@ -51,43 +54,49 @@ pub fn Workspace.first_clash(self, names: [Text]) -> Text? {
     }
   }
 
-  trees.remove_tree(folder)
+  trees.remove(folder)
   none
 }
 
-fn Workspace.folder(self, place: Place) -> Path {
-  "{@top}/{place.area.name}/{place.compiler.name}/{place.package}"
+// Each name is added by itself, so that a link can't lead out of the folder that it's in.
+fn Workspace.below(self, names: [Text]) -> Path {
+  var path = @top
+  for name in names { path = "{path}/{name}" }
+  path
 }
+
+fn Workspace.path(self, place: Place) -> Path { @below(place.names()) }
 
 pub fn Workspace.absolute_path(self, place: Place) -> Text {
-  "{@absolute_top}/{place.area}/{place.compiler}/{place.package}"
+  "{@absolute_top}/{place.names().join("/")}"
 }
 
-pub fn Workspace.make(self, place: Place) { io.make_folders(@folder(place), durable: false) }
+pub fn Workspace.make(self, place: Place) { io.make_folders(@path(place), durable: false) }
 
 fn Workspace.make_parent(self, place: Place) {
-  io.make_folders("{@top}/{place.area.name}/{place.compiler.name}", durable: false)
+  names = place.names()
+  io.make_folders(@below(names[..names.size - 1]), durable: false)
 }
 
 pub fn Workspace.remove(self, place: Place) {
   // It removes that one folder, and fails unless the removal succeeded.
-  claim before io.remove_tree(path, _) { path == @folder(place) }
+  claim before io.remove_tree(path, _) { path == @path(place) }
   claim if succeeds { io.remove_tree returned _ }
-  claim never uses files except [io.remove_tree, trees.regain_access]
+  claim never uses files except [io.remove_tree, trees.unlock_and_stamp]
 
-  trees.remove_tree(@folder(place))
+  trees.remove(@path(place))
 }
 
 // Whether a builder has put something else, such as a file or a link, where the folder was.
 pub fn Workspace.is_replaced(self, place: Place) -> Bool {
-  io.stat_no_follow(@folder(place)) is some(found) and found.kind is not :folder
+  io.stat_no_follow(@path(place)) is some(found) and found.kind is not :folder
 }
 
 // Returns the total size of the files in a place that no builder is writing in.
-pub fn Workspace.measure(self, place: Place) -> Int { trees.measure(@folder(place)) }
+pub fn Workspace.measure(self, place: Place) -> Int { trees.measure(@path(place)) }
 
 // The same, for a place that's in use. It may leave some files out.
-pub fn Workspace.peek(self, place: Place) -> Int { trees.peek(@folder(place)) }
+pub fn Workspace.peek(self, place: Place) -> Int { trees.peek(@path(place)) }
 
 // A folder that has been set aside, and the place that it's to go back to.
 pub type Saved { pub readonly place: Place, stamps: List<Stamp> }
@@ -98,58 +107,63 @@ fn aside(place: Place) -> Place { Place { ..place, area: :saved } }
 // back is exact, and a file that's linked to from elsewhere can't be changed through the copy.
 pub fn Workspace.set_aside(self, place: Place) -> Saved {
   claim if succeeds { result.place == place and io.rename returned _ }
-  claim before io.rename(from, to, _) { from == @folder(place) and to == @folder(aside(place)) }
-  claim never uses files except [trees.regain_access, Workspace.make_parent, io.rename]
+  claim before io.rename(from, to, _) { from == @path(place) and to == @path(aside(place)) }
+  claim never uses files except [trees.unlock_and_stamp, Workspace.make_parent, io.rename]
 
-  stamps = trees.regain_access(@folder(place))
+  stamps = trees.unlock_and_stamp(@path(place))
   @move(place, aside(place))
   Saved { place, stamps }
 }
 
 // Fills the place with a copy of what was set aside from it. Returns false if the disk is full.
 pub fn Workspace.lend_copy(self, saved: Saved) -> Bool {
-  claim before trees.copy_tree(from, to) {
-    from == @folder(aside(saved.place)) and to == @folder(saved.place)
+  claim before trees.copy_into(from, to) {
+    from == @path(aside(saved.place)) and to == @path(saved.place)
   }
 
-  claim if succeeds and result { trees.copy_tree returned _ and trees.apply_stamps returned _ }
-  claim never uses files except [Workspace.make, trees.copy_tree, trees.apply_stamps]
+  claim if succeeds and result { trees.copy_into returned _ and trees.apply_stamps returned _ }
+  claim never uses files except [Workspace.make, trees.copy_into, trees.apply_stamps]
 
-  folder = @folder(saved.place)
-  original = @folder(aside(saved.place))
+  folder = @path(saved.place)
+  original = @path(aside(saved.place))
   @make(saved.place)
-  trees.copy_tree(original, folder) catch io.Error { reason: :full, .. } { return false }
+  trees.copy_into(original, folder) catch io.Error { reason: :full, .. } { return false }
   trees.apply_stamps(folder, saved.stamps)
   true
 }
 
-// Removes whatever has the place now, and returns the saved folder to it.
+// Undoes `set_aside`, and all that was done to a copy.
 pub fn Workspace.put_back(self, saved: Saved) {
+  claim before Workspace.move_back(_, place) {
+    place == saved.place and not Workspace.move_back called
+  }
+
+  claim if succeeds { Workspace.move_back returned _ }
+  claim never uses files except [Workspace.move_back, trees.apply_stamps]
+
+  @move_back(saved.place)
+  trees.apply_stamps(@path(saved.place), saved.stamps)
+}
+
+// Removes whatever has the place now, and returns the saved folder to it, still unlocked.
+fn Workspace.move_back(self, place: Place) {
   // It removes only that place, and fails unless the saved folder has then taken it.
-  claim before Workspace.remove(_, place) { place == saved.place and not io.rename called }
+  claim before Workspace.remove(_, removed) { removed == place and not io.rename called }
   claim before io.rename(from, to, _) {
-    Workspace.remove returned _
-      and from == @folder(aside(saved.place))
-      and to == @folder(saved.place)
+    Workspace.remove returned _ and from == @path(aside(place)) and to == @path(place)
   }
 
   claim if succeeds { io.rename returned _ }
-  claim never uses files except [
-    Workspace.remove,
-    Workspace.make_parent,
-    io.rename,
-    trees.apply_stamps,
-  ]
+  claim never uses files except [Workspace.remove, Workspace.make_parent, io.rename]
 
-  @remove(saved.place)
-  @move(aside(saved.place), saved.place)
-  trees.apply_stamps(@folder(saved.place), saved.stamps)
+  @remove(place)
+  @move(aside(place), place)
 }
 
 // Only the rename may make the new folder, or a stop could leave an empty one to be taken for it.
 fn Workspace.move(self, from: Place, to: Place) {
   @make_parent(to)
-  io.rename(@folder(from), @folder(to), durable: false)
+  io.rename(@path(from), @path(to), durable: false)
 }
 
 // What a file in the `stamps` area holds.
@@ -161,15 +175,15 @@ Stamps is Json { is_saved = true }
 // some modes and times for a while, so this saves what those were.
 pub fn Workspace.keep(self, place: Place) {
   @make(place)  // The build may have removed it, and later it would seem to be lost.
-  stamps = trees.regain_access(@folder(place)).filter(stamp => stamp.is_at_risk)
+  stamps = trees.unlock_and_stamp(@path(place)).filter(stamp => stamp.is_at_risk)
   if stamps.is_empty() { return }
 
-  trees.apply_stamps(@folder(place), stamps)
+  trees.apply_stamps(@path(place), stamps)
   @make_parent(stamps_of(place))
 
   // A kill could leave a save's temporary file for good, whereas a resume removes this one, since
   // the build isn't in the record yet.
-  file = io.create_new(@folder(stamps_of(place)), replacing: none)
+  file = io.create_new(@path(stamps_of(place)), replacing: none)
   var start = Mark {}
   file.add(start.add(json.encode(Stamps { stamps })))
   file.close()
@@ -178,34 +192,35 @@ pub fn Workspace.keep(self, place: Place) {
 pub fn stamps_of(place: Place) -> Place { Place { ..place, area: :stamps } }
 
 pub fn Workspace.is_set_aside(self, place: Place) -> Bool {
-  io.stat_no_follow(@folder(aside(place))) is not none
+  io.stat_no_follow(@path(aside(place))) is not none
 }
 
 // After a stop, returns the size of the build's own folder, wherever it is, or none if it's gone.
 pub fn Workspace.measure_kept(self, place: Place) -> Int? {
   original = if @is_set_aside(place) { aside(place) } else { place }
-  if io.stat_no_follow(@folder(original))?.kind == :folder { @measure(original) } else { none }
+  if io.stat_no_follow(@path(original))?.kind == :folder { @measure(original) } else { none }
 }
 
 // After a stop, makes kept products as their build left them. It can be stopped and done again.
 pub fn Workspace.recover(self, place: Place) {
   // What's in the place is only removed if the build's own folder is there to take it.
-  claim before Workspace.put_back(_, saved) {
-    saved.place == place and Workspace.is_set_aside(place: place) returned true
+  claim before Workspace.move_back(_, moved) {
+    moved == place and Workspace.is_set_aside(place: place) returned true
   }
 
   claim never uses files except [
     files.read,
-    Workspace.put_back,
-    trees.regain_access,
+    Workspace.move_back,
+    trees.unlock_and_stamp,
     io.Folder.open_to_edit,
     trees.apply_stamps,
   ]
 
-  if @is_set_aside(place) { @put_back(Saved { place, stamps: [] }) }
+  if @is_set_aside(place) { @move_back(place) }
 
-  bytes = io.read(@folder(stamps_of(place))) catch io.Error { reason: :missing, .. } { return }
+  // The stamps that `set_aside` took were lost in the stop, so this uses those that `keep` saved.
+  bytes = io.read(@path(stamps_of(place))) catch io.Error { reason: :missing, .. } { return }
   ([text], _) = checked_lines.parse(bytes) else fail Damaged {}
   Stamps { stamps } = json.decode_saved<Stamps>(text) catch _ { fail Damaged {} }
-  trees.apply_old_stamps(@folder(place), stamps)
+  trees.apply_old_stamps(@path(place), stamps)
 }

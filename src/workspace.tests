@@ -428,7 +428,7 @@ test "other tasks run while a large tree is measured, kept or put back" {
   expect tasks.cancel_when(
     () => match work {
       0 => _ = workspace.measure(products())
-      1 => _ = trees.regain_access(lib_folder)
+      1 => _ = trees.unlock_and_stamp(lib_folder)
       2 => trees.apply_stamps(lib_folder, saved.stamps)
       else => workspace.keep(products())
     },
