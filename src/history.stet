@@ -6,12 +6,12 @@ import ./progress { Progress }
 import ./schedule { Outcome }
 import ./trial { Compiler, Repeats }
 
-// How a run ended, and the size of the products that its lane then had.
-pub data Ending { compiler: Compiler, room: Size, outcome: Outcome, product_bytes: Size }
+// What the record keeps of a run: how it ended, and the size of its lane's products after it.
+pub data RecordedRun { compiler: Compiler, room: Size, outcome: Outcome, product_bytes: Size }
   where room > 0 and product_bytes <= room
 
 // Something that happened to one package.
-pub type Event = ran(Ending) | postponed | given_up | skipped
+pub type Event = ran(RecordedRun) | postponed | given_up | skipped
 
 pub type History {
   pub readonly progress: Progress,
@@ -53,14 +53,14 @@ pub fn History.add(edit self, id: Id, event: Event) -> Bool {
 
   // Whatever a schedule can do is accepted.
   claim result == match event {
-    :ran(ending) => (old @progress).may_run(id, ending.compiler)
+    :ran(recorded) => (old @progress).may_run(id, recorded.compiler)
     :postponed | :given_up => (old @progress).may_run(id, :old) or (old @progress).may_run(id, :new)
     :skipped => (old @progress).can_skip(id)
   }
 
   // A result is counted once, for its own package, and nothing else but a verdict is counted.
   claim match event {
-    :ran(Ending { compiler, outcome: :completed(run), .. }) if result => {
+    :ran(RecordedRun { compiler, outcome: :completed(run), .. }) if result => {
       was = (old @progress).trials[id]
       @progress.trials[id].has_recorded(was, compiler, was.stage(), run)
         and @progress.has_only_changed(old @progress, id)
@@ -78,9 +78,9 @@ pub fn History.add(edit self, id: Id, event: Event) -> Bool {
   has_turn = if event is :skipped { @progress.can_skip(id) } else { @progress.is_ready(id) }
   if not has_turn { return false }
   match event {
-    :ran(ending) => {
-      if not @progress.trials[id].needs_run(ending.compiler) { return false }
-      @add_run(id, ending)
+    :ran(recorded) => {
+      if not @progress.trials[id].needs_run(recorded.compiler) { return false }
+      @add_run(id, recorded)
     }
     :postponed => @postponed.push(id)
     :given_up => forget(edit @kept, @progress.give_up(id))
@@ -90,20 +90,20 @@ pub fn History.add(edit self, id: Id, event: Event) -> Bool {
   true
 }
 
-fn History.add_run(edit self, id: Id, ending: Ending) {
-  proved require @progress.may_run(id, ending.compiler)
+fn History.add_run(edit self, id: Id, recorded: RecordedRun) {
+  proved require @progress.may_run(id, recorded.compiler)
 
-  lane = Lane { package: id, compiler: ending.compiler }
-  match ending.outcome {
+  lane = Lane { package: id, compiler: recorded.compiler }
+  match recorded.outcome {
     :completed(run) => {
       _ = @too_little.swap_remove(lane)
-      if run is :passed { @kept[lane] = ending.product_bytes }
+      if run is :passed { @kept[lane] = recorded.product_bytes }
       forget(edit @kept, @progress.record(id, lane.compiler, run))
     }
     :exhausted => {
-      @too_little[lane] = ending.room
+      @too_little[lane] = recorded.room
       edit most = @outgrown.get_or_insert(lane, 0)
-      most = max(most, ending.room)
+      most = max(most, recorded.room)
     }
   }
 }

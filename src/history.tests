@@ -1,7 +1,7 @@
 import ./helpers { collection_of }
 
 fn passed(compiler: Compiler, product_bytes: Size) -> Event {
-  :ran(Ending { compiler, room: 100, outcome: :completed(:passed), product_bytes })
+  :ran(RecordedRun { compiler, room: 100, outcome: :completed(:passed), product_bytes })
 }
 
 test "products are kept from their build until nothing needs them" {

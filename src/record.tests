@@ -1,6 +1,6 @@
 import system { FakeDisk }
 import ./helpers { collection_of, terms_of }
-import ./history { Ending }
+import ./history { RecordedRun }
 
 with Fs, Disk, FileInfo, FileControl = FakeDisk.new()
 
@@ -10,8 +10,12 @@ fn create() -> Record { Record.create(path, terms_of(collection_of([[], [0]]))) 
 
 fn read_back() -> Contents { read(path) else panic("a run has ended") }
 
-const failure: Event =
-  :ran(Ending { compiler: :new, room: 9, outcome: :completed(:failed("no")), product_bytes: 0 })
+const failure: Event = :ran(RecordedRun {
+  compiler: :new,
+  room: 9,
+  outcome: :completed(:failed("no")),
+  product_bytes: 0,
+})
 
 test "a record in which no run has ended counts as none" {
   expect read(path) is none

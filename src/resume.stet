@@ -6,7 +6,7 @@ import ./collection { Collection, Id }
 import ./history { History, has_needed_products }
 import ./record { Contents, Damaged, Record, Terms }
 import ./trial { Compiler }
-import ./workspace { Area, Place, Workspace }
+import ./workspace { Area, Place, Workspace, products_of, scratch_of }
 
 // What to do if the workspace has an unfinished survey.
 pub type Mode = refuse | resume | restart
@@ -172,14 +172,6 @@ fn difference(was: Terms, now: Terms) -> Refusal? {
   }
 }
 
-fn products_of(collection: Collection, lane: Lane) -> Place {
-  Place {
-    area: :products,
-    compiler: lane.compiler,
-    package: collection.packages[lane.package].name,
-  }
-}
-
 // Removes all that runs have left but the products that are still needed, and recovers those.
 fn tidy(workspace: Workspace, history: History) {
   claim if succeeds {
@@ -223,7 +215,7 @@ fn tidy_lane(workspace: Workspace, history: History, lane: Lane) {
 
   products = products_of(history.progress.collection, lane)
   if history.kept.has(lane) {
-    workspace.remove(Place { ..products, area: :scratch })
+    workspace.remove(scratch_of(products))
     workspace.recover(products)
   } else {
     // The record may have lost the build, and so any run after it.

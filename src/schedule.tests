@@ -1,5 +1,5 @@
 import ./helpers { Few, Jobs, collection_of, depends_on, few, ids_below, linked_collection }
-import ./history { Ending }
+import ./history { RecordedRun }
 import ./trial { Verdict }
 
 type Small = Int where 0 <= it <= 8
@@ -100,14 +100,14 @@ fn play_with_stops(
 
         left = on_disk.get(job.lane) else 0
         schedule.finish(job.lane, outcome, left)
-        ending = Ending {
+        recorded = RecordedRun {
           compiler: job.lane.compiler,
           room: job.room,
           outcome,
           product_bytes: left,
         }
 
-        expect history.add(job.lane.package, :ran(ending))
+        expect history.add(job.lane.package, :ran(recorded))
       }
       :done => {
         expect running.is_empty() and on_disk.is_empty()

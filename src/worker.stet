@@ -4,14 +4,14 @@ import system
 import tasks
 import ./allowance { Lane }
 import ./collection { Collection, Id }
-import ./history { Ending, History }
+import ./history { RecordedRun, History }
 import ./progress { Progress, released_unless_needed }
 import ./record { Record }
 import ./run_log { RunLog }
 import ./schedule { Job, Options, Outcome, Schedule }
 import ./sizes
 import ./trial { Compiler }
-import ./workspace { Area, Place, Workspace, stamps_of }
+import ./workspace { Area, Place, Workspace, products_of, scratch_of, stamps_of }
 
 // All that a builder is told. The folders' paths are absolute.
 pub data Request {
@@ -42,7 +42,8 @@ pub Halt is Shown {
 const min_watch_pause = 1s
 const replaced_error = "products folder replaced"
 
-data Ended { job: Job, outcome: Outcome, product_bytes: Size }
+// What a worker hands back. `product_bytes` is the size of what the job's lane now has on disk.
+data FinishedJob { job: Job, outcome: Outcome, product_bytes: Size }
 
 // Carries on from a history, and adds whatever happens to the record.
 pub fn run(
@@ -60,7 +61,7 @@ pub fn run(
   workers = min(options.max_jobs, 2 * collection.packages.size)
 
   // The schedule never has more jobs out than there are workers, so neither queue can fill up.
-  Queue<Job>.new(workers).with_handle(jobs => Queue<Ended>.new(workers).with_handle(ends => {
+  Queue<Job>.new(workers).with_handle(jobs => Queue<FinishedJob>.new(workers).with_handle(ends => {
     (progress, _) = tasks.all(
       () => coordinate(history, options, workspace, edit record, jobs, ends),
       () => tasks.each_index(workers, _ => {
@@ -94,7 +95,7 @@ fn coordinate(
   workspace: Workspace,
   edit record: Record,
   jobs: concurrent fn(take queue.Request<Job>) -> queue.Response<Job>,
-  ends: concurrent fn(take queue.Request<Ended>) -> queue.Response<Ended>,
+  ends: concurrent fn(take queue.Request<FinishedJob>) -> queue.Response<FinishedJob>,
 ) -> Progress {
   proved require can_carry_on(history, options)
   claim if succeeds { is_result_of(result, history.progress.collection, options) }
@@ -115,13 +116,15 @@ fn coordinate(
   // The workers get the schedule's own jobs, and the schedule gets their own answers.
   claim before queue.put<Job>(_, job) { last Schedule.next returned step and step == :start(job) }
   claim before Schedule.finish(_, lane, outcome, product_bytes) {
-    last queue.pop<Ended>(_) returned :ok(ended)
-      and (ended.job.lane, ended.outcome, ended.product_bytes) == (lane, outcome, product_bytes)
+    last queue.pop<FinishedJob>(_) returned :ok(finished)
+      and (finished.job.lane, finished.outcome, finished.product_bytes)
+        == (lane, outcome, product_bytes)
   }
 
   // Nothing is started, removed or reported on the strength of an event that isn't in the record.
   claim before Schedule.finish(_, _, _, _) {
-    last queue.pop<Ended>(_) returned :ok(ended) and record_run(ended: ended) returned _
+    last queue.pop<FinishedJob>(_) returned :ok(finished)
+      and record_run(finished: finished) returned _
   }
 
   claim before Schedule.next(_) {
@@ -141,7 +144,7 @@ fn coordinate(
   }
 
   // It never waits for a job that it didn't hand out.
-  claim before queue.pop<Ended>(_) {
+  claim before queue.pop<FinishedJob>(_) {
     every Schedule.next returned step {
       if step is :start(job) { queue.put<Job>(_, job) returned true }
     }
@@ -189,9 +192,9 @@ fn coordinate(
       :give_up(id) => record.add(collection.packages[id].name, :given_up)
       :skip(id) => record.add(collection.packages[id].name, :skipped)
       :wait => {
-        :ok(ended) = queue.pop(ends) else fail Halt.interrupted
-        record_run(edit record, collection, ended)
-        schedule.finish(ended.job.lane, ended.outcome, ended.product_bytes)
+        :ok(finished) = queue.pop(ends) else fail Halt.interrupted
+        record_run(edit record, collection, finished)
+        schedule.finish(finished.job.lane, finished.outcome, finished.product_bytes)
       }
       :pause | :done => {
         queue.close(jobs)
@@ -201,21 +204,21 @@ fn coordinate(
   }
 }
 
-fn record_run(edit record: Record, collection: Collection, ended: Ended) {
+fn record_run(edit record: Record, collection: Collection, finished: FinishedJob) {
   // A run is recorded as it ended, and only logged once it has been.
   claim before Record.add(_, package, event) {
-    package == collection.packages[ended.job.lane.package].name
-      and event is :ran(ending)
-      and (ending.compiler, ending.room) == (ended.job.lane.compiler, ended.job.room)
-      and (ending.outcome, ending.product_bytes) == (ended.outcome, ended.product_bytes)
+    package == collection.packages[finished.job.lane.package].name
+      and event is :ran(recorded)
+      and (recorded.compiler, recorded.room) == (finished.job.lane.compiler, finished.job.room)
+      and (recorded.outcome, recorded.product_bytes) == (finished.outcome, finished.product_bytes)
   }
 
   claim before RunLog.line(_) { Record.add returned _ }
   claim if succeeds { Record.add returned _ }
 
-  Ended { job, outcome, product_bytes } = ended
+  FinishedJob { job, outcome, product_bytes } = finished
   name = collection.packages[job.lane.package].name
-  record.add(name, :ran(Ending {
+  record.add(name, :ran(RecordedRun {
     compiler: job.lane.compiler,
     room: job.room,
     outcome,
@@ -247,9 +250,8 @@ fn remove_products(workspace: Workspace, progress: Progress, id: Id) {
   claim never uses files except [Workspace.remove]
 
   proof released_unless_needed(progress, id)
-  package = progress.collection.packages[id].name
   for compiler in Compiler.all {
-    products = Place { area: :products, compiler, package }
+    products = products_of(progress.collection, Lane { package: id, compiler })
     workspace.remove(products)
     workspace.remove(stamps_of(products))
   }
@@ -261,7 +263,7 @@ spec fn is_folder_of(place: Place, area: Area, collection: Collection, lane: Lan
 }
 
 // Runs a job, and leaves nothing of it on disk but the products of a build that passed.
-fn perform(job: Job, collection: Collection, workspace: Workspace) -> Ended {
+fn perform(job: Job, collection: Collection, workspace: Workspace) -> FinishedJob {
   claim if succeeds { result.job == job and result.product_bytes <= job.room }
 
   // The builder is asked once, about this job.
@@ -379,8 +381,8 @@ fn perform(job: Job, collection: Collection, workspace: Workspace) -> Ended {
   ]
 
   package = collection.packages[job.lane.package]
-  products = Place { area: :products, compiler: job.lane.compiler, package: package.name }
-  scratch = Place { ..products, area: :scratch }
+  products = products_of(collection, job.lane)
+  scratch = scratch_of(products)
   workspace.make(products)
   workspace.make(scratch)
   request = Request {
@@ -420,7 +422,7 @@ fn perform(job: Job, collection: Collection, workspace: Workspace) -> Ended {
     0
   }
 
-  Ended { job, outcome, product_bytes }
+  FinishedJob { job, outcome, product_bytes }
 }
 
 // Returns the size of the products, or none if they and the scratch don't fit in the room together.

@@ -2,7 +2,9 @@
 // that nothing of theirs is measured or removed.
 import io
 import json { Json }
+import ./allowance { Lane }
 import ./checked_lines { Mark }
+import ./collection { Collection }
 import ./record { Damaged }
 import ./trees { Stamp }
 import ./trial { Compiler }
@@ -16,6 +18,15 @@ pub type Area = products | scratch | saved | stamps
 
 // One package's folder or file in one area, for one compiler.
 pub data Place { area: Area, compiler: Compiler, package: Text }
+
+pub fn products_of(collection: Collection, lane: Lane) -> Place {
+  package = collection.packages[lane.package].name
+  Place { area: :products, compiler: lane.compiler, package }
+}
+
+pub fn scratch_of(place: Place) -> Place { Place { ..place, area: :scratch } }
+pub fn stamps_of(place: Place) -> Place { Place { ..place, area: :stamps } }
+fn aside(place: Place) -> Place { Place { ..place, area: :saved } }
 
 // The layout: the names that lead from the top to a place, as in products/new/zlib.
 fn Place.names(self) -> List<Text> { [@area.name, @compiler.name, @package] }
@@ -100,8 +111,6 @@ pub fn Workspace.peek(self, place: Place) -> Int { trees.peek(@path(place)) }
 
 // A folder that has been set aside, and the place that it's to go back to.
 pub type Saved { pub readonly place: Place, stamps: List<Stamp> }
-
-fn aside(place: Place) -> Place { Place { ..place, area: :saved } }
 
 // Moves a place's folder out of a builder's way. It's the original that's saved, so that what goes
 // back is exact, and a file that's linked to from elsewhere can't be changed through the copy.
@@ -188,8 +197,6 @@ pub fn Workspace.keep(self, place: Place) {
   file.add(start.add(json.encode(Stamps { stamps })))
   file.close()
 }
-
-pub fn stamps_of(place: Place) -> Place { Place { ..place, area: :stamps } }
 
 pub fn Workspace.is_set_aside(self, place: Place) -> Bool {
   io.stat_no_follow(@path(aside(place))) is not none
