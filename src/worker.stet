@@ -262,38 +262,25 @@ spec fn is_folder_of(place: Place, area: Area, collection: Collection, lane: Lan
     and collection.packages.get(lane.package)?.name == place.package
 }
 
-// Runs a job, and leaves nothing of it on disk but the products of a build that passed.
+// Runs a job, and leaves nothing of it on disk but the products of a build that passed. The claims
+// here are those that hold for both stages.
 fn perform(job: Job, collection: Collection, workspace: Workspace) -> FinishedJob {
   claim if succeeds { result.job == job and result.product_bytes <= job.room }
+
+  // The job is done by its own stage's function, whose claims say the rest.
+  claim before perform_build(given, listed, _) { given == job and identical(listed, collection) }
+  claim before perform_test(given, listed, _) { given == job and identical(listed, collection) }
+  claim perform_build.calls.size + perform_test.calls.size <= 1
+  claim if succeeds {
+    (any perform_build returned finished { finished == result })
+      or any perform_test returned finished { finished == result }
+  }
 
   // The builder is asked once, about this job.
   claim before ask_builder(request, _, _) {
     request.job == job
       and request.package == collection.packages[job.lane.package].name
       and not ask_builder called
-  }
-
-  // A run that fitted keeps the builder's answer, unless it's a build that passed and was found to
-  // have replaced its products folder. That one has failed.
-  claim if succeeds and fitted_size returned some(_) {
-    every ask_builder returned answer {
-      result.outcome
-        == if Workspace.is_replaced returned true {
-          :completed(:failed(replaced_error))
-        } else {
-          answer
-        }
-    }
-  }
-
-  claim before Workspace.is_replaced(_, place) {
-    job.stage is :build
-      and is_folder_of(place, :products, collection, job.lane)
-      and ask_builder returned :completed(:passed)
-  }
-
-  claim if succeeds and job.stage is :build and result.outcome is :completed(:passed) {
-    Workspace.is_replaced returned false
   }
 
   // A result only counts if the builder ran, and its two folders fitted in its room before they
@@ -311,27 +298,6 @@ fn perform(job: Job, collection: Collection, workspace: Workspace) -> FinishedJo
       and not Workspace.put_back called
   }
 
-  // A test only runs in a whole copy of its own products, and a build's folder is never set aside.
-  claim before Workspace.set_aside(_, place) {
-    job.stage is :test
-      and is_folder_of(place, :products, collection, job.lane)
-      and not Workspace.set_aside called
-  }
-
-  claim before Workspace.lend_copy(_, lent) {
-    any Workspace.set_aside returned saved { identical(saved, lent) }
-  }
-
-  claim before ask_builder(_, _, _) {
-    job.stage is :build or (Workspace.lend_copy returned true and not Workspace.put_back called)
-  }
-
-  // However the test ends, what was set aside is put back.
-  claim if succeeds and job.stage is :test { Workspace.put_back returned _ }
-  claim before Workspace.put_back(_, returning) {
-    any Workspace.set_aside returned saved { identical(saved, returning) }
-  }
-
   // It removes only its own scratch, the products of its own build if that didn't pass, and what a
   // test left in place of those that are saved.
   claim before Workspace.remove(_, place) {
@@ -345,27 +311,49 @@ fn perform(job: Job, collection: Collection, workspace: Workspace) -> FinishedJo
     any Workspace.remove(_, place) returned _ { place.area is :scratch }
   }
 
-  claim if succeeds and job.stage is :build {
+  claim never uses files except [perform_build, perform_test]
+
+  match job.stage {
+    :build => perform_build(job, collection, workspace)
+    :test => perform_test(job, collection, workspace)
+  }
+}
+
+// Builds in an empty folder, which is kept if the build passes and is otherwise removed.
+fn perform_build(job: Job, collection: Collection, workspace: Workspace) -> FinishedJob {
+  proved require job.stage is :build
+
+  // A build that fitted keeps the builder's answer, unless it passed and was found to have replaced
+  // its products folder. That one has failed.
+  claim if succeeds and fitted_size returned some(_) {
+    every ask_builder returned answer {
+      result.outcome
+        == if Workspace.is_replaced returned true {
+          :completed(:failed(replaced_error))
+        } else {
+          answer
+        }
+    }
+  }
+
+  claim before Workspace.is_replaced(_, place) {
+    is_folder_of(place, :products, collection, job.lane)
+      and ask_builder returned :completed(:passed)
+  }
+
+  // The products of a build that passed are readied to outlast a stop, and count at the size that
+  // was measured. Those of any other are removed.
+  claim before Workspace.keep(_, place) { is_folder_of(place, :products, collection, job.lane) }
+  claim if succeeds and result.outcome is :completed(:passed) {
+    Workspace.is_replaced returned false
+      and Workspace.keep returned _
+      and any fitted_size returned size { size == result.product_bytes }
+  }
+
+  claim if succeeds and result.outcome is not :completed(:passed) { result.product_bytes == 0 }
+  claim if succeeds {
     (any Workspace.remove(_, place) returned _ { place.area is :products })
       == (result.outcome is not :completed(:passed))
-  }
-
-  // The products of a build that passed are readied to outlast a stop.
-  claim before Workspace.keep(_, place) { is_folder_of(place, :products, collection, job.lane) }
-  claim if succeeds and job.stage is :build and result.outcome is :completed(:passed) {
-    Workspace.keep returned _
-  }
-
-  // The schedule is told the size of what's left: what a build that passed was found to have made,
-  // or what a test saved.
-  claim if succeeds {
-    match job.stage {
-      :test => result.product_bytes == job.saved_bytes
-      :build if result.outcome is :completed(:passed) => {
-        any fitted_size returned size { size == result.product_bytes }
-      }
-      :build => result.product_bytes == 0
-    }
   }
 
   claim never uses files except [
@@ -375,16 +363,99 @@ fn perform(job: Job, collection: Collection, workspace: Workspace) -> FinishedJo
     Workspace.make,
     Workspace.measure,
     Workspace.remove,
+  ]
+
+  (request, products, scratch) = prepare(job, collection, workspace)
+  answer = ask_builder(request, workspace, [products, scratch])
+  size = fitted_size(workspace, products, scratch, job.room)
+  outcome: Outcome = if size is none {
+    :exhausted
+  } else if answer is :completed(:passed) and workspace.is_replaced(products) {
+    :completed(:failed(replaced_error))
+  } else {
+    answer
+  }
+
+  workspace.remove(scratch)
+  if outcome is :completed(:passed) and size is some(product_bytes) {
+    workspace.keep(products)
+    FinishedJob { job, outcome, product_bytes }
+  } else {
+    workspace.remove(products)
+    FinishedJob { job, outcome, product_bytes: 0 }
+  }
+}
+
+// Tests in a copy of the products, and then puts the build's own folder back.
+fn perform_test(job: Job, collection: Collection, workspace: Workspace) -> FinishedJob {
+  proved require job.stage is :test
+
+  // A test that fitted keeps the builder's answer, whatever it did to its folder.
+  claim if succeeds and fitted_size returned some(_) {
+    every ask_builder returned answer { result.outcome == answer }
+  }
+
+  claim never uses Workspace.is_replaced
+
+  // It only runs in a whole copy of its own products.
+  claim before Workspace.set_aside(_, place) {
+    is_folder_of(place, :products, collection, job.lane) and not Workspace.set_aside called
+  }
+
+  claim before Workspace.lend_copy(_, lent) {
+    any Workspace.set_aside returned saved { identical(saved, lent) }
+  }
+
+  claim before ask_builder(_, _, _) {
+    Workspace.lend_copy returned true and not Workspace.put_back called
+  }
+
+  // However it ends, what was set aside is put back, and counts at the size that it had.
+  claim if succeeds {
+    Workspace.put_back returned _ and result.product_bytes == job.saved_bytes
+  }
+
+  claim before Workspace.put_back(_, returning) {
+    any Workspace.set_aside returned saved { identical(saved, returning) }
+  }
+
+  claim never uses files except [
+    files.read,
+    Builder.run,
+    Workspace.make,
+    Workspace.measure,
+    Workspace.remove,
     Workspace.set_aside,
     Workspace.lend_copy,
     Workspace.put_back,
   ]
 
-  package = collection.packages[job.lane.package]
+  (request, products, scratch) = prepare(job, collection, workspace)
+  saved = workspace.set_aside(products)
+  answer: Outcome = if workspace.lend_copy(saved) {
+    ask_builder(request, workspace, [products, scratch])
+  } else {
+    _ = RunLog.line(
+      system.unquoted_line("{request.package}: the disk is too full for a copy of its products")
+    )
+    :exhausted
+  }
+
+  size = fitted_size(workspace, products, scratch, job.room)
+  outcome: Outcome = if size is none { :exhausted } else { answer }
+  workspace.remove(scratch)
+  workspace.put_back(saved)
+  FinishedJob { job, outcome, product_bytes: job.saved_bytes }
+}
+
+// Makes a job's folders. Returns what its builder is to be told, its products and its scratch.
+fn prepare(job: Job, collection: Collection, workspace: Workspace) -> (Request, Place, Place) {
   products = products_of(collection, job.lane)
   scratch = scratch_of(products)
   workspace.make(products)
   workspace.make(scratch)
+
+  package = collection.packages[job.lane.package]
   request = Request {
     job,
     package: package.name,
@@ -393,36 +464,7 @@ fn perform(job: Job, collection: Collection, workspace: Workspace) -> FinishedJo
     scratch: workspace.absolute_path(scratch),
   }
 
-  saved = if job.stage is :test { some(workspace.set_aside(products)) } else { none }
-  is_ready = if saved is some(original) { workspace.lend_copy(original) } else { true }
-  answer: Outcome = if is_ready {
-    ask_builder(request, workspace, [products, scratch])
-  } else {
-    _ = RunLog.line(
-      system.unquoted_line("{package.name}: the disk is too full for a copy of its products")
-    )
-    :exhausted
-  }
-
-  size = fitted_size(workspace, products, scratch, job.room)
-  var outcome: Outcome = if size is none { :exhausted } else { answer }
-  if job.stage is :build and outcome is :completed(:passed) and workspace.is_replaced(products) {
-    outcome = :completed(:failed(replaced_error))
-  }
-
-  workspace.remove(scratch)
-  product_bytes = if saved is some(original) {
-    workspace.put_back(original)
-    job.saved_bytes
-  } else if outcome is :completed(:passed) and size is some(bytes) {
-    workspace.keep(products)
-    bytes
-  } else {
-    workspace.remove(products)
-    0
-  }
-
-  FinishedJob { job, outcome, product_bytes }
+  (request, products, scratch)
 }
 
 // Returns the size of the products, or none if they and the scratch don't fit in the room together.
