@@ -4,6 +4,7 @@ import ./allowance { Lane }
 import ./collection { Collection, Id }
 import ./progress { Progress }
 import ./schedule { Outcome }
+import ./shortfalls { Shortfalls }
 import ./trial { Compiler, Repeats }
 
 // What the record keeps of a run: how it ended, and the size of its lane's products after it.
@@ -17,13 +18,11 @@ pub type History {
   pub readonly progress: Progress,
   // The size of each lane's products, as its build left them.
   pub readonly kept: Map<Lane, Size> = Map(),
-  // These three are as in a Schedule.
-  pub readonly outgrown: Map<Lane, Size> = Map(),
-  pub readonly too_little: Map<Lane, Size> = Map(),
+  pub readonly shortfalls: Shortfalls = Shortfalls.new(),
+  // The packages that were put behind the others for lack of room, in that order.
   pub readonly postponed: List<Id> = [],
 }
   claim every lane: Lane { @kept.has(lane) == has_needed_products(@progress, lane) }
-  claim every lane, room in @too_little { @outgrown.get(lane) is some(most) and 0 < room <= most }
   claim every id in @postponed { id < @progress.trials.size }
 
 pub spec fn has_needed_products(progress: Progress, lane: Lane) -> Bool {
@@ -94,17 +93,10 @@ fn History.add_run(edit self, id: Id, recorded: RecordedRun) {
   proved require @progress.may_run(id, recorded.compiler)
 
   lane = Lane { package: id, compiler: recorded.compiler }
-  match recorded.outcome {
-    :completed(run) => {
-      _ = @too_little.swap_remove(lane)
-      if run is :passed { @kept[lane] = recorded.product_bytes }
-      forget(edit @kept, @progress.record(id, lane.compiler, run))
-    }
-    :exhausted => {
-      @too_little[lane] = recorded.room
-      edit most = @outgrown.get_or_insert(lane, 0)
-      most = max(most, recorded.room)
-    }
+  @shortfalls.add_run(lane, recorded.room, recorded.outcome)
+  if recorded.outcome is :completed(run) {
+    if run is :passed { @kept[lane] = recorded.product_bytes }
+    forget(edit @kept, @progress.record(id, lane.compiler, run))
   }
 }
 

@@ -3,6 +3,7 @@ import ./allowance { Allowance, Lane }
 import ./collection { Collection, Id }
 import ./history { History }
 import ./progress { Progress, all_below_are_usable, released_unless_needed }
+import ./shortfalls { Shortfalls }
 import ./trial { Compiler, Repeats, Result, Stage }
 
 part proofs/schedule
@@ -52,17 +53,13 @@ pub type Schedule {
   queue: List<Id>,
   running: Map<Lane, Job> = Map(),
   removable: List<Id> = [],
-  // For each lane that has run out of room, the most that it ran out with.
-  outgrown: Map<Lane, Size>,
-  // For each lane whose latest run ran out of room, the room that it had.
-  too_little: Map<Lane, Size>,
+  shortfalls: Shortfalls,
   // The sizes of the products from before a stop, which may be more than the first rooms are now.
   inherited: Map<Lane, Size>,
   postponed: Set<Id>,
 }
   claim @allowance.total == @options.disk and @running.size <= @options.max_jobs
   claim every id in @removable { @progress.has_released(id) }
-  claim every lane, room in @too_little { @outgrown.get(lane) is some(most) and 0 < room <= most }
   claim every lane, job in @running { @room_to_exceed(lane) < job.room <= @options.disk }
   claim every method { @options == old @options }
   claim every method { identical(@progress.collection, old @progress.collection) }
@@ -84,7 +81,7 @@ pub type Schedule {
   // A lane's next room has space for the products it keeps.
   claim every lane: Lane {
     (if @running.get(lane) is some(job) { job.room } else { @allowance.held_by(lane) })
-      <= room_wanted(@progress.collection, @options, @outgrown, @inherited, lane)
+      <= room_wanted(@progress.collection, @options, @shortfalls.outgrown, @inherited, lane)
   }
 
   // Nothing is held for a package once its removal has been asked for.
@@ -129,7 +126,7 @@ pub fn Schedule.new(history: History, options: Options) -> Schedule {
   // Products from before a stop count against the allowance, and rooms that ran out aren't retried.
   claim every lane: Lane {
     result.allowance.held_by(lane) == (history.kept.get(lane) else 0)
-      and result.room_to_exceed(lane) == (history.too_little.get(lane) else 0)
+      and result.room_to_exceed(lane) == (history.shortfalls.too_little.get(lane) else 0)
   }
 
   count = history.progress.trials.size
@@ -141,8 +138,7 @@ pub fn Schedule.new(history: History, options: Options) -> Schedule {
     options,
     runs_allowed: options.max_runs,
     queue,
-    outgrown: history.outgrown,
-    too_little: history.too_little,
+    shortfalls: history.shortfalls,
     inherited: history.kept,
     postponed: Set.of(history.postponed),
   }
@@ -186,7 +182,7 @@ pub spec fn Schedule.distance(self) -> (Int, Int, Int) {
 
   (
     @progress.runs_left(),
-    untried_room(@progress.trials.size, @options.disk, @too_little),
+    untried_room(@progress.trials.size, @options.disk, @shortfalls.too_little),
     @removable.size
       + @options.max_jobs
       - @running.size
@@ -289,7 +285,7 @@ pub fn Schedule.next(edit self) -> Step {
       == ((old @progress).trials[id].builds, (old @progress).trials[id].tests)
   }
 
-  claim identical(@too_little, old @too_little)
+  claim identical(@shortfalls, old @shortfalls)
   claim if result is :remove(id) { @progress.has_released(id) }
 
   // A job's room has space for the products that its lane already has.
@@ -386,7 +382,7 @@ spec fn Schedule.is_startable(self, lane: Lane, room: Size) -> Bool {
     and not @options.skips.has(lane.package)
     and @allowance.held_by(lane)
       <= room
-      <= room_wanted(@progress.collection, @options, @outgrown, @inherited, lane)
+      <= room_wanted(@progress.collection, @options, @shortfalls.outgrown, @inherited, lane)
     and @running.size < @options.max_jobs
     and room > @room_to_exceed(lane)
 }
@@ -401,7 +397,8 @@ fn Schedule.first_lane_that_fits(edit self) -> Lane? {
   }
 
   claim if result is some(lane) {
-    room_wanted(@progress.collection, @options, @outgrown, @inherited, lane) + @bytes_to_save(lane)
+    room_wanted(@progress.collection, @options, @shortfalls.outgrown, @inherited, lane)
+        + @bytes_to_save(lane)
       <= @allowance.available_to(lane)
   }
 
@@ -449,7 +446,7 @@ fn Schedule.can_start(self, lane: Lane) -> Bool {
 fn Schedule.wanted_room(self, lane: Lane) -> Int {
   asked_for = @progress.collection.packages[lane.package].room?.bytes else @options.room
   first_room = max(asked_for, @inherited.get(lane) else 0)
-  if @outgrown.get(lane) is some(room) { max(first_room, 2 * room) } else { first_room }
+  if @shortfalls.outgrown.get(lane) is some(room) { max(first_room, 2 * room) } else { first_room }
 }
 
 // What the next job of a lane that isn't running has to save, which is its products if it's a test.
@@ -465,7 +462,7 @@ fn Schedule.copy_to_come(self, lane: Lane) -> Int {
 }
 
 // There's no point in running the lane with this much room or less.
-pub fn Schedule.room_to_exceed(self, lane: Lane) -> Size { @too_little.get(lane) else 0 }
+pub fn Schedule.room_to_exceed(self, lane: Lane) -> Size { @shortfalls.too_little.get(lane) else 0 }
 
 // Moves a package to the end of the queue, followed by those that are waiting for it.
 fn Schedule.move_to_back(edit self, first: Id) {
@@ -558,20 +555,15 @@ pub fn Schedule.finish(edit self, lane: Lane, outcome: Outcome, product_bytes: S
 
   job = @running.swap_remove(lane) else panic("only a job that was started can finish")
   @allowance.hold(lane, product_bytes)
+  @shortfalls.add_run(lane, job.room, outcome)
   match outcome {
-    :completed(run) => {
-      _ = @too_little.swap_remove(lane)
-      @removable += @progress.record(lane.package, lane.compiler, run)
-    }
+    :completed(run) => @removable += @progress.record(lane.package, lane.compiler, run)
     :exhausted => {
-      @too_little[lane] = job.room
-      edit most = @outgrown.get_or_insert(lane, 0)
-      most = max(most, job.room)
       proof sum_differs_at(
         range_list(0, @progress.trials.size),
         lane.package,
-        id => untried_by(id, @options.disk, @too_little),
-        id => untried_by(id, @options.disk, old @too_little),
+        id => untried_by(id, @options.disk, @shortfalls.too_little),
+        id => untried_by(id, @options.disk, old @shortfalls.too_little),
       )
     }
   }
