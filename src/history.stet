@@ -82,8 +82,8 @@ pub fn History.add(edit self, id: Id, event: Event) -> Bool {
       @add_run(id, recorded)
     }
     :postponed => @postponed.push(id)
-    :given_up => forget(edit @kept, @progress.give_up(id))
-    :skipped => forget(edit @kept, @progress.skip(id))
+    :given_up => forget(edit @kept, @progress.interrupt(id, :out_of_room))
+    :skipped => forget(edit @kept, @progress.interrupt(id, :skipped))
   }
 
   true

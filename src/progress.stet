@@ -246,31 +246,11 @@ pub fn Progress.record(edit self, id: Id, compiler: Compiler, run: Result) -> Li
   release_from(edit @is_released, @trials, @collection, ended)
 }
 
-// Ends a trial for lack of room, and returns the packages that this releases.
+// Gives up or skips a package, and returns the packages that this releases.
 // allow(slow-guard): one pass over a package's dependencies is cheap beside a build.
-pub fn Progress.give_up(edit self, id: Id) -> List<Id> {
-  require @is_ready(id)
-  claim was_interrupted((old @trials)[id], @trials[id], :out_of_room)
-  claim @has_only_changed(old self, id)
-  claim @runs_left() < (old self).runs_left()
-  claim every released in result {
-    @has_released(released) and not (old self).has_released(released)
-  }
-
-  claim every other: Id {
-    @has_released(other) == ((old self).has_released(other) or result.has(other))
-  }
-
-  @trials[id].interrupt(:out_of_room)
-  ended = block_dependents(edit @trials, @collection, id)
-  release_from(edit @is_released, @trials, @collection, ended)
-}
-
-// Ends a trial at the user's wish, and returns the packages that this releases.
-// allow(slow-guard): one pass over a package's dependencies is cheap beside a build.
-pub fn Progress.skip(edit self, id: Id) -> List<Id> {
-  require @can_skip(id)
-  claim was_interrupted((old @trials)[id], @trials[id], :skipped)
+pub fn Progress.interrupt(edit self, id: Id, reason: Interruption) -> List<Id> {
+  require (reason is :out_of_room and @is_ready(id)) or (reason is :skipped and @can_skip(id))
+  claim was_interrupted((old @trials)[id], @trials[id], reason)
   claim @has_only_changed(old self, id)
   claim @runs_left() < (old self).runs_left()
   claim every released in result {
@@ -288,7 +268,7 @@ pub fn Progress.skip(edit self, id: Id) -> List<Id> {
     }
   }
 
-  @trials[id].interrupt(:skipped)
+  @trials[id].interrupt(reason)
   ended = block_dependents(edit @trials, @collection, id)
   release_from(edit @is_released, @trials, @collection, ended)
 }

@@ -12,8 +12,8 @@ test "a dependent waits for the tests to end, whether they pass, fail, lack room
   expect not progress.is_ready(1)
   match each(Event.all) {
     :pass => _ = progress.record(0, :new, :passed)
-    :give_up => _ = progress.give_up(0)
-    :skip => _ = progress.skip(0)
+    :give_up => _ = progress.interrupt(0, :out_of_room)
+    :skip => _ = progress.interrupt(0, :skipped)
     :fail_run => {
       _ = progress.record(0, :new, :failed("error"))
       expect not progress.is_ready(1)
@@ -33,7 +33,7 @@ test "products stay for a dependent's dependent" {
 test "a blocked package doesn't hold on to its other dependencies" {
   var progress = Progress.new(collection_of([[], [], [0, 1]]), 1)
   for _ in 0..2 { expect progress.pass_stage(0) == [] }
-  expect progress.give_up(1).sorted() == [0, 1, 2]
+  expect progress.interrupt(1, :out_of_room).sorted() == [0, 1, 2]
   expect progress.trials[2].verdict() == :blocked
 }
 
@@ -42,7 +42,7 @@ test "a package can be skipped once its dependencies have built, and their tests
   _ = progress.record(0, :old, :passed)
   expect not progress.can_skip(1)
   _ = progress.record(0, :new, :passed)
-  expect progress.skip(1).sorted() == [1, 2] and not progress.can_skip(1)
+  expect progress.interrupt(1, :skipped).sorted() == [1, 2] and not progress.can_skip(1)
   expect progress.pass_stage(0) == [0]
 }
 
@@ -67,8 +67,8 @@ test "packages are ready, blocked and released exactly when the rules say" (
     released += match event {
       :pass => progress.record(id, compiler, :passed)
       :fail_run => progress.record(id, compiler, :failed("error"))
-      :give_up => progress.give_up(id)
-      :skip => progress.skip(id)
+      :give_up => progress.interrupt(id, :out_of_room)
+      :skip => progress.interrupt(id, :skipped)
     }
 
     unfinished = ids_below(few).filter(p => not progress.trials[p].is_finished())

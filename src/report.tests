@@ -17,8 +17,8 @@ fn survey(collection: Collection, fates: [Fate]) -> List<Finding> {
   var progress = Progress.new(collection, 1)
   for id in ids_below(fates.size) {
     fate = fates[id]
-    if fate is :too_big and progress.is_ready(id) { _ = progress.give_up(id) }
-    if fate is :skipped and progress.can_skip(id) { _ = progress.skip(id) }
+    if fate is :too_big and progress.is_ready(id) { _ = progress.interrupt(id, :out_of_room) }
+    if fate is :skipped and progress.can_skip(id) { _ = progress.interrupt(id, :skipped) }
     if fate is :flickers and progress.is_ready(id) {
       _ = progress.record(id, :new, :failed("once"))
     }
@@ -132,8 +132,8 @@ test "whatever runs and skips follow, only an unfinished package gets another ve
     match move {
       :ran(compiler, run) if progress.is_ready(id) and progress.trials[id].needs_run(compiler) =>
         _ = progress.record(id, compiler, run)
-      :give_up if progress.is_ready(id) => _ = progress.give_up(id)
-      :skip if progress.can_skip(id) => _ = progress.skip(id)
+      :give_up if progress.is_ready(id) => _ = progress.interrupt(id, :out_of_room)
+      :skip if progress.can_skip(id) => _ = progress.interrupt(id, :skipped)
       else => continue
     }
 

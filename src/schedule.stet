@@ -323,7 +323,7 @@ pub fn Schedule.next(edit self) -> Step {
 
   // A package that's ready to run can be skipped too, so this comes before any start.
   if @options.skips.first_where(id => @progress.can_skip(id)) is some(id) {
-    @removable += @progress.skip(id)
+    @removable += @progress.interrupt(id, :skipped)
     return :skip(id)
   }
 
@@ -497,7 +497,7 @@ fn Schedule.give_up(edit self, lane: Lane) {
   claim @progress.runs_left() < (old @progress).runs_left()
   claim every id: Id { @has_removed(id) == (old self).has_removed(id) }
 
-  @removable += @progress.give_up(lane.package)
+  @removable += @progress.interrupt(lane.package, :out_of_room)
 }
 
 // allow(slow-guard): one pass over a package's dependencies is cheap beside a build.
