@@ -112,20 +112,6 @@ pub proof fn block_has_a_cause(progress: Progress, id: Id) {
   }
 }
 
-// No products are released while an unfinished package needs them, however far below it they are.
-// `chain` begins with that package, and each of the others is a dependency of the one before.
-pub proof fn needed_products_stay(progress: Progress, chain: [Id]) {
-  require chain.size > 0, every id in chain { id < progress.trials.size }
-  require every at in 1..chain.size {
-    progress.collection.packages[chain[at - 1]].dependencies.has(chain[at])
-  }
-
-  require not progress.trials[chain[0]].is_finished()
-  claim not progress.is_released[chain[chain.size - 1]]
-
-  if chain.size > 1 { needed_products_stay(progress, chain[..chain.size - 1]) }
-}
-
 // Whether this package, or one that depends on it, is unfinished.
 pub spec fn Progress.is_needed(self, id: Id) -> Bool {
   any user, trial in @trials {
@@ -133,7 +119,8 @@ pub spec fn Progress.is_needed(self, id: Id) -> Bool {
   }
 }
 
-// Products are released as soon as nothing needs them, and no sooner.
+// Products are released as soon as nothing needs them, and never while an unfinished package does,
+// however far below it they are.
 pub proof fn released_unless_needed(progress: Progress, id: Id) {
   require id < progress.trials.size
   claim progress.has_released(id) == not progress.is_needed(id)
