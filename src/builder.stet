@@ -1,10 +1,10 @@
 // Runs the operator's builder program, and reads how each run ended. README.md has the protocol.
 import cli
 import exec { any_argument, any_env }
-import sockets { Signals }
 import streams { LineReader }
 import tasks
 import ./errors { Finder }
+import ./signals { StopListener, is_ended_by }
 import ./trackers
 import ./worker { Builder, Request }
 
@@ -13,8 +13,7 @@ pub data BuilderProgram {
   old_compiler: Text,
   new_compiler: Text,
   timeout: Duration,
-  // The level at which the signals that stop the survey are caught, unless they couldn't be.
-  signal_level: Int?,
+  listener: StopListener,
 }
 
 // How long a builder has to clean up, between SIGTERM and SIGKILL.
@@ -28,69 +27,57 @@ const out_of_room_code = 75
 const full_disk_messages: List<Text> = ["no space left on device", "disk quota exceeded"]
 const max_message_bytes = full_disk_messages.map(message => message.size).max() else 0
 
-// The kernel sends this when the machine runs out of memory.
-const sigkill = 9
-
-// A shell exits with this when its command got that signal.
-const sigkill_code = 128 + sigkill
-
-// A shutdown or a user stops a program with one of these: SIGHUP, SIGINT and SIGTERM.
-const stop_signals = [1, 2, 15]
-
 // Only one line of the output is kept, so a run may print any amount. A longer line than this is
 // passed over.
 const max_line_bytes = 64 << 10
 
 pub BuilderProgram is Builder {
   fn run(self, request: Request) -> Builder.run {
-    job = request.job
-    compiler = if job.lane.compiler is :old { @old_compiler } else { @new_compiler }
-    arguments: List<Text> = [job.stage.name, request.package] + request.dependencies
-    options = exec.Start {
-      error: :same_as_output,
-      // Nothing that a run starts may go on writing after it.
-      group: :tree(0s),
-      settings: [
-        any_env("SURVEY_COMPILER", compiler),
-        any_env("SURVEY_PRODUCTS", request.products),
-        any_env("SURVEY_SCRATCH", request.scratch),
-        any_env("SURVEY_ROOM", "{job.room}"),
-        any_env("SURVEY_ATTEMPT", "{job.attempt}"),
-        any_env("TMPDIR", request.scratch),
-      ],
-    }
-
     start = Clock.monotonic()
-    var output = Output.new()
-    (result, is_overdue) = tasks.race(
-      () => exec.run_streaming(
-        "{@program.setting()} {any_argument(arguments)}",
-        options,
-        stop: exec.StopOptions { grace },
-        on_output: chunk => output.add(chunk, is_last: false),
-      ) catch e {
-        e.result
-      },
-      () => wait_until_overdue(@timeout),
-    )
-
-    status: exec.ExitStatus = if is_overdue and result.status is :canceled {
-      :timed_out
-    } else {
-      result.status
-    }
-
+    (status, output) = @run_to_end(request)
     doubt = time_in_doubt(status, Clock.monotonic() - start)
-    if tasks.sleep(doubt) is not :woke { return :canceled }
+    if @listener.hears_stop_within(doubt) { :canceled } else { answer_for(status, output) }
+  }
+}
 
-    // On a busy machine, the cancel can come well after the signal that causes it.
-    if @signal_level is some(level)
-        and Signals.received(level, 0) is :ok(_) | :timed_out | :canceled {
-      return :canceled
-    }
+// Runs the program until it ends, or has to be stopped for a timeout or a cancel.
+fn BuilderProgram.run_to_end(self, request: Request) -> (exec.ExitStatus, Output) {
+  arguments: List<Text> = [request.job.stage.name, request.package] + request.dependencies
+  options = @start_options(request)
+  var output = Output.new()
+  (result, is_overdue) = tasks.race(
+    () => exec.run_streaming(
+      "{@program.setting()} {any_argument(arguments)}",
+      options,
+      stop: exec.StopOptions { grace },
+      on_output: chunk => output.add(chunk, is_last: false),
+    ) catch e {
+      e.result
+    },
+    () => wait_until_overdue(@timeout),
+  )
+  output.add([], is_last: true)
 
-    output.add([], is_last: true)
-    answer_for(status, output)
+  // The timeout stops a run by canceling it, unless it has just ended by itself.
+  has_timed_out = is_overdue and result.status is :canceled
+  (if has_timed_out { :timed_out } else { result.status }, output)
+}
+
+fn BuilderProgram.start_options(self, request: Request) -> exec.Start {
+  job = request.job
+  compiler = if job.lane.compiler is :old { @old_compiler } else { @new_compiler }
+  exec.Start {
+    error: :same_as_output,
+    // Nothing that a run starts may go on writing after it.
+    group: :tree(0s),
+    settings: [
+      any_env("SURVEY_COMPILER", compiler),
+      any_env("SURVEY_PRODUCTS", request.products),
+      any_env("SURVEY_SCRATCH", request.scratch),
+      any_env("SURVEY_ROOM", "{job.room}"),
+      any_env("SURVEY_ATTEMPT", "{job.attempt}"),
+      any_env("TMPDIR", request.scratch),
+    ],
   }
 }
 
@@ -121,14 +108,10 @@ fn wait_until_overdue(timeout: Duration) -> Bool {
 // So an ending is only believed if the survey is still going this much later. The wait is shorter
 // the less the ending looks like a signal's work, so that quick runs stay quick.
 fn time_in_doubt(status: exec.ExitStatus, run_time: Duration) -> Duration {
-  match status {
-    :killed(signal) if stop_signals.has(signal) => 1s
-    :exited(code) if stop_signals.any(signal => code == 128 + signal) => 1s
-    :killed(signal) if signal == sigkill => 200ms
-    :exited(code) if code == sigkill_code => 200ms
-    :exited(0) => min(run_time / 20, 200ms).round_down(1ms)
-    else => min(run_time, 200ms)
-  }
+  if signals.stop_signals.any(signal => is_ended_by(status, signal)) { return 1s }
+  if is_ended_by(status, :kill) { return 200ms }
+  if status is :exited(0) { return min(run_time / 20, 200ms).round_down(1ms) }
+  min(run_time, 200ms)
 }
 
 type Output {
@@ -175,8 +158,9 @@ fn answer_for(status: exec.ExitStatus, output: Output) -> Builder.run {
 
   error: Text = match status {
     :exited(0) => return :ended(:completed(:passed))
-    :exited(code) if code == out_of_room_code or code == sigkill_code => return :ended(:exhausted)
-    :killed(signal) if signal == sigkill => return :ended(:exhausted)
+    :exited(code) if code == out_of_room_code => return :ended(:exhausted)
+    // The kernel sends SIGKILL when the machine runs out of memory.
+    _ if is_ended_by(status, :kill) => return :ended(:exhausted)
     :exited(code) => output.finder.error() else "exit code {code}"
     :killed(signal) => output.finder.error() else "killed by signal {signal}"
     :timed_out => "timed out"

@@ -3,10 +3,8 @@
 // Builds and tests the packages with both compilers, and prints a report of what changed.
 import cli
 import io
-import sockets { Signals }
 import system
 import tasks
-import unix
 import ./builder { BuilderProgram }
 import ./collection { Collection, Id }
 import ./record { Terms }
@@ -14,6 +12,7 @@ import ./report { Finding }
 import ./resume
 import ./run_log { ErrorStream, RunLog }
 import ./schedule
+import ./signals { StopListener }
 import ./sizes { Space }
 import ./worker { Builder }
 import ./workspace { Workspace }
@@ -158,7 +157,7 @@ fn survey(
   options: Options,
   collection: Collection,
   workspace: Workspace,
-  signal_level: Int?,
+  listener: StopListener,
 ) -> List<Finding> {
   // There's a finding for each package that was listed.
   claim if succeeds {
@@ -192,7 +191,7 @@ fn survey(
     old_compiler: options.old_compiler,
     new_compiler: options.new_compiler,
     timeout: options.timeout,
-    signal_level,
+    listener,
   }
 
   terms = terms_of(options, collection, workspace)
@@ -210,7 +209,7 @@ fn survey(
   report.findings_of(progress)
 }
 
-fn run(options: Options, signal_level: Int?) -> u8 {
+fn run(options: Options, listener: StopListener) -> u8 {
   claim never uses files except [
     files.read,
     io.make_folders,
@@ -233,7 +232,7 @@ fn run(options: Options, signal_level: Int?) -> u8 {
   }
 
   workspace = Workspace.open(work)
-  findings = survey(options, collection, workspace, signal_level) catch e {
+  findings = survey(options, collection, workspace, listener) catch e {
     tasks.uncanceled(forever, () => resume.remove_if_none(workspace)) catch _ {}
     fail e
   }
@@ -266,25 +265,9 @@ fn complain(message: Str) -> u8 {
   io.report(Exit.trouble.code, "impact-survey: {system.unquoted_line(message)}")
 }
 
-// After a signal, the builders have to stop and what they've left has to be removed.
-const cleanup_time = 10m
-
-const stop_signals: List<unix.SignalKind> = [:int, :term, :hup]
-
 fn main() -> u8 {
   options = cli.read<Options>("impact-survey") catch e { return cli.report(e) }
-  (exit_code, received) = sockets.until_signal(stop_signals, cleanup_time, () => {
-    // With a level of its own, the survey can ask at any moment whether a signal has come.
-    caught = Signals.catch(stop_signals, false, cleanup_time.ms())
-    level = if caught is :held(number, _) { some(number) } else { none }
-    code = run(options, level) catch e {
-      complain(if tasks.is_canceled() { "interrupted" } else { "{e}" })
-    }
-
-    if level is some(number) { _ = Signals.release(number, false) }
-    code
+  signals.run_until_stopped(listener => run(options, listener) catch e {
+    complain(if tasks.is_canceled() { "interrupted" } else { "{e}" })
   })
-
-  if received is some(signal) { Signals.exit_with_signal(signal) }
-  exit_code
 }
