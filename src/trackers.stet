@@ -2,43 +2,48 @@
 // reports its end. While one of those is suspended, so is a part of the survey.
 import io
 
-// What was last seen of them. All runs share it, since a look costs a read for each.
-shared port Trackers = Sighting { take_turn, note, was_suspended }
+// All runs share one cached answer, since a look in /proc costs a read for each tracker.
+shared port Cache = CachedAnswer { begin_refresh_if_stale, store, answer }
 
-default Trackers = Sighting {}
+default Cache = CachedAnswer {}
 
-type Sighting { is_suspended: Bool = false, at: MonotonicTime? = none, lasts: Duration = min_pause }
+type CachedAnswer {
+  is_any_suspended: Bool = false,
+  refreshed_at: MonotonicTime? = none,
+  max_age: Duration = shortest_max_age,
+}
 
-const min_pause = 20ms
-const pause_per_tracker = 2ms
+const shortest_max_age = 20ms
+const max_age_per_tracker = 2ms
 
-// Returns whether the caller is to look again.
-fn Sighting.take_turn(edit self, now: MonotonicTime) -> Bool {
-  if @at is some(then) and now - then < @lasts { return false }
-  @at = now
+// Returns whether the caller is to look again. Other callers get the old answer while it does.
+fn CachedAnswer.begin_refresh_if_stale(edit self, now: MonotonicTime) -> Bool {
+  if @refreshed_at is some(then) and now - then < @max_age { return false }
+  @refreshed_at = now
   true
 }
 
-fn Sighting.note(edit self, is_suspended: Bool, lasts: Duration) {
-  @is_suspended = is_suspended
-  @lasts = lasts
+fn CachedAnswer.store(edit self, is_any_suspended: Bool, max_age: Duration) {
+  @is_any_suspended = is_any_suspended
+  @max_age = max_age
 }
 
-fn Sighting.was_suspended(self) -> Bool { @is_suspended }
+fn CachedAnswer.answer(self) -> Bool { @is_any_suspended }
 
 // Only Linux's /proc tells. Without it, none is ever seen to be.
 pub fn is_any_suspended() -> Bool {
-  if Trackers.take_turn(Clock.monotonic()) {
+  if Cache.begin_refresh_if_stale(Clock.monotonic()) {
     children = io.read_text("/proc/thread-self/children") catch e {
-      Trackers.note(false, if e.reason is :missing { forever } else { min_pause })
+      Cache.store(false, if e.reason is :missing { forever } else { shortest_max_age })
       return false
     }
 
     ids = children.words().list()
-    Trackers.note(ids.any(id => is_suspended(id)), max(min_pause, pause_per_tracker * ids.size))
+    max_age = max(shortest_max_age, max_age_per_tracker * ids.size)
+    Cache.store(ids.any(id => is_suspended(id)), max_age)
   }
 
-  Trackers.was_suspended()
+  Cache.answer()
 }
 
 fn is_suspended(process_id: Str) -> Bool {
