@@ -216,7 +216,7 @@ fn run(options: Options, listener: StopListener) -> u8 {
     io.lock,
     Workspace.open,
     survey,
-    resume.remove_if_none,
+    resume.remove_unless_resumable,
     conclude,
   ]
 
@@ -233,7 +233,7 @@ fn run(options: Options, listener: StopListener) -> u8 {
 
   workspace = Workspace.open(work)
   findings = survey(options, collection, workspace, listener) catch e {
-    tasks.uncanceled(forever, () => resume.remove_if_none(workspace)) catch _ {}
+    tasks.uncanceled(forever, () => resume.remove_unless_resumable(workspace)) catch _ {}
     fail e
   }
 
@@ -243,10 +243,10 @@ fn run(options: Options, listener: StopListener) -> u8 {
 fn conclude(findings: [Finding], workspace: Workspace) -> Exit {
   claim if succeeds { result == exit_for(findings) }
 
-  // The folder is only removed once the full report has been written, or if no run has ended.
+  // The folder is only removed once the full report has been written, or if nothing was recorded.
   claim before Workspace.destroy(_) {
     io.write_stdout returned _
-      and (record.read returned none
+      and (resume.found_nothing_recorded()
         or every finding in findings { finding.verdict is not :unfinished })
   }
 
@@ -255,7 +255,7 @@ fn conclude(findings: [Finding], workspace: Workspace) -> Exit {
   io.write_stdout(report.render(findings))
   exit = exit_for(findings)
   tasks.uncanceled(forever, () => {
-    if exit is :paused { resume.remove_if_none(workspace) } else { workspace.destroy() }
+    if exit is :paused { resume.remove_unless_resumable(workspace) } else { workspace.destroy() }
   })
 
   exit

@@ -42,7 +42,7 @@ pub Damaged is Shown {
 // What a record had when it was read.
 pub type Contents { pub readonly terms: Terms, entries: List<Entry>, end: Mark }
 
-// Returns none if there's no record, or it has no event.
+// Returns none if there's no record.
 pub fn read(path: Path) -> Contents? {
   bytes = io.read(path) catch io.Error { reason: :missing, .. } { return none }
   (texts, end) = checked_lines.parse(bytes) else fail Damaged {}
@@ -51,14 +51,21 @@ pub fn read(path: Path) -> Contents? {
   first = texts.first() else fail Damaged {}
   terms = json.decode_saved<Terms>(first) catch _ { fail Damaged {} }
   entries = texts[1..].map(text => json.decode_saved<Entry>(text)) catch _ { fail Damaged {} }
-  if entries.is_empty() { none } else { Contents { terms, entries, end } }
+  Contents { terms, entries, end }
 }
 
-pub fn Contents.has_only_skips(self) -> Bool {
-  claim result == not @has_work()
+// How far a survey has got.
+pub type Extent = nothing | only_skips | work
 
-  @entries.all(entry => entry.event is :skipped)
+pub fn Contents.extent(self) -> Extent {
+  claim (result is :nothing) == not @has_events()
+  claim (result is :work) == @has_work()
+
+  if @entries.is_empty() { return :nothing }
+  if @entries.all(entry => entry.event is :skipped) { :only_skips } else { :work }
 }
+
+pub spec fn Contents.has_events(self) -> Bool { @entries.size > 0 }
 
 // Whether discarding the survey would lose a run, or a decision on room, whatever else it has.
 pub spec fn Contents.has_work(self) -> Bool {

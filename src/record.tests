@@ -8,7 +8,7 @@ const path: Path = "record"
 
 fn create() -> Record { Record.create(path, terms_of(collection_of([[], [0]]))) }
 
-fn read_back() -> Contents { read(path) else panic("a run has ended") }
+fn read_back() -> Contents { read(path) else panic("it was created") }
 
 const failure: Event = :ran(RecordedRun {
   compiler: :new,
@@ -17,10 +17,10 @@ const failure: Event = :ran(RecordedRun {
   product_bytes: 0,
 })
 
-test "a record in which no run has ended counts as none" {
+test "a missing record reads as none, and a new one has no events" {
   expect read(path) is none
   _ = create()
-  expect read(path) is none
+  expect read_back().extent() == :nothing
 }
 
 test "terms and events read back as they were written" (

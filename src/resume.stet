@@ -41,6 +41,30 @@ pub Refusal is Shown {
   }
 }
 
+// Why a command is looking for a survey in the work folder.
+type Purpose = to_start | to_resume(Terms) | to_clean_up
+
+// Returns the work folder's survey, unless that counts as none. Nothing else decides this.
+fn find_survey(workspace: Workspace, purpose: Purpose) -> Contents? {
+  contents = try record.read(workspace.record_file())
+  counts = match (contents.extent(), purpose) {
+    (:nothing, _) => false
+    // A resume has to keep skips, which may have been reported. But they cost no runs, so they're
+    // no reason to refuse another survey.
+    (:only_skips, :to_start) => false
+    (:only_skips, :to_resume(terms)) => terms == contents.terms
+    (:only_skips, :to_clean_up) => true
+    (:work, _) => true
+  }
+
+  if counts { contents } else { none }
+}
+
+// Whether the record was found to be missing, or to have no event, not even a skip.
+pub spec fn found_nothing_recorded() -> Bool {
+  record.read returned none or any record.read returned some(contents) { not contents.has_events() }
+}
+
 // Returns where the survey stands, and its record. Only the products that it keeps are on the disk.
 pub fn begin(
   mode: Mode,
@@ -58,7 +82,7 @@ pub fn begin(
 
   // An unfinished survey is only discarded, or carried on, if that was asked for.
   claim before start_afresh(_, _, _) {
-    mode is :restart or record.read returned none or any record.read returned some(contents) {
+    mode is :restart or found_nothing_recorded() or any record.read returned some(contents) {
       not contents.has_work() and (mode is :refuse or contents.terms != terms)
     }
   }
@@ -68,18 +92,12 @@ pub fn begin(
 
   if mode is :restart { return start_afresh(workspace, terms, collection) }
 
-  found = record.read(workspace.record_file()) catch Damaged(damage) {
+  purpose: Purpose = if mode is :resume { :to_resume(terms) } else { :to_start }
+  found = find_survey(workspace, purpose) catch Damaged(damage) {
     if mode is :resume { fail damage } else { fail Refusal.unfinished }
   }
 
   contents = found else return start_afresh(workspace, terms, collection)
-
-  // A resume has to keep skips, which may have been reported. But they cost no runs, so they're no
-  // reason to refuse another survey.
-  if contents.has_only_skips() and (mode is :refuse or contents.terms != terms) {
-    return start_afresh(workspace, terms, collection)
-  }
-
   if mode is :refuse { fail Refusal.unfinished }
   carry_on(contents, workspace, terms, collection, disk, skips)
 }
@@ -225,14 +243,13 @@ fn tidy_lane(workspace: Workspace, history: History, lane: Lane) {
 
 // Frees what a stop has left that no resume will need. The record alone says what that is.
 pub fn tidy_after_stop(workspace: Workspace, collection: Collection) {
-  contents = record.read(workspace.record_file()) else return
+  contents = find_survey(workspace, :to_clean_up) else return
   tidy(workspace, contents.replay(collection))
 }
 
-// A survey that has neither ended a run nor skipped a package counts as none, and so leaves nothing
-// behind.
-pub fn remove_if_none(workspace: Workspace) {
-  claim before Workspace.destroy(_) { record.read returned none }
+// Removes the survey's folder if it has nothing that a resume would keep.
+pub fn remove_unless_resumable(workspace: Workspace) {
+  claim before Workspace.destroy(_) { found_nothing_recorded() }
 
-  if record.read(workspace.record_file()) is none { workspace.destroy() }
+  if find_survey(workspace, :to_clean_up) is none { workspace.destroy() }
 }

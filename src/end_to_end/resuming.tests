@@ -140,7 +140,7 @@ test "a survey isn't resumed with too little of its products, or with a damaged 
   })
 }
 
-test "a survey in which no run has ended counts as none" {
+test "a survey that has neither ended a run nor skipped a package counts as none" {
   with_tool(() => {
     process = start_command(command)
     scenarios.wait(1s)
